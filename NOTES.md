@@ -1,0 +1,21 @@
+# Notes
+
+## Open questions
+- **Does the change deadline bind everyone, or only the lifter who is called?** Here it binds only
+  the called lifter, as on a real platform. Those who are waiting may change at any time.
+- **What happens when the countdown reaches zero?** Here, nothing by itself. The service can't see
+  whether the bar left the floor in time, so the referees rule on that, and a verdict is never late.
+- **Does a change by the called lifter restart the countdown?** Here it does. The change ends the
+  call, and the marshal calls again, even if the same lifter is still next.
+- **Is the last snatch the "previous attempt" of the first clean and jerk?** Here it isn't. Each
+  lift starts afresh, so a tie between first attempts goes to the lower lot.
+
+## What must always hold
+1. Nobody is called out of turn: lightest weight first, then the lower attempt number, then whoever
+   took their previous attempt earlier, then the lower lot.
+2. Within a lift, the bar never drops below a weight that was already called.
+3. A change that's late or over the allowance is refused, and a refusal leaves the order untouched.
+4. Two of the three referees decide an attempt. No referee counts twice, and a result stands.
+5. I get three attempts at each lift, no more and no fewer, unless I'm withdrawn.
+6. Only my coach sets my weights, only the marshal calls, and only the referees judge.
+7. What the desk has accepted is still there after a crash.

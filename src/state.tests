@@ -1,0 +1,35 @@
+// These tests break each rule in `State.rules` on purpose. The routes never do, so nothing else
+// would notice if a rule were weakened or removed.
+import ./meet { Person }
+import ./rules { Rules }
+
+fn person(name: Str) -> Person { Person { id: name, name } }
+
+fn meet_of(organizer: Str) -> Meet {
+  rules = Rules { changes_allowed: 2, countdown_seconds: 60, change_window_seconds: 30 }
+  Meet("Open", person(organizer), rules)
+}
+
+// Returns whether the rules let `user_id` make this edit, starting from a State in which Olga
+// organizes the meet "0".
+fn is_allowed(user_id: Str, make_edit: fn(edit State)) -> Bool {
+  var before = State {}
+  before.meets.put("0", meet_of("olga"))
+  var after = copy before, tx = saved_state.fake_tx(user_id, Moment.epoch())
+  make_edit(edit after)
+  saved_state.run_rules(before, after, edit tx)
+  tx.broken_rule is none
+}
+
+test "a meet's organizer is whoever created it" {
+  expect is_allowed("bo", state => state.meets.put("1", meet_of("bo")))
+  expect not is_allowed("bo", state => state.meets.put("1", meet_of("olga")))
+}
+
+test "an organizer has at most 1,000 meets" {
+  expect is_allowed("olga", state => for i in 1..1_000 { state.meets.put("{i}", meet_of("olga")) })
+  expect not is_allowed(
+    "olga",
+    state => for i in 1..1_001 { state.meets.put("{i}", meet_of("olga")) },
+  )
+}

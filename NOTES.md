@@ -19,3 +19,9 @@
 5. I get three attempts at each lift, no more and no fewer, unless I'm withdrawn.
 6. Only my coach sets my weights, only the marshal calls, and only the referees judge.
 7. What the desk has accepted is still there after a crash.
+
+## Other rules
+- Anyone may sign up and organize a meet. The organizer gives other accounts their parts by name,
+  without asking them. One person may have several parts, but only one of the referees' three seats.
+- To someone with no part in a meet, it doesn't exist (404). That includes a replaced official.
+- A meet's rules are fixed when it's created. Its officials can be replaced at any time.

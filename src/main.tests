@@ -1,4 +1,5 @@
 // These tests run the real server on a simulated network, disk and clock.
+import json
 import server/access_test { Customer }
 import server/request_search
 import server/scenarios { Reply, TestClient, anonymous, as_user }
@@ -43,17 +44,106 @@ test "rules that make no sense are refused" with scenarios {
   })
 }
 
+fn appoint(organizer: TestClient, meet: Str, marshal: Str, referees: List<Text>) -> Reply {
+  body = json.object().put("marshal", marshal).put("referees", referees).finish()
+  organizer.put("{meet}/officials", body)
+}
+
+// The status, and the error's code if there is one.
+fn outcome(reply: Reply) -> Text {
+  if reply.status() < 400 {
+    "{reply.status()}"
+  } else {
+    "{reply.status()} {reply.text_at("error")}"
+  }
+}
+
+// A meet's path, and its people.
+data Desk { meet: Text, organizer: TestClient, marshal: TestClient, referees: List<TestClient> }
+
+// Each person's name is `prefix` and their role.
+fn open_desk(prefix: Str = "") -> Desk {
+  organizer = sign_up("{prefix}organizer")
+  meet = "/meets/{create_meet(organizer, "{prefix}open").text_at("id")}"
+  names: List<Text> = ["{prefix}left", "{prefix}center", "{prefix}right"]
+  desk = Desk {
+    meet,
+    organizer,
+    marshal: sign_up("{prefix}marshal"),
+    referees: names.map(name => sign_up(name)),
+  }
+
+  expect appoint(organizer, meet, "{prefix}marshal", names).status() == 200
+  desk
+}
+
+test "only the organizer appoints officials, and the referees are three people" with scenarios {
+  with_server(() => {
+    Desk { meet, organizer, marshal, .. } = open_desk()
+    expect outcome(appoint(marshal, meet, "marshal", ["marshal", "left", "right"]))
+      == "403 not_organizer"
+    expect outcome(appoint(organizer, meet, "marshal", ["left", "LEFT", "right"]))
+      == "400 same_referee"
+    expect outcome(appoint(organizer, meet, "nobody", ["left", "center", "right"]))
+      == "400 no_such_account"
+    expect appoint(organizer, meet, "marshal", ["left", "right"]).status() == 400
+    expect marshal.get(meet).json_at("officials")
+      == `{"marshal":"marshal","referees":["left","center","right"]}`
+  })
+}
+
+test "a meet is seen by those who have a part in it, for as long as they do" with scenarios {
+  with_server(() => {
+    Desk { meet, organizer, marshal, .. } = open_desk()
+    relief = sign_up("relief")
+    expect marshal.get("/meets").text_at("meets.0.name") == "open"
+    expect relief.get(meet).status() == 404 and relief.get("/meets").int_at("meets.size") == 0
+
+    _ = appoint(organizer, meet, "relief", ["left", "center", "right"])
+    expect relief.get(meet).status() == 200
+    expect marshal.get(meet).status() == 404 and marshal.get("/meets").int_at("meets.size") == 0
+  })
+}
+
+test "meets are listed in pages, newest first" with scenarios {
+  with_server(() => {
+    olga = sign_up("olga")
+    for number in 0..=100 { _ = create_meet(olga, "{number}") }
+    first = olga.get("/meets")
+    expect first.int_at("meets.size") == 100 and first.text_at("meets.0.name") == "100"
+    last = olga.get("/meets?from={first.text_at("next")}")
+    expect last.text_at("meets.0.name") == "0" and last.json_at("next") == "null"
+  })
+}
+
+test "only the organizer deletes a meet" with scenarios {
+  with_server(() => {
+    Desk { meet, organizer, marshal, .. } = open_desk()
+    expect outcome(marshal.delete(meet)) == "403 not_organizer"
+    expect organizer.delete(meet).status() == 204
+    expect organizer.get(meet).status() == 404
+  })
+}
+
 // The next two tests find each route by themselves. If they can't make one work, send it a request
 // here.
 fn set_up_customer(name: Str) -> Customer {
-  (organizer, spare) = (sign_up(name), log_in(name))
-  _ = create_meet(organizer, "{name} open")
-  Customer { people: [organizer], leavers: [(spare, spare.new_request("POST", "/logout", ""))] }
+  desk = open_desk(name)
+  spare = log_in("{name}organizer")
+  Customer {
+    people: [desk.organizer, desk.marshal, desk.referees[0]],
+    leavers: [(spare, spare.new_request("POST", "/logout", ""))],
+  }
 }
 
 test "each route keeps one meet's people out of another's" with scenarios {
   set_time_limit(5m)
-  access_test.run(with_server, set_up_customer)
+
+  // An organizer may give any account a part in their own meet, by its name.
+  access_test.run(with_server, set_up_customer, [
+    :shared_input("PUT /meets/:id/officials", "marshal"),
+    :shared_input("PUT /meets/:id/officials", ""),  // the items of `referees`, which have no name
+  ])
 }
 
 // This fails if a generated request breaks a rule in state.stet, causes a panic or gets a 500.

@@ -1,5 +1,7 @@
-// A meet, and who may do what in it. Nothing here does any input or output.
+// A meet, and who may do what in it. Nothing here does any input or output. A method's `by` is the
+// id of whoever is asking.
 import server/store
+import ./refusal { Refusal }
 import ./rules { Rules }
 
 pub type Name = Text where 1 <= it.size <= 200
@@ -7,9 +9,50 @@ pub type Name = Text where 1 <= it.size <= 200
 // Someone with an account. The id says who they are, and the name is only for showing.
 pub data Person { id: Text, name: Text }
 
-pub type Meet { pub readonly name: Name, pub readonly organizer: Person, pub readonly rules: Rules }
+pub data Officials { marshal: Person, referees: [Person; 3] }
+
+pub type Meet {
+  pub readonly name: Name,
+  pub readonly organizer: Person,
+  pub readonly rules: Rules,
+  pub readonly officials: Officials? = none,
+}
+  claim if @officials is some(officials) { are_different(officials.referees) }
+
 pub Meet is store.Row
+
+fn are_different(referees: [Person; 3]) -> Bool {
+  [first, second, third] = referees
+  first.id != second.id and first.id != third.id and second.id != third.id
+}
 
 pub fn Meet.new(take name: Name, take organizer: Person, rules: Rules) -> Meet {
   Meet { name, organizer, rules }
+}
+
+// The ids of everyone who has a part in the meet, and so may see it.
+pub fn Meet.people(self) -> Set<Text> {
+  var ids = Set<Text>()
+  ids.add(@organizer.id)
+  if @officials is some(officials) {
+    ids.add(officials.marshal.id)
+    for referee in officials.referees { ids.add(referee.id) }
+  }
+
+  ids
+}
+
+pub fn Meet.check_organizer(self, by: Str) {
+  claim succeeds == (by == @organizer.id)
+
+  if by != @organizer.id { fail Refusal.not_organizer }
+}
+
+// Officials can be replaced at any time, so that one who is absent can't hold up the meet.
+pub fn Meet.appoint(edit self, by: Str, take officials: Officials) {
+  claim if succeeds { by == @organizer.id }
+
+  @check_organizer(by)
+  if not are_different(officials.referees) { fail Refusal.same_referee }
+  @officials = officials
 }

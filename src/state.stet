@@ -1,23 +1,73 @@
 // The stored data, and the rules that every change to it has to pass. A meet is one row, so each
 // request sees and saves all of it at once.
+import error
+import server/http
 import server/saved_state { Tx }
 import server/store
 import ./meet { Meet }
+import ./refusal { Refusal }
 
 const max_meets_per_organizer = 1_000
 
-data MeetIndexes { organizer: store.Index<Text> }
+data MeetIndexes { organizer: store.Index<Text>, person: store.Index<Text> }
 
 MeetIndexes is store.Indexes<Text, Meet> {
-  fn add_keys(edit self, _id: Text, meet: Meet) { @organizer.add(meet.organizer.id) }
+  fn add_keys(edit self, _id: Text, meet: Meet) {
+    @organizer.add(meet.organizer.id)
+    for id in meet.people() { @person.add(id) }
+  }
 }
 
+// The table is private, so a route can only reach a meet by saying who is asking.
 pub type State { meets: store.Table<Text, Meet, store.InMemory, MeetIndexes> = store.Table() }
 pub State is store.Tables
 
 pub const database = saved_state.Database<State>.new()
 
+// To someone who has no part in a meet, it doesn't exist.
+fn State.find_meet(self, user_id: Str, id: Str) -> Meet {
+  meet = error.found(@meets.get(id))
+  if not meet.people().has(user_id) { fail error.not_found() }
+  meet
+}
+
+pub fn State.meet(self, caller: http.SignedIn<Text>, id: Str) -> Meet { @find_meet(caller.id, id) }
+
+const page_size = 100
+
+// Returns a page of the meets that the caller has a part in, newest first.
+pub fn State.meets_of<T: Owned>(
+  self,
+  caller: http.SignedIn<Text>,
+  cursor: Str,
+  to_item: fn(Text, Meet) -> T,
+) -> store.Page<T> {
+  rows = @meets.all_with_key(it => it.person, caller.id).reversed()
+  rows.page<T>(cursor, page_size, (id, meet) => to_item(id, meet))
+}
+
 pub fn State.add_meet(edit self, id: Str, take meet: Meet) { @meets.insert(id, meet) }
+
+// Saves and returns the meet as `change` leaves it. If that's refused, nothing is saved.
+pub fn State.change_meet(
+  edit self,
+  tx: Tx,
+  id: Str,
+  change: fn(edit Meet) fails Refusal | error.Error,
+) -> Meet {
+  var meet = @find_meet(tx.user_id, id)
+  change(edit meet) catch Refusal(refusal) { fail refusal.to_error() }
+  @meets.put(id, meet)
+  meet
+}
+
+pub fn State.remove_meet(edit self, tx: Tx, id: Str) {
+  @find_meet(tx.user_id, id).check_organizer(tx.user_id) catch Refusal(refusal) {
+    fail refusal.to_error()
+  }
+
+  @meets.remove(id)
+}
 
 pub State is saved_state.Stored {
   keeps_members = true
@@ -28,6 +78,9 @@ pub State is saved_state.Stored {
     is_own_meet =
       meets.all_new_values(before.meets, meet => meet.organizer.id, id => id == tx.user_id)
     tx.guard_rule("a meet's organizer is whoever created it", is_own_meet)
+
+    has_a_part = meets.all_old_rows(before.meets, meet => meet.people().has(tx.user_id))
+    tx.guard_rule("only someone with a part in a meet can change it", has_a_part)
 
     is_within_quota = meets.all_new_values(
       before.meets,

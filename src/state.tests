@@ -26,6 +26,11 @@ test "a meet's organizer is whoever created it" {
   expect not is_allowed("bo", state => state.meets.put("1", meet_of("olga")))
 }
 
+test "only someone with a part in a meet can change it" {
+  expect is_allowed("olga", state => state.meets.remove("0"))
+  expect not is_allowed("bo", state => state.meets.remove("0"))
+}
+
 test "an organizer has at most 1,000 meets" {
   expect is_allowed("olga", state => for i in 1..1_000 { state.meets.put("{i}", meet_of("olga")) })
   expect not is_allowed(

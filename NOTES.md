@@ -25,3 +25,5 @@
   without asking them. One person may have several parts, but only one of the referees' three seats.
 - To someone with no part in a meet, it doesn't exist (404). That includes a replaced official.
 - A meet's rules are fixed when it's created. Its officials can be replaced at any time.
+- The lots are drawn elsewhere, and the organizer enters them. A lifter has one coach, whom the
+  organizer can replace at any time.

@@ -125,13 +125,54 @@ test "only the organizer deletes a meet" with scenarios {
   })
 }
 
+fn Desk.enter(self, lot: Int, name: Str, coach: Str) -> Reply {
+  body = json.object().put("lot", lot).put("name", name).put("coach", coach).finish()
+  @organizer.post("{@meet}/lifters", body)
+}
+
+test "the organizer enters each lifter with their own lot, and a coach" with scenarios {
+  with_server(() => {
+    (desk, coach) = (open_desk(), sign_up("coach"))
+    expect desk.enter(7, "Ana", "coach").status() == 201
+    expect desk.enter(3, "Bea", "coach").status() == 201
+    expect outcome(desk.enter(7, "Cy", "coach")) == "409 lot_taken"
+    expect outcome(desk.enter(8, "Cy", "nobody")) == "400 no_such_account"
+    expect desk.enter(0, "Cy", "coach").status() == 400
+    entry = `{"lot":8,"name":"Cy","coach":"coach"}`
+    expect outcome(coach.post("{desk.meet}/lifters", entry)) == "403 not_organizer"
+
+    shown = coach.get(desk.meet)
+    expect shown.int_at("lifters.size") == 2
+    expect shown.text_at("lifters.0.name") == "Bea" and shown.int_at("lifters.1.lot") == 7
+  })
+}
+
+test "the organizer corrects or removes an entry" with scenarios {
+  with_server(() => {
+    (desk, coach) = (open_desk(), sign_up("coach"))
+    _ = desk.enter(7, "Ana", "coach")
+    (entry, correction) = ("{desk.meet}/lifters/7", `{"name":"Anna","coach":"organizer"}`)
+    expect outcome(coach.put(entry, correction)) == "403 not_organizer"
+    expect outcome(coach.delete(entry)) == "403 not_organizer"
+
+    expect desk.organizer.put(entry, correction).text_at("name") == "Anna"
+    expect coach.get(desk.meet).status() == 404
+
+    expect desk.organizer.delete(entry).status() == 204
+    expect outcome(desk.organizer.delete(entry)) == "404 no_such_lifter"
+    expect outcome(desk.organizer.put(entry, correction)) == "404 no_such_lifter"
+    expect desk.enter(7, "Bea", "coach").status() == 201
+  })
+}
+
 // The next two tests find each route by themselves. If they can't make one work, send it a request
 // here.
 fn set_up_customer(name: Str) -> Customer {
   desk = open_desk(name)
-  spare = log_in("{name}organizer")
+  (coach, spare) = (sign_up("{name}coach"), log_in("{name}organizer"))
+  for lot in 1..=2 { _ = desk.enter(lot, "{name} lifter", "{name}coach") }
   Customer {
-    people: [desk.organizer, desk.marshal, desk.referees[0]],
+    people: [desk.organizer, desk.marshal, desk.referees[0], coach],
     leavers: [(spare, spare.new_request("POST", "/logout", ""))],
   }
 }
@@ -143,6 +184,7 @@ test "each route keeps one meet's people out of another's" with scenarios {
   access_test.run(with_server, set_up_customer, [
     :shared_input("PUT /meets/:id/officials", "marshal"),
     :shared_input("PUT /meets/:id/officials", ""),  // the items of `referees`, which have no name
+    :shared_input("POST PUT /meets/:id/lifters/*", "coach"),
   ])
 }
 

@@ -1,8 +1,12 @@
 // A meet, and who may do what in it. Nothing here does any input or output. A method's `by` is the
 // id of whoever is asking.
 import server/store
+import ./order { Lot }
 import ./refusal { Refusal }
+import ./round { Round }
 import ./rules { Rules }
+
+pub const max_lifters = 200
 
 pub type Name = Text where 1 <= it.size <= 200
 
@@ -10,13 +14,20 @@ pub type Name = Text where 1 <= it.size <= 200
 pub data Person { id: Text, name: Text }
 
 pub data Officials { marshal: Person, referees: [Person; 3] }
+pub data Lifter { name: Name, coach: Person }
 
 pub type Meet {
   pub readonly name: Name,
   pub readonly organizer: Person,
   pub readonly rules: Rules,
   pub readonly officials: Officials? = none,
+  pub readonly lifters: Map<Lot, Lifter> = Map(),
+  pub readonly snatch: Round = Round(),
+  pub readonly clean_and_jerk: Round = Round(),
 }
+  claim every lot, _ in @lifters { @snatch.cards.has(lot) and @clean_and_jerk.cards.has(lot) }
+  claim every lot, _ in @snatch.cards { @lifters.has(lot) }
+  claim every lot, _ in @clean_and_jerk.cards { @lifters.has(lot) }
   claim if @officials is some(officials) { are_different(officials.referees) }
 
 pub Meet is store.Row
@@ -34,6 +45,7 @@ pub fn Meet.new(take name: Name, take organizer: Person, rules: Rules) -> Meet {
 pub fn Meet.people(self) -> Set<Text> {
   var ids = Set<Text>()
   ids.add(@organizer.id)
+  for _, lifter in @lifters { ids.add(lifter.coach.id) }
   if @officials is some(officials) {
     ids.add(officials.marshal.id)
     for referee in officials.referees { ids.add(referee.id) }
@@ -55,4 +67,34 @@ pub fn Meet.appoint(edit self, by: Str, take officials: Officials) {
   @check_organizer(by)
   if not are_different(officials.referees) { fail Refusal.same_referee }
   @officials = officials
+}
+
+pub fn Meet.enter(edit self, by: Str, lot: Lot, take lifter: Lifter) {
+  claim if succeeds { by == @organizer.id }
+
+  @check_organizer(by)
+  if @lifters.has(lot) { fail Refusal.lot_taken }
+  if @lifters.size >= max_lifters { fail Refusal.meet_full }
+  @lifters[lot] = lifter
+  @snatch.add_lifter(lot)
+  @clean_and_jerk.add_lifter(lot)
+}
+
+// Replaces a lifter's name and coach. Their attempts stay as they are.
+pub fn Meet.correct_entry(edit self, by: Str, lot: Lot, take lifter: Lifter) {
+  claim if succeeds { by == @organizer.id }
+
+  @check_organizer(by)
+  if not @lifters.has(lot) { fail Refusal.no_such_lifter }
+  @lifters[lot] = lifter
+}
+
+pub fn Meet.remove_entry(edit self, by: Str, lot: Lot) {
+  claim if succeeds { by == @organizer.id }
+
+  @check_organizer(by)
+  if not @lifters.has(lot) { fail Refusal.no_such_lifter }
+  @lifters.swap_remove(lot)
+  @snatch.remove_lifter(lot)
+  @clean_and_jerk.remove_lifter(lot)
 }

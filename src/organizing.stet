@@ -5,7 +5,8 @@ import json { Json }
 import server/http { Created, Reply, Request, Response, SignedIn }
 import server/saved_state { Tx }
 import server/verbs { Verbs }
-import ./meet { Meet, Name, Officials, Person }
+import ./meet { Lifter, Meet, Name, Officials, Person }
+import ./order { Lot }
 import ./rules { Rules }
 import ./state { database }
 import ./views { MeetSummary, MeetView }
@@ -16,6 +17,9 @@ pub fn add_routes(edit router: http.Router<Text>) {
   router.read("GET /meets/:id", show_meet)
   router.write("DELETE /meets/:id", delete_meet)
   router.write("PUT /meets/:id/officials", appoint_officials)
+  router.write("POST /meets/:id/lifters", enter_lifter)
+  router.write("PUT /meets/:id/lifters/:lot", correct_entry)
+  router.write("DELETE /meets/:id/lifters/:lot", remove_entry)
 }
 
 data NewMeet is Json { name: Name, rules: Rules }
@@ -75,5 +79,44 @@ fn appoint_officials(
     })
 
     http.json_of(200, views.of_meet(id, meet))
+  })
+}
+
+data NewEntry is Json { lot: Lot, name: Name, coach: Text }
+
+fn enter_lifter(caller: SignedIn<Text>, request: Request, id: Str, entry: NewEntry) -> Response {
+  database.write(request, caller, (state, tx) => {
+    meet = state.change_meet(tx, id, meet => {
+      lifter = Lifter { name: entry.name, coach: person_named(tx, entry.coach) }
+      meet.enter(tx.user_id, entry.lot, lifter)
+    })
+
+    Created(views.of_lifter(meet, entry.lot)).respond()
+  })
+}
+
+data Correction is Json { name: Name, coach: Text }
+
+fn correct_entry(
+  caller: SignedIn<Text>,
+  request: Request,
+  id: Str,
+  lot: Lot,
+  entry: Correction,
+) -> Response {
+  database.write(request, caller, (state, tx) => {
+    meet = state.change_meet(tx, id, meet => {
+      lifter = Lifter { name: entry.name, coach: person_named(tx, entry.coach) }
+      meet.correct_entry(tx.user_id, lot, lifter)
+    })
+
+    http.json_of(200, views.of_lifter(meet, lot))
+  })
+}
+
+fn remove_entry(caller: SignedIn<Text>, request: Request, id: Str, lot: Lot) -> Response {
+  database.write(request, caller, (state, tx) => {
+    _ = state.change_meet(tx, id, meet => meet.remove_entry(tx.user_id, lot))
+    http.empty(204)
   })
 }

@@ -4,6 +4,9 @@ import error
 pub table Refusal | status: u16 | message: Literal {
   not_organizer   | 403         | "Only the meet's organizer may do that."
   same_referee    | 400         | "The three referees have to be different people."
+  no_such_lifter  | 404         | "No lifter in this meet has that lot."
+  lot_taken       | 409         | "Another lifter drew that lot."
+  meet_full       | 409         | "The meet can't take any more lifters."
 }
 
 pub fn Refusal.to_error(self) -> error.Error { error.new(@status, "{@message}", code: "{self}") }

@@ -27,3 +27,5 @@
 - A meet's rules are fixed when it's created. Its officials can be replaced at any time.
 - The lots are drawn elsewhere, and the organizer enters them. A lifter has one coach, whom the
   organizer can replace at any time.
+- Only a lifter's next attempt at each lift can be declared. The declaration isn't one of its
+  changes, and nor is sending the same weight again. A change may go up or down.

@@ -9,8 +9,9 @@ pub type Kg = Int where it >= 1
 // has no ties, and doesn't depend on the machine's clock.
 pub data Attempt { kg: Kg, turn: Size }
 
-// The weight that a lifter wants for their next attempt.
-pub data Ask { kg: Kg }
+// The weight that a lifter wants for their next attempt, and how often it has been changed since it
+// was declared.
+pub data Ask { kg: Kg, changes: Size = 0 }
 
 pub type Next = undeclared | asking(Ask)
 

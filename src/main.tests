@@ -165,12 +165,64 @@ test "the organizer corrects or removes an entry" with scenarios {
   })
 }
 
+// `attempt` is a lot, a lift and a number, as in "7/snatch/1".
+fn Desk.declare(self, coach: TestClient, attempt: Str, kg: Int) -> Reply {
+  coach.put("{@meet}/lifters/{attempt}/weight", json.object().put("kg", kg).finish())
+}
+
+fn Desk.board(self) -> Reply { @marshal.get("{@meet}/order") }
+
+fn Desk.waiting_lots(self) -> List<Int> {
+  board = @board()
+  List.filled_by(board.int_at("waiting.size"), at => board.int_at("waiting.{at}.lot"))
+}
+
+// Ana has lot 1 and Bea lot 2, and they open the snatch at 100 and 105 kg. Returns their coach too.
+fn desk_with_openers(prefix: Str = "") -> (Desk, TestClient) {
+  (desk, coach) = (open_desk(prefix), sign_up("{prefix}coach"))
+  for (lot, name, kg) in [(1, "Ana", 100), (2, "Bea", 105)] {
+    _ = desk.enter(lot, "{prefix}{name}", "{prefix}coach")
+    expect desk.declare(coach, "{lot}/snatch/1", kg).status() == 200
+  }
+
+  (desk, coach)
+}
+
+test "a coach's changes move the order, until the allowance is used up" with scenarios {
+  with_server(() => {
+    (desk, coach) = desk_with_openers()
+    expect desk.waiting_lots() == [1, 2]
+    expect desk.declare(coach, "1/snatch/1", 102).int_at("next.changes_left") == 1
+    expect desk.declare(coach, "1/snatch/1", 106).int_at("next.changes_left") == 0
+    expect desk.waiting_lots() == [2, 1]
+
+    before = desk.board().body
+    expect outcome(desk.declare(coach, "1/snatch/1", 100)) == "409 no_changes_left"
+    expect desk.board().body == before
+  })
+}
+
+test "only a lifter's own coach declares, and only a weight that makes sense" with scenarios {
+  with_server(() => {
+    (desk, coach) = desk_with_openers()
+    rival = sign_up("rival")
+    _ = desk.enter(3, "Cy", "rival")
+    for other in [rival, desk.organizer, desk.marshal, desk.referees[0]] {
+      expect outcome(desk.declare(other, "1/snatch/1", 110)) == "403 not_coach"
+    }
+
+    for kg in [-1, 0, 1_001] { expect desk.declare(coach, "1/snatch/1", kg).status() == 400 }
+    for attempt in ["4/snatch/1", "1/press/1", "1/snatch/4"] {
+      expect desk.declare(coach, attempt, 110).status() == 404
+    }
+  })
+}
+
 // The next two tests find each route by themselves. If they can't make one work, send it a request
 // here.
 fn set_up_customer(name: Str) -> Customer {
-  desk = open_desk(name)
-  (coach, spare) = (sign_up("{name}coach"), log_in("{name}organizer"))
-  for lot in 1..=2 { _ = desk.enter(lot, "{name} lifter", "{name}coach") }
+  (desk, coach) = desk_with_openers(name)
+  spare = log_in("{name}organizer")
   Customer {
     people: [desk.organizer, desk.marshal, desk.referees[0], coach],
     leavers: [(spare, spare.new_request("POST", "/logout", ""))],

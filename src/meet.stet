@@ -1,12 +1,17 @@
 // A meet, and who may do what in it. Nothing here does any input or output. A method's `by` is the
 // id of whoever is asking.
+import json { Json }
 import server/store
+import ./card { AttemptNumber, Kg }
 import ./order { Lot }
 import ./refusal { Refusal }
 import ./round { Round }
 import ./rules { Rules }
 
 pub const max_lifters = 200
+
+pub type Lift = snatch | clean_and_jerk
+pub Lift is Json
 
 pub type Name = Text where 1 <= it.size <= 200
 
@@ -22,9 +27,10 @@ pub type Meet {
   pub readonly rules: Rules,
   pub readonly officials: Officials? = none,
   pub readonly lifters: Map<Lot, Lifter> = Map(),
-  pub readonly snatch: Round = Round(),
-  pub readonly clean_and_jerk: Round = Round(),
+  pub readonly snatch: Round,
+  pub readonly clean_and_jerk: Round,
 }
+  claim @snatch.rules == @rules and @clean_and_jerk.rules == @rules
   claim every lot, _ in @lifters { @snatch.cards.has(lot) and @clean_and_jerk.cards.has(lot) }
   claim every lot, _ in @snatch.cards { @lifters.has(lot) }
   claim every lot, _ in @clean_and_jerk.cards { @lifters.has(lot) }
@@ -38,7 +44,11 @@ fn are_different(referees: [Person; 3]) -> Bool {
 }
 
 pub fn Meet.new(take name: Name, take organizer: Person, rules: Rules) -> Meet {
-  Meet { name, organizer, rules }
+  Meet { name, organizer, rules, snatch: Round(rules), clean_and_jerk: Round(rules) }
+}
+
+pub fn Meet.round(self, lift: Lift) -> read Round {
+  if lift is :snatch { @snatch } else { @clean_and_jerk }
 }
 
 // The ids of everyone who has a part in the meet, and so may see it.
@@ -97,4 +107,24 @@ pub fn Meet.remove_entry(edit self, by: Str, lot: Lot) {
   @lifters.swap_remove(lot)
   @snatch.remove_lifter(lot)
   @clean_and_jerk.remove_lifter(lot)
+}
+
+// Names one attempt of a meet.
+pub data AttemptId { lot: Lot, lift: Lift, number: AttemptNumber }
+
+fn Meet.coach_id(self, lot: Lot) -> Str {
+  lifter = @lifters.get(lot) else fail Refusal.no_such_lifter
+  lifter.coach.id
+}
+
+pub fn Meet.declare(edit self, by: Str, attempt: AttemptId, kg: Kg) {
+  claim if succeeds {
+    @lifters.get(attempt.lot) is some(lifter) and by == lifter.coach.id
+  }
+
+  claim if fails { identical(self, old self) }
+
+  if by != @coach_id(attempt.lot) { fail Refusal.not_coach }
+  edit round = if attempt.lift is :snatch { @snatch } else { @clean_and_jerk }
+  round.declare(attempt.lot, attempt.number, kg)
 }

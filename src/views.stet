@@ -1,7 +1,8 @@
 // What clients are sent. These are apart from the stored types, so that a new stored field isn't
 // sent by accident.
 import json { Json }
-import ./meet { Meet }
+import ./card { Kg }
+import ./meet { Lift, Meet }
 import ./order { Lot }
 import ./rules { Rules }
 
@@ -34,9 +35,54 @@ pub fn of_meet(id: Str, meet: Meet) -> MeetView {
   }
 }
 
-pub data LifterView is Json { lot: Lot, name: Text, coach: Text }
+pub data LifterView is Json {
+  lot: Lot,
+  name: Text,
+  coach: Text,
+  snatch: CardView,
+  clean_and_jerk: CardView,
+}
 
 pub fn of_lifter(meet: Meet, lot: Lot) -> LifterView {
   lifter = meet.lifters[lot]
-  LifterView { lot, name: lifter.name, coach: lifter.coach.name }
+  LifterView {
+    lot,
+    name: lifter.name,
+    coach: lifter.coach.name,
+    snatch: of_card(meet, :snatch, lot),
+    clean_and_jerk: of_card(meet, :clean_and_jerk, lot),
+  }
+}
+
+pub data CardView { next: AskView? }
+pub CardView is Json { writes_null = true }
+
+pub data AskView is Json { attempt: Int, kg: Kg, changes_left: Int }
+
+pub fn of_card(meet: Meet, lift: Lift, lot: Lot) -> CardView {
+  card = meet.round(lift).cards[lot]
+  CardView {
+    next: card.ask().map(ask => AskView {
+      attempt: card.next_number(),
+      kg: ask.kg,
+      changes_left: meet.rules.changes_allowed - ask.changes,
+    }),
+  }
+}
+
+// What a scoreboard shows of a lift.
+pub data Board { lift: Lift, waiting: List<PlaceView> }
+pub Board is Json { writes_null = true }
+
+pub data PlaceView is Json { lot: Lot, name: Text, attempt: Int, kg: Kg }
+
+pub fn board(meet: Meet) -> Board {
+  waiting = meet.snatch.waiting().map(place => PlaceView {
+    lot: place.lot,
+    name: meet.lifters[place.lot].name,
+    attempt: place.attempt,
+    kg: place.kg,
+  })
+
+  Board { lift: :snatch, waiting }
 }

@@ -1,0 +1,38 @@
+// The routes that run a meet. Each write checks and acts in one change, so requests that arrive
+// together take effect one after another.
+import json { Json }
+import server/http { Request, Response, SignedIn }
+import server/verbs { Verbs }
+import ./card { AttemptNumber }
+import ./meet { AttemptId, Lift }
+import ./order { Lot }
+import ./state { database }
+import ./views { Board }
+
+pub fn add_routes(edit router: http.Router<Text>) {
+  router.read("GET /meets/:id/order", show_order)
+  router.write("PUT /meets/:id/lifters/:lot/:lift/:number/weight", declare)
+}
+
+fn show_order(caller: SignedIn<Text>, request: Request, id: Str) -> Board {
+  database.read(request, state => views.board(state.meet(caller, id)))
+}
+
+type DeclaredKg = Int where 1 <= it <= 1_000
+data Declaration is Json { kg: DeclaredKg }
+
+fn declare(
+  caller: SignedIn<Text>,
+  request: Request,
+  id: Str,
+  lot: Lot,
+  lift: Lift,
+  number: AttemptNumber,
+  declaration: Declaration,
+) -> Response {
+  database.write(request, caller, (state, tx) => {
+    attempt = AttemptId { lot, lift, number }
+    meet = state.change_meet(tx, id, meet => meet.declare(tx.user_id, attempt, declaration.kg))
+    http.json_of(200, views.of_card(meet, lift, lot))
+  })
+}

@@ -29,3 +29,7 @@
   organizer can replace at any time.
 - Only a lifter's next attempt at each lift can be declared. The declaration isn't one of its
   changes, and nor is sending the same weight again. A change may go up or down.
+- Lifters can be entered or removed until the meet's first call.
+- The deadline is judged by the server's clock, as the change is made. At exactly
+  `change_window_seconds` after the call, it's late. The countdown runs on through a restart.
+- A call stands if a waiting lifter then changes to a place ahead of it. They're called next.

@@ -1,8 +1,9 @@
 // These tests run the real server on a simulated network, disk and clock.
 import json
+import time
 import server/access_test { Customer }
 import server/request_search
-import server/scenarios { Reply, TestClient, anonymous, as_user }
+import server/scenarios { Reply, TestClient, anonymous, as_user, wait }
 
 fn with_server(scenario: fn()) { scenarios.run(main, scenario) }
 
@@ -196,9 +197,9 @@ test "a coach's changes move the order, until the allowance is used up" with sce
     expect desk.declare(coach, "1/snatch/1", 106).int_at("next.changes_left") == 0
     expect desk.waiting_lots() == [2, 1]
 
-    before = desk.board().body
+    before = desk.board().json_at("waiting")
     expect outcome(desk.declare(coach, "1/snatch/1", 100)) == "409 no_changes_left"
-    expect desk.board().body == before
+    expect desk.board().json_at("waiting") == before
   })
 }
 
@@ -215,6 +216,45 @@ test "only a lifter's own coach declares, and only a weight that makes sense" wi
     for attempt in ["4/snatch/1", "1/press/1", "1/snatch/4"] {
       expect desk.declare(coach, attempt, 110).status() == 404
     }
+  })
+}
+
+fn Desk.call_next(self) -> Reply { @marshal.post("{@meet}/calls", "") }
+
+test "the marshal's call starts a countdown, and a late change leaves the order alone"
+    with scenarios {
+  with_server(() => {
+    (desk, coach) = desk_with_openers()
+    expect outcome(coach.post("{desk.meet}/calls", "")) == "403 not_marshal"
+    called = desk.call_next()
+    expect called.text_at("call.name") == "Ana" and called.int_at("bar_kg") == 100
+    called_at = time.parse(called.text_at("call.called_at")) else panic("a time is in RFC 3339")
+    expect time.parse(called.text_at("call.changes_close_at")) == called_at + 30s
+    expect time.parse(called.text_at("call.countdown_ends_at")) == called_at + 60s
+
+    wait(30s)
+    expect outcome(desk.declare(coach, "1/snatch/1", 110)) == "409 too_late"
+    expect desk.board().json_at("call") == called.json_at("call")
+    expect desk.board().json_at("waiting") == called.json_at("waiting")
+  })
+}
+
+test "a change in time ends the call" with scenarios {
+  with_server(() => {
+    (desk, coach) = desk_with_openers()
+    _ = desk.call_next()
+    wait(29s)
+    expect desk.declare(coach, "1/snatch/1", 110).status() == 200
+    expect desk.call_next().text_at("call.name") == "Bea"
+  })
+}
+
+test "entries close at the first call" with scenarios {
+  with_server(() => {
+    (desk, _) = desk_with_openers()
+    _ = desk.call_next()
+    expect outcome(desk.enter(3, "Cy", "coach")) == "409 entries_closed"
+    expect outcome(desk.organizer.delete("{desk.meet}/lifters/2")) == "409 entries_closed"
   })
 }
 
@@ -242,5 +282,6 @@ test "each route keeps one meet's people out of another's" with scenarios {
 
 // This fails if a generated request breaks a rule in state.stet, causes a panic or gets a 500.
 test "no sequence of requests breaks a rule" (seed: request_search.Seed) with scenarios {
+  set_time_limit(5m)
   request_search.run(with_server, seed, set_up_customer)
 }

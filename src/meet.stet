@@ -51,6 +51,8 @@ pub fn Meet.round(self, lift: Lift) -> read Round {
   if lift is :snatch { @snatch } else { @clean_and_jerk }
 }
 
+fn Meet.has_begun(self) -> Bool { @snatch.has_begun() or @clean_and_jerk.has_begun() }
+
 // The ids of everyone who has a part in the meet, and so may see it.
 pub fn Meet.people(self) -> Set<Text> {
   var ids = Set<Text>()
@@ -83,6 +85,7 @@ pub fn Meet.enter(edit self, by: Str, lot: Lot, take lifter: Lifter) {
   claim if succeeds { by == @organizer.id }
 
   @check_organizer(by)
+  if @has_begun() { fail Refusal.entries_closed }
   if @lifters.has(lot) { fail Refusal.lot_taken }
   if @lifters.size >= max_lifters { fail Refusal.meet_full }
   @lifters[lot] = lifter
@@ -104,6 +107,7 @@ pub fn Meet.remove_entry(edit self, by: Str, lot: Lot) {
 
   @check_organizer(by)
   if not @lifters.has(lot) { fail Refusal.no_such_lifter }
+  if @has_begun() { fail Refusal.entries_closed }
   @lifters.swap_remove(lot)
   @snatch.remove_lifter(lot)
   @clean_and_jerk.remove_lifter(lot)
@@ -117,14 +121,27 @@ fn Meet.coach_id(self, lot: Lot) -> Str {
   lifter.coach.id
 }
 
-pub fn Meet.declare(edit self, by: Str, attempt: AttemptId, kg: Kg) {
+pub fn Meet.declare(edit self, by: Str, attempt: AttemptId, kg: Kg, now: Moment) {
   claim if succeeds {
     @lifters.get(attempt.lot) is some(lifter) and by == lifter.coach.id
   }
 
   claim if fails { identical(self, old self) }
+  claim (old self).round(attempt.lift).allows(attempt.lot, attempt.number, kg, now)
+    or identical(self, old self)
 
   if by != @coach_id(attempt.lot) { fail Refusal.not_coach }
   edit round = if attempt.lift is :snatch { @snatch } else { @clean_and_jerk }
-  round.declare(attempt.lot, attempt.number, kg)
+  round.declare(attempt.lot, attempt.number, kg, now)
+}
+
+fn Meet.is_marshal(self, id: Str) -> Bool {
+  @officials is some(officials) and officials.marshal.id == id
+}
+
+pub fn Meet.call_next(edit self, by: Str, now: Moment) {
+  claim if succeeds { @officials is some(officials) and by == officials.marshal.id }
+
+  if not @is_marshal(by) { fail Refusal.not_marshal }
+  @snatch.call_next(now)
 }

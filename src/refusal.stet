@@ -10,6 +10,13 @@ pub table Refusal  | status: u16 | message: Literal {
   not_coach        | 403         | "Only the lifter's coach may do that."
   not_next_attempt | 409         | "That isn't the lifter's next attempt."
   no_changes_left  | 409         | "This attempt has had all the changes that it allows."
+  below_bar        | 409         | "A heavier weight has already been called in this lift."
+  too_late         | 409         | "It's too late in the countdown to set this attempt's weight."
+  not_marshal      | 403         | "Only the marshal may do that."
+  call_open        | 409         | "The attempt that was called hasn't been decided."
+  openers_missing  | 409         | "A lifter hasn't declared their first attempt at this lift."
+  nobody_to_call   | 409         | "Nobody has an attempt left."
+  entries_closed   | 409         | "The lifting has begun."
 }
 
 pub fn Refusal.to_error(self) -> error.Error { error.new(@status, "{@message}", code: "{self}") }

@@ -5,7 +5,28 @@ import ./order { Lot, Place }
 import ./refusal { Refusal }
 import ./rules { Rules }
 
-pub type Round { pub readonly rules: Rules, pub readonly cards: Map<Lot, Card> = Map() }
+// A lifter who has been called to the platform, and when their countdown began.
+pub data Call { lot: Lot, at: Moment }
+
+pub type Round {
+  pub readonly rules: Rules,
+  pub readonly cards: Map<Lot, Card> = Map(),
+
+  // The weight that was last called, or 0 before the first call.
+  pub readonly bar: Int = 0,
+  pub readonly call: Call? = none,
+}
+  // The bar never drops, and nobody is left asking for less than is on it.
+  claim every method { @bar >= old @bar }
+  claim every _, card in @cards {
+    if card.next is :asking(ask) { ask.kg >= @bar }
+  }
+
+  // The called lifter has the weight that they asked for.
+  claim if @call is some(call) {
+    @bar > 0 and @cards.get(call.lot)?.next is some(:asking(ask)) and ask.kg == @bar
+  }
+
   // No attempt has had more changes than the organizer allows.
   claim every _, card in @cards {
     if card.next is :asking(ask) { ask.changes <= @rules.changes_allowed }
@@ -21,27 +42,92 @@ pub fn Round.add_lifter(edit self, lot: Lot) {
   @cards[lot] = Card {}
 }
 
-pub fn Round.remove_lifter(edit self, lot: Lot) { @cards.swap_remove(lot) }
+pub fn Round.remove_lifter(edit self, lot: Lot) {
+  require not @has_begun()
+
+  @cards.swap_remove(lot)
+}
+
+pub fn Round.has_begun(self) -> Bool { @bar > 0 }
+
+fn Round.is_called(self, lot: Lot) -> Bool { @call?.lot == lot }
 
 // The lifters who are still to be called, with the next one first.
-pub fn Round.waiting(self) -> List<Place> { order.of_cards(@cards) }
+pub fn Round.waiting(self) -> List<Place> {
+  order.of_cards(@cards).filter(place => not @is_called(place.lot))
+}
+
+// Calls the next lifter, which loads the bar and starts their countdown.
+pub fn Round.call_next(edit self, now: Moment) {
+  claim succeeds
+    == ((old @call) is none
+      and not @cards.any((_, card) => card.next is :undeclared)
+      and @cards.any((_, card) => card.next is :asking(_)))
+  claim if fails { identical(self, old self) }
+  claim identical(@cards, old @cards)
+  claim if succeeds {
+    @call is some(call) and call.at == now and every lot, card in @cards {
+      lot == call.lot or order.goes_before(call.lot, @cards[call.lot], lot, card)
+    }
+  }
+
+  if @call is not none { fail Refusal.call_open }
+  if @cards.any((_, card) => card.next is :undeclared) { fail Refusal.openers_missing }
+  next = order.of_cards(@cards).first() else fail Refusal.nobody_to_call
+  @bar = next.kg
+  @call = Call { lot: next.lot, at: now }
+}
+
+fn Round.is_too_late(self, lot: Lot, now: Moment) -> Bool {
+  @call is some(call) and call.lot == lot and now - call.at >= @rules.change_window()
+}
+
+// Whether the specification lets this lifter's attempt go to a new weight. The claims use this, and
+// the code doesn't.
+pub spec fn Round.allows(self, lot: Lot, attempt: Int, kg: Int, now: Moment) -> Bool {
+  card = @cards.get(lot) else return false
+  is_in_time = if @call is some(call) and call.lot == lot {
+    now - call.at < Duration.from_seconds(@rules.change_window_seconds)
+  } else {
+    true
+  }
+
+  is_within_allowance = match card.next {
+    :undeclared => true
+    :asking(ask) => ask.changes + 1 <= @rules.changes_allowed
+  }
+
+  attempt == card.taken.size + 1 and kg >= @bar and is_in_time and is_within_allowance
+}
 
 // Sets the weight of a lifter's next attempt. The first time is its declaration, and each different
 // weight after that is a change. The attempt is named, so that a request which was held up can't
 // land on the following one.
-pub fn Round.declare(edit self, lot: Lot, attempt: AttemptNumber, kg: Kg) {
+pub fn Round.declare(edit self, lot: Lot, attempt: AttemptNumber, kg: Kg, now: Moment) {
+  claim if (old self).allows(lot, attempt, kg, now) { succeeds } else { identical(self, old self) }
   claim if fails { identical(self, old self) }
+  claim if succeeds { @cards.get(lot)?.next is some(:asking(ask)) and ask.kg == kg }
+  claim every other: Lot { other == lot or @cards.get(other) == (old @cards).get(other) }
+
+  // Every change is counted.
+  claim if (old @cards).get(lot)?.next is some(:asking(was)) {
+    @cards.get(lot)?.next is some(:asking(ask))
+      and ask.changes == was.changes + if ask.kg == was.kg { 0 } else { 1 }
+  }
 
   card = @cards.get(lot) else fail Refusal.no_such_lifter
   if attempt != card.next_number() { fail Refusal.not_next_attempt }
 
-  var changes = 0
-  if card.ask() is some(ask) {
-    // A coach who is unsure whether it arrived can safely send it again.
-    if ask.kg == kg { return }
-    if ask.changes >= @rules.changes_allowed { fail Refusal.no_changes_left }
-    changes = ask.changes + 1
-  }
+  // A coach who is unsure whether a request arrived can safely send it again.
+  declared = card.ask()
+  if declared?.kg == kg { return }
 
+  changes = if declared is some(ask) { ask.changes + 1 } else { 0 }
+  if @is_too_late(lot, now) { fail Refusal.too_late }
+  if changes > @rules.changes_allowed { fail Refusal.no_changes_left }
+  if kg < @bar { fail Refusal.below_bar }
+
+  // Someone else may be next now, so the marshal has to call again.
+  if @is_called(lot) { @call = none }
   @cards[lot].next = :asking(Ask { kg, changes })
 }

@@ -1,3 +1,4 @@
+const start = Moment.epoch()
 const usual_rules = Rules { changes_allowed: 2, countdown_seconds: 60, change_window_seconds: 30 }
 
 // A round whose lifters have the lots 1, 2 and so on, and have declared these first attempts.
@@ -5,7 +6,7 @@ fn opening_at(openers: [Kg], rules: Rules = usual_rules) -> Round {
   var round = Round(rules)
   for index, kg in openers {
     round.add_lifter(index + 1)
-    round.declare(index + 1, 1, kg)
+    round.declare(index + 1, 1, kg, start)
   }
 
   round
@@ -14,18 +15,63 @@ fn opening_at(openers: [Kg], rules: Rules = usual_rules) -> Round {
 test "a declaration is free, and each change after it counts" {
   allowed = each(0..4)
   var round = opening_at([100], Rules { ..usual_rules, changes_allowed: allowed })
-  for change in 1..=allowed { round.declare(1, 1, 100 + change) }
-  expect round.declare(1, 1, 99) fails :no_changes_left
+  for change in 1..=allowed { round.declare(1, 1, 100 + change, start) }
+  expect round.declare(1, 1, 99, start) fails :no_changes_left
   expect round.waiting()[0].kg == 100 + allowed
 }
 
 test "sending the same weight again isn't a change" {
   var round = opening_at([100], Rules { ..usual_rules, changes_allowed: 1 })
-  for kg in [100, 101, 101] { round.declare(1, 1, kg) }
+  for kg in [100, 101, 101] { round.declare(1, 1, kg, start) }
   expect round.cards[1].ask()?.changes == 1
 }
 
 test "only the next attempt can be declared" {
   var round = opening_at([100])
-  expect round.declare(1, 2, 105) fails :not_next_attempt
+  expect round.declare(1, 2, 105, start) fails :not_next_attempt
+}
+
+test "nobody is called until everyone has declared, or while a call is open" {
+  var round = opening_at([])
+  expect round.call_next(start) fails :nobody_to_call
+
+  round = opening_at([100])
+  round.add_lifter(2)
+  expect round.call_next(start) fails :openers_missing
+  round.declare(2, 1, 90, start)
+  round.call_next(start)
+  expect round.call?.lot == 2 and round.bar == 90
+  expect round.call_next(start) fails :call_open
+}
+
+test "the called lifter's change is late from the instant that the window closes" {
+  var round = opening_at([100, 105])
+  round.call_next(start)
+  for late in [30s, 61s, 24h * 3650] {
+    expect round.declare(1, 1, 110, start + late) fails :too_late
+  }
+
+  round.declare(1, 1, 110, start + 29_999ms)
+  expect round.call is none and round.waiting().map(place => Int(place.lot)) == [2, 1]
+}
+
+test "with a window of 0, a call fixes the weight" {
+  var round = opening_at([100], Rules { ..usual_rules, change_window_seconds: 0 })
+  round.call_next(start)
+  expect round.declare(1, 1, 101, start) fails :too_late
+}
+
+test "a waiting lifter has no deadline, and can't take the call away" {
+  var round = opening_at([105, 100])
+  round.call_next(start)
+  round.declare(1, 1, 100, start + 50s)
+  expect round.call == Call { lot: 2, at: start }
+}
+
+test "a weight that was called holds the bar up, even if nobody lifted it" {
+  var round = opening_at([100, 105])
+  round.call_next(start)
+  round.declare(1, 1, 110, start)
+  expect round.declare(2, 1, 99, start) fails :below_bar
+  round.declare(2, 1, 100, start)
 }

@@ -15,3 +15,7 @@ pub data Rules {
 } where change_window_seconds <= countdown_seconds, "can't accept changes after the countdown ends"
 
 pub Rules is Json
+
+pub fn Rules.countdown(self) -> Duration { Duration.from_seconds(@countdown_seconds) }
+
+pub fn Rules.change_window(self) -> Duration { Duration.from_seconds(@change_window_seconds) }

@@ -70,19 +70,38 @@ pub fn of_card(meet: Meet, lift: Lift, lot: Lot) -> CardView {
   }
 }
 
-// What a scoreboard shows of a lift.
-pub data Board { lift: Lift, waiting: List<PlaceView> }
+// What a scoreboard shows of a lift. `now` is the server's time, to count down against.
+pub data Board { now: Moment, lift: Lift, bar_kg: Kg?, call: CallView?, waiting: List<PlaceView> }
 pub Board is Json { writes_null = true }
 
 pub data PlaceView is Json { lot: Lot, name: Text, attempt: Int, kg: Kg }
 
-pub fn board(meet: Meet) -> Board {
-  waiting = meet.snatch.waiting().map(place => PlaceView {
+pub data CallView is Json {
+  lot: Lot,
+  name: Text,
+  attempt: Int,
+  called_at: Moment,
+  changes_close_at: Moment,
+  countdown_ends_at: Moment,
+}
+
+pub fn board(meet: Meet, now: Moment) -> Board {
+  round = meet.snatch
+  call = round.call.map(call => CallView {
+    lot: call.lot,
+    name: meet.lifters[call.lot].name,
+    attempt: round.cards[call.lot].next_number(),
+    called_at: call.at,
+    changes_close_at: call.at + meet.rules.change_window(),
+    countdown_ends_at: call.at + meet.rules.countdown(),
+  })
+
+  waiting = round.waiting().map(place => PlaceView {
     lot: place.lot,
     name: meet.lifters[place.lot].name,
     attempt: place.attempt,
     kg: place.kg,
   })
 
-  Board { lift: :snatch, waiting }
+  Board { now, lift: :snatch, bar_kg: Kg.of(round.bar), call, waiting }
 }

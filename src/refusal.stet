@@ -17,6 +17,8 @@ pub table Refusal  | status: u16 | message: Literal {
   openers_missing  | 409         | "A lifter hasn't declared their first attempt at this lift."
   nobody_to_call   | 409         | "Nobody has an attempt left."
   entries_closed   | 409         | "The lifting has begun."
+  verdict_given    | 409         | "You've already given a different verdict on this attempt."
+  all_verdicts_in  | 409         | "This attempt already has three verdicts."
 }
 
 pub fn Refusal.to_error(self) -> error.Error { error.new(@status, "{@message}", code: "{self}") }

@@ -33,3 +33,9 @@
 - The deadline is judged by the server's clock, as the change is made. At exactly
   `change_window_seconds` after the call, it's late. The countdown runs on through a restart.
 - A call stands if a waiting lifter then changes to a place ahead of it. They're called next.
+- Declaring over an automatic weight isn't a change, but has the same deadline. Declaring the
+  automatic weight itself leaves a call running.
+- A coach may ask for the same weight again after a good lift, if the bar hasn't gone past it.
+- Once a referee has given a verdict, the attempt's weight can't change, even early in the countdown.
+- A verdict can't be taken back, and still counts if its referee is replaced. An attempt takes the
+  first three. Until it's decided, only their number is shown.

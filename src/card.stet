@@ -1,4 +1,5 @@
 // One lifter's attempts at one lift.
+import ./ballots { Ballots }
 
 pub const attempts_per_lift = 3
 
@@ -7,13 +8,14 @@ pub type Kg = Int where it >= 1
 
 // `turn` counts the attempts of a lift from 1, in the order that they were taken. Unlike a time, it
 // has no ties, and doesn't depend on the machine's clock.
-pub data Attempt { kg: Kg, turn: Size }
+pub data Attempt { kg: Kg, turn: Size, ballots: Ballots }
 
 // The weight that a lifter wants for their next attempt, and how often it has been changed since it
-// was declared.
-pub data Ask { kg: Kg, changes: Size = 0 }
+// was declared. Until then it's an automatic weight, which follows from their previous attempt.
+pub data Ask { kg: Kg, is_declared: Bool = true, changes: Size = 0 }
 
-pub type Next = undeclared | asking(Ask)
+// Only a first attempt can be undeclared, since each later one has an automatic weight.
+pub type Next = undeclared | asking(Ask) | finished
 
 pub data Card { taken: List<Attempt> = [], next: Next = :undeclared }
 
@@ -22,3 +24,15 @@ pub fn Card.ask(self) -> Ask? {
 }
 
 pub fn Card.next_number(self) -> Int { @taken.size + 1 }
+
+// Adds a decided attempt. Until their coach declares, the lifter then asks for 1 kg more after a
+// good lift, and for the same again after a miss.
+pub fn Card.record(edit self, take attempt: Attempt) {
+  kg = if attempt.ballots.decision() == :good_lift { attempt.kg + 1 } else { attempt.kg }
+  @taken.push(attempt)
+  @next = if @taken.size < attempts_per_lift {
+    :asking(Ask { kg, is_declared: false })
+  } else {
+    :finished
+  }
+}

@@ -3,6 +3,7 @@
 import json { Json }
 import server/http { Created, Reply, Request, Response, SignedIn }
 import server/verbs { Verbs }
+import ./ballots { Verdict }
 import ./card { AttemptNumber }
 import ./meet { AttemptId, Lift }
 import ./order { Lot }
@@ -13,6 +14,7 @@ pub fn add_routes(edit router: http.Router<Text>) {
   router.read("GET /meets/:id/order", show_order)
   router.write("POST /meets/:id/calls", call_next)
   router.write("PUT /meets/:id/lifters/:lot/:lift/:number/weight", declare)
+  router.write("PUT /meets/:id/lifters/:lot/:lift/:number/verdict", judge)
 }
 
 fn show_order(caller: SignedIn<Text>, request: Request, id: Str) -> Board {
@@ -43,6 +45,24 @@ fn declare(
     attempt = AttemptId { lot, lift, number }
     meet =
       state.change_meet(tx, id, meet => meet.declare(tx.user_id, attempt, declaration.kg, tx.now))
+    http.json_of(200, views.of_card(meet, lift, lot))
+  })
+}
+
+data Judgment is Json { verdict: Verdict }
+
+fn judge(
+  caller: SignedIn<Text>,
+  request: Request,
+  id: Str,
+  lot: Lot,
+  lift: Lift,
+  number: AttemptNumber,
+  judgment: Judgment,
+) -> Response {
+  database.write(request, caller, (state, tx) => {
+    attempt = AttemptId { lot, lift, number }
+    meet = state.change_meet(tx, id, meet => meet.judge(tx.user_id, attempt, judgment.verdict))
     http.json_of(200, views.of_card(meet, lift, lot))
   })
 }

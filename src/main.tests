@@ -258,6 +258,45 @@ test "entries close at the first call" with scenarios {
   })
 }
 
+fn Desk.judge(self, referee: TestClient, attempt: Str, verdict: Str) -> Reply {
+  referee.put("{@meet}/lifters/{attempt}/verdict", json.object().put("verdict", verdict).finish())
+}
+
+test "two referees decide, and a slow third's verdict doesn't land on the next attempt"
+    with scenarios {
+  with_server(() => {
+    (desk, coach) = desk_with_openers()
+    _ = desk.call_next()
+    expect outcome(desk.judge(coach, "1/snatch/1", "good_lift")) == "403 not_referee"
+    expect desk.judge(desk.referees[0], "1/snatch/1", "good_lift").int_at("attempts.size") == 0
+    expect desk.board().int_at("call.verdicts_in") == 1 and not desk.board().contains("good_lift")
+
+    wait(2m)  // The end of the countdown decides nothing.
+    decided = desk.judge(desk.referees[1], "1/snatch/1", "good_lift")
+    expect decided.json_at("next") == `{"attempt":2,"kg":101,"declared":false,"changes_left":2}`
+
+    _ = desk.call_next()
+    expect desk.judge(desk.referees[2], "1/snatch/1", "no_lift").json_at("attempts")
+      == `[{"kg":100,"decision":"good_lift","verdicts":["good_lift","good_lift","no_lift"]}]`
+    expect desk.board().int_at("call.verdicts_in") == 0
+  })
+}
+
+test "a referee who changes seats has no second vote, and a replacement breaks a tie"
+    with scenarios {
+  with_server(() => {
+    (desk, _) = desk_with_openers()
+    _ = desk.call_next()
+    _ = desk.judge(desk.referees[0], "1/snatch/1", "good_lift")
+    _ = desk.judge(desk.referees[1], "1/snatch/1", "no_lift")
+    relief = sign_up("relief")
+    _ = appoint(desk.organizer, desk.meet, "marshal", ["relief", "center", "left"])
+    expect desk.judge(desk.referees[0], "1/snatch/1", "good_lift").int_at("attempts.size") == 0
+    expect desk.judge(desk.referees[2], "1/snatch/1", "good_lift").status() == 404
+    expect desk.judge(relief, "1/snatch/1", "no_lift").text_at("attempts.0.decision") == "no_lift"
+  })
+}
+
 // The next two tests find each route by themselves. If they can't make one work, send it a request
 // here.
 fn set_up_customer(name: Str) -> Customer {

@@ -2,6 +2,7 @@
 // id of whoever is asking.
 import json { Json }
 import server/store
+import ./ballots { Ballot, Verdict }
 import ./card { AttemptNumber, Kg }
 import ./order { Lot }
 import ./refusal { Refusal }
@@ -144,4 +145,18 @@ pub fn Meet.call_next(edit self, by: Str, now: Moment) {
 
   if not @is_marshal(by) { fail Refusal.not_marshal }
   @snatch.call_next(now)
+}
+
+fn Meet.is_referee(self, id: Str) -> Bool {
+  @officials is some(officials) and officials.referees.any(referee => referee.id == id)
+}
+
+pub fn Meet.judge(edit self, by: Str, attempt: AttemptId, verdict: Verdict) {
+  claim if succeeds {
+    @officials is some(officials) and any referee in officials.referees { by == referee.id }
+  }
+
+  if not @is_referee(by) { fail Refusal.not_referee }
+  edit round = if attempt.lift is :snatch { @snatch } else { @clean_and_jerk }
+  round.judge(attempt.lot, attempt.number, Ballot { referee: by, verdict })
 }

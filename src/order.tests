@@ -1,8 +1,12 @@
+import ./ballots { Ballots }
 import ./card { Ask, Attempt }
 
 // A card that asks for `kg`, whose earlier attempts were taken on those turns.
 fn asking(kg: Kg, turns: [Size] = []) -> Card {
-  Card { taken: turns.map(turn => Attempt { kg: 1, turn }), next: :asking(Ask { kg }) }
+  Card {
+    taken: turns.map(turn => Attempt { kg: 1, turn, ballots: Ballots() }),
+    next: :asking(Ask { kg }),
+  }
 }
 
 fn lots(take cards: List<(Lot, Card)>) -> List<Int> {

@@ -19,6 +19,8 @@ pub table Refusal  | status: u16 | message: Literal {
   entries_closed   | 409         | "The lifting has begun."
   verdict_given    | 409         | "You've already given a different verdict on this attempt."
   all_verdicts_in  | 409         | "This attempt already has three verdicts."
+  not_referee      | 403         | "Only a referee may do that."
+  not_called       | 409         | "That attempt hasn't been called."
 }
 
 pub fn Refusal.to_error(self) -> error.Error { error.new(@status, "{@message}", code: "{self}") }

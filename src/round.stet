@@ -1,12 +1,14 @@
 // One lift of a meet, as it stands.
 import server/store
-import ./card { Ask, AttemptNumber, Card, Kg }
+import ./ballots { Ballot, Ballots }
+import ./card { Ask, Attempt, AttemptNumber, Card, Kg }
 import ./order { Lot, Place }
 import ./refusal { Refusal }
 import ./rules { Rules }
 
-// A lifter who has been called to the platform, and when their countdown began.
-pub data Call { lot: Lot, at: Moment }
+// A lifter who has been called to the platform, when their countdown began, and the verdicts so
+// far.
+pub data Call { lot: Lot, at: Moment, ballots: Ballots = Ballots() }
 
 pub type Round {
   pub readonly rules: Rules,
@@ -15,6 +17,9 @@ pub type Round {
   // The weight that was last called, or 0 before the first call.
   pub readonly bar: Int = 0,
   pub readonly call: Call? = none,
+
+  // How many attempts have been taken.
+  turns: Size = 0,
 }
   // The bar never drops, and nobody is left asking for less than is on it.
   claim every method { @bar >= old @bar }
@@ -25,6 +30,26 @@ pub type Round {
   // The called lifter has the weight that they asked for.
   claim if @call is some(call) {
     @bar > 0 and @cards.get(call.lot)?.next is some(:asking(ask)) and ask.kg == @bar
+  }
+
+  // An attempt is open until it has a majority, and is only recorded once it does.
+  claim if @call is some(call) { call.ballots.decision() is none }
+  claim every _, card in @cards {
+    card.taken.all(attempt => attempt.ballots.decision() is not none)
+  }
+
+  // No attempt was heavier than the bar is now, or has a later turn than the next one will get.
+  claim every _, card in @cards {
+    card.taken.all(attempt => attempt.kg <= @bar and attempt.turn <= @turns)
+  }
+
+  // Everyone gets three attempts.
+  claim every _, card in @cards {
+    match card.next {
+      :undeclared => card.taken.is_empty()
+      :asking(_) => card.taken.size < 3
+      :finished => card.taken.size == 3
+    }
   }
 
   // No attempt has had more changes than the organizer allows.
@@ -78,7 +103,12 @@ pub fn Round.call_next(edit self, now: Moment) {
   @call = Call { lot: next.lot, at: now }
 }
 
-fn Round.is_too_late(self, lot: Lot, now: Moment) -> Bool {
+// A verdict shows that the lifter has already lifted, however early in the countdown it comes.
+fn Round.is_being_judged(self, lot: Lot) -> Bool {
+  @call is some(call) and call.lot == lot and not call.ballots.given.is_empty()
+}
+
+fn Round.is_past_deadline(self, lot: Lot, now: Moment) -> Bool {
   @call is some(call) and call.lot == lot and now - call.at >= @rules.change_window()
 }
 
@@ -88,13 +118,15 @@ pub spec fn Round.allows(self, lot: Lot, attempt: Int, kg: Int, now: Moment) -> 
   card = @cards.get(lot) else return false
   is_in_time = if @call is some(call) and call.lot == lot {
     now - call.at < Duration.from_seconds(@rules.change_window_seconds)
+      and call.ballots.given.size == 0
   } else {
     true
   }
 
   is_within_allowance = match card.next {
     :undeclared => true
-    :asking(ask) => ask.changes + 1 <= @rules.changes_allowed
+    :asking(ask) => not ask.is_declared or ask.changes + 1 <= @rules.changes_allowed
+    :finished => false
   }
 
   attempt == card.taken.size + 1 and kg >= @bar and is_in_time and is_within_allowance
@@ -106,11 +138,14 @@ pub spec fn Round.allows(self, lot: Lot, attempt: Int, kg: Int, now: Moment) -> 
 pub fn Round.declare(edit self, lot: Lot, attempt: AttemptNumber, kg: Kg, now: Moment) {
   claim if (old self).allows(lot, attempt, kg, now) { succeeds } else { identical(self, old self) }
   claim if fails { identical(self, old self) }
-  claim if succeeds { @cards.get(lot)?.next is some(:asking(ask)) and ask.kg == kg }
+  claim if succeeds {
+    @cards.get(lot)?.next is some(:asking(ask)) and ask.kg == kg and ask.is_declared
+  }
+
   claim every other: Lot { other == lot or @cards.get(other) == (old @cards).get(other) }
 
   // Every change is counted.
-  claim if (old @cards).get(lot)?.next is some(:asking(was)) {
+  claim if (old @cards).get(lot)?.next is some(:asking(was)) and was.is_declared {
     @cards.get(lot)?.next is some(:asking(ask))
       and ask.changes == was.changes + if ask.kg == was.kg { 0 } else { 1 }
   }
@@ -118,16 +153,39 @@ pub fn Round.declare(edit self, lot: Lot, attempt: AttemptNumber, kg: Kg, now: M
   card = @cards.get(lot) else fail Refusal.no_such_lifter
   if attempt != card.next_number() { fail Refusal.not_next_attempt }
 
-  // A coach who is unsure whether a request arrived can safely send it again.
-  declared = card.ask()
-  if declared?.kg == kg { return }
+  var changes = 0
+  if card.ask() is some(ask) and ask.is_declared {
+    // A coach who is unsure whether a request arrived can safely send it again.
+    if ask.kg == kg { return }
+    changes = ask.changes + 1
+  }
 
-  changes = if declared is some(ask) { ask.changes + 1 } else { 0 }
-  if @is_too_late(lot, now) { fail Refusal.too_late }
+  if @is_past_deadline(lot, now) or @is_being_judged(lot) { fail Refusal.too_late }
   if changes > @rules.changes_allowed { fail Refusal.no_changes_left }
   if kg < @bar { fail Refusal.below_bar }
 
   // Someone else may be next now, so the marshal has to call again.
-  if @is_called(lot) { @call = none }
+  if @is_called(lot) and kg != @bar { @call = none }
   @cards[lot].next = :asking(Ask { kg, changes })
+}
+
+// Takes a referee's verdict. The one that makes a majority ends the call, and the third referee's
+// is still recorded after that. The attempt is named, so that it can't land on the next lifter.
+pub fn Round.judge(edit self, lot: Lot, attempt: AttemptNumber, ballot: Ballot) {
+  claim if fails { identical(self, old self) }
+  claim every other: Lot { other == lot or @cards.get(other) == (old @cards).get(other) }
+
+  card = @cards.get(lot) else fail Refusal.no_such_lifter
+  if attempt <= card.taken.size { return @cards[lot].taken[attempt - 1].ballots.add(ballot) }
+
+  var call = @call else fail Refusal.not_called
+  if call.lot != lot or attempt != card.next_number() { fail Refusal.not_called }
+  call.ballots.add(ballot)
+  if call.ballots.decision() is none {
+    @call = call
+  } else {
+    @call = none
+    @turns += 1
+    @cards[lot].record(Attempt { kg: @bar, turn: @turns, ballots: call.ballots })
+  }
 }

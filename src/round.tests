@@ -1,3 +1,5 @@
+import ./ballots { Verdict }
+
 const start = Moment.epoch()
 const usual_rules = Rules { changes_allowed: 2, countdown_seconds: 60, change_window_seconds: 30 }
 
@@ -74,4 +76,61 @@ test "a weight that was called holds the bar up, even if nobody lifted it" {
   round.declare(1, 1, 110, start)
   expect round.declare(2, 1, 99, start) fails :below_bar
   round.declare(2, 1, 100, start)
+}
+
+// Calls the next lifter and has two referees agree. Returns who lifted, and the weight.
+fn Round.lift_next(edit self, verdict: Verdict) -> (Int, Int) {
+  @call_next(start)
+  lot = @call?.lot else panic("someone was just called")
+  attempt = @cards[lot].next_number()
+  for referee in ["left", "right"] { @judge(lot, attempt, Ballot { referee, verdict }) }
+  (lot, @bar)
+}
+
+test "without declarations, a good lift adds 1 kg and a miss is repeated, for three attempts" {
+  var round = opening_at([100])
+  expect round.lift_next(:good_lift) == (1, 100)
+  expect round.lift_next(:no_lift) == (1, 101)
+  expect round.lift_next(:no_lift) == (1, 101)
+  expect round.call_next(start) fails :nobody_to_call
+}
+
+test "whoever lifted earlier goes first at the same weight, despite their lot" {
+  var round = opening_at([101, 100])
+  expect round.lift_next(:good_lift) == (2, 100)
+  expect round.lift_next(:no_lift) == (1, 101)
+  expect round.lift_next(:no_lift) == (2, 101)
+}
+
+test "declaring over an automatic weight isn't a change, but has the same deadline" {
+  var round = opening_at([100], Rules { ..usual_rules, changes_allowed: 0 })
+  _ = round.lift_next(:good_lift)
+  round.call_next(start)
+  expect round.declare(1, 2, 105, start + 30s) fails :too_late
+  round.declare(1, 2, 105, start + 29s)
+  expect round.declare(1, 2, 106, start + 29s) fails :no_changes_left
+}
+
+test "confirming an automatic weight doesn't restart the countdown" {
+  var round = opening_at([100])
+  _ = round.lift_next(:good_lift)
+  round.call_next(start)
+  round.declare(1, 2, 101, start + 10s)
+  expect round.call?.at == start
+}
+
+test "a change can't wipe out a verdict" {
+  var round = opening_at([100])
+  round.call_next(start)
+  round.judge(1, 1, Ballot { referee: "left", verdict: :no_lift })
+  expect round.declare(1, 1, 101, start) fails :too_late
+}
+
+test "only an attempt that was called can be judged" {
+  var round = opening_at([100, 105])
+  ballot = Ballot { referee: "left", verdict: :good_lift }
+  expect round.judge(1, 1, ballot) fails :not_called
+  round.call_next(start)
+  expect round.judge(2, 1, ballot) fails :not_called
+  expect round.judge(1, 2, ballot) fails :not_called
 }

@@ -1,6 +1,7 @@
 // What clients are sent. These are apart from the stored types, so that a new stored field isn't
 // sent by accident.
 import json { Json }
+import ./ballots { Ballots, Verdict }
 import ./card { Kg }
 import ./meet { Lift, Meet }
 import ./order { Lot }
@@ -54,17 +55,26 @@ pub fn of_lifter(meet: Meet, lot: Lot) -> LifterView {
   }
 }
 
-pub data CardView { next: AskView? }
+pub data CardView { attempts: List<AttemptView>, next: AskView? }
 pub CardView is Json { writes_null = true }
 
-pub data AskView is Json { attempt: Int, kg: Kg, changes_left: Int }
+pub data AttemptView is Json { kg: Kg, decision: Verdict, verdicts: List<Verdict> }
+
+fn of_attempt(kg: Kg, ballots: Ballots) -> AttemptView {
+  decision = ballots.decision() else panic("an attempt is only recorded once it's decided")
+  AttemptView { kg, decision, verdicts: ballots.given.map(ballot => ballot.verdict) }
+}
+
+pub data AskView is Json { attempt: Int, kg: Kg, declared: Bool, changes_left: Int }
 
 pub fn of_card(meet: Meet, lift: Lift, lot: Lot) -> CardView {
   card = meet.round(lift).cards[lot]
   CardView {
+    attempts: card.taken.map(attempt => of_attempt(attempt.kg, attempt.ballots)),
     next: card.ask().map(ask => AskView {
       attempt: card.next_number(),
       kg: ask.kg,
+      declared: ask.is_declared,
       changes_left: meet.rules.changes_allowed - ask.changes,
     }),
   }
@@ -83,6 +93,9 @@ pub data CallView is Json {
   called_at: Moment,
   changes_close_at: Moment,
   countdown_ends_at: Moment,
+
+  // Only their number, so that one referee's verdict can't sway the others.
+  verdicts_in: Int,
 }
 
 pub fn board(meet: Meet, now: Moment) -> Board {
@@ -94,6 +107,7 @@ pub fn board(meet: Meet, now: Moment) -> Board {
     called_at: call.at,
     changes_close_at: call.at + meet.rules.change_window(),
     countdown_ends_at: call.at + meet.rules.countdown(),
+    verdicts_in: call.ballots.given.size,
   })
 
   waiting = round.waiting().map(place => PlaceView {

@@ -23,6 +23,8 @@ pub fn Card.ask(self) -> Ask? {
   if @next is :asking(ask) { ask } else { none }
 }
 
+pub fn Card.has_attempts_left(self) -> Bool { @next is :undeclared | :asking(_) }
+
 pub fn Card.next_number(self) -> Int { @taken.size + 1 }
 
 // Adds a decided attempt. Until their coach declares, the lifter then asks for 1 kg more after a

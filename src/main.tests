@@ -297,6 +297,36 @@ test "a referee who changes seats has no second vote, and a replacement breaks a
   })
 }
 
+// Calls the next lifter, and has two referees agree. Returns the attempt and its weight.
+fn Desk.lift_next(self, verdict: Str) -> Text {
+  board = @call_next()
+  attempt = "{board.int_at("call.lot")}/{board.text_at("lift")}/{board.int_at("call.attempt")}"
+  for referee in @referees[..2] { expect @judge(referee, attempt, verdict).status() == 200 }
+  "{attempt} {board.int_at("bar_kg")}"
+}
+
+test "the clean and jerk follows the snatch, with a bar of its own" with scenarios {
+  with_server(() => {
+    (desk, coach) = desk_with_openers()
+    _ = desk.declare(coach, "2/clean_and_jerk/1", 90)
+    expect List.filled_by(6, _ => desk.lift_next("good_lift")).join(", ")
+      == "1/snatch/1 100, 1/snatch/2 101, 1/snatch/3 102, 2/snatch/1 105, 2/snatch/2 106, 2/snatch/3 107"
+    expect desk.board().text_at("lift") == "clean_and_jerk"
+      and desk.board().json_at("bar_kg") == "null"
+
+    expect outcome(desk.call_next()) == "409 openers_missing"
+    _ = desk.declare(coach, "1/clean_and_jerk/1", 90)
+    for number in 1..=3 {
+      for lot in 1..=2 {
+        expect desk.lift_next("no_lift") == "{lot}/clean_and_jerk/{number} 90"
+      }
+    }
+
+    expect desk.board().json_at("lift") == "null"
+    expect outcome(desk.call_next()) == "409 nobody_to_call"
+  })
+}
+
 // The next two tests find each route by themselves. If they can't make one work, send it a request
 // here.
 fn set_up_customer(name: Str) -> Customer {

@@ -37,6 +37,9 @@ pub type Meet {
   claim every lot, _ in @clean_and_jerk.cards { @lifters.has(lot) }
   claim if @officials is some(officials) { are_different(officials.referees) }
 
+  // The clean and jerk doesn't begin while anyone has a snatch left.
+  claim if @clean_and_jerk.has_begun() { @snatch.is_over() }
+
 pub Meet is store.Row
 
 fn are_different(referees: [Person; 3]) -> Bool {
@@ -52,7 +55,17 @@ pub fn Meet.round(self, lift: Lift) -> read Round {
   if lift is :snatch { @snatch } else { @clean_and_jerk }
 }
 
+fn Meet.round_to_edit(self, lift: Lift) -> edit Round {
+  if lift is :snatch { @snatch } else { @clean_and_jerk }
+}
+
 fn Meet.has_begun(self) -> Bool { @snatch.has_begun() or @clean_and_jerk.has_begun() }
+
+// The lift that's under way or about to begin, or none once the meet is over.
+pub fn Meet.current_lift(self) -> Lift? {
+  if @lifters.is_empty() or not @snatch.is_over() { return :snatch }
+  if @clean_and_jerk.is_over() { none } else { :clean_and_jerk }
+}
 
 // The ids of everyone who has a part in the meet, and so may see it.
 pub fn Meet.people(self) -> Set<Text> {
@@ -132,8 +145,7 @@ pub fn Meet.declare(edit self, by: Str, attempt: AttemptId, kg: Kg, now: Moment)
     or identical(self, old self)
 
   if by != @coach_id(attempt.lot) { fail Refusal.not_coach }
-  edit round = if attempt.lift is :snatch { @snatch } else { @clean_and_jerk }
-  round.declare(attempt.lot, attempt.number, kg, now)
+  @round_to_edit(attempt.lift).declare(attempt.lot, attempt.number, kg, now)
 }
 
 fn Meet.is_marshal(self, id: Str) -> Bool {
@@ -144,7 +156,8 @@ pub fn Meet.call_next(edit self, by: Str, now: Moment) {
   claim if succeeds { @officials is some(officials) and by == officials.marshal.id }
 
   if not @is_marshal(by) { fail Refusal.not_marshal }
-  @snatch.call_next(now)
+  lift = @current_lift() else fail Refusal.nobody_to_call
+  @round_to_edit(lift).call_next(now)
 }
 
 fn Meet.is_referee(self, id: Str) -> Bool {
@@ -157,6 +170,5 @@ pub fn Meet.judge(edit self, by: Str, attempt: AttemptId, verdict: Verdict) {
   }
 
   if not @is_referee(by) { fail Refusal.not_referee }
-  edit round = if attempt.lift is :snatch { @snatch } else { @clean_and_jerk }
-  round.judge(attempt.lot, attempt.number, Ballot { referee: by, verdict })
+  @round_to_edit(attempt.lift).judge(attempt.lot, attempt.number, Ballot { referee: by, verdict })
 }

@@ -8,3 +8,7 @@ test "a meet takes 200 lifters" {
   for lot in 1..=200 { meet.enter("olga", lot, lifter) }
   expect meet.enter("olga", 201, lifter) fails :meet_full
 }
+
+test "a meet that has no lifters yet isn't over" {
+  expect Meet("Open", person("olga"), usual_rules).current_lift() == :snatch
+}

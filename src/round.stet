@@ -75,6 +75,8 @@ pub fn Round.remove_lifter(edit self, lot: Lot) {
 
 pub fn Round.has_begun(self) -> Bool { @bar > 0 }
 
+pub fn Round.is_over(self) -> Bool { @cards.all((_, card) => not card.has_attempts_left()) }
+
 fn Round.is_called(self, lot: Lot) -> Bool { @call?.lot == lot }
 
 // The lifters who are still to be called, with the next one first.

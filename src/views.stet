@@ -80,8 +80,9 @@ pub fn of_card(meet: Meet, lift: Lift, lot: Lot) -> CardView {
   }
 }
 
-// What a scoreboard shows of a lift. `now` is the server's time, to count down against.
-pub data Board { now: Moment, lift: Lift, bar_kg: Kg?, call: CallView?, waiting: List<PlaceView> }
+// What a scoreboard shows. `now` is the server's time, to count down against. `lift` is none once
+// the meet is over.
+pub data Board { now: Moment, lift: Lift?, bar_kg: Kg?, call: CallView?, waiting: List<PlaceView> }
 pub Board is Json { writes_null = true }
 
 pub data PlaceView is Json { lot: Lot, name: Text, attempt: Int, kg: Kg }
@@ -99,7 +100,9 @@ pub data CallView is Json {
 }
 
 pub fn board(meet: Meet, now: Moment) -> Board {
-  round = meet.snatch
+  lift = meet.current_lift()
+    else return Board { now, lift: none, bar_kg: none, call: none, waiting: [] }
+  round = meet.round(lift)
   call = round.call.map(call => CallView {
     lot: call.lot,
     name: meet.lifters[call.lot].name,
@@ -117,5 +120,5 @@ pub fn board(meet: Meet, now: Moment) -> Board {
     kg: place.kg,
   })
 
-  Board { now, lift: :snatch, bar_kg: Kg.of(round.bar), call, waiting }
+  Board { now, lift, bar_kg: Kg.of(round.bar), call, waiting }
 }

@@ -39,3 +39,6 @@
 - Once a referee has given a verdict, the attempt's weight can't change, even early in the countdown.
 - A verdict can't be taken back, and still counts if its referee is replaced. An attempt takes the
   first three. Until it's decided, only their number is shown.
+- A withdrawal is from one lift, and is final. It isn't a change, so it has no deadline, but it's
+  refused while the lifter's attempt is being judged. A lifter who misses all three snatches still
+  gets their clean and jerks.

@@ -15,7 +15,7 @@ pub data Attempt { kg: Kg, turn: Size, ballots: Ballots }
 pub data Ask { kg: Kg, is_declared: Bool = true, changes: Size = 0 }
 
 // Only a first attempt can be undeclared, since each later one has an automatic weight.
-pub type Next = undeclared | asking(Ask) | finished
+pub type Next = undeclared | asking(Ask) | finished | withdrawn
 
 pub data Card { taken: List<Attempt> = [], next: Next = :undeclared }
 

@@ -15,6 +15,7 @@ pub fn add_routes(edit router: http.Router<Text>) {
   router.write("POST /meets/:id/calls", call_next)
   router.write("PUT /meets/:id/lifters/:lot/:lift/:number/weight", declare)
   router.write("PUT /meets/:id/lifters/:lot/:lift/:number/verdict", judge)
+  router.write("POST /meets/:id/lifters/:lot/:lift/withdrawal", withdraw)
 }
 
 fn show_order(caller: SignedIn<Text>, request: Request, id: Str) -> Board {
@@ -63,6 +64,13 @@ fn judge(
   database.write(request, caller, (state, tx) => {
     attempt = AttemptId { lot, lift, number }
     meet = state.change_meet(tx, id, meet => meet.judge(tx.user_id, attempt, judgment.verdict))
+    http.json_of(200, views.of_card(meet, lift, lot))
+  })
+}
+
+fn withdraw(caller: SignedIn<Text>, request: Request, id: Str, lot: Lot, lift: Lift) -> Response {
+  database.write(request, caller, (state, tx) => {
+    meet = state.change_meet(tx, id, meet => meet.withdraw(tx.user_id, lot, lift))
     http.json_of(200, views.of_card(meet, lift, lot))
   })
 }

@@ -327,11 +327,41 @@ test "the clean and jerk follows the snatch, with a bar of its own" with scenari
   })
 }
 
+// `card` is a lot and a lift, as in "7/snatch".
+fn Desk.withdraw(self, by: TestClient, card: Str) -> Reply {
+  by.post("{@meet}/lifters/{card}/withdrawal", "")
+}
+
+test "the marshal withdraws a lifter whose opener is missing, from that lift alone" with scenarios {
+  with_server(() => {
+    (desk, coach) = desk_with_openers()
+    absent = sign_up("absent")
+    _ = desk.enter(3, "Cy", "absent")
+    expect outcome(desk.call_next()) == "409 openers_missing"
+    expect outcome(desk.withdraw(coach, "3/snatch")) == "403 not_coach_or_marshal"
+    expect desk.withdraw(desk.marshal, "3/snatch").json_at("withdrawn") == "true"
+    expect desk.call_next().status() == 201
+    expect desk.declare(absent, "3/clean_and_jerk/1", 120).status() == 200
+  })
+}
+
 // The next two tests find each route by themselves. If they can't make one work, send it a request
 // here.
 fn set_up_customer(name: Str) -> Customer {
   (desk, coach) = desk_with_openers(name)
   spare = log_in("{name}organizer")
+  _ = desk.enter(3, "{name}Cy", "{name}coach")
+  _ = desk.organizer.delete("{desk.meet}/lifters/3")
+
+  // This passes through both lifts, and ends with a call open.
+  _ = desk.lift_next("good_lift")
+  for lot in 1..=2 {
+    _ = desk.withdraw(coach, "{lot}/snatch")
+    _ = desk.declare(coach, "{lot}/clean_and_jerk/1", 120)
+  }
+
+  _ = desk.lift_next("no_lift")
+  _ = desk.call_next()
   Customer {
     people: [desk.organizer, desk.marshal, desk.referees[0], coach],
     leavers: [(spare, spare.new_request("POST", "/logout", ""))],

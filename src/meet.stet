@@ -172,3 +172,13 @@ pub fn Meet.judge(edit self, by: Str, attempt: AttemptId, verdict: Verdict) {
   if not @is_referee(by) { fail Refusal.not_referee }
   @round_to_edit(attempt.lift).judge(attempt.lot, attempt.number, Ballot { referee: by, verdict })
 }
+
+// The marshal may do this too, so that a coach who never declares can't hold up the meet.
+pub fn Meet.withdraw(edit self, by: Str, lot: Lot, lift: Lift) {
+  claim if succeeds {
+    @lifters.get(lot)?.coach.id == by or @officials?.marshal.id == by
+  }
+
+  if by != @coach_id(lot) and not @is_marshal(by) { fail Refusal.not_coach_or_marshal }
+  @round_to_edit(lift).withdraw(lot)
+}

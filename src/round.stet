@@ -43,11 +43,11 @@ pub type Round {
     card.taken.all(attempt => attempt.kg <= @bar and attempt.turn <= @turns)
   }
 
-  // Everyone gets three attempts.
+  // Everyone gets three attempts, unless they withdraw.
   claim every _, card in @cards {
     match card.next {
       :undeclared => card.taken.is_empty()
-      :asking(_) => card.taken.size < 3
+      :asking(_) | :withdrawn => card.taken.size < 3
       :finished => card.taken.size == 3
     }
   }
@@ -128,7 +128,7 @@ pub spec fn Round.allows(self, lot: Lot, attempt: Int, kg: Int, now: Moment) -> 
   is_within_allowance = match card.next {
     :undeclared => true
     :asking(ask) => not ask.is_declared or ask.changes + 1 <= @rules.changes_allowed
-    :finished => false
+    :finished | :withdrawn => false
   }
 
   attempt == card.taken.size + 1 and kg >= @bar and is_in_time and is_within_allowance
@@ -153,6 +153,7 @@ pub fn Round.declare(edit self, lot: Lot, attempt: AttemptNumber, kg: Kg, now: M
   }
 
   card = @cards.get(lot) else fail Refusal.no_such_lifter
+  if not card.has_attempts_left() { fail Refusal.no_attempts_left }
   if attempt != card.next_number() { fail Refusal.not_next_attempt }
 
   var changes = 0
@@ -190,4 +191,16 @@ pub fn Round.judge(edit self, lot: Lot, attempt: AttemptNumber, ballot: Ballot) 
     @turns += 1
     @cards[lot].record(Attempt { kg: @bar, turn: @turns, ballots: call.ballots })
   }
+}
+
+// Gives up a lifter's remaining attempts for good. The ones that they've taken stand.
+pub fn Round.withdraw(edit self, lot: Lot) {
+  claim if fails { identical(self, old self) } else { @cards.get(lot)?.next is some(:withdrawn) }
+  claim every other: Lot { other == lot or @cards.get(other) == (old @cards).get(other) }
+
+  card = @cards.get(lot) else fail Refusal.no_such_lifter
+  if card.next is :finished { fail Refusal.no_attempts_left }
+  if @is_being_judged(lot) { fail Refusal.being_judged }
+  if @is_called(lot) { @call = none }
+  @cards[lot].next = :withdrawn
 }

@@ -134,3 +134,20 @@ test "only an attempt that was called can be judged" {
   expect round.judge(2, 1, ballot) fails :not_called
   expect round.judge(1, 2, ballot) fails :not_called
 }
+
+test "a withdrawal ends the lifter's call, keeps their attempts, and is final" {
+  var round = opening_at([100, 105])
+  _ = round.lift_next(:good_lift)
+  round.call_next(start)
+  for _ in 0..2 { round.withdraw(1) }
+  expect round.call is none and round.cards[1].taken.size == 1 and round.bar == 101
+  expect round.declare(1, 2, 110, start) fails :no_attempts_left
+  expect round.lift_next(:good_lift) == (2, 105)
+}
+
+test "a withdrawal can't wipe out a verdict" {
+  var round = opening_at([100])
+  round.call_next(start)
+  round.judge(1, 1, Ballot { referee: "left", verdict: :no_lift })
+  expect round.withdraw(1) fails :being_judged
+}

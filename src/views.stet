@@ -55,7 +55,7 @@ pub fn of_lifter(meet: Meet, lot: Lot) -> LifterView {
   }
 }
 
-pub data CardView { attempts: List<AttemptView>, next: AskView? }
+pub data CardView { attempts: List<AttemptView>, next: AskView?, withdrawn: Bool }
 pub CardView is Json { writes_null = true }
 
 pub data AttemptView is Json { kg: Kg, decision: Verdict, verdicts: List<Verdict> }
@@ -77,6 +77,7 @@ pub fn of_card(meet: Meet, lift: Lift, lot: Lot) -> CardView {
       declared: ask.is_declared,
       changes_left: meet.rules.changes_allowed - ask.changes,
     }),
+    withdrawn: card.next is :withdrawn,
   }
 }
 

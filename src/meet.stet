@@ -154,6 +154,7 @@ fn Meet.is_marshal(self, id: Str) -> Bool {
 
 pub fn Meet.call_next(edit self, by: Str, now: Moment) {
   claim if succeeds { @officials is some(officials) and by == officials.marshal.id }
+  claim if fails { identical(self, old self) }
 
   if not @is_marshal(by) { fail Refusal.not_marshal }
   lift = @current_lift() else fail Refusal.nobody_to_call

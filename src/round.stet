@@ -38,6 +38,19 @@ pub type Round {
     card.taken.all(attempt => attempt.ballots.decision() is not none)
   }
 
+  // A result stands.
+  claim every method {
+    every lot, was in old @cards {
+      every at, attempt in was.taken {
+        @cards.get(lot) is some(card)
+          and card.taken.get(at) is some(kept)
+          and kept.kg == attempt.kg
+          and kept.turn == attempt.turn
+          and kept.ballots.decision() == attempt.ballots.decision()
+      }
+    }
+  }
+
   // No attempt was heavier than the bar is now, or has a later turn than the next one will get.
   claim every _, card in @cards {
     card.taken.all(attempt => attempt.kg <= @bar and attempt.turn <= @turns)
@@ -177,6 +190,17 @@ pub fn Round.declare(edit self, lot: Lot, attempt: AttemptNumber, kg: Kg, now: M
 pub fn Round.judge(edit self, lot: Lot, attempt: AttemptNumber, ballot: Ballot) {
   claim if fails { identical(self, old self) }
   claim every other: Lot { other == lot or @cards.get(other) == (old @cards).get(other) }
+
+  // An attempt is recorded at the weight that was called, and after every attempt before it.
+  claim if (old @cards).get(lot) is some(was) and @cards[lot].taken.size != was.taken.size {
+    (old @call) is some(call)
+      and call.lot == lot
+      and @cards[lot].taken.size == was.taken.size + 1
+      and @cards[lot].taken.last() is some(taken)
+      and taken.kg == old @bar
+      and taken.turn > old @turns
+      and taken.ballots.given == call.ballots.given + [ballot]
+  }
 
   card = @cards.get(lot) else fail Refusal.no_such_lifter
   if attempt <= card.taken.size { return @cards[lot].taken[attempt - 1].ballots.add(ballot) }

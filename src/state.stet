@@ -4,7 +4,7 @@ import error
 import server/http
 import server/saved_state { Tx }
 import server/store
-import ./meet { Meet }
+import ./meet { Lift, Meet }
 import ./refusal { Refusal }
 
 const max_meets_per_organizer = 1_000
@@ -81,6 +81,15 @@ pub State is saved_state.Stored {
 
     has_a_part = meets.all_old_rows(before.meets, meet => meet.people().has(tx.user_id))
     tx.guard_rule("only someone with a part in a meet can change it", has_a_part)
+
+    // A Round's claims cover its methods. This also covers code that replaces a whole row.
+    bar_stays_up = meets.all_changes(before.meets, (_, old_meet, new_meet) => {
+      was = old_meet else return true
+      now = new_meet else return true
+      Lift.all.all(lift => now.round(lift).bar >= was.round(lift).bar)
+    })
+
+    tx.guard_rule("within a lift, the bar never drops", bar_stays_up)
 
     is_within_quota = meets.all_new_values(
       before.meets,

@@ -1,6 +1,6 @@
 // These tests break each rule in `State.rules` on purpose. The routes never do, so nothing else
 // would notice if a rule were weakened or removed.
-import ./meet { Person }
+import ./meet { AttemptId, Lifter, Officials, Person }
 import ./rules { Rules }
 
 fn person(name: Str) -> Person { Person { id: name, name } }
@@ -10,11 +10,24 @@ fn meet_of(organizer: Str) -> Meet {
   Meet("Open", person(organizer), rules)
 }
 
+fn meet_called_at(kg: Int) -> Meet {
+  var meet = meet_of("olga")
+  meet.appoint("olga", Officials {
+    marshal: person("olga"),
+    referees: [person("a"), person("b"), person("c")],
+  })
+
+  meet.enter("olga", 1, Lifter { name: "Ana", coach: person("olga") })
+  meet.declare("olga", AttemptId { lot: 1, lift: :snatch, number: 1 }, kg, Moment.epoch())
+  meet.call_next("olga", Moment.epoch())
+  meet
+}
+
 // Returns whether the rules let `user_id` make this edit, starting from a State in which Olga
-// organizes the meet "0".
+// organizes the meet "0", and its first lifter has been called.
 fn is_allowed(user_id: Str, make_edit: fn(edit State)) -> Bool {
   var before = State {}
-  before.meets.put("0", meet_of("olga"))
+  before.meets.put("0", meet_called_at(100))
   var after = copy before, tx = saved_state.fake_tx(user_id, Moment.epoch())
   make_edit(edit after)
   saved_state.run_rules(before, after, edit tx)
@@ -29,6 +42,12 @@ test "a meet's organizer is whoever created it" {
 test "only someone with a part in a meet can change it" {
   expect is_allowed("olga", state => state.meets.remove("0"))
   expect not is_allowed("bo", state => state.meets.remove("0"))
+}
+
+test "within a lift, the bar never drops" {
+  (heavier, lighter) = (meet_called_at(101), meet_called_at(99))
+  expect is_allowed("olga", state => state.meets.put("0", heavier))
+  expect not is_allowed("olga", state => state.meets.put("0", lighter))
 }
 
 test "an organizer has at most 1,000 meets" {

@@ -1,0 +1,201 @@
+// Plays whole meets at random, on the real code and on a plain model, and compares the board after
+// every step. The model keeps only a log of what was accepted, and works everything out from that.
+// It's written from SPEC.md and NOTES.md, and has to stay clear of the code that it checks.
+import random
+import ./meet { AttemptId, Lift, Lifter, Meet, Officials, Person }
+import ./rules { Rules }
+import ./views
+
+type Event =
+  | declared(lot: Int, attempt: Int, kg: Int)
+  | called(lot: Int, attempt: Int, kg: Int, second: Int)
+  | judged(lot: Int, attempt: Int, referee: Text, is_good: Bool)
+  | withdrew(lot: Int)
+
+const lots = [3, 1, 2]
+const referees = ["left", "center", "right"]
+
+// One lift.
+data Model { rules: Rules, log: List<Event> = [] }
+
+fn Model.votes(self, lot: Int, attempt: Int) -> List<(Text, Bool)> {
+  @log.filter_map(event => match event {
+    :judged(who, number, referee, is_good) if who == lot and number == attempt =>
+      some((copy referee, is_good))
+    else => none
+  })
+}
+
+fn Model.has_majority(self, lot: Int, attempt: Int, is_good: Bool) -> Bool {
+  @votes(lot, attempt).count(vote => vote.1 == is_good) >= 2
+}
+
+fn Model.attempt(self, lot: Int) -> Int {
+  1 + [1, 2, 3].count(
+    number => @has_majority(lot, number, true) or @has_majority(lot, number, false)
+  )
+}
+
+fn Model.is_in(self, lot: Int) -> Bool { @attempt(lot) <= 3 and not @log.has(:withdrew(lot)) }
+
+fn Model.declarations(self, lot: Int, attempt: Int) -> List<Int> {
+  @log.filter_map(event => match event {
+    :declared(who, number, kg) if who == lot and number == attempt => some(kg)
+    else => none
+  })
+}
+
+fn Model.weight(self, lot: Int, attempt: Int) -> Int? {
+  if @declarations(lot, attempt).last() is some(kg) { return kg }
+  if attempt == 1 { return none }
+  previous = try @weight(lot, attempt - 1)
+  if @has_majority(lot, attempt - 1, true) { previous + 1 } else { previous }
+}
+
+fn Model.heaviest_called(self) -> Int? {
+  @log.filter_map(event => if event is :called(_, _, kg, _) { some(kg) } else { none }).max()
+}
+
+// The lot and the second of the last call, unless something has ended it since.
+fn Model.open_call(self) -> (Int, Int)? {
+  at = try @log.find_last_where(event => event is :called(_, _, _, _))
+  :called(lot, attempt, kg, second) = @log[at] else panic("that was a call")
+  was_changed =
+    @log[at..].any(event => event is :declared(who, _, new_kg) and who == lot and new_kg != kg)
+  if was_changed or @attempt(lot) != attempt or not @is_in(lot) { none } else { (lot, second) }
+}
+
+// Each waiting lifter's weight, attempt, previous call's place in the log and lot, in order.
+fn Model.waiting(self) -> List<(Int, Int, Int, Int)> {
+  lots
+    .filter_map(lot => {
+      if not @is_in(lot) or @open_call()?.0 == lot { return none }
+      attempt = @attempt(lot)
+      previous = @log.find_last_where(
+        event => event is :called(who, number, _, _) and who == lot and number == attempt - 1
+      )
+      some((try @weight(lot, attempt), attempt, previous else -1, lot))
+    })
+    .sorted()
+}
+
+// Each of the next four returns whether the request is accepted.
+fn Model.declare(edit self, lot: Int, attempt: Int, kg: Int, second: Int) -> Bool {
+  if not @is_in(lot) or attempt != @attempt(lot) { return false }
+  earlier = @declarations(lot, attempt)
+  if earlier.last() == kg { return true }
+  if earlier.size > @rules.changes_allowed or kg < (@heaviest_called() else 0) { return false }
+  if @open_call() is some((called, since)) and called == lot {
+    if second >= since + @rules.change_window_seconds { return false }
+    if not @votes(lot, attempt).is_empty() { return false }
+  }
+
+  @log.push(:declared(lot, attempt, kg))
+  true
+}
+
+fn Model.call_next(edit self, second: Int) -> Bool {
+  if @open_call() is not none { return false }
+  if lots.any(lot => @is_in(lot) and @weight(lot, 1) is none) { return false }
+  (kg, attempt, _, lot) = @waiting().first() else return false
+  @log.push(:called(lot, attempt, kg, second))
+  true
+}
+
+fn Model.judge(edit self, lot: Int, attempt: Int, referee: Str, is_good: Bool) -> Bool {
+  is_called = @open_call()?.0 == lot and attempt == @attempt(lot)
+  if not is_called and attempt >= @attempt(lot) { return false }
+  if @votes(lot, attempt).first_where(vote => vote.0 == referee) is some(vote) {
+    return vote.1 == is_good
+  }
+
+  @log.push(:judged(lot, attempt, referee, is_good))
+  true
+}
+
+fn Model.withdraw(edit self, lot: Int) -> Bool {
+  if @attempt(lot) > 3 { return false }
+  if @open_call()?.0 == lot and not @votes(lot, @attempt(lot)).is_empty() { return false }
+  @log.push(:withdrew(lot))
+  true
+}
+
+fn person(name: Str) -> Person { Person { id: name, name } }
+
+fn new_meet(rules: Rules) -> Meet {
+  var meet = Meet("Open", person("olga"), rules)
+  panel = [person("left"), person("center"), person("right")]
+  meet.appoint("olga", Officials { marshal: person("marshal"), referees: panel })
+  for lot in lots {
+    meet.enter("olga", lot, Lifter { name: "{lot}", coach: person("coach") })
+  }
+
+  meet
+}
+
+fn is_accepted<E>(request: fn() fails E) -> Bool {
+  request() catch _ { return false }
+  true
+}
+
+fn lift_under_way(models: [Model]) -> Lift? {
+  Lift.all.first_where(lift => lots.any(lot => models[Int(lift)].is_in(lot)))
+}
+
+fn expect_same_board(meet: Meet, models: [Model], now: Moment) {
+  board = views.board(meet, now)
+  expect board.lift == lift_under_way(models)
+  model = models[Int(board.lift else return)]
+  expect board.bar_kg == model.heaviest_called()
+  expect board.call?.lot == model.open_call()?.0
+  expect board.waiting.map(place => (Int(place.kg), place.attempt, Int(place.lot)))
+    == model.waiting().map(((kg, attempt, _, lot)) => (kg, attempt, lot))
+}
+
+test "a whole meet agrees with the model" (seed: u64) {
+  set_time_limit(120s)
+  var rng = random.new(seed), second = 0
+  rules = Rules {
+    changes_allowed: rng.below(3),
+    countdown_seconds: 5,
+    change_window_seconds: rng.below(6),
+  }
+
+  var meet = new_meet(rules), models = [Model { rules }, Model { rules }]
+  while lift_under_way(models) is some(current) {
+    second += rng.below(2)
+    now = Moment.from_seconds(second)
+
+    // Most requests are about the lift, the lifter and the attempt that are up, at close weights.
+    lift = if rng.below(10) == 0 { Lift.all[rng.below(2)] } else { current }
+    edit model = models[Int(lift)]
+    lot = if model.open_call() is some((called, _)) and rng.below(2) == 0 {
+      called
+    } else {
+      lots[rng.below(3)]
+    }
+
+    number = if rng.below(5) == 0 { 1 + rng.below(3) } else { min(model.attempt(lot), 3) }
+    attempt = AttemptId { lot, lift, number }
+    match rng.below(200) {
+      0 => expect is_accepted(() => meet.withdraw("coach", lot, lift)) == model.withdraw(lot)
+      1..=80 => {
+        kg = (model.heaviest_called() else 100) - 1 + rng.below(4)
+        expect is_accepted(() => meet.declare("coach", attempt, kg, now))
+          == model.declare(lot, number, kg, second)
+      }
+      81..=110 => {
+        expect is_accepted(() => meet.call_next("marshal", now))
+          == models[Int(current)].call_next(second)
+      }
+      else => {
+        (referee, is_good) = (referees[rng.below(3)], rng.below(2) == 0)
+        expect is_accepted(
+          () => meet.judge(referee, attempt, if is_good { :good_lift } else { :no_lift })
+        ) == model.judge(lot, number, referee, is_good)
+      }
+    }
+
+    expect_same_board(meet, models, now)
+  }
+}

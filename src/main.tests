@@ -1,9 +1,10 @@
 // These tests run the real server on a simulated network, disk and clock.
 import json
+import tasks
 import time
 import server/access_test { Customer }
 import server/request_search
-import server/scenarios { Reply, TestClient, anonymous, as_user, wait }
+import server/scenarios { Reply, TestClient, anonymous, as_user, power_loss, start, wait }
 
 fn with_server(scenario: fn()) { scenarios.run(main, scenario) }
 
@@ -342,6 +343,73 @@ test "the marshal withdraws a lifter whose opener is missing, from that lift alo
     expect desk.withdraw(desk.marshal, "3/snatch").json_at("withdrawn") == "true"
     expect desk.call_next().status() == 201
     expect desk.declare(absent, "3/clean_and_jerk/1", 120).status() == 200
+  })
+}
+
+// With `only: []` there are no faults, and just the order of the server's tasks changes.
+test "changes that arrive together can't exceed the allowance" with scenarios {
+  with_server(() => {
+    (desk, coach) = desk_with_openers()
+    outcomes = simulate(
+      only: [],
+      () => tasks.map_index(3, i => outcome(desk.declare(coach, "1/snatch/1", 110 + i))),
+    )
+    expect outcomes.sorted().join(", ") == "200, 200, 409 no_changes_left"
+  })
+}
+
+test "when a drop in weight races the call, just one of them wins" with scenarios {
+  with_server(() => {
+    (desk, coach) = desk_with_openers()
+    (called, dropped) = simulate(
+      only: [],
+      () => tasks.all(() => desk.call_next(), () => desk.declare(coach, "2/snatch/1", 95)),
+    )
+    expect (outcome(dropped), called.int_at("call.lot"), called.int_at("bar_kg")) is ("200", 2, 95)
+      | ("409 below_bar", 1, 100)
+  })
+}
+
+const split_verdicts = ["good_lift", "no_lift", "good_lift"]
+
+fn Desk.judge_together(self) -> List<Reply> {
+  tasks.map_index(3, seat => @judge(@referees[seat], "1/snatch/1", split_verdicts[seat]))
+}
+
+// This runs many times, each with a different crash, power loss or disk fault inside `simulate`.
+test "whatever fails, an acknowledged verdict is kept, and none counts twice" with scenarios {
+  set_time_limit(120s)
+  with_server(() => {
+    (desk, _) = desk_with_openers()
+    _ = desk.call_next()
+    replies = simulate(() => desk.judge_together())
+
+    // A verdict that was kept can't be turned into the opposite one.
+    for seat, reply in replies {
+      if reply.end is not :status(200) { continue }
+      opposite = if split_verdicts[seat] == "good_lift" { "no_lift" } else { "good_lift" }
+      expect outcome(desk.judge(desk.referees[seat], "1/snatch/1", opposite)) == "409 verdict_given"
+    }
+
+    expect desk.judge_together().all(reply => reply.status() == 200)
+    shown = desk.marshal.get(desk.meet)
+    expect shown.int_at("lifters.0.snatch.attempts.size") == 1
+    expect shown.int_at("lifters.0.snatch.attempts.0.verdicts.size") == 3
+    expect shown.text_at("lifters.0.snatch.attempts.0.decision") == "good_lift"
+  })
+}
+
+test "a call, its deadline and the changes used outlast a power failure" with scenarios {
+  with_server(() => {
+    (desk, coach) = desk_with_openers()
+    for kg in [106, 107] { _ = desk.declare(coach, "2/snatch/1", kg) }
+    called = desk.call_next()
+    power_loss()
+    wait(30s)
+    start([])
+    expect desk.board().json_at("call") == called.json_at("call")
+    expect outcome(desk.declare(coach, "1/snatch/1", 110)) == "409 too_late"
+    expect outcome(desk.declare(coach, "2/snatch/1", 110)) == "409 no_changes_left"
   })
 }
 

@@ -1,5 +1,5 @@
-// Checks the built server, on real sockets and files. It runs in an empty folder, with the
-// program's path in PROGRAM, a free port in PORT, and its address in URL.
+// Runs the largest meet through the built server, and kills it halfway. It runs in an empty folder,
+// with the program's path in PROGRAM, a free port in PORT, and its address in URL.
 import exec
 import json { Json }
 import settings
@@ -26,13 +26,71 @@ fn sign_up(name: Str) -> web.Client {
   client
 }
 
+fn put(client: web.Client, path: Url, body: json.Whole) {
+  _ = client.request(path, web.Request { method: "PUT", body: :json(body) })
+}
+
+const lifter_count = 200
+const longest_name = 200
+const lifts = ["snatch", "clean_and_jerk"]
+
 const new_meet =
   `{"name":"Open","rules":{"changes_allowed":2,"countdown_seconds":60,"change_window_seconds":30}}`
 
 data Created is Json { id: Text }
+data Entry is Json { lot: Int, name: Text, coach: Text }
+data Call is Json { lot: Int, attempt: Int }
+data Board is Json { lift: Text?, bar_kg: Int?, call: Call? }
+
+// Olga is the organizer, the marshal and everyone's coach.
+data Desk { id: Text, olga: web.Client, referees: List<web.Client> }
+
+fn set_up() -> Desk {
+  olga = sign_up("olga")
+  referees = ["left", "center", "right"].map(name => sign_up(name))
+  id = olga.post_json<Created>("/meets", new_meet).id
+  put(olga, "/meets/{id}/officials", `{"marshal":"olga","referees":["left","center","right"]}`)
+  for lot in 1..=lifter_count {
+    entry = Entry { lot, name: "n".repeat(longest_name), coach: "olga" }
+    _ = olga.post("/meets/{id}/lifters", :json(json.encode(entry)))
+    opener = json.object().put("kg", 100 + lot % 7).finish()
+    for lift in lifts {
+      put(olga, "/meets/{id}/lifters/{lot}/{lift}/1/weight", opener)
+    }
+  }
+
+  Desk { id, olga, referees }
+}
+
+fn Desk.run_lift(self, lift: Str) {
+  var bar = 0
+  for _ in 0..lifter_count * 3 {
+    board = @olga.post_json<Board>("/meets/{@id}/calls", "\{}")
+    call = board.call else panic("nobody was called")
+    kg = board.bar_kg else panic("the bar is empty")
+    if board.lift != lift or kg < bar { panic("the call is out of order") }
+    bar = kg
+    for referee in @referees {
+      path: Url = "/meets/{@id}/lifters/{call.lot}/{lift}/{call.attempt}/verdict"
+      put(referee, path, `{"verdict":"good_lift"}`)
+    }
+  }
+}
 
 fn main() {
+  var server = start()
+  desk = set_up()
+  desk.run_lift("snatch")
+
+  before = desk.olga.get("/meets/{desk.id}").body
+  _ = exec.stop(server, :kill, 0s)
   server = start()
-  _ = sign_up("olga").post_json<Created>("/meets", new_meet)
+  if desk.olga.get("/meets/{desk.id}").body != before { panic("the meet changed in the restart") }
+
+  desk.run_lift("clean_and_jerk")
+  if desk.olga.get_json<Board>("/meets/{desk.id}/order").lift is not none {
+    panic("the meet isn't over")
+  }
+
   if exec.stop(server, :term, 10s) is not :exited(0) { panic("the server didn't stop cleanly") }
 }

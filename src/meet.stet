@@ -9,7 +9,7 @@ import ./refusal { Refusal }
 import ./round { Round }
 import ./rules { Rules }
 
-pub const max_lifters = 200
+const max_lifters = 200
 
 pub type Lift = snatch | clean_and_jerk
 pub Lift is Json

@@ -88,7 +88,11 @@ pub fn Round.remove_lifter(edit self, lot: Lot) {
 
 pub fn Round.has_begun(self) -> Bool { @bar > 0 }
 
-pub fn Round.is_over(self) -> Bool { @cards.all((_, card) => not card.has_attempts_left()) }
+pub fn Round.is_over(self) -> Bool {
+  claim result == every _, card in @cards { card.taken.size == 3 or card.next is :withdrawn }
+
+  @cards.all((_, card) => not card.has_attempts_left())
+}
 
 fn Round.is_called(self, lot: Lot) -> Bool { @call?.lot == lot }
 

@@ -1,5 +1,4 @@
 // The routes that set a meet up.
-import arrays
 import error
 import json { Json }
 import server/http { Created, Reply, Request, Response, SignedIn }
@@ -74,7 +73,8 @@ fn appoint_officials(
   database.write(request, caller, (state, tx) => {
     meet = state.change_meet(tx, id, meet => {
       marshal = person_named(tx, names.marshal)
-      referees = arrays.map(names.referees, name => person_named(tx, name))
+      [left, center, right] = names.referees
+      referees = [person_named(tx, left), person_named(tx, center), person_named(tx, right)]
       meet.appoint(tx.user_id, Officials { marshal, referees })
     })
 

@@ -135,14 +135,42 @@ fn Meet.coach_id(self, lot: Lot) -> Str {
   lifter.coach.id
 }
 
+// Whether this is `was`, apart from one of its lifts.
+spec fn Meet.differs_only_in(self, was: Meet, lift: Lift) -> Bool {
+  is_other_lift_alike = match lift {
+    :snatch => identical(@clean_and_jerk, was.clean_and_jerk)
+    :clean_and_jerk => identical(@snatch, was.snatch)
+  }
+
+  is_other_lift_alike and @has_same_setup(was)
+}
+
+pub spec fn Meet.has_same_setup(self, was: Meet) -> Bool {
+  @name == was.name
+    and @organizer == was.organizer
+    and @rules == was.rules
+    and @officials == was.officials
+    and identical(@lifters, was.lifters)
+}
+
 pub fn Meet.declare(edit self, by: Str, attempt: AttemptId, kg: Kg, now: Moment) {
   claim if succeeds {
     @lifters.get(attempt.lot) is some(lifter) and by == lifter.coach.id
   }
 
-  claim if fails { identical(self, old self) }
-  claim (old self).round(attempt.lift).allows(attempt.lot, attempt.number, kg, now)
-    or identical(self, old self)
+  // The coach's valid change is accepted, and any other leaves the meet as it was.
+  claim if (old self).round(attempt.lift).allows(attempt.lot, attempt.number, kg, now) {
+    succeeds == (@lifters.get(attempt.lot)?.coach.id == by)
+  } else {
+    identical(self, old self)
+  }
+
+  claim @differs_only_in(old self, attempt.lift)
+  claim if fails {
+    identical(self, old self)
+  } else {
+    @round(attempt.lift).follows_declaration((old self).round(attempt.lift), attempt.lot, kg)
+  }
 
   if by != @coach_id(attempt.lot) { fail Refusal.not_coach }
   @round_to_edit(attempt.lift).declare(attempt.lot, attempt.number, kg, now)
@@ -153,8 +181,14 @@ fn Meet.is_marshal(self, id: Str) -> Bool {
 }
 
 pub fn Meet.call_next(edit self, by: Str, now: Moment) {
-  claim if succeeds { @officials is some(officials) and by == officials.marshal.id }
-  claim if fails { identical(self, old self) }
+  spec due = if (old @snatch).is_over() { Lift.clean_and_jerk } else { Lift.snatch }
+  claim succeeds == (@officials?.marshal.id == by and (old self).round(due).is_ready_for_call())
+  claim @differs_only_in(old self, due)
+  claim if fails {
+    identical(self, old self)
+  } else {
+    @round(due).follows_call((old self).round(due), now)
+  }
 
   if not @is_marshal(by) { fail Refusal.not_marshal }
   lift = @current_lift() else fail Refusal.nobody_to_call
@@ -170,6 +204,18 @@ pub fn Meet.judge(edit self, by: Str, attempt: AttemptId, verdict: Verdict) {
     @officials is some(officials) and any referee in officials.referees { by == referee.id }
   }
 
+  // The verdict is kept under the id of the referee who sent it, on the attempt that they named.
+  claim @differs_only_in(old self, attempt.lift)
+  claim if fails {
+    identical(self, old self)
+  } else {
+    @round(attempt.lift)
+      .follows_verdict((old self).round(attempt.lift), attempt.lot, attempt.number, Ballot {
+        referee: by,
+        verdict,
+      })
+  }
+
   if not @is_referee(by) { fail Refusal.not_referee }
   @round_to_edit(attempt.lift).judge(attempt.lot, attempt.number, Ballot { referee: by, verdict })
 }
@@ -178,6 +224,13 @@ pub fn Meet.judge(edit self, by: Str, attempt: AttemptId, verdict: Verdict) {
 pub fn Meet.withdraw(edit self, by: Str, lot: Lot, lift: Lift) {
   claim if succeeds {
     @lifters.get(lot)?.coach.id == by or @officials?.marshal.id == by
+  }
+
+  claim @differs_only_in(old self, lift)
+  claim if fails {
+    identical(self, old self)
+  } else {
+    @round(lift).follows_withdrawal((old self).round(lift), lot)
   }
 
   if by != @coach_id(lot) and not @is_marshal(by) { fail Refusal.not_coach_or_marshal }

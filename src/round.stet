@@ -1,4 +1,6 @@
 // One lift of a meet, as it stands.
+part rulebook
+
 import server/store
 import ./ballots { Ballot, Ballots }
 import ./card { Ask, Attempt, AttemptNumber, Card, Kg }
@@ -103,17 +105,8 @@ pub fn Round.waiting(self) -> List<Place> {
 
 // Calls the next lifter, which loads the bar and starts their countdown.
 pub fn Round.call_next(edit self, now: Moment) {
-  claim succeeds
-    == ((old @call) is none
-      and not @cards.any((_, card) => card.next is :undeclared)
-      and @cards.any((_, card) => card.next is :asking(_)))
-  claim if fails { identical(self, old self) }
-  claim identical(@cards, old @cards)
-  claim if succeeds {
-    @call is some(call) and call.at == now and every lot, card in @cards {
-      lot == call.lot or order.goes_before(call.lot, @cards[call.lot], lot, card)
-    }
-  }
+  claim succeeds == (old self).is_ready_for_call()
+  claim if fails { identical(self, old self) } else { @follows_call(old self, now) }
 
   if @call is not none { fail Refusal.call_open }
   if @cards.any((_, card) => card.next is :undeclared) { fail Refusal.openers_missing }
@@ -131,43 +124,12 @@ fn Round.is_past_deadline(self, lot: Lot, now: Moment) -> Bool {
   @call is some(call) and call.lot == lot and now - call.at >= @rules.change_window()
 }
 
-// Whether the specification lets this lifter's attempt go to a new weight. The claims use this, and
-// the code doesn't.
-pub spec fn Round.allows(self, lot: Lot, attempt: Int, kg: Int, now: Moment) -> Bool {
-  card = @cards.get(lot) else return false
-  is_in_time = if @call is some(call) and call.lot == lot {
-    now - call.at < Duration.from_seconds(@rules.change_window_seconds)
-      and call.ballots.given.size == 0
-  } else {
-    true
-  }
-
-  is_within_allowance = match card.next {
-    :undeclared => true
-    :asking(ask) => not ask.is_declared or ask.changes + 1 <= @rules.changes_allowed
-    :finished | :withdrawn => false
-  }
-
-  attempt == card.taken.size + 1 and kg >= @bar and is_in_time and is_within_allowance
-}
-
 // Sets the weight of a lifter's next attempt. The first time is its declaration, and each different
 // weight after that is a change. The attempt is named, so that a request which was held up can't
 // land on the following one.
 pub fn Round.declare(edit self, lot: Lot, attempt: AttemptNumber, kg: Kg, now: Moment) {
   claim if (old self).allows(lot, attempt, kg, now) { succeeds } else { identical(self, old self) }
-  claim if fails { identical(self, old self) }
-  claim if succeeds {
-    @cards.get(lot)?.next is some(:asking(ask)) and ask.kg == kg and ask.is_declared
-  }
-
-  claim every other: Lot { other == lot or @cards.get(other) == (old @cards).get(other) }
-
-  // Every change is counted.
-  claim if (old @cards).get(lot)?.next is some(:asking(was)) and was.is_declared {
-    @cards.get(lot)?.next is some(:asking(ask))
-      and ask.changes == was.changes + if ask.kg == was.kg { 0 } else { 1 }
-  }
+  claim if fails { identical(self, old self) } else { @follows_declaration(old self, lot, kg) }
 
   card = @cards.get(lot) else fail Refusal.no_such_lifter
   if not card.has_attempts_left() { fail Refusal.no_attempts_left }
@@ -192,18 +154,10 @@ pub fn Round.declare(edit self, lot: Lot, attempt: AttemptNumber, kg: Kg, now: M
 // Takes a referee's verdict. The one that makes a majority ends the call, and the third referee's
 // is still recorded after that. The attempt is named, so that it can't land on the next lifter.
 pub fn Round.judge(edit self, lot: Lot, attempt: AttemptNumber, ballot: Ballot) {
-  claim if fails { identical(self, old self) }
-  claim every other: Lot { other == lot or @cards.get(other) == (old @cards).get(other) }
-
-  // An attempt is recorded at the weight that was called, and after every attempt before it.
-  claim if (old @cards).get(lot) is some(was) and @cards[lot].taken.size != was.taken.size {
-    (old @call) is some(call)
-      and call.lot == lot
-      and @cards[lot].taken.size == was.taken.size + 1
-      and @cards[lot].taken.last() is some(taken)
-      and taken.kg == old @bar
-      and taken.turn > old @turns
-      and taken.ballots.given == call.ballots.given + [ballot]
+  claim if fails {
+    identical(self, old self)
+  } else {
+    @follows_verdict(old self, lot, attempt, ballot)
   }
 
   card = @cards.get(lot) else fail Refusal.no_such_lifter
@@ -223,8 +177,7 @@ pub fn Round.judge(edit self, lot: Lot, attempt: AttemptNumber, ballot: Ballot) 
 
 // Gives up a lifter's remaining attempts for good. The ones that they've taken stand.
 pub fn Round.withdraw(edit self, lot: Lot) {
-  claim if fails { identical(self, old self) } else { @cards.get(lot)?.next is some(:withdrawn) }
-  claim every other: Lot { other == lot or @cards.get(other) == (old @cards).get(other) }
+  claim if fails { identical(self, old self) } else { @follows_withdrawal(old self, lot) }
 
   card = @cards.get(lot) else fail Refusal.no_such_lifter
   if card.next is :finished { fail Refusal.no_attempts_left }

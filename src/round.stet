@@ -40,6 +40,9 @@ pub type Round {
     card.taken.all(attempt => attempt.ballots.decision() is not none)
   }
 
+  // Nothing restarts a countdown, or drops a verdict that's in.
+  claim every method { @keeps_call_of(old self) }
+
   // A result stands.
   claim every method {
     every lot, was in old @cards {

@@ -151,3 +151,14 @@ test "a withdrawal can't wipe out a verdict" {
   round.judge(1, 1, Ballot { referee: "left", verdict: :no_lift })
   expect round.withdraw(1) fails :being_judged
 }
+
+test "a repeated weight, a first verdict and a rival's requests leave the countdown alone" {
+  var round = opening_at([100, 105, 110])
+  round.call_next(start)
+  round.declare(1, 1, 100, start + 40s)
+  round.judge(1, 1, Ballot { referee: "left", verdict: :no_lift })
+  round.declare(1, 1, 100, start + 41s)
+  round.declare(2, 1, 100, start + 42s)
+  round.withdraw(3)
+  expect round.call?.at == start and round.call?.ballots.given.size == 1
+}

@@ -23,6 +23,28 @@ pub spec fn Round.follows_call(self, was: Round, now: Moment) -> Bool {
     and identical(@cards, was.cards)
 }
 
+// Whether the call that was open in `was`, if any, has been left to run, with its countdown and its
+// verdicts. It may end only if the attempt is decided, or if the lifter withdraws or changes weight
+// before any verdict.
+pub spec fn Round.keeps_call_of(self, was: Round) -> Bool {
+  before = was.call else return true
+  if @call is some(call) {
+    return call.lot == before.lot
+      and call.at == before.at
+      and @bar == was.bar
+      and before.ballots.given.is_prefix_of(call.ballots.given)
+  }
+
+  card = @cards.get(before.lot) else return false
+  taken_before = was.cards.get(before.lot)?.taken.size else return false
+  if card.taken.get(taken_before) is some(attempt) {
+    return attempt.kg == was.bar and before.ballots.given.is_prefix_of(attempt.ballots.given)
+  }
+
+  before.ballots.given.size == 0
+    and (card.next is :withdrawn or (card.next is :asking(ask) and ask.kg != was.bar))
+}
+
 spec fn Round.keeps_other_cards(self, was: Round, lot: Lot) -> Bool {
   every other: Lot { other == lot or @cards.get(other) == was.cards.get(other) }
 }
@@ -58,7 +80,16 @@ pub spec fn Round.follows_declaration(self, was: Round, lot: Lot, kg: Int) -> Bo
     true
   }
 
-  ask.kg == kg and ask.is_declared and is_counted and @keeps_other_cards(was, lot)
+  // Only a new weight for the called lifter touches the call, and that ends it.
+  ends_call = was.call?.lot == lot and kg != was.bar
+
+  ask.kg == kg
+    and ask.is_declared
+    and is_counted
+    and (if ends_call { @call is none } else { @call == was.call })
+    and @bar == was.bar
+    and card.taken == before.taken
+    and @keeps_other_cards(was, lot)
 }
 
 // The verdicts on one of a lifter's attempts, or none if it has been neither taken nor called.
@@ -83,17 +114,32 @@ pub spec fn Round.follows_verdict(
   is_kept = ballots.given
     == if earlier.given.has(ballot) { earlier.given } else { earlier.given + [ballot] }
 
-  // An attempt is recorded at the weight that was called, and after every attempt before it.
-  is_recorded = card.taken.size == before.taken.size
-    or (was.call?.lot == lot
-      and card.taken.size == attempt == before.taken.size + 1
+  is_call_right = if attempt <= before.taken.size {
+    // A verdict that comes after the decision doesn't touch whoever is called by then.
+    @call == was.call
+      and card.next == before.next
+      and card.taken.size == before.taken.size
+      and every at, other in before.taken { at == attempt - 1 or card.taken[at] == other }
+  } else if ballots.decision() is none {
+    @call is some(call) and call.lot == lot and call.at == was.call?.at and card == before
+  } else {
+    // An attempt is recorded at the weight that was called, and after every attempt before it.
+    @call is none
       and card.taken.last() is some(taken)
+      and card.taken == before.taken + [taken]
       and taken.kg == was.bar
-      and taken.turn > was.turns)
+      and taken.turn > was.turns
+  }
 
-  is_kept and is_recorded and @keeps_other_cards(was, lot)
+  is_kept and is_call_right and @bar == was.bar and @keeps_other_cards(was, lot)
 }
 
 pub spec fn Round.follows_withdrawal(self, was: Round, lot: Lot) -> Bool {
-  @cards.get(lot)?.next is some(:withdrawn) and @keeps_other_cards(was, lot)
+  before = was.cards.get(lot) else return false
+  card = @cards.get(lot) else return false
+  card.next is :withdrawn
+    and (if was.call?.lot == lot { @call is none } else { @call == was.call })
+    and @bar == was.bar
+    and card.taken == before.taken
+    and @keeps_other_cards(was, lot)
 }

@@ -46,6 +46,8 @@ pub fn Ballots.decision(self) -> Verdict? {
 
 // A referee can send their verdict again, but can't change it.
 pub fn Ballots.add(edit self, ballot: Ballot) {
+  spec is_their_first = (old @given).all(given => given.referee != ballot.referee)
+  claim succeeds == ((old @given).has(ballot) or (is_their_first and (old @given).size < 3))
   claim if succeeds { @given.has(ballot) }
   claim @given == old @given or (succeeds and @given == old @given + [ballot])
 

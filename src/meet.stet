@@ -154,22 +154,19 @@ pub spec fn Meet.has_same_setup(self, was: Meet) -> Bool {
 }
 
 pub fn Meet.declare(edit self, by: Str, attempt: AttemptId, kg: Kg, now: Moment) {
-  claim if succeeds {
-    @lifters.get(attempt.lot) is some(lifter) and by == lifter.coach.id
-  }
+  spec was = (old self).round(attempt.lift)
+  spec is_allowed = was.allows(attempt.lot, attempt.number, kg, now)
 
   // The coach's valid change is accepted, and any other leaves the meet as it was.
-  claim if (old self).round(attempt.lift).allows(attempt.lot, attempt.number, kg, now) {
-    succeeds == (@lifters.get(attempt.lot)?.coach.id == by)
-  } else {
-    identical(self, old self)
-  }
-
+  claim succeeds
+    == (@lifters.get(attempt.lot)?.coach.id == by
+      and (is_allowed or was.has_declared(attempt.lot, attempt.number, kg)))
+  claim is_allowed or identical(self, old self)
   claim @differs_only_in(old self, attempt.lift)
   claim if fails {
     identical(self, old self)
   } else {
-    @round(attempt.lift).follows_declaration((old self).round(attempt.lift), attempt.lot, kg)
+    @round(attempt.lift).follows_declaration(was, attempt.lot, kg)
   }
 
   if by != @coach_id(attempt.lot) { fail Refusal.not_coach }
@@ -199,22 +196,32 @@ fn Meet.is_referee(self, id: Str) -> Bool {
   @officials is some(officials) and officials.referees.any(referee => referee.id == id)
 }
 
+// The claims use this, and the code doesn't.
+pub spec fn Meet.has_referee(self, id: Str) -> Bool {
+  @officials is some(officials) and any referee in officials.referees { id == referee.id }
+}
+
 pub fn Meet.judge(edit self, by: Str, attempt: AttemptId, verdict: Verdict) {
-  claim if succeeds {
-    @officials is some(officials) and any referee in officials.referees { by == referee.id }
+  spec was = (old self).round(attempt.lift)
+  spec ballot = Ballot { referee: by, verdict }
+  claim succeeds == (@has_referee(by) and was.accepts_verdict(attempt.lot, attempt.number, ballot))
+
+  // No referee is shut out of an attempt that's undecided.
+  claim if @has_referee(by)
+      and was.ballots_on(attempt.lot, attempt.number) is some(ballots)
+      and ballots.decision() is none
+      and ballots.given.all(given => given.referee != by) {
+    succeeds
   }
 
   // The verdict is kept under the id of the referee who sent it, on the attempt that they named.
-  claim @differs_only_in(old self, attempt.lift)
   claim if fails {
     identical(self, old self)
   } else {
-    @round(attempt.lift)
-      .follows_verdict((old self).round(attempt.lift), attempt.lot, attempt.number, Ballot {
-        referee: by,
-        verdict,
-      })
+    @round(attempt.lift).follows_verdict(was, attempt.lot, attempt.number, ballot)
   }
+
+  claim @differs_only_in(old self, attempt.lift)
 
   if not @is_referee(by) { fail Refusal.not_referee }
   @round_to_edit(attempt.lift).judge(attempt.lot, attempt.number, Ballot { referee: by, verdict })
@@ -222,10 +229,8 @@ pub fn Meet.judge(edit self, by: Str, attempt: AttemptId, verdict: Verdict) {
 
 // The marshal may do this too, so that a coach who never declares can't hold up the meet.
 pub fn Meet.withdraw(edit self, by: Str, lot: Lot, lift: Lift) {
-  claim if succeeds {
-    @lifters.get(lot)?.coach.id == by or @officials?.marshal.id == by
-  }
-
+  spec may_withdraw = (old @lifters).get(lot)?.coach.id == by or (old @officials)?.marshal.id == by
+  claim succeeds == (may_withdraw and (old self).round(lift).accepts_withdrawal(lot))
   claim @differs_only_in(old self, lift)
   claim if fails {
     identical(self, old self)

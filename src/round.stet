@@ -3,7 +3,7 @@ part rulebook
 
 import server/store
 import ./ballots { Ballot, Ballots }
-import ./card { Ask, Attempt, AttemptNumber, Card, Kg }
+import ./card { Ask, Attempt, AttemptNumber, Card, Kg, Next }
 import ./order { Lot, Place }
 import ./refusal { Refusal }
 import ./rules { Rules }
@@ -131,7 +131,12 @@ fn Round.is_past_deadline(self, lot: Lot, now: Moment) -> Bool {
 // weight after that is a change. The attempt is named, so that a request which was held up can't
 // land on the following one.
 pub fn Round.declare(edit self, lot: Lot, attempt: AttemptNumber, kg: Kg, now: Moment) {
-  claim if (old self).allows(lot, attempt, kg, now) { succeeds } else { identical(self, old self) }
+  claim if (old self).allows(lot, attempt, kg, now) {
+    succeeds
+  } else {
+    identical(self, old self) and succeeds == (old self).has_declared(lot, attempt, kg)
+  }
+
   claim if fails { identical(self, old self) } else { @follows_declaration(old self, lot, kg) }
 
   card = @cards.get(lot) else fail Refusal.no_such_lifter
@@ -157,6 +162,7 @@ pub fn Round.declare(edit self, lot: Lot, attempt: AttemptNumber, kg: Kg, now: M
 // Takes a referee's verdict. The one that makes a majority ends the call, and the third referee's
 // is still recorded after that. The attempt is named, so that it can't land on the next lifter.
 pub fn Round.judge(edit self, lot: Lot, attempt: AttemptNumber, ballot: Ballot) {
+  claim succeeds == (old self).accepts_verdict(lot, attempt, ballot)
   claim if fails {
     identical(self, old self)
   } else {
@@ -180,6 +186,7 @@ pub fn Round.judge(edit self, lot: Lot, attempt: AttemptNumber, ballot: Ballot) 
 
 // Gives up a lifter's remaining attempts for good. The ones that they've taken stand.
 pub fn Round.withdraw(edit self, lot: Lot) {
+  claim succeeds == (old self).accepts_withdrawal(lot)
   claim if fails { identical(self, old self) } else { @follows_withdrawal(old self, lot) }
 
   card = @cards.get(lot) else fail Refusal.no_such_lifter

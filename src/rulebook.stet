@@ -68,16 +68,22 @@ pub spec fn Round.allows(self, lot: Lot, attempt: Int, kg: Int, now: Moment) -> 
   attempt == card.taken.size + 1 and kg >= @bar and is_in_time and is_within_allowance
 }
 
+// Whether this weight is already the declared one, so that sending it again is harmless.
+pub spec fn Round.has_declared(self, lot: Lot, attempt: Int, kg: Int) -> Bool {
+  card = @cards.get(lot) else return false
+  attempt == card.taken.size + 1 and card.next is :asking(ask) and ask.is_declared and ask.kg == kg
+}
+
 pub spec fn Round.follows_declaration(self, was: Round, lot: Lot, kg: Int) -> Bool {
   before = was.cards.get(lot) else return false
   card = @cards.get(lot) else return false
   :asking(ask) = card.next else return false
 
-  // Every change is counted.
+  // Every change is counted, and a declaration leaves the whole allowance.
   is_counted = if before.next is :asking(earlier) and earlier.is_declared {
     ask.changes == earlier.changes + if kg == earlier.kg { 0 } else { 1 }
   } else {
-    true
+    ask.changes == 0
   }
 
   // Only a new weight for the called lifter touches the call, and that ends it.
@@ -98,6 +104,20 @@ pub spec fn Round.ballots_on(self, lot: Lot, attempt: Int) -> Ballots? {
   if 1 <= attempt <= card.taken.size { return card.taken[attempt - 1].ballots }
   call = try @call
   if call.lot == lot and attempt == card.taken.size + 1 { call.ballots } else { none }
+}
+
+pub spec fn Round.accepts_verdict(self, lot: Lot, attempt: Int, ballot: Ballot) -> Bool {
+  ballots = @ballots_on(lot, attempt) else return false
+  is_their_first = every given in ballots.given { given.referee != ballot.referee }
+  ballots.given.has(ballot) or (is_their_first and ballots.given.size < 3)
+}
+
+// What a lifter asks for after their attempt of that number, until their coach declares.
+spec fn is_automatic(next: Next, taken: Attempt, number: Int) -> Bool {
+  if number == 3 { return next is :finished }
+  :asking(ask) = next else return false
+  rise = if taken.ballots.decision() is some(:good_lift) { 1 } else { 0 }
+  ask.kg == taken.kg + rise and not ask.is_declared and ask.changes == 0
 }
 
 pub spec fn Round.follows_verdict(
@@ -129,9 +149,16 @@ pub spec fn Round.follows_verdict(
       and card.taken == before.taken + [taken]
       and taken.kg == was.bar
       and taken.turn > was.turns
+      and is_automatic(card.next, taken, attempt)
   }
 
   is_kept and is_call_right and @bar == was.bar and @keeps_other_cards(was, lot)
+}
+
+pub spec fn Round.accepts_withdrawal(self, lot: Lot) -> Bool {
+  card = @cards.get(lot) else return false
+  verdicts_in = @ballots_on(lot, card.taken.size + 1)?.given.size else 0
+  card.taken.size < 3 and verdicts_in == 0
 }
 
 pub spec fn Round.follows_withdrawal(self, was: Round, lot: Lot) -> Bool {

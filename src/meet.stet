@@ -36,6 +36,9 @@ pub type Meet {
   claim every lot, _ in @snatch.cards { @lifters.has(lot) }
   claim every lot, _ in @clean_and_jerk.cards { @lifters.has(lot) }
   claim if @officials is some(officials) { are_different(officials.referees) }
+  claim every method except [round_to_edit] {
+    @name == old @name and @organizer == old @organizer and @rules == old @rules
+  }
 
   // The clean and jerk doesn't begin while anyone has a snatch left.
   claim if @clean_and_jerk.has_begun() { @snatch.is_over() }
@@ -43,6 +46,10 @@ pub type Meet {
 pub Meet is store.Row
 
 fn are_different(referees: [Person; 3]) -> Bool {
+  claim result == every later in 0..3 {
+    every earlier in 0..later { referees[earlier].id != referees[later].id }
+  }
+
   [first, second, third] = referees
   first.id != second.id and first.id != third.id and second.id != third.id
 }
@@ -63,6 +70,11 @@ fn Meet.has_begun(self) -> Bool { @snatch.has_begun() or @clean_and_jerk.has_beg
 
 // The lift that's under way or about to begin, or none once the meet is over.
 pub fn Meet.current_lift(self) -> Lift? {
+  claim (result is none) == (@lifters.size > 0 and @snatch.is_over() and @clean_and_jerk.is_over())
+  claim every lift: Lift {
+    if @round(lift).call is not none { result == lift }
+  }
+
   if @lifters.is_empty() or not @snatch.is_over() { return :snatch }
   if @clean_and_jerk.is_over() { none } else { :clean_and_jerk }
 }
@@ -86,9 +98,27 @@ pub fn Meet.check_organizer(self, by: Str) {
   if by != @organizer.id { fail Refusal.not_organizer }
 }
 
+spec fn Meet.has_same_lifts(self, was: Meet) -> Bool {
+  identical(@snatch, was.snatch) and identical(@clean_and_jerk, was.clean_and_jerk)
+}
+
+spec fn Meet.has_had_no_call(self) -> Bool { @snatch.bar <= 0 and @clean_and_jerk.bar <= 0 }
+
+// Whether the officials, and every lifter but this one, are as they were in `was`.
+spec fn Meet.differs_only_for(self, was: Meet, lot: Lot) -> Bool {
+  @officials == was.officials
+    and (every other: Lot {
+      other == lot or @lifters.get(other) == was.lifters.get(other)
+    })
+    and @snatch.keeps_other_cards(was.snatch, lot)
+    and @clean_and_jerk.keeps_other_cards(was.clean_and_jerk, lot)
+}
+
 // Officials can be replaced at any time, so that one who is absent can't hold up the meet.
 pub fn Meet.appoint(edit self, by: Str, take officials: Officials) {
-  claim if succeeds { by == @organizer.id }
+  claim succeeds == (by == @organizer.id and are_different(old officials.referees))
+  claim if fails { identical(self, old self) } else { @officials == old officials }
+  claim @has_same_lifts(old self) and identical(@lifters, old @lifters)
 
   @check_organizer(by)
   if not are_different(officials.referees) { fail Refusal.same_referee }
@@ -96,7 +126,14 @@ pub fn Meet.appoint(edit self, by: Str, take officials: Officials) {
 }
 
 pub fn Meet.enter(edit self, by: Str, lot: Lot, take lifter: Lifter) {
-  claim if succeeds { by == @organizer.id }
+  spec has_room = not (old @lifters).has(lot) and (old @lifters).size < 200
+  claim succeeds == (by == @organizer.id and (old self).has_had_no_call() and has_room)
+  claim if fails { identical(self, old self) } else { @lifters.get(lot) == old lifter }
+  claim if succeeds {
+    every lift: Lift { @round(lift).cards.get(lot)?.next is some(:undeclared) }
+  }
+
+  claim @differs_only_for(old self, lot)
 
   @check_organizer(by)
   if @has_begun() { fail Refusal.entries_closed }
@@ -109,7 +146,9 @@ pub fn Meet.enter(edit self, by: Str, lot: Lot, take lifter: Lifter) {
 
 // Replaces a lifter's name and coach. Their attempts stay as they are.
 pub fn Meet.correct_entry(edit self, by: Str, lot: Lot, take lifter: Lifter) {
-  claim if succeeds { by == @organizer.id }
+  claim succeeds == (by == @organizer.id and (old @lifters).has(lot))
+  claim if fails { identical(self, old self) } else { @lifters.get(lot) == old lifter }
+  claim @has_same_lifts(old self) and @differs_only_for(old self, lot)
 
   @check_organizer(by)
   if not @lifters.has(lot) { fail Refusal.no_such_lifter }
@@ -117,7 +156,10 @@ pub fn Meet.correct_entry(edit self, by: Str, lot: Lot, take lifter: Lifter) {
 }
 
 pub fn Meet.remove_entry(edit self, by: Str, lot: Lot) {
-  claim if succeeds { by == @organizer.id }
+  claim succeeds
+    == (by == @organizer.id and (old self).has_had_no_call() and (old @lifters).has(lot))
+  claim if fails { identical(self, old self) } else { not @lifters.has(lot) }
+  claim @differs_only_for(old self, lot)
 
   @check_organizer(by)
   if not @lifters.has(lot) { fail Refusal.no_such_lifter }

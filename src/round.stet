@@ -91,7 +91,11 @@ pub fn Round.remove_lifter(edit self, lot: Lot) {
   @cards.swap_remove(lot)
 }
 
-pub fn Round.has_begun(self) -> Bool { @bar > 0 }
+pub fn Round.has_begun(self) -> Bool {
+  claim if @call is not none or @cards.any((_, card) => card.taken.size > 0) { result }
+
+  @bar > 0
+}
 
 pub fn Round.is_over(self) -> Bool {
   claim result == every _, card in @cards { card.taken.size == 3 or card.next is :withdrawn }

@@ -45,7 +45,7 @@ pub spec fn Round.keeps_call_of(self, was: Round) -> Bool {
     and (card.next is :withdrawn or (card.next is :asking(ask) and ask.kg != was.bar))
 }
 
-spec fn Round.keeps_other_cards(self, was: Round, lot: Lot) -> Bool {
+pub spec fn Round.keeps_other_cards(self, was: Round, lot: Lot) -> Bool {
   every other: Lot { other == lot or @cards.get(other) == was.cards.get(other) }
 }
 

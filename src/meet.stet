@@ -79,8 +79,18 @@ pub fn Meet.current_lift(self) -> Lift? {
   if @clean_and_jerk.is_over() { none } else { :clean_and_jerk }
 }
 
+// The claims use this, and the code doesn't.
+pub spec fn Meet.gives_a_part_to(self, id: Str) -> Bool {
+  id == @organizer.id
+    or @officials?.marshal.id == id
+    or @has_referee(id)
+    or any _, lifter in @lifters { lifter.coach.id == id }
+}
+
 // The ids of everyone who has a part in the meet, and so may see it.
 pub fn Meet.people(self) -> Set<Text> {
+  claim every id: Text { result.has(id) == @gives_a_part_to(id) }
+
   var ids = Set<Text>()
   ids.add(@organizer.id)
   for _, lifter in @lifters { ids.add(lifter.coach.id) }

@@ -77,10 +77,12 @@ pub State is saved_state.Stored {
 
     is_own_meet =
       meets.all_new_values(before.meets, meet => meet.organizer.id, id => id == tx.user_id)
-    tx.guard_rule("a meet's organizer is whoever created it", is_own_meet)
+    kept_own_meet = tx.keeps_rule("a meet's organizer is whoever created it", is_own_meet)
+    proved require kept_own_meet
 
     has_a_part = meets.all_old_rows(before.meets, meet => meet.people().has(tx.user_id))
-    tx.guard_rule("only someone with a part in a meet can change it", has_a_part)
+    kept_has_a_part = tx.keeps_rule("only someone with a part in a meet can change it", has_a_part)
+    proved require kept_has_a_part
 
     // A Round's claims cover its methods. This also covers code that replaces a whole row.
     bar_stays_up = meets.all_changes(before.meets, (_, old_meet, new_meet) => {
@@ -89,7 +91,8 @@ pub State is saved_state.Stored {
       Lift.all.all(lift => now.round(lift).bar >= was.round(lift).bar)
     })
 
-    tx.guard_rule("within a lift, the bar never drops", bar_stays_up)
+    kept_bar_up = tx.keeps_rule("within a lift, the bar never drops", bar_stays_up)
+    proved require kept_bar_up
 
     is_within_quota = meets.all_new_values(
       before.meets,

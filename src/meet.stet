@@ -112,7 +112,7 @@ spec fn Meet.has_same_lifts(self, was: Meet) -> Bool {
   identical(@snatch, was.snatch) and identical(@clean_and_jerk, was.clean_and_jerk)
 }
 
-spec fn Meet.has_had_no_call(self) -> Bool { @snatch.bar <= 0 and @clean_and_jerk.bar <= 0 }
+pub spec fn Meet.has_had_no_call(self) -> Bool { @snatch.bar <= 0 and @clean_and_jerk.bar <= 0 }
 
 // Whether the officials, and every lifter but this one, are as they were in `was`.
 spec fn Meet.differs_only_for(self, was: Meet, lot: Lot) -> Bool {

@@ -3,7 +3,7 @@ part rulebook
 
 import server/store
 import ./ballots { Ballot, Ballots }
-import ./card { Ask, Attempt, AttemptNumber, Card, Kg, Next }
+import ./card { Ask, Attempt, AttemptNumber, Card, Kg }
 import ./order { Lot, Place }
 import ./refusal { Refusal }
 import ./rules { Rules }

@@ -112,10 +112,13 @@ pub spec fn Round.accepts_verdict(self, lot: Lot, attempt: Int, ballot: Ballot) 
   ballots.given.has(ballot) or (is_their_first and ballots.given.size < 3)
 }
 
-// What a lifter asks for after their attempt of that number, until their coach declares.
-spec fn is_automatic(next: Next, taken: Attempt, number: Int) -> Bool {
-  if number == 3 { return next is :finished }
-  :asking(ask) = next else return false
+// Whether a lifter who has just taken an attempt asks for what they should, until their coach
+// declares.
+pub spec fn Round.has_automatic_weight(self, lot: Lot) -> Bool {
+  card = @cards.get(lot) else return false
+  if card.taken.size == 3 { return card.next is :finished }
+  taken = card.taken.last() else return false
+  :asking(ask) = card.next else return false
   rise = if taken.ballots.decision() is some(:good_lift) { 1 } else { 0 }
   ask.kg == taken.kg + rise and not ask.is_declared and ask.changes == 0
 }
@@ -149,7 +152,7 @@ pub spec fn Round.follows_verdict(
       and card.taken == before.taken + [taken]
       and taken.kg == was.bar
       and taken.turn > was.turns
-      and is_automatic(card.next, taken, attempt)
+      and @has_automatic_weight(lot)
   }
 
   is_kept and is_call_right and @bar == was.bar and @keeps_other_cards(was, lot)

@@ -4,6 +4,8 @@ import error
 import server/http
 import server/saved_state { Tx }
 import server/store
+import ./conduct { Change }
+import ./order { Lot }
 import ./meet { Lift, Meet }
 import ./refusal { Refusal }
 
@@ -69,6 +71,15 @@ pub fn State.remove_meet(edit self, tx: Tx, id: Str) {
   @meets.remove(id)
 }
 
+// Whether `holds` is true of each meet that's stored both here and in `after`.
+spec fn State.every_change(self, after: State, tx: Tx, holds: fn(Change) -> Bool) -> Bool {
+  every id: Text {
+    if @meets.row(id) is some(was) and after.meets.row(id) is some(meet) {
+      holds(Change { was, meet, by: tx.user_id, now: tx.now })
+    }
+  }
+}
+
 pub State is saved_state.Stored {
   keeps_members = true
 
@@ -104,5 +115,41 @@ pub State is saved_state.Stored {
       is_within_quota,
       message: "You have too many meets.",
     )
+
+    // The rest are only proved, so they cost nothing as the server runs.
+    if not tx.skips_proof {
+      proved require before.every_change(after, tx, change => change.respects_setup())
+      proved require before.every_change(after, tx, change => every lift: Lift {
+        change.respects_order(lift)
+      })
+
+      proved require before.every_change(after, tx, change => every lift: Lift, lot: Lot {
+        change.respects_weights(lift, lot)
+      })
+
+      proved require before.every_change(after, tx, change => every lift: Lift, lot: Lot {
+        change.respects_results(lift, lot)
+      })
+
+      proved require before.every_change(
+        after,
+        tx,
+        change => every lift: Lift, lot: Lot, attempt: Int {
+          change.respects_verdicts(lift, lot, attempt)
+        },
+      )
+
+      // A new meet has no lifters, and so no results.
+      proved require every id: Text {
+        if before.meets.row(id) is none and meets.row(id) is some(meet) { meet.lifters.size == 0 }
+      }
+
+      // Only its organizer deletes a meet.
+      proved require every id: Text {
+        if before.meets.row(id) is some(was) and meets.row(id) is none {
+          was.organizer.id == tx.user_id
+        }
+      }
+    }
   }
 }

@@ -1,0 +1,74 @@
+// What one saved change may do to a meet, given who made it and when. `State.rules` has these
+// proved for every route, including one that's added later, and they never run. So they catch a
+// handler that passes the wrong caller or time, and code that replaces a whole lift or a whole
+// meet.
+import ./meet { Lift, Meet }
+import ./order { Lot }
+
+pub spec data Change { was: Meet, meet: Meet, by: Str, now: Moment }
+
+// Only the organizer changes the officials or the entries, and nobody changes the rules. Once a
+// lifter has been called, nobody is entered or removed.
+pub spec fn Change.respects_setup(self) -> Bool {
+  has_same_lots = every lot: Lot { @meet.lifters.has(lot) == @was.lifters.has(lot) }
+  @meet.organizer == @was.organizer
+    and @meet.rules == @was.rules
+    and (@by == @was.organizer.id or @meet.has_same_setup(@was))
+    and (has_same_lots or @was.has_had_no_call())
+}
+
+// Only the marshal's call loads the bar or starts a countdown, and it's of whoever is next.
+pub spec fn Change.respects_order(self, lift: Lift) -> Bool {
+  (was, round) = (@was.round(lift), @meet.round(lift))
+  if was.call is none and round.call is not none {
+    @was.officials?.marshal.id == @by and was.is_ready_for_call() and round.follows_call(was, @now)
+  } else {
+    round.bar == was.bar and round.keeps_call_of(was)
+  }
+}
+
+// Unless a lifter has just taken an attempt, what they ask for changes only by their coach's valid
+// declaration or change, or by a withdrawal.
+pub spec fn Change.respects_weights(self, lift: Lift, lot: Lot) -> Bool {
+  (was, round) = (@was.round(lift), @meet.round(lift))
+  before = was.cards.get(lot) else return true
+  card = round.cards.get(lot) else return true
+  if card.taken.size != before.taken.size {
+    return card.taken.size == before.taken.size + 1
+      and was.call?.lot == lot
+      and round.has_automatic_weight(lot)
+      and card.taken.last()?.kg == was.bar
+  }
+
+  if card.next == before.next { return true }
+  is_coach = @was.lifters.get(lot)?.coach.id == @by
+  match card.next {
+    :asking(ask) => is_coach
+      and was.allows(lot, before.taken.size + 1, ask.kg, @now)
+      and round.follows_declaration(was, lot, ask.kg)
+    :withdrawn => (is_coach or @was.officials?.marshal.id == @by) and was.accepts_withdrawal(lot)
+    :undeclared | :finished => false
+  }
+}
+
+// An attempt's verdicts stay as they are, except that a referee may add one in their own name.
+pub spec fn Change.respects_verdicts(self, lift: Lift, lot: Lot, attempt: Int) -> Bool {
+  earlier = @was.round(lift).ballots_on(lot, attempt)?.given else []
+  given = @meet.round(lift).ballots_on(lot, attempt)?.given else []
+  given == earlier
+    or (@was.has_referee(@by)
+      and given.last() is some(added)
+      and added.referee == @by
+      and given == earlier + [added])
+}
+
+// An attempt that was taken keeps its weight and its place in the order of lifting.
+pub spec fn Change.respects_results(self, lift: Lift, lot: Lot) -> Bool {
+  before = @was.round(lift).cards.get(lot) else return true
+  every at, attempt in before.taken {
+    @meet.round(lift).cards.get(lot) is some(card)
+      and card.taken.get(at) is some(kept)
+      and kept.kg == attempt.kg
+      and kept.turn == attempt.turn
+  }
+}

@@ -5,6 +5,7 @@ import time
 import server/access_test { Customer }
 import server/request_search
 import server/scenarios { Reply, TestClient, anonymous, as_user, power_loss, start, wait }
+import server/two_worlds
 
 fn with_server(scenario: fn()) { scenarios.run(main, scenario) }
 
@@ -451,4 +452,62 @@ test "each route keeps one meet's people out of another's" with scenarios {
 test "no sequence of requests breaks a rule" (seed: request_search.Seed) with scenarios {
   set_time_limit(5m)
   request_search.run(with_server, seed, set_up_customer)
+}
+
+test "someone with no part in a meet can't tell that it exists" with scenarios {
+  set_time_limit(5m)
+  two_worlds.run(with_server, worlds => {
+    (olga, outsider) = (sign_up("olga"), sign_up("outsider"))
+    own = "/meets/{create_meet(outsider, "Own").text_at("id")}"
+    _ = outsider.post("{own}/lifters", `{"lot":1,"name":"Ana","coach":"outsider"}`)
+    for name in ["left", "center", "right"] { _ = sign_up(name) }
+    hidden = worlds.secretly(
+      owner: olga,
+      outsiders: [outsider, anonymous()],
+      () => create_meet(olga, "Open"),
+    )
+    expect create_meet(outsider, "Later").status() == 201
+    panel: List<Text> = ["left", "center", "right"]
+    expect appoint(outsider, own, "outsider", panel).status() == 200
+    _ = appoint(outsider, "/meets/{hidden.text_at("id")}", "outsider", panel)
+  })
+}
+
+// The search for these routes' arguments is too large for a test run, so the scene sends them.
+const lifting_writes = [
+  "PUT /meets/:id/lifters/:lot/:lift/:number/weight",
+  "PUT /meets/:id/lifters/:lot/:lift/:number/verdict",
+  "POST /meets/:id/lifters/:lot/:lift/withdrawal",
+]
+
+// Every word and person in a scene adds requests, so this one is as small as it can be.
+test "until an attempt is decided, the organizer can't tell what a referee said" with scenarios {
+  set_time_limit(5m)
+  two_worlds.run(with_server, worlds => {
+    (olga, left) = (sign_up("olga"), sign_up("left"))
+    for name in ["center", "right"] { _ = sign_up(name) }
+    meet = "/meets/{create_meet(olga, "Open").text_at("id")}"
+    desk = Desk { meet, organizer: olga, marshal: olga, referees: [left] }
+    _ = appoint(olga, meet, "olga", ["left", "center", "right"])
+    for lot in 1..=2 { _ = desk.enter(lot, "Ana", "olga") }
+    _ = olga.delete("{meet}/lifters/2")
+    _ = desk.declare(olga, "1/snatch/1", 100)
+    _ = desk.call_next()
+    _ = worlds.secretly_either(
+      owner: left,
+      outsiders: [olga],
+      () => desk.judge(left, "1/snatch/1", "good_lift"),
+      () => desk.judge(left, "1/snatch/1", "no_lift"),
+    )
+
+    // Only the referee can tell, by which verdict they may send again. They try both, so that the
+    // clock moves equally in the two worlds.
+    for verdict in ["good_lift", "no_lift"] { _ = desk.judge(left, "1/snatch/1", verdict) }
+    expect outcome(desk.declare(olga, "1/snatch/1", 101)) == "409 too_late"
+    expect desk.declare(olga, "1/snatch/1", 100).status() == 200
+    expect outcome(desk.judge(olga, "1/snatch/1", "good_lift")) == "403 not_referee"
+    expect outcome(desk.withdraw(olga, "1/snatch")) == "409 being_judged"
+    expect outcome(desk.call_next()) == "409 call_open"
+    expect outcome(olga.delete("{meet}/lifters/1")) == "409 entries_closed"
+  }, except: lifting_writes)
 }

@@ -1,12 +1,13 @@
 // The routes that run a meet. Each write checks and acts in one change, so requests that arrive
 // together take effect one after another.
 import json { Json }
-import server/http { Created, Reply, Request, Response, SignedIn }
+import server/http { Request, Response, SignedIn }
 import server/verbs { Verbs }
 import ./ballots { Verdict }
 import ./card { AttemptNumber }
 import ./meet { AttemptId, Lift }
 import ./order { Lot }
+import ./replies
 import ./state { database }
 import ./views { Board }
 
@@ -20,14 +21,11 @@ pub fn add_routes(edit router: http.Router<Text>) {
 
 fn show_order(caller: SignedIn<Text>, request: Request, id: Str) -> Board {
   now = Clock.now()
-  database.read(request, state => views.board(state.meet(caller, id), now))
+  database.read(request, state => replies.show_order(state, caller, id, now))
 }
 
 fn call_next(caller: SignedIn<Text>, request: Request, id: Str) -> Response {
-  database.write(request, caller, (state, tx) => {
-    meet = state.change_meet(tx, id, meet => meet.call_next(tx.user_id, tx.now))
-    Created(views.board(meet, tx.now)).respond()
-  })
+  database.write(request, caller, (state, tx) => replies.call_next(edit state, tx, id))
 }
 
 type DeclaredKg = Int where 1 <= it <= 1_000
@@ -42,12 +40,12 @@ fn declare(
   number: AttemptNumber,
   declaration: Declaration,
 ) -> Response {
-  database.write(request, caller, (state, tx) => {
-    attempt = AttemptId { lot, lift, number }
-    meet =
-      state.change_meet(tx, id, meet => meet.declare(tx.user_id, attempt, declaration.kg, tx.now))
-    http.json_of(200, views.of_card(meet, lift, lot))
-  })
+  attempt = AttemptId { lot, lift, number }
+  database.write(
+    request,
+    caller,
+    (state, tx) => replies.declare(edit state, tx, id, attempt, declaration.kg),
+  )
 }
 
 data Judgment is Json { verdict: Verdict }
@@ -61,16 +59,14 @@ fn judge(
   number: AttemptNumber,
   judgment: Judgment,
 ) -> Response {
-  database.write(request, caller, (state, tx) => {
-    attempt = AttemptId { lot, lift, number }
-    meet = state.change_meet(tx, id, meet => meet.judge(tx.user_id, attempt, judgment.verdict))
-    http.json_of(200, views.of_card(meet, lift, lot))
-  })
+  attempt = AttemptId { lot, lift, number }
+  database.write(
+    request,
+    caller,
+    (state, tx) => replies.judge(edit state, tx, id, attempt, judgment.verdict),
+  )
 }
 
 fn withdraw(caller: SignedIn<Text>, request: Request, id: Str, lot: Lot, lift: Lift) -> Response {
-  database.write(request, caller, (state, tx) => {
-    meet = state.change_meet(tx, id, meet => meet.withdraw(tx.user_id, lot, lift))
-    http.json_of(200, views.of_card(meet, lift, lot))
-  })
+  database.write(request, caller, (state, tx) => replies.withdraw(edit state, tx, id, lot, lift))
 }

@@ -1,11 +1,10 @@
 // The routes that set a meet up.
-import error
 import json { Json }
 import server/http { Created, Reply, Request, Response, SignedIn }
-import server/saved_state { Tx }
 import server/verbs { Verbs }
-import ./meet { Lifter, Meet, Name, Officials, Person }
+import ./meet { Meet, Name, Person }
 import ./order { Lot }
+import ./replies { OfficialNames }
 import ./rules { Rules }
 import ./state { database }
 import ./views { MeetSummary, MeetView }
@@ -46,23 +45,12 @@ fn list_meets(caller: SignedIn<Text>, request: Request, cursor: Cursor) -> MeetL
 }
 
 fn show_meet(caller: SignedIn<Text>, request: Request, id: Str) -> MeetView {
-  database.read(request, state => views.of_meet(id, state.meet(caller, id)))
+  database.read(request, state => replies.show_meet(state, caller, id))
 }
 
 fn delete_meet(caller: SignedIn<Text>, request: Request, id: Str) -> Response {
-  database.write(request, caller, (state, tx) => {
-    state.remove_meet(tx, id)
-    http.empty(204)
-  })
+  database.write(request, caller, (state, tx) => replies.delete_meet(edit state, tx, id))
 }
-
-fn person_named(tx: Tx, name: Str) -> Person {
-  member = tx.members.by_name(name)
-    else fail error.bad_request("Nobody has an account with that name.", code: "no_such_account")
-  Person { id: member.id, name: member.name }
-}
-
-data OfficialNames is Json { marshal: Text, referees: [Text; 3] }
 
 fn appoint_officials(
   caller: SignedIn<Text>,
@@ -70,29 +58,21 @@ fn appoint_officials(
   id: Str,
   names: OfficialNames,
 ) -> Response {
-  database.write(request, caller, (state, tx) => {
-    meet = state.change_meet(tx, id, meet => {
-      marshal = person_named(tx, names.marshal)
-      [left, center, right] = names.referees
-      referees = [person_named(tx, left), person_named(tx, center), person_named(tx, right)]
-      meet.appoint(tx.user_id, Officials { marshal, referees })
-    })
-
-    http.json_of(200, views.of_meet(id, meet))
-  })
+  database.write(
+    request,
+    caller,
+    (state, tx) => replies.appoint_officials(edit state, tx, id, names),
+  )
 }
 
 data NewEntry is Json { lot: Lot, name: Name, coach: Text }
 
 fn enter_lifter(caller: SignedIn<Text>, request: Request, id: Str, entry: NewEntry) -> Response {
-  database.write(request, caller, (state, tx) => {
-    meet = state.change_meet(tx, id, meet => {
-      lifter = Lifter { name: entry.name, coach: person_named(tx, entry.coach) }
-      meet.enter(tx.user_id, entry.lot, lifter)
-    })
-
-    Created(views.of_lifter(meet, entry.lot)).respond()
-  })
+  database.write(
+    request,
+    caller,
+    (state, tx) => replies.enter_lifter(edit state, tx, id, entry.lot, entry.name, entry.coach),
+  )
 }
 
 data Correction is Json { name: Name, coach: Text }
@@ -104,19 +84,13 @@ fn correct_entry(
   lot: Lot,
   entry: Correction,
 ) -> Response {
-  database.write(request, caller, (state, tx) => {
-    meet = state.change_meet(tx, id, meet => {
-      lifter = Lifter { name: entry.name, coach: person_named(tx, entry.coach) }
-      meet.correct_entry(tx.user_id, lot, lifter)
-    })
-
-    http.json_of(200, views.of_lifter(meet, lot))
-  })
+  database.write(
+    request,
+    caller,
+    (state, tx) => replies.correct_entry(edit state, tx, id, lot, entry.name, entry.coach),
+  )
 }
 
 fn remove_entry(caller: SignedIn<Text>, request: Request, id: Str, lot: Lot) -> Response {
-  database.write(request, caller, (state, tx) => {
-    _ = state.change_meet(tx, id, meet => meet.remove_entry(tx.user_id, lot))
-    http.empty(204)
-  })
+  database.write(request, caller, (state, tx) => replies.remove_entry(edit state, tx, id, lot))
 }

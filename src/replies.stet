@@ -1,0 +1,99 @@
+// What each route about a meet does and replies, as a function of the stored data and the request.
+// The handlers only pass their inputs on to these, so that a proof can call them too.
+import error
+import json { Json }
+import server/http { Created, Reply, Response, SignedIn }
+import server/saved_state { Tx }
+import ./ballots { Verdict }
+import ./card { Kg }
+import ./meet { AttemptId, Lift, Lifter, Name, Officials, Person }
+import ./order { Lot }
+import ./state { State }
+import ./views { Board, MeetView }
+
+pub fn show_meet(state: State, caller: SignedIn<Text>, id: Str) -> MeetView {
+  views.of_meet(id, state.meet(caller, id))
+}
+
+pub fn show_order(state: State, caller: SignedIn<Text>, id: Str, now: Moment) -> Board {
+  views.board(state.meet(caller, id), now)
+}
+
+pub fn delete_meet(edit state: State, tx: Tx, id: Str) -> Response {
+  state.remove_meet(tx, id)
+  http.empty(204)
+}
+
+fn person_named(tx: Tx, name: Str) -> Person {
+  member = tx.members.by_name(name)
+    else fail error.bad_request("Nobody has an account with that name.", code: "no_such_account")
+  Person { id: member.id, name: member.name }
+}
+
+pub data OfficialNames is Json { marshal: Text, referees: [Text; 3] }
+
+pub fn appoint_officials(edit state: State, tx: Tx, id: Str, names: OfficialNames) -> Response {
+  meet = state.change_meet(tx, id, meet => {
+    marshal = person_named(tx, names.marshal)
+    [left, center, right] = names.referees
+    referees = [person_named(tx, left), person_named(tx, center), person_named(tx, right)]
+    meet.appoint(tx.user_id, Officials { marshal, referees })
+  })
+
+  http.json_of(200, views.of_meet(id, meet))
+}
+
+pub fn enter_lifter(
+  edit state: State,
+  tx: Tx,
+  id: Str,
+  lot: Lot,
+  name: Name,
+  coach: Str,
+) -> Response {
+  meet = state.change_meet(tx, id, meet => {
+    meet.enter(tx.user_id, lot, Lifter { name, coach: person_named(tx, coach) })
+  })
+
+  Created(views.of_lifter(meet, lot)).respond()
+}
+
+pub fn correct_entry(
+  edit state: State,
+  tx: Tx,
+  id: Str,
+  lot: Lot,
+  name: Name,
+  coach: Str,
+) -> Response {
+  meet = state.change_meet(tx, id, meet => {
+    meet.correct_entry(tx.user_id, lot, Lifter { name, coach: person_named(tx, coach) })
+  })
+
+  http.json_of(200, views.of_lifter(meet, lot))
+}
+
+pub fn remove_entry(edit state: State, tx: Tx, id: Str, lot: Lot) -> Response {
+  _ = state.change_meet(tx, id, meet => meet.remove_entry(tx.user_id, lot))
+  http.empty(204)
+}
+
+pub fn call_next(edit state: State, tx: Tx, id: Str) -> Response {
+  meet = state.change_meet(tx, id, meet => meet.call_next(tx.user_id, tx.now))
+  Created(views.board(meet, tx.now)).respond()
+}
+
+pub fn declare(edit state: State, tx: Tx, id: Str, attempt: AttemptId, kg: Kg) -> Response {
+  meet = state.change_meet(tx, id, meet => meet.declare(tx.user_id, attempt, kg, tx.now))
+  http.json_of(200, views.of_card(meet, attempt.lift, attempt.lot))
+}
+
+pub fn judge(edit state: State, tx: Tx, id: Str, attempt: AttemptId, verdict: Verdict) -> Response {
+  meet = state.change_meet(tx, id, meet => meet.judge(tx.user_id, attempt, verdict))
+  http.json_of(200, views.of_card(meet, attempt.lift, attempt.lot))
+}
+
+pub fn withdraw(edit state: State, tx: Tx, id: Str, lot: Lot, lift: Lift) -> Response {
+  meet = state.change_meet(tx, id, meet => meet.withdraw(tx.user_id, lot, lift))
+  http.json_of(200, views.of_card(meet, lift, lot))
+}

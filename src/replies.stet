@@ -1,5 +1,6 @@
 // What each route about a meet does and replies, as a function of the stored data and the request.
-// The handlers only pass their inputs on to these, so that a proof can call them too.
+// The handlers only pass their inputs on to these, so that secrecy.stet can call them too.
+// Give each new one a case there.
 import error
 import json { Json }
 import server/http { Created, Reply, Response, SignedIn }

@@ -15,6 +15,10 @@ data MeetIndexes { organizer: store.Index<Text>, person: store.Index<Text> }
 
 MeetIndexes is store.Indexes<Text, Meet> {
   fn add_keys(edit self, _id: Text, meet: Meet) {
+    claim every user_id: Text {
+      @person.has(user_id) == ((old @person).has(user_id) or meet.gives_a_part_to(user_id))
+    }
+
     @organizer.add(meet.organizer.id)
     for id in meet.people() { @person.add(id) }
   }
@@ -26,8 +30,13 @@ pub State is store.Tables
 
 pub const database = saved_state.Database<State>.new()
 
+pub spec fn State.stored(self, id: Str) -> Meet? { @meets.row(id) }
+
 // To someone who has no part in a meet, it doesn't exist.
 fn State.find_meet(self, user_id: Str, id: Str) -> Meet {
+  claim succeeds == (@meets.row(id) is some(stored) and stored.gives_a_part_to(user_id))
+  claim if succeeds { @meets.row(id) is some(stored) and identical(result, stored) }
+
   meet = error.found(@meets.get(id))
   if not meet.people().has(user_id) { fail error.not_found() }
   meet
@@ -44,6 +53,14 @@ pub fn State.meets_of<T: Owned>(
   cursor: Str,
   to_item: fn(Text, Meet) -> T,
 ) -> store.Page<T> {
+  claim every item in result.items {
+    any id: Text {
+      @meets.row(id) is some(meet)
+        and meet.gives_a_part_to(caller.id)
+        and identical(item, to_item(id, meet))
+    }
+  }
+
   rows = @meets.all_with_key(it => it.person, caller.id).reversed()
   rows.page<T>(cursor, page_size, (id, meet) => to_item(id, meet))
 }

@@ -266,6 +266,11 @@ pub fn Meet.judge(edit self, by: Str, attempt: AttemptId, verdict: Verdict) {
     succeeds
   }
 
+  // One referee alone decides nothing.
+  claim if was.has_no_verdict_like(attempt.lot, attempt.number, verdict) {
+    identical(@round(attempt.lift).cards, was.cards)
+  }
+
   // The verdict is kept under the id of the referee who sent it, on the attempt that they named.
   claim if fails {
     identical(self, old self)

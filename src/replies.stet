@@ -33,14 +33,15 @@ fn person_named(tx: Tx, name: Str) -> Person {
 
 pub data OfficialNames is Json { marshal: Text, referees: [Text; 3] }
 
-pub fn appoint_officials(edit state: State, tx: Tx, id: Str, names: OfficialNames) -> Response {
-  meet = state.change_meet(tx, id, meet => {
-    marshal = person_named(tx, names.marshal)
-    [left, center, right] = names.referees
-    referees = [person_named(tx, left), person_named(tx, center), person_named(tx, right)]
-    meet.appoint(tx.user_id, Officials { marshal, referees })
-  })
+fn officials_named(tx: Tx, names: OfficialNames) -> Officials {
+  marshal = person_named(tx, names.marshal)
+  [left, center, right] = names.referees
+  referees = [person_named(tx, left), person_named(tx, center), person_named(tx, right)]
+  Officials { marshal, referees }
+}
 
+pub fn appoint_officials(edit state: State, tx: Tx, id: Str, names: OfficialNames) -> Response {
+  meet = state.change_meet(tx, id, meet => meet.appoint(tx.user_id, officials_named(tx, names)))
   http.json_of(200, views.of_meet(id, meet))
 }
 

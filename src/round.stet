@@ -2,7 +2,7 @@
 part rulebook
 
 import server/store
-import ./ballots { Ballot, Ballots }
+import ./ballots { Ballot, Ballots, Verdict }
 import ./card { Ask, Attempt, AttemptNumber, Card, Kg }
 import ./order { Lot, Place }
 import ./refusal { Refusal }
@@ -107,7 +107,8 @@ fn Round.is_called(self, lot: Lot) -> Bool { @call?.lot == lot }
 
 // The lifters who are still to be called, with the next one first.
 pub fn Round.waiting(self) -> List<Place> {
-  order.of_cards(@cards).filter(place => not @is_called(place.lot))
+  called = @call?.lot
+  order.of_cards(@cards).filter(place => place.lot != called)
 }
 
 // Calls the next lifter, which loads the bar and starts their countdown.
@@ -167,6 +168,10 @@ pub fn Round.declare(edit self, lot: Lot, attempt: AttemptNumber, kg: Kg, now: M
 // is still recorded after that. The attempt is named, so that it can't land on the next lifter.
 pub fn Round.judge(edit self, lot: Lot, attempt: AttemptNumber, ballot: Ballot) {
   claim succeeds == (old self).accepts_verdict(lot, attempt, ballot)
+  claim if (old self).has_no_verdict_like(lot, attempt, ballot.verdict) {
+    identical(@cards, old @cards)
+  }
+
   claim if fails {
     identical(self, old self)
   } else {

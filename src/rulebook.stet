@@ -112,6 +112,13 @@ pub spec fn Round.accepts_verdict(self, lot: Lot, attempt: Int, ballot: Ballot) 
   ballots.given.has(ballot) or (is_their_first and ballots.given.size < 3)
 }
 
+// Whether this attempt is undecided, and no verdict so far agrees with this one.
+pub spec fn Round.has_no_verdict_like(self, lot: Lot, attempt: Int, verdict: Verdict) -> Bool {
+  @ballots_on(lot, attempt) is some(ballots)
+    and ballots.decision() is none
+    and ballots.given.count(given => given.verdict == verdict) == 0
+}
+
 // Whether a lifter who has just taken an attempt asks for what they should, until their coach
 // declares.
 pub spec fn Round.has_automatic_weight(self, lot: Lot) -> Bool {
@@ -172,4 +179,12 @@ pub spec fn Round.follows_withdrawal(self, was: Round, lot: Lot) -> Bool {
     and @bar == was.bar
     and card.taken == before.taken
     and @keeps_other_cards(was, lot)
+}
+
+// Whether two lifts are the same, apart from who gave the open call's verdicts and what they were.
+pub spec fn Round.looks_like(self, other: Round) -> Bool {
+  identical(self, Round { ..other, call: @call })
+    and @call?.lot == other.call?.lot
+    and @call?.at == other.call?.at
+    and @call?.ballots.given.size == other.call?.ballots.given.size
 }

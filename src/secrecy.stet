@@ -1,12 +1,15 @@
 // Proves that no reply depends on what its caller mustn't know. Nothing calls this code.
+part secrecy_lemmas
+
 import error
 import server/http { Response, SignedIn }
 import server/saved_state { Tx }
 import ./ballots { Verdict }
-import ./card { Kg }
+import ./card { Card, Kg }
 import ./meet { AttemptId, Lift, Meet, Name }
 import ./order { Lot }
 import ./replies { OfficialNames }
+import ./views
 import ./state { State }
 
 // Each function of replies.stet, with its inputs. Add a case for each new one.
@@ -47,6 +50,10 @@ fn reply_to(
 
 type Outcome = replied(Response) | refused(error.Error)
 
+fn outcome(f: fn() -> Response fails error.Error) -> Outcome {
+  :replied(f() catch refusal { return :refused(refusal) })
+}
+
 fn outcome_of(
   edit state: State,
   caller: SignedIn<Text>,
@@ -54,7 +61,7 @@ fn outcome_of(
   id: Str,
   request: Request,
 ) -> Outcome {
-  :replied(reply_to(edit state, caller, tx, id, request) catch refusal { return :refused(refusal) })
+  outcome(() => reply_to(edit state, caller, tx, id, request))
 }
 
 // Whatever someone asks of a meet that they have no part in, they get the plain 404 that an id
@@ -89,4 +96,61 @@ pub fn other_meets_change_no_reply(
   first = outcome_of(edit one, caller, tx, id, request)
   second = outcome_of(edit other, caller, tx, id, request)
   proof_only(identical(first, second))
+}
+
+// Whether two meets are the same, apart from who gave an open call's verdicts and what they were.
+spec fn are_alike(meet: Meet, twin: Meet) -> Bool {
+  meet.has_same_setup(twin)
+    and meet.snatch.looks_like(twin.snatch)
+    and meet.clean_and_jerk.looks_like(twin.clean_and_jerk)
+}
+
+spec fn look_alike(one: State, other: State, id: Str) -> Bool {
+  one.stored(id) is some(meet) and other.stored(id) is some(twin) and are_alike(meet, twin)
+}
+
+// Whether this is a referee's verdict on the open call, whose reply has to tell them something of
+// the verdicts that are in: they've given one already, or theirs completes a majority.
+spec fn is_told(state: State, by: Str, id: Str, request: Request) -> Bool {
+  :judge(attempt, verdict) = request else return false
+  meet = state.stored(id) else return false
+  round = meet.round(attempt.lift)
+  ballots = round.ballots_on(attempt.lot, attempt.number) else return false
+  meet.has_referee(by)
+    and ballots.decision() is none
+    and (ballots.given.any(given => given.referee == by)
+      or not round.has_no_verdict_like(attempt.lot, attempt.number, verdict))
+}
+
+// Until an attempt is decided, a reply or a refusal depends only on how many verdicts are in.
+pub fn open_verdicts_change_no_reply(
+  edit one: State,
+  edit other: State,
+  caller: SignedIn<Text>,
+  tx: Tx,
+  id: Str,
+  request: Request,
+) -> ProofOnly<Bool> fails nothing {
+  proved require look_alike(one, other, id)
+  proved require not is_told(one, tx.user_id, id, request)
+  proved require not is_told(other, tx.user_id, id, request)
+  claim result
+
+  match request {
+    :appoint_officials(names) => appointments_agree(edit one, edit other, tx, id, names)
+    :declare(attempt, kg) => declarations_agree(edit one, edit other, tx, id, attempt, kg)
+    :judge(attempt, verdict) => verdicts_agree(edit one, edit other, tx, id, attempt, verdict)
+    :withdraw(lot, lift) => withdrawals_agree(edit one, edit other, tx, id, lot, lift)
+    :call_next => calls_agree(edit one, edit other, tx, id)
+    else => {
+      first = outcome_of(edit one, caller, tx, id, request)
+      second = outcome_of(edit other, caller, tx, id, request)
+      spec agree = identical(first, second)
+      prove if request is :show_meet { agree }
+      prove if request is :show_order(_) { agree }
+      prove if request is :enter_lifter(_, _, _) { agree }
+      prove if request is :correct_entry(_, _, _) { agree }
+      proof_only(agree)
+    }
+  }
 }

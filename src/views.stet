@@ -2,7 +2,7 @@
 // sent by accident.
 import json { Json }
 import ./ballots { Ballots, Verdict }
-import ./card { Kg }
+import ./card { Card, Kg }
 import ./meet { Lift, Meet }
 import ./order { Lot }
 import ./rules { Rules }
@@ -68,14 +68,17 @@ fn of_attempt(kg: Kg, ballots: Ballots) -> AttemptView {
 pub data AskView is Json { attempt: Int, kg: Kg, declared: Bool, changes_left: Int }
 
 pub fn of_card(meet: Meet, lift: Lift, lot: Lot) -> CardView {
-  card = meet.round(lift).cards[lot]
+  card_view(meet.round(lift).cards[lot], meet.rules)
+}
+
+fn card_view(card: Card, rules: Rules) -> CardView {
   CardView {
     attempts: card.taken.map(attempt => of_attempt(attempt.kg, attempt.ballots)),
     next: card.ask().map(ask => AskView {
       attempt: card.next_number(),
       kg: ask.kg,
       declared: ask.is_declared,
-      changes_left: meet.rules.changes_allowed - ask.changes,
+      changes_left: rules.changes_allowed - ask.changes,
     }),
     withdrawn: card.next is :withdrawn,
   }

@@ -1,6 +1,7 @@
-// Plays whole meets at random, on the real code and on a plain model, and compares the board after
-// every step. The model keeps only a log of what was accepted, and works everything out from that.
-// It's written from SPEC.md and NOTES.md, and has to stay clear of the code that it checks.
+// Plays whole meets at random, on the real code and on a plain model, and compares the board and
+// the lifter's card after every step. The model keeps only a log of what was accepted, and works
+// everything out from that. It's written from SPEC.md and NOTES.md, and has to stay clear of the
+// code that it checks.
 import random
 import ./meet { AttemptId, Lift, Lifter, Meet, Officials, Person }
 import ./rules { Rules }
@@ -148,8 +149,32 @@ fn expect_same_board(meet: Meet, models: [Model], now: Moment) {
   model = models[Int(board.lift else return)]
   expect board.bar_kg == model.heaviest_called()
   expect board.call?.lot == model.open_call()?.0
+  if board.call is some(call) and model.open_call() is some((lot, second)) {
+    expect call.attempt == model.attempt(lot) and call.called_at == Moment.from_seconds(second)
+    expect call.verdicts_in == model.votes(lot, model.attempt(lot)).size
+  }
+
   expect board.waiting.map(place => (Int(place.kg), place.attempt, Int(place.lot)))
     == model.waiting().map(((kg, attempt, _, lot)) => (kg, attempt, lot))
+}
+
+fn expect_same_card(meet: Meet, lift: Lift, model: Model, lot: Int) {
+  card = views.of_card(meet, lift, lot)
+  number = model.attempt(lot)
+  expect card.attempts.size == number - 1 and card.withdrawn == model.log.has(:withdrew(lot))
+  for at, shown in card.attempts {
+    expect model.weight(lot, at + 1) == Int(shown.kg)
+    expect model.has_majority(lot, at + 1, shown.decision is :good_lift)
+    expect shown.verdicts.map(verdict => verdict is :good_lift)
+      == model.votes(lot, at + 1).map(vote => vote.1)
+  }
+
+  expect card.next.map(ask => Int(ask.kg))
+    == if model.is_in(lot) { model.weight(lot, number) } else { none }
+  ask = card.next else return
+  declarations = model.declarations(lot, number).size
+  expect ask.attempt == number and ask.declared == (declarations > 0)
+  expect ask.changes_left == model.rules.changes_allowed - max(declarations - 1, 0)
 }
 
 test "a whole meet agrees with the model" (seed: u64) {
@@ -196,6 +221,7 @@ test "a whole meet agrees with the model" (seed: u64) {
       }
     }
 
+    expect_same_card(meet, lift, models[Int(lift)], lot)
     expect_same_board(meet, models, now)
   }
 }

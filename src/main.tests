@@ -371,6 +371,31 @@ test "when a drop in weight races the call, just one of them wins" with scenario
   })
 }
 
+test "when a verdict races a change and a withdrawal, it's either refused or kept" with scenarios {
+  with_server(() => {
+    (desk, coach) = desk_with_openers()
+    _ = desk.call_next()
+    (judged, changed, withdrew) = simulate(
+      only: [],
+      () => tasks.all(
+        () => desk.judge(desk.referees[0], "1/snatch/1", "no_lift"),
+        () => desk.declare(coach, "1/snatch/1", 110),
+        () => desk.withdraw(desk.marshal, "1/snatch"),
+      ),
+    )
+    expect (outcome(judged), outcome(changed), outcome(withdrew)) is (
+      "200",
+      "409 too_late",
+      "409 being_judged",
+    ) | ("409 not_called", "200" | "409 no_attempts_left", "200")
+    if judged.status() == 200 {
+      expect desk.board().int_at("call.verdicts_in") == 1
+    } else {
+      expect desk.board().json_at("call") == "null"
+    }
+  })
+}
+
 const split_verdicts = ["good_lift", "no_lift", "good_lift"]
 
 fn Desk.judge_together(self) -> List<Reply> {
@@ -397,6 +422,23 @@ test "whatever fails, an acknowledged verdict is kept, and none counts twice" wi
     expect shown.int_at("lifters.0.snatch.attempts.size") == 1
     expect shown.int_at("lifters.0.snatch.attempts.0.verdicts.size") == 3
     expect shown.text_at("lifters.0.snatch.attempts.0.decision") == "good_lift"
+  })
+}
+
+test "whatever fails, a change is kept or lost whole, and sending it again costs nothing"
+    with scenarios {
+  set_time_limit(120s)
+  with_server(() => {
+    (desk, coach) = desk_with_openers()
+    _ = desk.call_next()
+    reply = simulate(() => desk.declare(coach, "2/snatch/1", 107))
+
+    shown = desk.marshal.get(desk.meet)
+    next =
+      (shown.int_at("lifters.1.snatch.next.kg"), shown.int_at("lifters.1.snatch.next.changes_left"))
+    expect next == (107, 1) or (next == (105, 2) and reply.end is not :status(200))
+    expect desk.declare(coach, "2/snatch/1", 107).int_at("next.changes_left") == 1
+    expect desk.board().int_at("call.lot") == 1
   })
 }
 

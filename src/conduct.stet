@@ -31,8 +31,8 @@ pub spec fn Change.respects_order(self, lift: Lift) -> Bool {
 // declaration or change, or by a withdrawal.
 pub spec fn Change.respects_weights(self, lift: Lift, lot: Lot) -> Bool {
   (was, round) = (@was.round(lift), @meet.round(lift))
-  before = was.cards.get(lot) else return true
   card = round.cards.get(lot) else return true
+  before = was.cards.get(lot) else return card.next is :undeclared  // They've just been entered.
   if card.taken.size != before.taken.size {
     return card.taken.size == before.taken.size + 1
       and was.call?.lot == lot

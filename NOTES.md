@@ -19,17 +19,21 @@
 5. I get three attempts at each lift, no more and no fewer, unless I'm withdrawn.
 6. Only my coach sets my weights, only the marshal calls, and only the referees judge.
 7. What the desk has accepted is still there after a crash.
+8. While a call is open, nothing restarts its countdown or drops a verdict that's in.
+9. Until an attempt is decided, only the number of its verdicts is shown. A referee learns more only
+   by giving their own, which either decides it or doesn't.
+10. To someone with no part in a meet, it doesn't exist (404). That includes a replaced official.
 
 ## Other rules
 - Anyone may sign up and organize a meet. The organizer gives other accounts their parts by name,
   without asking them. One person may have several parts, but only one of the referees' three seats.
-- To someone with no part in a meet, it doesn't exist (404). That includes a replaced official.
 - A meet's rules are fixed when it's created. Its officials can be replaced at any time.
 - The lots are drawn elsewhere, and the organizer enters them. A lifter has one coach, whom the
   organizer can replace at any time.
 - Only a lifter's next attempt at each lift can be declared. The declaration isn't one of its
   changes, and nor is sending the same weight again. A change may go up or down.
-- Lifters can be entered or removed until the meet's first call.
+- Lifters can be entered or removed until the meet's first call. One who is removed and entered
+  again starts afresh, with no weights, changes or withdrawals.
 - The deadline is judged by the server's clock, as the change is made. At exactly
   `change_window_seconds` after the call, it's late. The countdown runs on through a restart.
 - A call stands if a waiting lifter then changes to a place ahead of it. They're called next.
@@ -38,7 +42,7 @@
 - A coach may ask for the same weight again after a good lift, if the bar hasn't gone past it.
 - Once a referee has given a verdict, the attempt's weight can't change, even early in the countdown.
 - A verdict can't be taken back, and still counts if its referee is replaced. An attempt takes the
-  first three. Until it's decided, only their number is shown.
+  first three.
 - A withdrawal is from one lift, and is final. It isn't a change, so it has no deadline, but it's
   refused while the lifter's attempt is being judged. A lifter who misses all three snatches still
   gets their clean and jerks.

@@ -62,30 +62,72 @@ desk's codes.
 withdrawn from it. After that, a lifter with no declaration asks for 1 kg more after a good lift,
 and for the same weight after a miss.
 
-**Limits.** Weights are whole kilograms up to 1,000, lots are 1 to 9,999, and a meet's or a lifter's
-name has up to 200 bytes. A meet takes 200 lifters, and an organizer can have 1,000 meets. The rules
-can allow up to 1,000 changes, and a countdown of up to a day.
+**Limits.** Declared weights are whole kilograms up to 1,000, lots are 1 to 9,999, and a meet's or a
+lifter's name has up to 200 bytes. A meet takes 200 lifters, and an organizer can have 1,000 meets.
+The rules can allow up to 1,000 changes, and a countdown of up to a day.
 
 ## What's proved, and what's tested
 
-Proved, for all inputs:
-- The lifter who is called goes before every other by the tie rules, and gets the weight that they
-  asked for. A lift refuses a call only if one is open, an opener is missing or nobody is left.
+The proofs cover every input, for requests that don't panic. They take the word of Stet's libraries
+for who is signed in, what time it is, and that a stored row reads back as it was saved.
+
+### Proved of a meet's logic
+These are claims on `Meet`, which the routes call, and on its parts. src/rulebook.stet has most of
+their terms.
+- The marshal's call is accepted unless one is open, an opener is missing or nobody is left. It's of
+  the current lift's next lifter by the tie rules, at the weight that they asked for.
 - Within a lift the bar never drops, and nobody is left asking for less than is on it.
-- A lift accepts a new weight if it's for the lifter's next attempt, in time, within the allowance and
-  not below the bar. Any other leaves the meet exactly as it was. Every change is counted.
-- An attempt is decided when two of at most three verdicts agree. No referee counts twice, and a
-  result never changes.
+- A coach's new weight is accepted if it's for the lifter's next attempt, in time, within the
+  allowance and not below the bar. Any other leaves the meet exactly as it was. A declaration leaves
+  the whole allowance, every change is counted, and the same weight can be sent again for free.
+- A call keeps its countdown and its verdicts until it ends. It ends only when the attempt is
+  decided, or when the called lifter changes weight or is withdrawn before any verdict.
+- A referee's first verdict on a called, undecided attempt is accepted, and kept under their id. Two
+  that agree, of at most three, decide it. No referee counts twice, and a result never changes.
+- After an attempt, a lifter asks for 1 kg more if it was good, and for the same if it wasn't.
 - Nobody takes a fourth attempt, and nobody is finished with fewer than three unless withdrawn. The
   clean and jerk doesn't begin while anyone has a snatch left.
-- Only the organizer appoints officials or changes entries, only a lifter's coach sets their weight,
-  only the marshal calls, only a referee judges, and only the coach or the marshal withdraws.
+- The coach or the marshal can withdraw a lifter who has an attempt left and isn't being judged.
+- A call, a weight, a verdict or a withdrawal leaves the other lift, the other lifters' attempts and
+  weights, and the meet's setup alone. Replacing an official or a coach leaves both lifts alone.
 
-Those proofs are about the meet's logic. These are only tested: that the routes pass it the right
-caller, time and attempt, that the right people aren't turned away, that the replies show it
-correctly, the automatic weights, who can see or delete a meet, and that nothing accepted is lost
-or counted twice in a race, a crash or a disk fault. Random whole meets are compared with a plain
-model, and test/run.stet runs a meet of 200 lifters through the built server.
+These stop at `Meet`. That a route hands it the attempt, weight or verdict that was sent, and saves
+what it accepted, is only tested.
 
-Checked at run time, on every saved change: the bar hasn't dropped, the caller has a part in the
-meet, and the organizer is within their quota.
+### Proved of every saved change, whichever route makes it
+These compare the stored meet before and after, given the signed-in caller and the server's time, so
+they also cover a route that's added later (src/state.stet and src/conduct.stet).
+- A new meet has no lifters, and its organizer is whoever created it. Only they delete it, or change
+  its officials or entries. Its rules never change, and nor do its lots after the first call.
+- Only the marshal calls, and only the next lifter. The countdown starts at the server's time, and
+  isn't restarted while the call is open. The bar moves only at a call, and never down.
+- Apart from the automatic weight after an attempt, only a lifter's coach sets their weight, in time
+  and within the allowance. Only their coach or the marshal withdraws them.
+- Only a referee adds a verdict, and only in their own name. No verdict or result is changed or
+  dropped, unless the whole meet is deleted.
+
+### Proved of what stays hidden
+src/secrecy.stet proves these of the reply or the refusal that any one request under `/meets/:id`
+gets.
+- Someone with no part in a meet gets the same 404 as for an id that was never used, and no reply
+  about one meet depends on another.
+- Until an attempt is decided, no reply depends on who gave its verdicts or what they were, but only
+  on their number. The exception is a referee's own verdict on it, if they've given one already or
+  theirs completes a majority.
+
+`GET /meets` is proved to list only meets that the caller has a part in. That its paging and
+`POST /meets` give nothing away is only tested, and so is that the handlers send just what
+src/replies.stet returns. Nothing covers how long a reply takes, the time in a new meet's id, or the
+stored reply that's sent again for a repeated `idempotency-key`.
+
+### Only tested
+- That replies show the meet correctly, including the order of those waiting. Random whole meets
+  are compared with a plain model.
+- That `GET /meets` lists all of the caller's meets, and that an organizer can delete theirs.
+- That nothing accepted is lost or counted twice in a race, a crash or a disk fault.
+- Signing in, and a meet of 200 lifters, which test/run.stet runs through the built server.
+
+### Checked at run time
+Every saved change is checked for the organizer's quota, which isn't proved. It's also checked for
+three rules that are: the bar hasn't dropped, the caller has a part in the meet, and a new meet's
+organizer is its creator.

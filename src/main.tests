@@ -168,6 +168,19 @@ test "the organizer corrects or removes an entry" with scenarios {
   })
 }
 
+fn join_as(name: Str) -> Reply {
+  body = json.object().put("name", name).put("password", "a long password").finish()
+  anonymous().post("/join", body)
+}
+
+test "an email address is refused as a name, since no organizer could give it a part"
+    with scenarios {
+  with_server(() => {
+    expect outcome(join_as("ann@example.com")) == "400 bad_name"
+    expect outcome(open_desk().enter(7, "Ana", "ann@example.com")) == "400 no_such_account"
+  })
+}
+
 // `attempt` is a lot, a lift and a number, as in "7/snatch/1".
 fn Desk.declare(self, coach: TestClient, attempt: Str, kg: Int) -> Reply {
   coach.put("{@meet}/lifters/{attempt}/weight", json.object().put("kg", kg).finish())

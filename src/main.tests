@@ -181,6 +181,31 @@ test "an email address is refused as a name, since no organizer could give it a 
   })
 }
 
+const name_marks = " !\"#$%&'()*+,-./:;<=>?@[\\]^_`\{|}~ëİß李＠"
+
+test "whoever can join can be given a part, by the name that they chose" with scenarios {
+  set_time_limit(120s)
+  with_server(() => {
+    desk = open_desk()
+    var accepted = List<Text>()
+    for mark in name_marks.chars {
+      for name in ["{mark}ann", "ann{mark}lee.org", "ann{mark}"] {
+        joined = join_as(name)
+        if outcome(joined) == "400 bad_name" { continue }
+        accepted.push(name)
+        expect appoint(desk.organizer, desk.meet, name, [name, "left", "right"]).status() == 200
+        expect desk.enter(accepted.size, "Ana", name).status() == 201
+        coach = as_user("coach").with_login(joined)
+        expect desk.declare(coach, "{accepted.size}/snatch/1", 100).status() == 200
+      }
+    }
+
+    for name in ["ann lee.org", "ann'lee.org", "annë", "李ann", "@ann"] {
+      expect accepted.has(name)
+    }
+  })
+}
+
 // `attempt` is a lot, a lift and a number, as in "7/snatch/1".
 fn Desk.declare(self, coach: TestClient, attempt: Str, kg: Int) -> Reply {
   coach.put("{@meet}/lifters/{attempt}/weight", json.object().put("kg", kg).finish())

@@ -34,8 +34,8 @@ send $cam PUT $meet/lifters/7/snatch/1/verdict '{"verdict":"good_lift"}'
 ## Routes
 
 `POST /join` and `POST /login` take a `name` and a `password`, and return a bearer `token`, which
-`POST /logout` ends. The routes below need one. A `:lift` is `snatch` or `clean_and_jerk`, and an
-attempt's `:number` is 1 to 3.
+`POST /logout` ends. A name can't be an email address. The routes below need a token. A `:lift` is
+`snatch` or `clean_and_jerk`, and an attempt's `:number` is 1 to 3.
 
 | Route | Who | Body, or what it does |
 |-|-|-|

@@ -1,5 +1,6 @@
 // Signing up, logging in and logging out. An account has no role of its own: each meet says who
 // its organizer, officials and coaches are.
+import error
 import server/http { Anyone, NoLimit, Request, Response, SignedIn }
 import server/members
 import server/verbs { Verbs }
@@ -17,7 +18,16 @@ pub fn add_routes(edit router: http.Router<Text>) {
 
 // server/members limits the rate of these two itself.
 fn join(_: Anyone<NoLimit>, request: Request) -> Response {
-  members.sign_up_by_name(request, database)
+  login = members.login_in(request, "name")
+  members.sign_up_and_log_in(request, login, database, (_, member) => {
+    // An address isn't found by name until it's confirmed, and the desk sends no mail. So no
+    // organizer could give this account a part.
+    if member.unconfirmed {
+      fail error.bad_request("A name can only have an @ at its start.", code: "bad_name")
+    }
+
+    member.to_member().to_response()
+  })
 }
 
 fn log_in(_: Anyone<NoLimit>, request: Request) -> Response {

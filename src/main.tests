@@ -494,6 +494,20 @@ test "a call, its deadline and the changes used outlast a power failure" with sc
   })
 }
 
+fn with_key(client: TestClient, key: Str) -> TestClient {
+  client.with_header("idempotency-key", key)
+}
+
+test "a replaced marshal who repeats a call is told that there's no such meet" with scenarios {
+  with_server(() => {
+    (desk, _) = desk_with_openers()
+    call = with_key(desk.marshal, "first-call").new_request("POST", "{desk.meet}/calls", "")
+    expect call.send().status() == 201
+    _ = appoint(desk.organizer, desk.meet, "organizer", ["left", "center", "right"])
+    expect outcome(call.send()) == "404 not_found"
+  })
+}
+
 // The next two tests find each route by themselves. If they can't make one work, send it a request
 // here.
 fn set_up_customer(name: Str) -> Customer {

@@ -4,7 +4,7 @@ import tasks
 import time
 import server/access_test { Customer }
 import server/request_search
-import server/scenarios { Reply, TestClient, anonymous, as_user, power_loss, start, wait }
+import server/scenarios { Call, Reply, TestClient, anonymous, as_user, power_loss, start, wait }
 import server/two_worlds
 
 fn with_server(scenario: fn()) { scenarios.run(main, scenario) }
@@ -505,6 +505,68 @@ test "a replaced marshal who repeats a call is told that there's no such meet" w
     expect call.send().status() == 201
     _ = appoint(desk.organizer, desk.meet, "organizer", ["left", "center", "right"])
     expect outcome(call.send()) == "404 not_found"
+  })
+}
+
+// A request to each route that changes a meet, under a key of its own. They work in this order, on
+// a desk with openers. This fails if a route is missing, so add a request for each new one.
+fn Desk.keyed_writes(self, coach: TestClient) -> List<Call> {
+  lifter = "{@meet}/lifters/1"
+  officials = `{"marshal":"marshal","referees":["left","center","right"]}`
+  writes = [
+    @organizer.new_request("PUT", "{@meet}/officials", officials),
+    @organizer.new_request("DELETE", lifter, ""),
+    @organizer.new_request("POST", "{@meet}/lifters", `{"lot":1,"name":"Ana","coach":"coach"}`),
+    @organizer.new_request("PUT", lifter, `{"name":"Anna","coach":"coach"}`),
+    coach.new_request("PUT", "{lifter}/snatch/1/weight", `{"kg":100}`),
+    coach.new_request("POST", "{lifter}/clean_and_jerk/withdrawal", ""),
+    @marshal.new_request("POST", "{@meet}/calls", ""),
+    @referees[0].new_request("PUT", "{lifter}/snatch/1/verdict", `{"verdict":"good_lift"}`),
+  ]
+
+  values: List<Text> = [@meet.trim_prefix("/meets/"), "1", "snatch", "clean_and_jerk"]
+  for (method, pattern) in scenarios.served_routes() {
+    if method == "GET" or not pattern.starts_with("/meets/:id") { continue }
+    if method == "DELETE" and pattern == "/meets/:id" { continue }
+    paths = scenarios.fill_in_path(pattern, values)
+    expect writes.any(write => write.method == method and paths.has(write.path))
+  }
+
+  List.filled_by(writes.size, at => Call {
+    ..writes[at],
+    headers: writes[at].headers + [("idempotency-key", "write-{at}")],
+  })
+}
+
+test "a repeated write gets its first reply, for as long as its sender has a part in the meet"
+    with scenarios {
+  with_server(() => {
+    (desk, coach) = desk_with_openers()
+    writes = desk.keyed_writes(coach)
+    first = writes.map(write => write.send())
+    for at, write in writes {
+      again = write.send()
+      expect again.status() < 300 and again.body == first[at].body
+    }
+
+    // Everyone but the organizer is replaced.
+    _ = appoint(desk.organizer, desk.meet, "organizer", ["organizer", "center", "right"])
+    for lot in 1..=2 {
+      _ = desk.organizer.put("{desk.meet}/lifters/{lot}", `{"name":"Cy","coach":"organizer"}`)
+    }
+
+    never_used = coach.get("/meets/unused").body
+    for at, write in writes {
+      expect write.send().body
+        == if write.client == "organizer" { first[at].body } else { never_used }
+    }
+
+    // The deletion's own repeat shows nothing, and still says that it worked.
+    for _ in 0..2 {
+      expect with_key(desk.organizer, "delete").delete(desk.meet).status() == 204
+    }
+
+    for write in writes { expect write.send().body == never_used }
   })
 }
 

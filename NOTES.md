@@ -22,7 +22,9 @@
 8. While a call is open, nothing restarts its countdown or drops a verdict that's in.
 9. Until an attempt is decided, only the number of its verdicts is shown. A referee learns more only
    by giving their own, which either decides it or doesn't.
-10. To someone with no part in a meet, it doesn't exist (404). That includes a replaced official.
+10. To someone with no part in a meet, it doesn't exist (404). That includes a replaced official,
+    even if they repeat an earlier write. Only the repeat of a meet's creation or deletion gets its
+    first reply once the meet is gone.
 
 ## Other rules
 - Anyone may sign up and organize a meet. The organizer gives other accounts their parts by name,

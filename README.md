@@ -58,6 +58,9 @@ In `rules`, `changes_allowed` is how many changes each attempt gets after its de
 be set. A refusal looks like `{"error":"too_late","message":"…"}`, and src/refusal.stet lists the
 desk's codes.
 
+**Retries.** A write may have an `idempotency-key` header. For a day, a repeat under that key isn't
+done again, and gets the first reply.
+
 **Missing declarations.** A lift can't begin until each lifter has declared a first attempt or been
 withdrawn from it. After that, a lifter with no declaration asks for 1 kg more after a good lift,
 and for the same weight after a miss.
@@ -117,8 +120,8 @@ gets.
 
 `GET /meets` is proved to list only meets that the caller has a part in. That its paging and
 `POST /meets` give nothing away is only tested, and so is that the handlers send just what
-src/replies.stet returns. Nothing covers how long a reply takes, the time in a new meet's id, or the
-stored reply that's sent again for a repeated `idempotency-key`.
+src/replies.stet returns. So is that a repeated `idempotency-key` gets the 404 too, once its sender
+has lost their part. Nothing covers how long a reply takes, or the time in a new meet's id.
 
 ### Only tested
 - That replies show the meet correctly, including the order of those waiting. Random whole meets

@@ -8,7 +8,7 @@ import ./card { AttemptNumber }
 import ./meet { AttemptId, Lift }
 import ./order { Lot }
 import ./replies
-import ./state { database }
+import ./state { database, write_meet }
 import ./views { Board }
 
 pub fn add_routes(edit router: http.Router<Text>) {
@@ -25,7 +25,7 @@ fn show_order(caller: SignedIn<Text>, request: Request, id: Str) -> Board {
 }
 
 fn call_next(caller: SignedIn<Text>, request: Request, id: Str) -> Response {
-  database.write(request, caller, (state, tx) => replies.call_next(edit state, tx, id))
+  write_meet(request, caller, id, (state, tx) => replies.call_next(edit state, tx, id))
 }
 
 type DeclaredKg = Int where 1 <= it <= 1_000
@@ -41,9 +41,10 @@ fn declare(
   declaration: Declaration,
 ) -> Response {
   attempt = AttemptId { lot, lift, number }
-  database.write(
+  write_meet(
     request,
     caller,
+    id,
     (state, tx) => replies.declare(edit state, tx, id, attempt, declaration.kg),
   )
 }
@@ -60,13 +61,14 @@ fn judge(
   judgment: Judgment,
 ) -> Response {
   attempt = AttemptId { lot, lift, number }
-  database.write(
+  write_meet(
     request,
     caller,
+    id,
     (state, tx) => replies.judge(edit state, tx, id, attempt, judgment.verdict),
   )
 }
 
 fn withdraw(caller: SignedIn<Text>, request: Request, id: Str, lot: Lot, lift: Lift) -> Response {
-  database.write(request, caller, (state, tx) => replies.withdraw(edit state, tx, id, lot, lift))
+  write_meet(request, caller, id, (state, tx) => replies.withdraw(edit state, tx, id, lot, lift))
 }

@@ -6,7 +6,7 @@ import ./meet { Meet, Name, Person }
 import ./order { Lot }
 import ./replies { OfficialNames }
 import ./rules { Rules }
-import ./state { database }
+import ./state { database, write_meet }
 import ./views { MeetSummary, MeetView }
 
 pub fn add_routes(edit router: http.Router<Text>) {
@@ -48,6 +48,7 @@ fn show_meet(caller: SignedIn<Text>, request: Request, id: Str) -> MeetView {
   database.read(request, state => replies.show_meet(state, caller, id))
 }
 
+// This doesn't use `write_meet`, so that a repeat still gets its 204 once the meet is gone.
 fn delete_meet(caller: SignedIn<Text>, request: Request, id: Str) -> Response {
   database.write(request, caller, (state, tx) => replies.delete_meet(edit state, tx, id))
 }
@@ -58,9 +59,10 @@ fn appoint_officials(
   id: Str,
   names: OfficialNames,
 ) -> Response {
-  database.write(
+  write_meet(
     request,
     caller,
+    id,
     (state, tx) => replies.appoint_officials(edit state, tx, id, names),
   )
 }
@@ -68,9 +70,10 @@ fn appoint_officials(
 data NewEntry is Json { lot: Lot, name: Name, coach: Text }
 
 fn enter_lifter(caller: SignedIn<Text>, request: Request, id: Str, entry: NewEntry) -> Response {
-  database.write(
+  write_meet(
     request,
     caller,
+    id,
     (state, tx) => replies.enter_lifter(edit state, tx, id, entry.lot, entry.name, entry.coach),
   )
 }
@@ -84,13 +87,14 @@ fn correct_entry(
   lot: Lot,
   entry: Correction,
 ) -> Response {
-  database.write(
+  write_meet(
     request,
     caller,
+    id,
     (state, tx) => replies.correct_entry(edit state, tx, id, lot, entry.name, entry.coach),
   )
 }
 
 fn remove_entry(caller: SignedIn<Text>, request: Request, id: Str, lot: Lot) -> Response {
-  database.write(request, caller, (state, tx) => replies.remove_entry(edit state, tx, id, lot))
+  write_meet(request, caller, id, (state, tx) => replies.remove_entry(edit state, tx, id, lot))
 }

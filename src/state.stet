@@ -44,6 +44,18 @@ fn State.find_meet(self, user_id: Str, id: Str) -> Meet {
 
 pub fn State.meet(self, caller: http.SignedIn<Text>, id: Str) -> Meet { @find_meet(caller.id, id) }
 
+// Makes a route's change to one meet. A repeat of an idempotency key is sent the first reply
+// without running `change`, so the caller's part has to be checked before that as well.
+pub inline fn write_meet(
+  request: http.Request,
+  caller: http.SignedIn<Text>,
+  id: Str,
+  change: saved_state.Edit<State, http.Response>,
+) -> http.Response {
+  _ = database.state().find_meet(caller.id, id)
+  database.write(request, caller, change)
+}
+
 const page_size = 100
 
 // Returns a page of the meets that the caller has a part in, newest first.

@@ -570,6 +570,36 @@ test "a repeated write gets its first reply, for as long as its sender has a par
   })
 }
 
+// Its other lifters have the names that take the most room in JSON, so showing them takes 40 KB.
+fn desk_with_long_names() -> (Desk, TestClient) {
+  (desk, coach) = desk_with_openers()
+  for lot in 3..=32 {
+    _ = desk.enter(lot, "\u{1}".repeat(200), "coach")
+    expect desk.declare(coach, "{lot}/snatch/1", 110).status() == 200
+  }
+
+  (desk, coach)
+}
+
+fn stored_bytes() -> Int {
+  scenarios.stored_rows().sum(row => row.key.size + row.value.size)
+}
+
+test "appointing the same officials under new keys doesn't store the meet over and over"
+    with scenarios {
+  set_time_limit(120s)
+  with_server(() => {
+    (desk, _) = desk_with_long_names()
+    before = stored_bytes()
+    for key in 0..10 {
+      organizer = with_key(desk.organizer, "again-{key}")
+      expect appoint(organizer, desk.meet, "marshal", ["left", "center", "right"]).status() == 200
+    }
+
+    expect stored_bytes() - before < 10_000
+  })
+}
+
 // The next two tests find each route by themselves. If they can't make one work, send it a request
 // here.
 fn set_up_customer(name: Str) -> Customer {

@@ -600,6 +600,28 @@ test "appointing the same officials under new keys doesn't store the meet over a
   })
 }
 
+test "however large the meet, a write stores little, and its repeat isn't done again"
+    with scenarios {
+  set_time_limit(120s)
+  with_server(() => {
+    (desk, coach) = desk_with_long_names()
+    for write in desk.keyed_writes(coach) {
+      before = stored_bytes()
+      first = write.send()
+      expect first.status() < 300 and stored_bytes() - before < 8_000
+
+      saved = scenarios.stored_rows("meets")
+      again = write.send()
+      expect scenarios.stored_rows("meets") == saved
+      if first.body.size > 4_096 {
+        expect outcome(again) == "409 already_done"
+      } else {
+        expect again.status() == first.status() and again.body == first.body
+      }
+    }
+  })
+}
+
 // The next two tests find each route by themselves. If they can't make one work, send it a request
 // here.
 fn set_up_customer(name: Str) -> Customer {

@@ -59,7 +59,8 @@ be set. A refusal looks like `{"error":"too_late","message":"…"}`, and src/ref
 desk's codes.
 
 **Retries.** A write may have an `idempotency-key` header. For a day, a repeat under that key isn't
-done again, and gets the first reply.
+done again, and gets the first reply. If that was over 4 KB, as a large meet's board is, the repeat
+gets 409 `already_done`, which means that the write worked.
 
 **Missing declarations.** A lift can't begin until each lifter has declared a first attempt or been
 withdrawn from it. After that, a lifter with no declaration asks for 1 kg more after a good lift,

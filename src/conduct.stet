@@ -62,6 +62,15 @@ pub spec fn Change.respects_verdicts(self, lift: Lift, lot: Lot, attempt: Int) -
       and given == earlier + [added])
 }
 
+// A new attempt comes after every earlier one, since that order breaks ties.
+pub spec fn Change.respects_turns(self, lift: Lift, lot: Lot) -> Bool {
+  was = @was.round(lift)
+  before = was.cards.get(lot) else return true
+  card = @meet.round(lift).cards.get(lot) else return true
+  added = card.taken.get(before.taken.size) else return true
+  every _, other in was.cards { other.taken.all(attempt => attempt.turn < added.turn) }
+}
+
 // An attempt that was taken keeps its weight and its place in the order of lifting.
 pub spec fn Change.respects_results(self, lift: Lift, lot: Lot) -> Bool {
   before = @was.round(lift).cards.get(lot) else return true

@@ -160,6 +160,10 @@ pub State is saved_state.Stored {
         change.respects_results(lift, lot)
       })
 
+      proved require before.every_change(after, tx, change => every lift: Lift, lot: Lot {
+        change.respects_turns(lift, lot)
+      })
+
       proved require before.every_change(
         after,
         tx,

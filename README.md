@@ -73,7 +73,8 @@ The rules can allow up to 1,000 changes, and a countdown of up to a day.
 ## What's proved, and what's tested
 
 The proofs cover every input, for requests that don't panic. They take the word of Stet's libraries
-for who is signed in, what time it is, and that a stored row reads back as it was saved.
+for who is signed in, what time it is, and that a stored row reads back as it was saved. "In time"
+means by the server's clock, so setting that back can reopen a deadline.
 
 ### Proved of a meet's logic
 These are claims on `Meet`, which the routes call, and on its parts. src/rulebook.stet has most of
@@ -106,7 +107,8 @@ they also cover a route that's added later (src/state.stet and src/conduct.stet)
 - Only the marshal calls, and only the next lifter. The countdown starts at the server's time, and
   isn't restarted while the call is open. The bar moves only at a call, and never down.
 - Apart from the automatic weight after an attempt, only a lifter's coach sets their weight, in time
-  and within the allowance. Only their coach or the marshal withdraws them.
+  and within the allowance. Only their coach or the marshal withdraws them. But before the first
+  call, the organizer can remove a lifter and enter them again, which clears both.
 - Only a referee adds a verdict, and only in their own name. No verdict or result is changed or
   dropped, unless the whole meet is deleted.
 
@@ -117,7 +119,7 @@ gets.
   about one meet depends on another.
 - Until an attempt is decided, no reply depends on who gave its verdicts or what they were, but only
   on their number. The exception is a referee's own verdict on it, if they've given one already or
-  theirs completes a majority.
+  theirs completes a majority. The number itself tells something: if two are in, they disagree.
 
 `GET /meets` is proved to list only meets that the caller has a part in. That its paging and
 `POST /meets` give nothing away is only tested, and so is that the handlers send just what
@@ -128,8 +130,11 @@ has lost their part. Nothing covers how long a reply takes, or the time in a new
 - That replies show the meet correctly, including the order of those waiting. Random whole meets
   are compared with a plain model.
 - That `GET /meets` lists all of the caller's meets, and that an organizer can delete theirs.
+- Which code a refusal has.
+- That a repeated `idempotency-key` isn't done again, and that its stored reply is small.
 - That nothing accepted is lost or counted twice in a race, a crash or a disk fault.
-- Signing in, and a meet of 200 lifters, which test/run.stet runs through the built server.
+- Signing in, and that whoever can join can be given a part.
+- A meet of 200 lifters, which test/run.stet runs through the built server.
 
 ### Checked at run time
 Every saved change is checked for the organizer's quota, which isn't proved. It's also checked for

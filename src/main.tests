@@ -337,6 +337,55 @@ test "a referee who changes seats has no second vote, and a replacement breaks a
   })
 }
 
+// Has a new account, "relief", join, and seats these referees.
+fn Desk.bring_in_relief(self, referees: List<Text>) -> TestClient {
+  relief = sign_up("relief")
+  expect appoint(@organizer, @meet, "marshal", referees).status() == 200
+  relief
+}
+
+test "a replacement has no verdict in a seat that has judged, and isn't told how it did"
+    with scenarios {
+  with_server(() => {
+    (desk, _) = desk_with_openers()
+    _ = desk.call_next()
+    _ = desk.judge(desk.referees[0], "1/snatch/1", "good_lift")
+    relief = desk.bring_in_relief(["relief", "center", "right"])
+    agreeing = desk.judge(relief, "1/snatch/1", "good_lift")
+    expect outcome(agreeing) == "409 seat_judged"
+    expect desk.judge(relief, "1/snatch/1", "no_lift").body == agreeing.body
+    expect desk.board().int_at("call.verdicts_in") == 1
+
+    _ = desk.judge(desk.referees[1], "1/snatch/1", "no_lift")
+    expect desk.judge(desk.referees[2], "1/snatch/1", "no_lift").json_at("attempts")
+      == `[{"kg":100,"decision":"no_lift","verdicts":["good_lift","no_lift","no_lift"]}]`
+  })
+}
+
+test "a replacement in a seat that hasn't judged breaks a tie" with scenarios {
+  with_server(() => {
+    (desk, _) = desk_with_openers()
+    _ = desk.call_next()
+    _ = desk.judge(desk.referees[0], "1/snatch/1", "good_lift")
+    _ = desk.judge(desk.referees[1], "1/snatch/1", "no_lift")
+    relief = desk.bring_in_relief(["left", "center", "relief"])
+    expect desk.judge(relief, "1/snatch/1", "good_lift").text_at("attempts.0.decision")
+      == "good_lift"
+  })
+}
+
+test "after the decision, the third verdict is still the third seat's" with scenarios {
+  with_server(() => {
+    (desk, _) = desk_with_openers()
+    _ = desk.lift_next("good_lift")
+    relief = desk.bring_in_relief(["relief", "center", "right"])
+    expect outcome(desk.judge(relief, "1/snatch/1", "no_lift")) == "409 seat_judged"
+    expect desk.judge(desk.referees[2], "1/snatch/1", "no_lift").json_at("attempts.0.verdicts")
+      == `["good_lift","good_lift","no_lift"]`
+    expect outcome(desk.judge(relief, "1/snatch/1", "no_lift")) == "409 all_verdicts_in"
+  })
+}
+
 // Calls the next lifter, and has two referees agree. Returns the attempt and its weight.
 fn Desk.lift_next(self, verdict: Str) -> Text {
   board = @call_next()

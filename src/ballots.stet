@@ -6,12 +6,15 @@ import ./refusal { Refusal }
 pub type Verdict = good_lift | no_lift
 pub Verdict is Json
 
-// A ballot has its referee's id and not their seat, so that moving someone to another seat can't
-// give them a second vote.
-pub data Ballot { referee: Text, verdict: Verdict }
-
 const panel_size = 3
 const majority = 2
+
+// A position in a meet's list of referees.
+pub type Seat = Int where 0 <= it < panel_size
+
+// A ballot has both its referee's id and the seat that they gave it from, so that neither moving a
+// referee nor replacing one makes a second vote. Those that earlier versions saved have no seat.
+pub data Ballot { referee: Text, seat: Seat? = none, verdict: Verdict }
 
 pub type Ballots { pub readonly given: List<Ballot> = [] }
   claim @given.size <= 3
@@ -20,6 +23,14 @@ pub type Ballots { pub readonly given: List<Ballot> = [] }
   // allow(slow-guard): there are at most three ballots
   claim every later in 0..@given.size {
     every earlier in 0..later { @given[earlier].referee != @given[later].referee }
+  }
+
+  // No seat counts twice.
+  // allow(slow-guard): there are at most three ballots
+  claim every later in 0..@given.size {
+    every earlier in 0..later {
+      @given[later].seat is none or @given[earlier].seat != @given[later].seat
+    }
   }
 
   // A decision stands.

@@ -51,14 +51,16 @@ pub spec fn Change.respects_weights(self, lift: Lift, lot: Lot) -> Bool {
   }
 }
 
-// An attempt's verdicts stay as they are, except that a referee may add one in their own name.
+// An attempt's verdicts stay as they are, except that a referee may add one in their own name,
+// for the seat that they hold.
 pub spec fn Change.respects_verdicts(self, lift: Lift, lot: Lot, attempt: Int) -> Bool {
   earlier = @was.round(lift).ballots_on(lot, attempt)?.given else []
   given = @meet.round(lift).ballots_on(lot, attempt)?.given else []
   given == earlier
-    or (@was.has_referee(@by)
-      and given.last() is some(added)
+    or (given.last() is some(added)
       and added.referee == @by
+      and added.seat is some(seat)
+      and @was.officials?.referees[seat].id == @by
       and given == earlier + [added])
 }
 

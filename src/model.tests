@@ -10,19 +10,21 @@ import ./views
 type Event =
   | declared(lot: Int, attempt: Int, kg: Int)
   | called(lot: Int, attempt: Int, kg: Int, second: Int)
-  | judged(lot: Int, attempt: Int, referee: Text, is_good: Bool)
+  | judged(lot: Int, attempt: Int, referee: Text, is_good: Bool, seat: Int)
   | withdrew(lot: Int)
 
 const lots = [3, 1, 2]
-const referees = ["left", "center", "right"]
+
+// The first three are seated at the start.
+const referees = ["left", "center", "right", "relief", "reserve"]
 
 // One lift.
 data Model { rules: Rules, log: List<Event> = [] }
 
-fn Model.votes(self, lot: Int, attempt: Int) -> List<(Text, Bool)> {
+fn Model.votes(self, lot: Int, attempt: Int) -> List<(Text, Bool, Int)> {
   @log.filter_map(event => match event {
-    :judged(who, number, referee, is_good) if who == lot and number == attempt =>
-      some((copy referee, is_good))
+    :judged(who, number, referee, is_good, seat) if who == lot and number == attempt =>
+      some((copy referee, is_good, seat))
     else => none
   })
 }
@@ -103,14 +105,15 @@ fn Model.call_next(edit self, second: Int) -> Bool {
   true
 }
 
-fn Model.judge(edit self, lot: Int, attempt: Int, referee: Str, is_good: Bool) -> Bool {
+fn Model.judge(edit self, lot: Int, attempt: Int, referee: Str, is_good: Bool, seat: Int) -> Bool {
   is_called = @open_call()?.0 == lot and attempt == @attempt(lot)
   if not is_called and attempt >= @attempt(lot) { return false }
   if @votes(lot, attempt).first_where(vote => vote.0 == referee) is some(vote) {
     return vote.1 == is_good
   }
 
-  @log.push(:judged(lot, attempt, referee, is_good))
+  if @votes(lot, attempt).any(vote => vote.2 == seat) { return false }
+  @log.push(:judged(lot, attempt, referee, is_good, seat))
   true
 }
 
@@ -123,10 +126,14 @@ fn Model.withdraw(edit self, lot: Int) -> Bool {
 
 fn person(name: Str) -> Person { Person { id: name, name } }
 
+fn seat_first_three(edit meet: Meet, names: [Str]) {
+  panel = [person(names[0]), person(names[1]), person(names[2])]
+  meet.appoint("olga", Officials { marshal: person("marshal"), referees: panel })
+}
+
 fn new_meet(rules: Rules) -> Meet {
   var meet = Meet("Open", person("olga"), rules)
-  panel = [person("left"), person("center"), person("right")]
-  meet.appoint("olga", Officials { marshal: person("marshal"), referees: panel })
+  seat_first_three(edit meet, referees)
   for lot in lots {
     meet.enter("olga", lot, Lifter { name: "{lot}", coach: person("coach") })
   }
@@ -186,7 +193,7 @@ test "a whole meet agrees with the model" (seed: u64) {
     change_window_seconds: rng.below(6),
   }
 
-  var meet = new_meet(rules), models = [Model { rules }, Model { rules }]
+  var meet = new_meet(rules), models = [Model { rules }, Model { rules }], panel = referees
   while lift_under_way(models) is some(current) {
     second += rng.below(2)
     now = Moment.from_seconds(second)
@@ -213,11 +220,16 @@ test "a whole meet agrees with the model" (seed: u64) {
         expect is_accepted(() => meet.call_next("marshal", now))
           == models[Int(current)].call_next(second)
       }
+      111..=125 => {
+        panel.swap(rng.below(3), rng.below(panel.size))
+        seat_first_three(edit meet, panel)
+      }
       else => {
-        (referee, is_good) = (referees[rng.below(3)], rng.below(2) == 0)
+        (seat, is_good) = (rng.below(3), rng.below(2) == 0)
+        referee = panel[seat]
         expect is_accepted(
           () => meet.judge(referee, attempt, if is_good { :good_lift } else { :no_lift })
-        ) == model.judge(lot, number, referee, is_good)
+        ) == model.judge(lot, number, referee, is_good, seat)
       }
     }
 

@@ -6,21 +6,23 @@
 - **Can a coach take back a quick miss?** Here they can. The desk only knows that a lifter has lifted
   once a verdict is in, so a change that's in the window and beats the first verdict ends the call,
   and the attempt is taken again. The alternative is for the marshal to report that the lift began.
-- **Should a replaced referee's verdict on the open call count?** Here it does, and so does their
-  replacement's, so one seat can outvote the other two. The alternative is a verdict for each seat.
+- **Should the desk refuse a seating that leaves nobody to break a tie?** Here it doesn't. If a
+  referee who has judged is moved to the only seat that hasn't, no verdict can be added until the
+  organizer gives that seat to someone else.
 
 ## What must always hold
 1. Nobody is called out of turn: lightest weight first, then the lower attempt number, then whoever
    took their previous attempt earlier, then the lower lot.
 2. Within a lift, the bar never drops below a weight that was already called.
 3. A change that's late or over the allowance is refused, and a refusal leaves the order untouched.
-4. Two of the three referees decide an attempt. No referee counts twice, and a result stands.
+4. Two of the three referees decide an attempt. No seat and no person counts twice on it, and a
+   result stands.
 5. I get three attempts at each lift, no more and no fewer, unless I'm withdrawn.
 6. Only my coach sets my weights, only the marshal calls, and only the referees judge.
 7. What the desk has accepted is still there after a crash.
 8. While a call is open, nothing restarts its countdown or drops a verdict that's in.
 9. Until an attempt is decided, only the number of its verdicts is shown. A referee learns more only
-   by giving their own, which either decides it or doesn't.
+   by sending their own: whether their seat has judged, but not how, or else whether theirs decides.
 10. To someone with no part in a meet, it doesn't exist (404). That includes a replaced official,
     even if they repeat an earlier write. Only the repeat of a meet's creation or deletion gets its
     first reply once the meet is gone.
@@ -51,6 +53,10 @@
 - A coach may ask for the same weight again after a good lift, if the bar hasn't gone past it.
 - Once a referee has given a verdict, the attempt's weight can't change, even early in the countdown.
 - A verdict can't be taken back. An attempt takes the first three.
+- A seat is a position in `referees`, and gives one verdict on an attempt, before or after the
+  decision. The earlier holder's stands, and another's gets 409 `seat_judged`, unless some other
+  refusal applies. A referee who has changed seats can still repeat their own, which doesn't use up
+  the new seat. A verdict that an earlier version saved has no seat, and so uses up none.
 - The third referee may know that theirs is the deciding verdict, since an open call with two in is
   a split.
 - A withdrawal is from one lift, and is final. It isn't a change, so it has no deadline, but it's

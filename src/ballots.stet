@@ -55,15 +55,35 @@ pub fn Ballots.decision(self) -> Verdict? {
   if good_lifts >= majority { :good_lift } else if no_lifts >= majority { :no_lift } else { none }
 }
 
-// A referee can send their verdict again, but can't change it.
+// Whether this ballot's referee has given its verdict already, from any seat. The claims use this,
+// and the code doesn't.
+pub spec fn Ballots.is_repeat(self, ballot: Ballot) -> Bool {
+  any given in @given {
+    given.referee == ballot.referee and given.verdict == ballot.verdict
+  }
+}
+
+// The claims use this, and the code doesn't.
+pub spec fn Ballots.has_seat(self, seat: Seat?) -> Bool {
+  seat is not none and any given in @given { given.seat == seat }
+}
+
+// A referee can send their verdict again, even from another seat, but can't change it.
 pub fn Ballots.add(edit self, ballot: Ballot) {
   spec is_their_first = (old @given).all(given => given.referee != ballot.referee)
-  claim succeeds == ((old @given).has(ballot) or (is_their_first and (old @given).size < 3))
-  claim if succeeds { @given.has(ballot) }
-  claim @given == old @given or (succeeds and @given == old @given + [ballot])
+  spec is_new = is_their_first and not (old self).has_seat(ballot.seat) and (old @given).size < 3
+  claim succeeds == ((old self).is_repeat(ballot) or is_new)
+  claim @given == if is_new { old @given + [ballot] } else { old @given }
 
-  if @given.has(ballot) { return }
-  if @given.any(given => given.referee == ballot.referee) { fail Refusal.verdict_given }
+  if @given.first_where(given => given.referee == ballot.referee) is some(earlier) {
+    if earlier.verdict != ballot.verdict { fail Refusal.verdict_given }
+    return
+  }
+
   if @given.size == panel_size { fail Refusal.all_verdicts_in }
+  if ballot.seat is some(seat) and @given.any(given => given.seat == seat) {
+    fail Refusal.seat_judged
+  }
+
   @given.push(ballot)
 }

@@ -23,3 +23,12 @@ test "a replacement referee can't add a fourth verdict" {
   for referee in ["left", "center", "right"] { ballots.add(from(referee, :good_lift)) }
   expect ballots.add(from("relief", :no_lift)) fails :all_verdicts_in
 }
+
+test "a verdict that was saved with no seat holds none, and its referee still counts once" {
+  var ballots = Ballots()
+  ballots.add(from("left", :good_lift))
+  ballots.add(Ballot { referee: "left", seat: 0, verdict: :good_lift })
+  expect ballots.given.size == 1
+  ballots.add(Ballot { referee: "relief", seat: 0, verdict: :no_lift })
+  expect ballots.given.size == 2
+}

@@ -333,6 +333,11 @@ test "a referee who changes seats has no second vote, and a replacement breaks a
     _ = appoint(desk.organizer, desk.meet, "marshal", ["relief", "center", "left"])
     expect desk.judge(desk.referees[0], "1/snatch/1", "good_lift").int_at("attempts.size") == 0
     expect desk.judge(desk.referees[2], "1/snatch/1", "good_lift").status() == 404
+    expect outcome(desk.judge(desk.referees[0], "1/snatch/1", "no_lift")) == "409 verdict_given"
+
+    // The only seat that hasn't judged is held by someone who has, until the organizer mends that.
+    expect outcome(desk.judge(relief, "1/snatch/1", "no_lift")) == "409 seat_judged"
+    _ = appoint(desk.organizer, desk.meet, "marshal", ["left", "center", "relief"])
     expect desk.judge(relief, "1/snatch/1", "no_lift").text_at("attempts.0.decision") == "no_lift"
   })
 }
@@ -480,6 +485,27 @@ test "when a verdict races a change and a withdrawal, it's either refused or kep
     } else {
       expect desk.board().json_at("call") == "null"
     }
+  })
+}
+
+test "when a referee's verdict races their replacement's, the seat counts once" with scenarios {
+  with_server(() => {
+    (desk, _) = desk_with_openers()
+    relief = sign_up("relief")
+    _ = desk.call_next()
+    (first, second) = simulate(
+      only: [],
+      () => tasks.all(
+        () => desk.judge(desk.referees[0], "1/snatch/1", "good_lift"),
+        () => {
+          _ = appoint(desk.organizer, desk.meet, "marshal", ["relief", "center", "right"])
+          desk.judge(relief, "1/snatch/1", "good_lift")
+        },
+      ),
+    )
+    expect (outcome(first), outcome(second)) is ("200", "409 seat_judged")
+      | ("404 not_found", "200")
+    expect desk.board().int_at("call.verdicts_in") == 1
   })
 }
 

@@ -2,7 +2,7 @@
 // id of whoever is asking.
 import json { Json }
 import server/store
-import ./ballots { Ballot, Verdict }
+import ./ballots { Ballot, Seat, Verdict }
 import ./card { AttemptNumber, Kg }
 import ./order { Lot }
 import ./refusal { Refusal }
@@ -244,8 +244,12 @@ pub fn Meet.call_next(edit self, by: Str, now: Moment) {
   @round_to_edit(lift).call_next(now)
 }
 
-fn Meet.is_referee(self, id: Str) -> Bool {
-  @officials is some(officials) and officials.referees.any(referee => referee.id == id)
+pub fn Meet.seat_of(self, id: Str) -> Seat? {
+  claim (result is not none) == @has_referee(id)
+  claim if result is some(seat) { @officials?.referees[seat].id == id }
+
+  officials = try @officials
+  officials.referees.find_where(referee => referee.id == id)
 }
 
 // The claims use this, and the code doesn't.
@@ -255,14 +259,15 @@ pub spec fn Meet.has_referee(self, id: Str) -> Bool {
 
 pub fn Meet.judge(edit self, by: Str, attempt: AttemptId, verdict: Verdict) {
   spec was = (old self).round(attempt.lift)
-  spec ballot = Ballot { referee: by, verdict }
+  spec ballot = Ballot { referee: by, seat: (old self).seat_of(by), verdict }
   claim succeeds == (@has_referee(by) and was.accepts_verdict(attempt.lot, attempt.number, ballot))
 
-  // No referee is shut out of an attempt that's undecided.
+  // No referee is shut out of an attempt that's undecided, unless their seat has judged it.
   claim if @has_referee(by)
       and was.ballots_on(attempt.lot, attempt.number) is some(ballots)
       and ballots.decision() is none
-      and ballots.given.all(given => given.referee != by) {
+      and ballots.given.all(given => given.referee != by)
+      and not ballots.has_seat(ballot.seat) {
     succeeds
   }
 
@@ -271,7 +276,7 @@ pub fn Meet.judge(edit self, by: Str, attempt: AttemptId, verdict: Verdict) {
     identical(@round(attempt.lift).cards, was.cards)
   }
 
-  // The verdict is kept under the id of the referee who sent it, on the attempt that they named.
+  // The verdict is kept under its sender's id and seat, on the attempt that they named.
   claim if fails {
     identical(self, old self)
   } else {
@@ -280,8 +285,9 @@ pub fn Meet.judge(edit self, by: Str, attempt: AttemptId, verdict: Verdict) {
 
   claim @differs_only_in(old self, attempt.lift)
 
-  if not @is_referee(by) { fail Refusal.not_referee }
-  @round_to_edit(attempt.lift).judge(attempt.lot, attempt.number, Ballot { referee: by, verdict })
+  seat = @seat_of(by) else fail Refusal.not_referee
+  @round_to_edit(attempt.lift)
+    .judge(attempt.lot, attempt.number, Ballot { referee: by, seat, verdict })
 }
 
 // The marshal may do this too, so that a coach who never declares can't hold up the meet.

@@ -19,6 +19,7 @@ pub table Refusal      | status: u16 | message: Literal {
   entries_closed       | 409         | "The lifting has begun."
   verdict_given        | 409         | "You've already given a different verdict on this attempt."
   all_verdicts_in      | 409         | "This attempt already has three verdicts."
+  seat_judged          | 409         | "Your seat has already given its verdict on this attempt."
   not_referee          | 403         | "Only a referee may do that."
   not_called           | 409         | "That attempt hasn't been called."
   no_attempts_left     | 409         | "The lifter has no attempts left at this lift."

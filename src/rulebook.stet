@@ -109,7 +109,8 @@ pub spec fn Round.ballots_on(self, lot: Lot, attempt: Int) -> Ballots? {
 pub spec fn Round.accepts_verdict(self, lot: Lot, attempt: Int, ballot: Ballot) -> Bool {
   ballots = @ballots_on(lot, attempt) else return false
   is_their_first = every given in ballots.given { given.referee != ballot.referee }
-  ballots.given.has(ballot) or (is_their_first and ballots.given.size < 3)
+  ballots.is_repeat(ballot)
+    or (is_their_first and not ballots.has_seat(ballot.seat) and ballots.given.size < 3)
 }
 
 // Whether this attempt is undecided, and no verdict so far agrees with this one.
@@ -142,13 +143,15 @@ pub spec fn Round.follows_verdict(
   earlier = was.ballots_on(lot, attempt) else return false
   ballots = @ballots_on(lot, attempt) else return false
   is_kept = ballots.given
-    == if earlier.given.has(ballot) { earlier.given } else { earlier.given + [ballot] }
+    == if earlier.is_repeat(ballot) { earlier.given } else { earlier.given + [ballot] }
 
   is_call_right = if attempt <= before.taken.size {
     // A verdict that comes after the decision doesn't touch whoever is called by then.
     @call == was.call
       and card.next == before.next
       and card.taken.size == before.taken.size
+      and card.taken[attempt - 1].kg == before.taken[attempt - 1].kg
+      and card.taken[attempt - 1].turn == before.taken[attempt - 1].turn
       and every at, other in before.taken { at == attempt - 1 or card.taken[at] == other }
   } else if ballots.decision() is none {
     @call is some(call) and call.lot == lot and call.at == was.call?.at and card == before

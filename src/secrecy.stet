@@ -109,20 +109,30 @@ spec fn look_alike(one: State, other: State, id: Str) -> Bool {
   one.stored(id) is some(meet) and other.stored(id) is some(twin) and are_alike(meet, twin)
 }
 
+// Whether this is a referee's verdict, on an attempt that their seat has judged.
+spec fn is_from_judged_seat(state: State, by: Str, id: Str, request: Request) -> Bool {
+  :judge(attempt, _) = request else return false
+  meet = state.stored(id) else return false
+  ballots = meet.round(attempt.lift).ballots_on(attempt.lot, attempt.number) else return false
+  ballots.has_seat(meet.seat_of(by))
+}
+
 // Whether this is a referee's verdict on the open call, whose reply has to tell them something of
-// the verdicts that are in: they've given one already, or theirs completes a majority.
+// what the verdicts were: they've given one already, or theirs counts and completes a majority.
 spec fn is_told(state: State, by: Str, id: Str, request: Request) -> Bool {
   :judge(attempt, verdict) = request else return false
   meet = state.stored(id) else return false
   round = meet.round(attempt.lift)
   ballots = round.ballots_on(attempt.lot, attempt.number) else return false
+  completes_majority = not is_from_judged_seat(state, by, id, request)
+    and not round.has_no_verdict_like(attempt.lot, attempt.number, verdict)
   meet.has_referee(by)
     and ballots.decision() is none
-    and (ballots.given.any(given => given.referee == by)
-      or not round.has_no_verdict_like(attempt.lot, attempt.number, verdict))
+    and (ballots.given.any(given => given.referee == by) or completes_majority)
 }
 
-// Until an attempt is decided, a reply or a refusal depends only on how many verdicts are in.
+// Until an attempt is decided, a reply or a refusal depends only on how many verdicts are in. A
+// referee who sends one also learns whether their seat has judged, but not how.
 pub fn open_verdicts_change_no_reply(
   edit one: State,
   edit other: State,
@@ -134,6 +144,8 @@ pub fn open_verdicts_change_no_reply(
   proved require look_alike(one, other, id)
   proved require not is_told(one, tx.user_id, id, request)
   proved require not is_told(other, tx.user_id, id, request)
+  proved require is_from_judged_seat(one, tx.user_id, id, request)
+    == is_from_judged_seat(other, tx.user_id, id, request)
   claim result
 
   match request {

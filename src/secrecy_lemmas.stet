@@ -95,6 +95,8 @@ fn verdicts_agree(
   proved require look_alike(one, other, id)
   proved require not is_told(one, tx.user_id, id, :judge(attempt, verdict))
     and not is_told(other, tx.user_id, id, :judge(attempt, verdict))
+  proved require is_from_judged_seat(one, tx.user_id, id, :judge(attempt, verdict))
+    == is_from_judged_seat(other, tx.user_id, id, :judge(attempt, verdict))
   claim result
 
   first = outcome(() => replies.judge(edit one, tx, id, attempt, verdict))

@@ -1,4 +1,5 @@
 // These tests run the real server on a simulated network, disk and clock.
+import arrays
 import json
 import tasks
 import time
@@ -286,6 +287,62 @@ test "a change in time ends the call" with scenarios {
     wait(29s)
     expect desk.declare(coach, "1/snatch/1", 110).status() == 200
     expect desk.call_next().text_at("call.name") == "Bea"
+  })
+}
+
+// How much of the window and of the countdown a board's call began with.
+fn time_given(board: Reply) -> (Duration, Duration) {
+  [called_at, closes_at, ends_at] = arrays.map(
+    ["called_at", "changes_close_at", "countdown_ends_at"],
+    field => time.parse(board.text_at("call.{field}")) else panic("a time is in RFC 3339"),
+  )
+  (closes_at - called_at, ends_at - called_at)
+}
+
+test "after a change, the same lifter's call has only the time that was left" with scenarios {
+  with_server(() => {
+    (desk, coach) = desk_with_openers()
+    _ = desk.call_next()
+    wait(20s)
+    expect desk.declare(coach, "1/snatch/1", 101).status() == 200
+    wait(30s)
+    called = desk.call_next()
+    expect called.int_at("call.lot") == 1 and time_given(called) == (10s, 40s)
+    expect called.text_at("call.called_at") == called.text_at("now")
+
+    wait(10s)
+    expect outcome(desk.declare(coach, "1/snatch/1", 102)) == "409 too_late"
+    expect desk.board().json_at("call") == called.json_at("call")
+    expect desk.board().json_at("waiting") == called.json_at("waiting")
+  })
+}
+
+test "the time used adds up over changes, and outlasts a power failure" with scenarios {
+  with_server(() => {
+    (desk, coach) = desk_with_openers()
+    for (delay, kg) in [(20s, 101), (5s, 102)] {
+      _ = desk.call_next()
+      wait(delay)
+      expect desk.declare(coach, "1/snatch/1", kg).status() == 200
+    }
+
+    power_loss()
+    start([])
+    called = desk.call_next()
+    expect called.int_at("call.lot") == 1 and time_given(called) == (5s, 35s)
+  })
+}
+
+test "once someone else has been called, a lifter has the full time again" with scenarios {
+  with_server(() => {
+    (desk, coach) = desk_with_openers()
+    _ = desk.call_next()
+    for (delay, attempt, kg, next) in [(20s, "1/snatch/1", 111, 2), (10s, "2/snatch/1", 115, 1)] {
+      wait(delay)
+      expect desk.declare(coach, attempt, kg).status() == 200
+      called = desk.call_next()
+      expect called.int_at("call.lot") == next and time_given(called) == (30s, 60s)
+    }
   })
 }
 

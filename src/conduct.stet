@@ -51,6 +51,18 @@ pub spec fn Change.respects_weights(self, lift: Lift, lot: Lot) -> Bool {
   }
 }
 
+// Nothing gives a lifter back any time on an attempt that they have yet to take, unless someone
+// else is called.
+pub spec fn Change.respects_clock(self, lift: Lift, lot: Lot) -> Bool {
+  (was, round) = (@was.round(lift), @meet.round(lift))
+  before = was.cards.get(lot) else return true
+  card = round.cards.get(lot) else return true
+  card.taken.size > before.taken.size
+    or card.next is :withdrawn
+    or (round.call is some(call) and call.lot != lot)
+    or round.time_used(lot, @now) >= was.time_used(lot, @now)
+}
+
 // An attempt's verdicts stay as they are, except that a referee may add one in their own name,
 // for the seat that they hold.
 pub spec fn Change.respects_verdicts(self, lift: Lift, lot: Lot, attempt: Int) -> Bool {

@@ -8,7 +8,7 @@ import ./rules { Rules }
 import ./views
 
 type Event =
-  | declared(lot: Int, attempt: Int, kg: Int)
+  | declared(lot: Int, attempt: Int, kg: Int, second: Int)
   | called(lot: Int, attempt: Int, kg: Int, second: Int)
   | judged(lot: Int, attempt: Int, referee: Text, is_good: Bool, seat: Int)
   | withdrew(lot: Int)
@@ -43,7 +43,7 @@ fn Model.is_in(self, lot: Int) -> Bool { @attempt(lot) <= 3 and not @log.has(:wi
 
 fn Model.declarations(self, lot: Int, attempt: Int) -> List<Int> {
   @log.filter_map(event => match event {
-    :declared(who, number, kg) if who == lot and number == attempt => some(kg)
+    :declared(who, number, kg, _) if who == lot and number == attempt => some(kg)
     else => none
   })
 }
@@ -64,8 +64,29 @@ fn Model.open_call(self) -> (Int, Int)? {
   at = try @log.find_last_where(event => event is :called(_, _, _, _))
   :called(lot, attempt, kg, second) = @log[at] else panic("that was a call")
   was_changed =
-    @log[at..].any(event => event is :declared(who, _, new_kg) and who == lot and new_kg != kg)
+    @log[at..].any(event => event is :declared(who, _, new_kg, _) and who == lot and new_kg != kg)
   if was_changed or @attempt(lot) != attempt or not @is_in(lot) { none } else { (lot, second) }
+}
+
+// The seconds that the last call's attempt had used before it. They're from the unbroken run of its
+// calls that leads up to it, each of which lasted until its weight first moved.
+fn Model.seconds_used(self) -> Int {
+  var used = 0, last_called: (Int, Int)? = none, running: (Int, Int)? = none
+  for event in @log {
+    if event is :called(lot, attempt, kg, second) {
+      if last_called != (lot, attempt) { used = 0 }
+      last_called = (lot, attempt)
+      running = (kg, second)
+    } else if event is :declared(lot, attempt, kg, second)
+        and last_called == (lot, attempt)
+        and running is some((called_kg, since))
+        and kg != called_kg {
+      used += second - since
+      running = none
+    }
+  }
+
+  used
 }
 
 // Each waiting lifter's weight, attempt, previous call's place in the log and lot, in order.
@@ -89,11 +110,11 @@ fn Model.declare(edit self, lot: Int, attempt: Int, kg: Int, second: Int) -> Boo
   if earlier.last() == kg { return true }
   if earlier.size > @rules.changes_allowed or kg < (@heaviest_called() else 0) { return false }
   if @open_call() is some((called, since)) and called == lot {
-    if second >= since + @rules.change_window_seconds { return false }
+    if @seconds_used() + second - since >= @rules.change_window_seconds { return false }
     if not @votes(lot, attempt).is_empty() { return false }
   }
 
-  @log.push(:declared(lot, attempt, kg))
+  @log.push(:declared(lot, attempt, kg, second))
   true
 }
 
@@ -158,6 +179,9 @@ fn expect_same_board(meet: Meet, models: [Model], now: Moment) {
   expect board.call?.lot == model.open_call()?.0
   if board.call is some(call) and model.open_call() is some((lot, second)) {
     expect call.attempt == model.attempt(lot) and call.called_at == Moment.from_seconds(second)
+    began = Moment.from_seconds(second - model.seconds_used())
+    expect call.changes_close_at == began + model.rules.change_window_seconds * 1s
+    expect call.countdown_ends_at == began + model.rules.countdown_seconds * 1s
     expect call.verdicts_in == model.votes(lot, model.attempt(lot)).size
   }
 
@@ -184,15 +208,8 @@ fn expect_same_card(meet: Meet, lift: Lift, model: Model, lot: Int) {
   expect ask.changes_left == model.rules.changes_allowed - max(declarations - 1, 0)
 }
 
-test "a whole meet agrees with the model" (seed: u64) {
-  set_time_limit(120s)
-  var rng = random.new(seed), second = 0
-  rules = Rules {
-    changes_allowed: rng.below(3),
-    countdown_seconds: 5,
-    change_window_seconds: rng.below(6),
-  }
-
+fn play_meet(edit rng: random.Rng, rules: Rules) {
+  var second = 0
   var meet = new_meet(rules), models = [Model { rules }, Model { rules }], panel = referees
   while lift_under_way(models) is some(current) {
     second += rng.below(2)
@@ -212,7 +229,10 @@ test "a whole meet agrees with the model" (seed: u64) {
     match rng.below(200) {
       0 => expect is_accepted(() => meet.withdraw("coach", lot, lift)) == model.withdraw(lot)
       1..=80 => {
-        kg = (model.heaviest_called() else 100) - 1 + rng.below(4)
+        // A few go well above the bar, so that someone else can change and still be next.
+        kg = (model.heaviest_called() else 100)
+          - 1
+          + rng.below(if rng.below(4) == 0 { 20 } else { 4 })
         expect is_accepted(() => meet.declare("coach", attempt, kg, now))
           == model.declare(lot, number, kg, second)
       }
@@ -235,5 +255,15 @@ test "a whole meet agrees with the model" (seed: u64) {
 
     expect_same_card(meet, lift, models[Int(lift)], lot)
     expect_same_board(meet, models, now)
+  }
+}
+
+test "a whole meet agrees with the model" (seed: u64) {
+  set_time_limit(120s)
+  var rng = random.new(seed)
+  for changes_allowed in 0..=3 {
+    for change_window_seconds in [rng.below(6), 20] {
+      play_meet(edit rng, Rules { changes_allowed, countdown_seconds: 20, change_window_seconds })
+    }
   }
 }

@@ -8,9 +8,14 @@ import ./order { Lot, Place }
 import ./refusal { Refusal }
 import ./rules { Rules }
 
-// A lifter who has been called to the platform, when their countdown began, and the verdicts so
-// far.
-pub data Call { lot: Lot, at: Moment, ballots: Ballots = Ballots() }
+pub type TimeUsed = Duration where it >= 0s
+
+// A lifter who has been called to the platform, when that was, how much of their countdown had
+// already gone by then, and the verdicts so far.
+pub data Call { lot: Lot, at: Moment, used: TimeUsed = 0s, ballots: Ballots = Ballots() }
+
+// The countdown of a lifter whose new weight ended their call.
+pub data StoppedClock { lot: Lot, used: TimeUsed }
 
 pub type Round {
   pub readonly rules: Rules,
@@ -19,6 +24,9 @@ pub type Round {
   // The weight that was last called, or 0 before the first call.
   pub readonly bar: Int = 0,
   pub readonly call: Call? = none,
+
+  // This only lasts until the next call, so it's always about its lifter's next attempt.
+  pub readonly stopped: StoppedClock? = none,
 
   // How many attempts have been taken.
   turns: Size = 0,
@@ -42,6 +50,7 @@ pub type Round {
 
   // Nothing restarts a countdown, or drops a verdict that's in.
   claim every method { @keeps_call_of(old self) }
+  claim @call is none or @stopped is none
 
   // A result stands.
   claim every method {

@@ -9,6 +9,12 @@ pub spec fn Round.is_ready_for_call(self) -> Bool {
     and @cards.any((_, card) => card.next is :asking(_))
 }
 
+// How much of their countdown a lifter has used by `now`, whether it's running or stopped.
+pub spec fn Round.time_used(self, lot: Lot, now: Moment) -> Duration {
+  if @call is some(call) and call.lot == lot { return call.used + (now - call.at) }
+  if @stopped is some(clock) and clock.lot == lot { clock.used } else { 0s }
+}
+
 pub spec fn Round.follows_call(self, was: Round, now: Moment) -> Bool {
   call = @call else return false
   called = was.cards.get(call.lot) else return false

@@ -1,8 +1,6 @@
 # Notes
 
 ## Open questions
-- **Does a change by the called lifter restart the countdown?** Here it does. The change ends the
-  call, and the marshal calls again, even if the same lifter is still next.
 - **Can a coach take back a quick miss?** Here they can. The desk only knows that a lifter has lifted
   once a verdict is in, so a change that's in the window and beats the first verdict ends the call,
   and the attempt is taken again. The alternative is for the marshal to report that the lift began.
@@ -26,6 +24,7 @@
 10. To someone with no part in a meet, it doesn't exist (404). That includes a replaced official,
     even if they repeat an earlier write. Only the repeat of a meet's creation or deletion gets its
     first reply once the meet is gone.
+11. Changing my weight gains me no time on the clock, unless someone else is called before me.
 
 ## Other rules
 - Anyone may sign up and organize. The organizer gives accounts their parts by name, without asking
@@ -44,8 +43,14 @@
 - The deadline binds only the called lifter. Those who are waiting may change at any time. If one
   changes to a place ahead of the open call, it stands, and they're called after it.
 - The deadline is judged by the server's clock, as the change is made. At exactly
-  `change_window_seconds` after the call, it's late. The countdown runs on through a restart.
+  `changes_close_at`, it's late. The countdown runs on through a restart.
   If the server's clock is set back, the deadline moves with it.
+- A new weight for the called lifter, whether it's a change or a declaration over the automatic
+  weight, ends the call and stops their clock. If the very next call is of that attempt, `called_at`
+  is the new call's time, and both deadlines come sooner by all the time used so far, even after a
+  restart. Once anyone else has been called, they have the full time again.
+- The wait between calls isn't counted, and the coach may change during it, within the allowance. If
+  the server's clock is set back to before a call, that call counts as having used no time.
 - Nothing happens when the countdown reaches zero. The referees rule on whether the lift was in
   time, and a verdict is never late.
 - Declaring over an automatic weight isn't a change, but has the same deadline. Declaring the

@@ -45,7 +45,7 @@ pub spec fn Change.respects_weights(self, lift: Lift, lot: Lot) -> Bool {
   match card.next {
     :asking(ask) => is_coach
       and was.allows(lot, before.taken.size + 1, ask.kg, @now)
-      and round.follows_declaration(was, lot, ask.kg)
+      and round.follows_declaration(was, lot, ask.kg, @now)
     :withdrawn => (is_coach or @was.officials?.marshal.id == @by) and was.accepts_withdrawal(lot)
     :undeclared | :finished => false
   }

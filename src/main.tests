@@ -1,5 +1,4 @@
 // These tests run the real server on a simulated network, disk and clock.
-import arrays
 import json
 import tasks
 import time
@@ -290,27 +289,32 @@ test "a change in time ends the call" with scenarios {
   })
 }
 
+fn time_in(board: Reply, field: Str) -> Moment {
+  time.parse(board.text_at("call.{field}")) else panic("a time is in RFC 3339")
+}
+
 // How much of the window and of the countdown a board's call began with.
 fn time_given(board: Reply) -> (Duration, Duration) {
-  [called_at, closes_at, ends_at] = arrays.map(
-    ["called_at", "changes_close_at", "countdown_ends_at"],
-    field => time.parse(board.text_at("call.{field}")) else panic("a time is in RFC 3339"),
-  )
-  (closes_at - called_at, ends_at - called_at)
+  called_at = time_in(board, "called_at")
+  (time_in(board, "changes_close_at") - called_at, time_in(board, "countdown_ends_at") - called_at)
+}
+
+// Waits until exactly this long after a board's call. Saving the call took some of that time.
+fn wait_into_call(board: Reply, delay: Duration) {
+  wait(time_in(board, "called_at") + delay - Clock.now())
 }
 
 test "after a change, the same lifter's call has only the time that was left" with scenarios {
   with_server(() => {
     (desk, coach) = desk_with_openers()
-    _ = desk.call_next()
-    wait(20s)
+    wait_into_call(desk.call_next(), 20s)
     expect desk.declare(coach, "1/snatch/1", 101).status() == 200
     wait(30s)
     called = desk.call_next()
     expect called.int_at("call.lot") == 1 and time_given(called) == (10s, 40s)
     expect called.text_at("call.called_at") == called.text_at("now")
 
-    wait(10s)
+    wait_into_call(called, 10s)
     expect outcome(desk.declare(coach, "1/snatch/1", 102)) == "409 too_late"
     expect desk.board().json_at("call") == called.json_at("call")
     expect desk.board().json_at("waiting") == called.json_at("waiting")
@@ -321,8 +325,7 @@ test "the time used adds up over changes, and outlasts a power failure" with sce
   with_server(() => {
     (desk, coach) = desk_with_openers()
     for (delay, kg) in [(20s, 101), (5s, 102)] {
-      _ = desk.call_next()
-      wait(delay)
+      wait_into_call(desk.call_next(), delay)
       expect desk.declare(coach, "1/snatch/1", kg).status() == 200
     }
 

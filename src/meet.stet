@@ -218,7 +218,7 @@ pub fn Meet.declare(edit self, by: Str, attempt: AttemptId, kg: Kg, now: Moment)
   claim if fails {
     identical(self, old self)
   } else {
-    @round(attempt.lift).follows_declaration(was, attempt.lot, kg)
+    @round(attempt.lift).follows_declaration(was, attempt.lot, kg, now)
   }
 
   if by != @coach_id(attempt.lot) { fail Refusal.not_coach }

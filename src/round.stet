@@ -14,6 +14,8 @@ pub type TimeUsed = Duration where it >= 0s
 // already gone by then, and the verdicts so far.
 pub data Call { lot: Lot, at: Moment, used: TimeUsed = 0s, ballots: Ballots = Ballots() }
 
+fn Call.used_by(self, now: Moment) -> Duration { @used + (now - @at) }
+
 // The countdown of a lifter whose new weight ended their call.
 pub data StoppedClock { lot: Lot, used: TimeUsed }
 
@@ -50,6 +52,8 @@ pub type Round {
 
   // Nothing restarts a countdown, or drops a verdict that's in.
   claim every method { @keeps_call_of(old self) }
+
+  // A clock is only stopped between calls.
   claim @call is none or @stopped is none
 
   // A result stands.
@@ -120,7 +124,8 @@ pub fn Round.waiting(self) -> List<Place> {
   order.of_cards(@cards).filter(place => place.lot != called)
 }
 
-// Calls the next lifter, which loads the bar and starts their countdown.
+// Calls the next lifter, which loads the bar and starts their countdown. If the last call was
+// theirs and a new weight ended it, the countdown runs on from where it stopped.
 pub fn Round.call_next(edit self, now: Moment) {
   claim succeeds == (old self).is_ready_for_call()
   claim if fails { identical(self, old self) } else { @follows_call(old self, now) }
@@ -128,8 +133,10 @@ pub fn Round.call_next(edit self, now: Moment) {
   if @call is not none { fail Refusal.call_open }
   if @cards.any((_, card) => card.next is :undeclared) { fail Refusal.openers_missing }
   next = order.of_cards(@cards).first() else fail Refusal.nobody_to_call
+  used = if @stopped is some(clock) and clock.lot == next.lot { clock.used } else { 0s }
   @bar = next.kg
-  @call = Call { lot: next.lot, at: now }
+  @call = Call { lot: next.lot, at: now, used }
+  @stopped = none
 }
 
 // A verdict shows that the lifter has already lifted, however early in the countdown it comes.
@@ -138,7 +145,7 @@ fn Round.is_being_judged(self, lot: Lot) -> Bool {
 }
 
 fn Round.is_past_deadline(self, lot: Lot, now: Moment) -> Bool {
-  @call is some(call) and call.lot == lot and now - call.at >= @rules.change_window()
+  @call is some(call) and call.lot == lot and call.used_by(now) >= @rules.change_window()
 }
 
 // Sets the weight of a lifter's next attempt. The first time is its declaration, and each different
@@ -151,7 +158,7 @@ pub fn Round.declare(edit self, lot: Lot, attempt: AttemptNumber, kg: Kg, now: M
     identical(self, old self) and succeeds == (old self).has_declared(lot, attempt, kg)
   }
 
-  claim if fails { identical(self, old self) } else { @follows_declaration(old self, lot, kg) }
+  claim if fails { identical(self, old self) } else { @follows_declaration(old self, lot, kg, now) }
 
   card = @cards.get(lot) else fail Refusal.no_such_lifter
   if not card.has_attempts_left() { fail Refusal.no_attempts_left }
@@ -169,7 +176,12 @@ pub fn Round.declare(edit self, lot: Lot, attempt: AttemptNumber, kg: Kg, now: M
   if kg < @bar { fail Refusal.below_bar }
 
   // Someone else may be next now, so the marshal has to call again.
-  if @is_called(lot) and kg != @bar { @call = none }
+  if @call is some(call) and call.lot == lot and kg != @bar {
+    // If the server's clock has been set back to before the call, that mustn't refund any time.
+    @stopped = StoppedClock { lot, used: max(call.used_by(now), call.used) }
+    @call = none
+  }
+
   @cards[lot].next = :asking(Ask { kg, changes })
 }
 

@@ -162,3 +162,45 @@ test "a repeated weight, a first verdict and a rival's requests leave the countd
   round.withdraw(3)
   expect round.call?.at == start and round.call?.ballots.given.size == 1
 }
+
+test "a change between calls uses no time, however long the wait" {
+  var round = opening_at([100])
+  round.call_next(start)
+  round.declare(1, 1, 101, start + 20s)
+  round.declare(1, 1, 102, start + 1h)
+  round.call_next(start + 2h)
+  expect round.call == Call { lot: 1, at: start + 2h, used: 20s }
+}
+
+test "declaring over an automatic weight stops the clock, and the next attempt has its own" {
+  var round = opening_at([100])
+  _ = round.lift_next(:good_lift)
+  round.call_next(start)
+  round.declare(1, 2, 105, start + 20s)
+  round.call_next(start + 25s)
+  expect round.declare(1, 2, 106, start + 35s) fails :too_late
+
+  for referee in ["left", "right"] { round.judge(1, 2, Ballot { referee, verdict: :no_lift }) }
+  round.call_next(start + 40s)
+  expect round.call?.used == 0s
+}
+
+test "a rival's change or withdrawal between calls gives no time back" {
+  var round = opening_at([100, 105, 110])
+  round.call_next(start)
+  round.declare(1, 1, 106, start + 20s)
+  round.declare(2, 1, 107, start + 21s)
+  round.withdraw(3)
+  round.call_next(start + 22s)
+  expect round.call == Call { lot: 1, at: start + 22s, used: 20s }
+}
+
+test "a change after the server's clock is set back refunds no time" {
+  var round = opening_at([100])
+  round.call_next(start)
+  round.declare(1, 1, 101, start + 20s)
+  round.call_next(start + 30s)
+  round.declare(1, 1, 102, start - 1h)
+  round.call_next(start - 1h)
+  expect round.call?.used == 20s
+}

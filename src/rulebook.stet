@@ -25,6 +25,7 @@ pub spec fn Round.follows_call(self, was: Round, now: Moment) -> Bool {
   is_in_turn
     and (called.next is :asking(ask) and ask.kg == @bar)
     and call.at == now
+    and call.used == was.time_used(call.lot, now)
     and call.ballots.given.size == 0
     and identical(@cards, was.cards)
 }
@@ -37,6 +38,7 @@ pub spec fn Round.keeps_call_of(self, was: Round) -> Bool {
   if @call is some(call) {
     return call.lot == before.lot
       and call.at == before.at
+      and call.used == before.used
       and @bar == was.bar
       and before.ballots.given.is_prefix_of(call.ballots.given)
   }
@@ -59,7 +61,7 @@ pub spec fn Round.keeps_other_cards(self, was: Round, lot: Lot) -> Bool {
 pub spec fn Round.allows(self, lot: Lot, attempt: Int, kg: Int, now: Moment) -> Bool {
   card = @cards.get(lot) else return false
   is_in_time = if @call is some(call) and call.lot == lot {
-    now - call.at < Duration.from_seconds(@rules.change_window_seconds)
+    @time_used(lot, now) < Duration.from_seconds(@rules.change_window_seconds)
       and call.ballots.given.size == 0
   } else {
     true
@@ -80,7 +82,7 @@ pub spec fn Round.has_declared(self, lot: Lot, attempt: Int, kg: Int) -> Bool {
   attempt == card.taken.size + 1 and card.next is :asking(ask) and ask.is_declared and ask.kg == kg
 }
 
-pub spec fn Round.follows_declaration(self, was: Round, lot: Lot, kg: Int) -> Bool {
+pub spec fn Round.follows_declaration(self, was: Round, lot: Lot, kg: Int, now: Moment) -> Bool {
   before = was.cards.get(lot) else return false
   card = @cards.get(lot) else return false
   :asking(ask) = card.next else return false
@@ -92,13 +94,21 @@ pub spec fn Round.follows_declaration(self, was: Round, lot: Lot, kg: Int) -> Bo
     ask.changes == 0
   }
 
-  // Only a new weight for the called lifter touches the call, and that ends it.
-  ends_call = was.call?.lot == lot and kg != was.bar
+  // Only a new weight for the called lifter touches the call, and that ends it and stops their
+  // clock.
+  is_call_right = if was.call is some(call) and call.lot == lot and kg != was.bar {
+    @call is none
+      and @stopped is some(clock)
+      and clock.lot == lot
+      and clock.used == if now < call.at { call.used } else { was.time_used(lot, now) }
+  } else {
+    @call == was.call and @stopped == was.stopped
+  }
 
   ask.kg == kg
     and ask.is_declared
     and is_counted
-    and (if ends_call { @call is none } else { @call == was.call })
+    and is_call_right
     and @bar == was.bar
     and card.taken == before.taken
     and @keeps_other_cards(was, lot)
@@ -171,7 +181,11 @@ pub spec fn Round.follows_verdict(
       and @has_automatic_weight(lot)
   }
 
-  is_kept and is_call_right and @bar == was.bar and @keeps_other_cards(was, lot)
+  is_kept
+    and is_call_right
+    and @stopped == was.stopped
+    and @bar == was.bar
+    and @keeps_other_cards(was, lot)
 }
 
 pub spec fn Round.accepts_withdrawal(self, lot: Lot) -> Bool {
@@ -185,6 +199,7 @@ pub spec fn Round.follows_withdrawal(self, was: Round, lot: Lot) -> Bool {
   card = @cards.get(lot) else return false
   card.next is :withdrawn
     and (if was.call?.lot == lot { @call is none } else { @call == was.call })
+    and @stopped == was.stopped
     and @bar == was.bar
     and card.taken == before.taken
     and @keeps_other_cards(was, lot)
@@ -195,5 +210,6 @@ pub spec fn Round.looks_like(self, other: Round) -> Bool {
   identical(self, Round { ..other, call: @call })
     and @call?.lot == other.call?.lot
     and @call?.at == other.call?.at
+    and @call?.used == other.call?.used
     and @call?.ballots.given.size == other.call?.ballots.given.size
 }

@@ -112,8 +112,8 @@ pub fn board(meet: Meet, now: Moment) -> Board {
     name: meet.lifters[call.lot].name,
     attempt: round.cards[call.lot].next_number(),
     called_at: call.at,
-    changes_close_at: call.at + meet.rules.change_window(),
-    countdown_ends_at: call.at + meet.rules.countdown(),
+    changes_close_at: call.at + (meet.rules.change_window() - call.used),
+    countdown_ends_at: call.at + (meet.rules.countdown() - call.used),
     verdicts_in: call.ballots.given.size,
   })
 

@@ -50,6 +50,7 @@ send $cam PUT $meet/lifters/7/snatch/1/verdict '{"verdict":"good_lift"}'
 | `DELETE /meets/:id/lifters/:lot` | Organizer | Removes an entry |
 | `PUT /meets/:id/lifters/:lot/:lift/:number/weight` | The lifter's coach | `kg` |
 | `POST /meets/:id/calls` | Marshal | Calls the next lifter, and starts the countdown |
+| `POST /meets/:id/lifters/:lot/:lift/:number/start` | Marshal | Reports that the called lift has begun, and returns the order |
 | `PUT /meets/:id/lifters/:lot/:lift/:number/verdict` | Referee | `verdict`: `good_lift` or `no_lift` |
 | `POST /meets/:id/lifters/:lot/:lift/withdrawal` | The lifter's coach, or the marshal | Gives up the rest of that lift |
 

@@ -17,13 +17,17 @@ pub spec fn Change.respects_setup(self) -> Bool {
     and (has_same_lots or @was.has_had_no_call())
 }
 
-// Only the marshal's call loads the bar or starts a countdown, and it's of whoever is next.
+// Only the marshal's call loads the bar or starts a countdown, and it's of whoever is next. Only
+// the marshal reports that a lift has begun.
 pub spec fn Change.respects_order(self, lift: Lift) -> Bool {
   (was, round) = (@was.round(lift), @meet.round(lift))
   if was.call is none and round.call is not none {
     @was.officials?.marshal.id == @by and was.is_ready_for_call() and round.follows_call(was, @now)
   } else {
-    round.bar == was.bar and round.keeps_call_of(was)
+    is_report = round.call?.lift_begun == true and was.call?.lift_begun == false
+    round.bar == was.bar
+      and round.keeps_call_of(was)
+      and (not is_report or @was.officials?.marshal.id == @by)
   }
 }
 

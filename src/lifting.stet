@@ -14,6 +14,7 @@ import ./views { Board }
 pub fn add_routes(edit router: http.Router<Text>) {
   router.read("GET /meets/:id/order", show_order)
   router.write("POST /meets/:id/calls", call_next)
+  router.write("POST /meets/:id/lifters/:lot/:lift/:number/start", report_start)
   router.write("PUT /meets/:id/lifters/:lot/:lift/:number/weight", declare)
   router.write("PUT /meets/:id/lifters/:lot/:lift/:number/verdict", judge)
   router.write("POST /meets/:id/lifters/:lot/:lift/withdrawal", withdraw)
@@ -26,6 +27,18 @@ fn show_order(caller: SignedIn<Text>, request: Request, id: Str) -> Board {
 
 fn call_next(caller: SignedIn<Text>, request: Request, id: Str) -> Response {
   write_meet(request, caller, id, (state, tx) => replies.call_next(edit state, tx, id))
+}
+
+fn report_start(
+  caller: SignedIn<Text>,
+  request: Request,
+  id: Str,
+  lot: Lot,
+  lift: Lift,
+  number: AttemptNumber,
+) -> Response {
+  attempt = AttemptId { lot, lift, number }
+  write_meet(request, caller, id, (state, tx) => replies.report_start(edit state, tx, id, attempt))
 }
 
 type DeclaredKg = Int where 1 <= it <= 1_000

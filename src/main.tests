@@ -499,6 +499,51 @@ test "the marshal withdraws a lifter whose opener is missing, from that lift alo
   })
 }
 
+fn Desk.report_start(self, by: TestClient, attempt: Str) -> Reply {
+  by.post("{@meet}/lifters/{attempt}/start", "")
+}
+
+test "the marshal's report shows on the call, and neither it nor its repeat moves the times"
+    with scenarios {
+  with_server(() => {
+    (desk, _) = desk_with_openers()
+    called = desk.call_next()
+    expect called.json_at("call.lift_begun") == "false"
+    for _ in 0..2 {
+      wait(5s)
+      reported = desk.report_start(desk.marshal, "1/snatch/1")
+      expect reported.status() == 200 and reported.json_at("waiting") == called.json_at("waiting")
+      expect reported.json_at("call")
+        == called.json_at("call").replace(`"lift_begun":false`, `"lift_begun":true`)
+    }
+  })
+}
+
+test "only the marshal reports a lift, and only that of the open call" with scenarios {
+  with_server(() => {
+    (desk, coach) = desk_with_openers()
+    _ = desk.call_next()
+    for other in [coach, desk.organizer, desk.referees[0]] {
+      for attempt in ["1/snatch/1", "3/snatch/1"] {
+        expect outcome(desk.report_start(other, attempt)) == "403 not_marshal"
+      }
+    }
+
+    expect outcome(desk.report_start(desk.marshal, "3/snatch/1")) == "404 no_such_lifter"
+    for attempt in ["2/snatch/1", "1/snatch/2", "1/clean_and_jerk/1"] {
+      expect outcome(desk.report_start(desk.marshal, attempt)) == "409 not_called"
+    }
+
+    expect desk.declare(coach, "1/snatch/1", 101).status() == 200
+    expect outcome(desk.report_start(desk.marshal, "1/snatch/1")) == "409 not_called"
+
+    // Nor does a report that was held up land on the lifter's next attempt.
+    _ = desk.lift_next("no_lift")
+    _ = desk.call_next()
+    expect outcome(desk.report_start(desk.marshal, "1/snatch/1")) == "409 not_called"
+  })
+}
+
 // With `only: []` there are no faults, and just the order of the server's tasks changes.
 test "changes that arrive together can't exceed the allowance" with scenarios {
   with_server(() => {
@@ -656,6 +701,7 @@ fn Desk.keyed_writes(self, coach: TestClient) -> List<Call> {
     coach.new_request("PUT", "{lifter}/snatch/1/weight", `{"kg":100}`),
     coach.new_request("POST", "{lifter}/clean_and_jerk/withdrawal", ""),
     @marshal.new_request("POST", "{@meet}/calls", ""),
+    @marshal.new_request("POST", "{lifter}/snatch/1/start", ""),
     @referees[0].new_request("PUT", "{lifter}/snatch/1/verdict", `{"verdict":"good_lift"}`),
   ]
 
@@ -772,7 +818,9 @@ fn set_up_customer(name: Str) -> Customer {
     _ = desk.declare(coach, "{lot}/clean_and_jerk/1", 120)
   }
 
-  _ = desk.lift_next("no_lift")
+  _ = desk.call_next()
+  _ = desk.report_start(desk.marshal, "1/clean_and_jerk/1")
+  for referee in desk.referees[..2] { _ = desk.judge(referee, "1/clean_and_jerk/1", "no_lift") }
   _ = desk.call_next()
   Customer {
     people: [desk.organizer, desk.marshal, desk.referees[0], coach],
@@ -818,6 +866,7 @@ test "someone with no part in a meet can't tell that it exists" with scenarios {
 
 // The search for these routes' arguments is too large for a test run, so the scene sends them.
 const lifting_writes = [
+  "POST /meets/:id/lifters/:lot/:lift/:number/start",
   "PUT /meets/:id/lifters/:lot/:lift/:number/weight",
   "PUT /meets/:id/lifters/:lot/:lift/:number/verdict",
   "POST /meets/:id/lifters/:lot/:lift/withdrawal",
@@ -851,6 +900,7 @@ test "until an attempt is decided, the organizer can't tell what a referee said"
     expect outcome(desk.judge(olga, "1/snatch/1", "good_lift")) == "403 not_referee"
     expect outcome(desk.withdraw(olga, "1/snatch")) == "409 being_judged"
     expect outcome(desk.call_next()) == "409 call_open"
+    expect desk.report_start(olga, "1/snatch/1").status() == 200
     expect outcome(olga.delete("{meet}/lifters/1")) == "409 entries_closed"
   }, except: lifting_writes)
 }

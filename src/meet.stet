@@ -244,6 +244,16 @@ pub fn Meet.call_next(edit self, by: Str, now: Moment) {
   @round_to_edit(lift).call_next(now)
 }
 
+pub fn Meet.report_start(edit self, by: Str, attempt: AttemptId) {
+  spec was = (old self).round(attempt.lift)
+  claim succeeds == (@officials?.marshal.id == by and was.is_open_call(attempt.lot, attempt.number))
+  claim @differs_only_in(old self, attempt.lift)
+  claim if fails { identical(self, old self) } else { @round(attempt.lift).follows_report(was) }
+
+  if not @is_marshal(by) { fail Refusal.not_marshal }
+  @round_to_edit(attempt.lift).report_start(attempt.lot, attempt.number)
+}
+
 pub fn Meet.seat_of(self, id: Str) -> Seat? {
   claim (result is not none) == @has_referee(id)
   claim if result is some(seat) { @officials?.referees[seat].id == id }

@@ -85,6 +85,11 @@ pub fn call_next(edit state: State, tx: Tx, id: Str) -> Response {
   Created(views.board(meet, tx.now)).respond()
 }
 
+pub fn report_start(edit state: State, tx: Tx, id: Str, attempt: AttemptId) -> Response {
+  meet = state.change_meet(tx, id, meet => meet.report_start(tx.user_id, attempt))
+  http.json_of(200, views.board(meet, tx.now))
+}
+
 pub fn declare(edit state: State, tx: Tx, id: Str, attempt: AttemptId, kg: Kg) -> Response {
   meet = state.change_meet(tx, id, meet => meet.declare(tx.user_id, attempt, kg, tx.now))
   http.json_of(200, views.of_card(meet, attempt.lift, attempt.lot))

@@ -10,9 +10,18 @@ import ./rules { Rules }
 
 pub type TimeUsed = Duration where it >= 0s
 
-// A lifter who has been called to the platform, when that was, how much of their countdown had
-// already gone by then, and the verdicts so far.
-pub data Call { lot: Lot, at: Moment, used: TimeUsed = 0s, ballots: Ballots = Ballots() }
+// A lifter who has been called to the platform, and the verdicts so far.
+pub data Call {
+  lot: Lot,
+  at: Moment,
+
+  // How much of their countdown had already gone when this call was made.
+  used: TimeUsed = 0s,
+
+  // Whether the marshal has reported that they've begun to lift.
+  lift_begun: Bool = false,
+  ballots: Ballots = Ballots(),
+}
 
 fn Call.used_by(self, now: Moment) -> Duration { @used + (now - @at) }
 
@@ -50,7 +59,7 @@ pub type Round {
     card.taken.all(attempt => attempt.ballots.decision() is not none)
   }
 
-  // Nothing restarts a countdown, or drops a verdict that's in.
+  // Nothing restarts a countdown, undoes the marshal's report, or drops a verdict that's in.
   claim every method { @keeps_call_of(old self) }
 
   // A clock is only stopped between calls.
@@ -137,6 +146,18 @@ pub fn Round.call_next(edit self, now: Moment) {
   @bar = next.kg
   @call = Call { lot: next.lot, at: now, used }
   @stopped = none
+}
+
+// Takes the marshal's report that the called lifter has begun. The attempt is named, so that a
+// report which was held up can't land on the next one.
+pub fn Round.report_start(edit self, lot: Lot, attempt: AttemptNumber) {
+  claim succeeds == (old self).is_open_call(lot, attempt)
+  claim if fails { identical(self, old self) } else { @follows_report(old self) }
+
+  card = @cards.get(lot) else fail Refusal.no_such_lifter
+  call = @call else fail Refusal.not_called
+  if call.lot != lot or attempt != card.next_number() { fail Refusal.not_called }
+  @call = Call { ..call, lift_begun: true }
 }
 
 // A verdict shows that the lifter has already lifted, however early in the countdown it comes.

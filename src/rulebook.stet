@@ -26,8 +26,18 @@ pub spec fn Round.follows_call(self, was: Round, now: Moment) -> Bool {
     and (called.next is :asking(ask) and ask.kg == @bar)
     and call.at == now
     and call.used == was.time_used(call.lot, now)
+    and not call.lift_begun
     and call.ballots.given.size == 0
     and identical(@cards, was.cards)
+}
+
+pub spec fn Round.is_open_call(self, lot: Lot, attempt: Int) -> Bool {
+  @call?.lot == lot and @cards.get(lot) is some(card) and attempt == card.taken.size + 1
+}
+
+pub spec fn Round.follows_report(self, was: Round) -> Bool {
+  call = was.call else return false
+  identical(self, Round { ..was, call: Call { ..call, lift_begun: true } })
 }
 
 // Whether the call that was open in `was`, if any, has been left to run, with its countdown and its
@@ -39,6 +49,7 @@ pub spec fn Round.keeps_call_of(self, was: Round) -> Bool {
     return call.lot == before.lot
       and call.at == before.at
       and call.used == before.used
+      and (call.lift_begun or not before.lift_begun)
       and @bar == was.bar
       and before.ballots.given.is_prefix_of(call.ballots.given)
   }
@@ -170,7 +181,7 @@ pub spec fn Round.follows_verdict(
       and card.taken[attempt - 1].turn == before.taken[attempt - 1].turn
       and every at, other in before.taken { at == attempt - 1 or card.taken[at] == other }
   } else if ballots.decision() is none {
-    @call is some(call) and call.lot == lot and call.at == was.call?.at and card == before
+    was.call is some(call) and @call == Call { ..call, ballots } and card == before
   } else {
     // An attempt is recorded at the weight that was called, and after every attempt before it.
     @call is none
@@ -211,5 +222,6 @@ pub spec fn Round.looks_like(self, other: Round) -> Bool {
     and @call?.lot == other.call?.lot
     and @call?.at == other.call?.at
     and @call?.used == other.call?.used
+    and @call?.lift_begun == other.call?.lift_begun
     and @call?.ballots.given.size == other.call?.ballots.given.size
 }

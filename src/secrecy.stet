@@ -22,6 +22,7 @@ pub type Request =
   | correct_entry(Lot, Name, coach: Text)
   | remove_entry(Lot)
   | call_next
+  | report_start(AttemptId)
   | declare(AttemptId, Kg)
   | judge(AttemptId, Verdict)
   | withdraw(Lot, Lift)
@@ -42,6 +43,7 @@ fn reply_to(
     :correct_entry(lot, name, coach) => replies.correct_entry(edit state, tx, id, lot, name, coach)
     :remove_entry(lot) => replies.remove_entry(edit state, tx, id, lot)
     :call_next => replies.call_next(edit state, tx, id)
+    :report_start(attempt) => replies.report_start(edit state, tx, id, attempt)
     :declare(attempt, kg) => replies.declare(edit state, tx, id, attempt, kg)
     :judge(attempt, verdict) => replies.judge(edit state, tx, id, attempt, verdict)
     :withdraw(lot, lift) => replies.withdraw(edit state, tx, id, lot, lift)
@@ -154,6 +156,7 @@ pub fn open_verdicts_change_no_reply(
     :judge(attempt, verdict) => verdicts_agree(edit one, edit other, tx, id, attempt, verdict)
     :withdraw(lot, lift) => withdrawals_agree(edit one, edit other, tx, id, lot, lift)
     :call_next => calls_agree(edit one, edit other, tx, id)
+    :report_start(attempt) => reports_agree(edit one, edit other, tx, id, attempt)
     else => {
       first = outcome_of(edit one, caller, tx, id, request)
       second = outcome_of(edit other, caller, tx, id, request)

@@ -131,3 +131,21 @@ fn calls_agree(edit one: State, edit other: State, tx: Tx, id: Str) -> ProofOnly
   second = outcome(() => replies.call_next(edit other, tx, id))
   proof_only(identical(first, second))
 }
+
+fn reports_agree(
+  edit one: State,
+  edit other: State,
+  tx: Tx,
+  id: Str,
+  attempt: AttemptId,
+) -> ProofOnly<Bool> fails nothing {
+  proved require look_alike(one, other, id)
+  claim result
+
+  first = outcome(() => replies.report_start(edit one, tx, id, attempt))
+  second = outcome(() => replies.report_start(edit other, tx, id, attempt))
+  prove (first is :replied(_)) == (second is :replied(_))
+  prove if first is :refused(_) { identical(first, second) }
+  prove look_alike(one, other, id)
+  proof_only(identical(first, second))
+}

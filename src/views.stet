@@ -98,6 +98,7 @@ pub data CallView is Json {
   called_at: Moment,
   changes_close_at: Moment,
   countdown_ends_at: Moment,
+  lift_begun: Bool,
 
   // Only their number, so that one referee's verdict can't sway the others.
   verdicts_in: Int,
@@ -114,6 +115,7 @@ pub fn board(meet: Meet, now: Moment) -> Board {
     called_at: call.at,
     changes_close_at: call.at + (meet.rules.change_window() - call.used),
     countdown_ends_at: call.at + (meet.rules.countdown() - call.used),
+    lift_begun: call.lift_begun,
     verdicts_in: call.ballots.given.size,
   })
 

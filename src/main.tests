@@ -544,6 +544,31 @@ test "only the marshal reports a lift, and only that of the open call" with scen
   })
 }
 
+test "once a lift is reported, it can't be taken back, even after a power failure" with scenarios {
+  with_server(() => {
+    (desk, coach) = desk_with_openers()
+    wait_into_call(desk.call_next(), 5s)
+    reported = desk.report_start(desk.marshal, "1/snatch/1")
+    power_loss()
+    start([])
+
+    expect outcome(desk.declare(coach, "1/snatch/1", 101)) == "409 too_late"
+    for by in [coach, desk.marshal] {
+      expect outcome(desk.withdraw(by, "1/snatch")) == "409 being_judged"
+    }
+
+    expect desk.board().json_at("call") == reported.json_at("call")
+    expect Clock.now() < time_in(reported, "changes_close_at")
+
+    _ = desk.judge(desk.referees[0], "1/snatch/1", "no_lift")
+    expect desk.judge(desk.referees[1], "1/snatch/1", "no_lift").json_at("attempts")
+      == `[{"kg":100,"decision":"no_lift","verdicts":["no_lift","no_lift"]}]`
+    next = desk.call_next()
+    expect next.int_at("call.lot") == 1 and next.int_at("call.attempt") == 2
+    expect next.json_at("call.lift_begun") == "false" and time_given(next) == (30s, 60s)
+  })
+}
+
 // With `only: []` there are no faults, and just the order of the server's tasks changes.
 test "changes that arrive together can't exceed the allowance" with scenarios {
   with_server(() => {

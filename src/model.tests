@@ -10,6 +10,7 @@ import ./views
 type Event =
   | declared(lot: Int, attempt: Int, kg: Int, second: Int)
   | called(lot: Int, attempt: Int, kg: Int, second: Int)
+  | began(lot: Int, attempt: Int)
   | judged(lot: Int, attempt: Int, referee: Text, is_good: Bool, seat: Int)
   | withdrew(lot: Int)
 
@@ -40,6 +41,12 @@ fn Model.attempt(self, lot: Int) -> Int {
 }
 
 fn Model.is_in(self, lot: Int) -> Bool { @attempt(lot) <= 3 and not @log.has(:withdrew(lot)) }
+
+fn Model.is_reported(self, lot: Int) -> Bool { @log.has(:began(lot, @attempt(lot))) }
+
+fn Model.has_lifted(self, lot: Int) -> Bool {
+  @is_reported(lot) or not @votes(lot, @attempt(lot)).is_empty()
+}
 
 fn Model.declarations(self, lot: Int, attempt: Int) -> List<Int> {
   @log.filter_map(event => match event {
@@ -103,7 +110,7 @@ fn Model.waiting(self) -> List<(Int, Int, Int, Int)> {
     .sorted()
 }
 
-// Each of the next four returns whether the request is accepted.
+// Each of the next five returns whether the request is accepted.
 fn Model.declare(edit self, lot: Int, attempt: Int, kg: Int, second: Int) -> Bool {
   if not @is_in(lot) or attempt != @attempt(lot) { return false }
   earlier = @declarations(lot, attempt)
@@ -111,7 +118,7 @@ fn Model.declare(edit self, lot: Int, attempt: Int, kg: Int, second: Int) -> Boo
   if earlier.size > @rules.changes_allowed or kg < (@heaviest_called() else 0) { return false }
   if @open_call() is some((called, since)) and called == lot {
     if @seconds_used() + second - since >= @rules.change_window_seconds { return false }
-    if not @votes(lot, attempt).is_empty() { return false }
+    if @has_lifted(lot) { return false }
   }
 
   @log.push(:declared(lot, attempt, kg, second))
@@ -123,6 +130,12 @@ fn Model.call_next(edit self, second: Int) -> Bool {
   if lots.any(lot => @is_in(lot) and @weight(lot, 1) is none) { return false }
   (kg, attempt, _, lot) = @waiting().first() else return false
   @log.push(:called(lot, attempt, kg, second))
+  true
+}
+
+fn Model.report_start(edit self, lot: Int, attempt: Int) -> Bool {
+  if @open_call()?.0 != lot or attempt != @attempt(lot) { return false }
+  @log.push(:began(lot, attempt))
   true
 }
 
@@ -140,7 +153,7 @@ fn Model.judge(edit self, lot: Int, attempt: Int, referee: Str, is_good: Bool, s
 
 fn Model.withdraw(edit self, lot: Int) -> Bool {
   if @attempt(lot) > 3 { return false }
-  if @open_call()?.0 == lot and not @votes(lot, @attempt(lot)).is_empty() { return false }
+  if @open_call()?.0 == lot and @has_lifted(lot) { return false }
   @log.push(:withdrew(lot))
   true
 }
@@ -182,6 +195,7 @@ fn expect_same_board(meet: Meet, models: [Model], now: Moment) {
     began = Moment.from_seconds(second - model.seconds_used())
     expect call.changes_close_at == began + model.rules.change_window_seconds * 1s
     expect call.countdown_ends_at == began + model.rules.countdown_seconds * 1s
+    expect call.lift_begun == model.is_reported(lot)
     expect call.verdicts_in == model.votes(lot, model.attempt(lot)).size
   }
 
@@ -243,6 +257,10 @@ fn play_meet(edit rng: random.Rng, rules: Rules) {
       111..=125 => {
         panel.swap(rng.below(3), rng.below(panel.size))
         seat_first_three(edit meet, panel)
+      }
+      126..=140 => {
+        expect is_accepted(() => meet.report_start("marshal", attempt))
+          == model.report_start(lot, number)
       }
       else => {
         (seat, is_good) = (rng.below(3), rng.below(2) == 0)

@@ -42,7 +42,7 @@ pub spec fn Round.follows_report(self, was: Round) -> Bool {
 
 // Whether the call that was open in `was`, if any, has been left to run, with its countdown and its
 // verdicts. It may end only if the attempt is decided, or if the lifter withdraws or changes weight
-// before any verdict.
+// before the marshal's report and before any verdict.
 pub spec fn Round.keeps_call_of(self, was: Round) -> Bool {
   before = was.call else return true
   if @call is some(call) {
@@ -60,7 +60,8 @@ pub spec fn Round.keeps_call_of(self, was: Round) -> Bool {
     return attempt.kg == was.bar and before.ballots.given.is_prefix_of(attempt.ballots.given)
   }
 
-  before.ballots.given.size == 0
+  not before.lift_begun
+    and before.ballots.given.size == 0
     and (card.next is :withdrawn or (card.next is :asking(ask) and ask.kg != was.bar))
 }
 

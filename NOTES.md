@@ -1,9 +1,6 @@
 # Notes
 
 ## Open questions
-- **Can a coach take back a quick miss?** Here they can. The desk only knows that a lifter has lifted
-  once a verdict is in, so a change that's in the window and beats the first verdict ends the call,
-  and the attempt is taken again. The alternative is for the marshal to report that the lift began.
 - **Should the desk refuse a seating that leaves nobody to break a tie?** Here it doesn't. If a
   referee who has judged is moved to the only seat that hasn't, no verdict can be added until the
   organizer gives that seat to someone else.
@@ -25,6 +22,8 @@
     even if they repeat an earlier write. Only the repeat of a meet's creation or deletion gets its
     first reply once the meet is gone.
 11. Changing my weight gains me no time on the clock, unless someone else is called before me.
+12. Once the marshal has reported my lift, only the referees' decision ends my call, short of the
+    whole meet being deleted.
 
 ## Other rules
 - Anyone may sign up and organize. The organizer gives accounts their parts by name, without asking
@@ -56,7 +55,11 @@
 - Declaring over an automatic weight isn't a change, but has the same deadline. Declaring the
   automatic weight itself leaves a call running.
 - A coach may ask for the same weight again after a good lift, if the bar hasn't gone past it.
-- Once a referee has given a verdict, the attempt's weight can't change, even early in the countdown.
+- Once the marshal has reported the lift or a referee has given a verdict, the attempt's weight
+  can't change, even early in the countdown (409 `too_late`).
+- A report gets 403 `not_marshal`, then 404 `no_such_lifter`, then 409 `not_called` for any attempt
+  but the open call's, even one that was reported before it was decided. A repeat changes nothing.
+  It can't be undone, and moves none of the call's times. Only a report sets `lift_begun`.
 - A verdict can't be taken back. An attempt takes the first three.
 - A seat is a position in `referees`, and gives one verdict on an attempt, before or after the
   decision. The earlier holder's stands, and another's gets 409 `seat_judged`, unless some other
@@ -65,7 +68,7 @@
 - The third referee may know that theirs is the deciding verdict, since an open call with two in is
   a split.
 - A withdrawal is from one lift, and is final. It isn't a change, so it has no deadline, but it's
-  refused while the lifter's attempt is being judged. A lifter who misses all three snatches still
-  gets their clean and jerks.
+  refused while their open call at that lift has a report or a verdict (409 `being_judged`). A
+  lifter who misses all three snatches still gets their clean and jerks.
 - How long a reply takes isn't hidden, so it may hint that a meet exists. A meet's id shows when it
   was made, and whether another id was made in that millisecond.

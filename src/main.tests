@@ -618,6 +618,24 @@ test "when a verdict races a change and a withdrawal, it's either refused or kep
   })
 }
 
+test "when the marshal's report races a change, just one of them wins" with scenarios {
+  with_server(() => {
+    (desk, coach) = desk_with_openers()
+    _ = desk.call_next()
+    (reported, changed) = simulate(
+      only: [],
+      () => tasks.all(
+        () => desk.report_start(desk.marshal, "1/snatch/1"),
+        () => desk.declare(coach, "1/snatch/1", 101),
+      ),
+    )
+    expect (outcome(reported), outcome(changed)) is ("200", "409 too_late")
+      | ("409 not_called", "200")
+    expect desk.board().json_at("call")
+      == if reported.status() == 200 { reported.json_at("call") } else { "null" }
+  })
+}
+
 test "when a referee's verdict races their replacement's, the seat counts once" with scenarios {
   with_server(() => {
     (desk, _) = desk_with_openers()

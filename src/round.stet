@@ -160,9 +160,10 @@ pub fn Round.report_start(edit self, lot: Lot, attempt: AttemptNumber) {
   @call = Call { ..call, lift_begun: true }
 }
 
-// A verdict shows that the lifter has already lifted, however early in the countdown it comes.
+// The marshal's report or a verdict shows that the lifter has begun, however early in the countdown
+// it comes. From then on the attempt is in the referees' hands.
 fn Round.is_being_judged(self, lot: Lot) -> Bool {
-  @call is some(call) and call.lot == lot and not call.ballots.given.is_empty()
+  @call is some(call) and call.lot == lot and (call.lift_begun or not call.ballots.given.is_empty())
 }
 
 fn Round.is_past_deadline(self, lot: Lot, now: Moment) -> Bool {

@@ -204,3 +204,19 @@ test "a change after the server's clock is set back refunds no time" {
   round.call_next(start - 1h)
   expect round.call?.used == 20s
 }
+
+test "a report fixes the lifter's weight just as a verdict does, and nobody else's" {
+  var round = opening_at([100, 105, 110])
+  round.call_next(start)
+  round.report_start(1, 1)
+  round.declare(1, 1, 100, start)
+  round.declare(2, 1, 100, start)
+  round.withdraw(3)
+  expect round.call == Call { lot: 1, at: start, lift_begun: true }
+
+  round = opening_at([100])
+  _ = round.lift_next(:good_lift)
+  round.call_next(start)
+  round.report_start(1, 2)
+  for kg in [101, 102] { expect round.declare(1, 2, kg, start) fails :too_late }
+}

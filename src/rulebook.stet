@@ -74,6 +74,7 @@ pub spec fn Round.allows(self, lot: Lot, attempt: Int, kg: Int, now: Moment) -> 
   card = @cards.get(lot) else return false
   is_in_time = if @call is some(call) and call.lot == lot {
     @time_used(lot, now) < Duration.from_seconds(@rules.change_window_seconds)
+      and not call.lift_begun
       and call.ballots.given.size == 0
   } else {
     true
@@ -203,7 +204,8 @@ pub spec fn Round.follows_verdict(
 pub spec fn Round.accepts_withdrawal(self, lot: Lot) -> Bool {
   card = @cards.get(lot) else return false
   verdicts_in = @ballots_on(lot, card.taken.size + 1)?.given.size else 0
-  card.taken.size < 3 and verdicts_in == 0
+  is_reported = @call is some(call) and call.lot == lot and call.lift_begun
+  card.taken.size < 3 and verdicts_in == 0 and not is_reported
 }
 
 pub spec fn Round.follows_withdrawal(self, was: Round, lot: Lot) -> Bool {

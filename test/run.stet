@@ -70,6 +70,7 @@ fn Desk.run_lift(self, lift: Str) {
     kg = board.bar_kg else panic("the bar is empty")
     if board.lift != lift or kg < bar { panic("the call is out of order") }
     bar = kg
+    _ = @olga.post("/meets/{@id}/lifters/{call.lot}/{lift}/{call.attempt}/start", :json("\{}"))
     for referee in @referees {
       path: Url = "/meets/{@id}/lifters/{call.lot}/{lift}/{call.attempt}/verdict"
       put(referee, path, `{"verdict":"good_lift"}`)

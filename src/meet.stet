@@ -267,10 +267,33 @@ pub spec fn Meet.has_referee(self, id: Str) -> Bool {
   @officials is some(officials) and any referee in officials.referees { id == referee.id }
 }
 
+// Why a verdict is refused, if it is. The claims use this, and the code doesn't.
+pub spec fn Meet.refusal_of_verdict(
+  self,
+  by: Str,
+  attempt: AttemptId,
+  verdict: Verdict,
+) -> Refusal? {
+  if not @has_referee(by) { return :not_referee }
+  round = @round(attempt.lift)
+  if not round.cards.has(attempt.lot) { return :no_such_lifter }
+  ballots = round.ballots_on(attempt.lot, attempt.number) else return :not_called
+  if ballots.is_repeat(Ballot { referee: by, verdict }) { return none }
+  if any given in ballots.given { given.referee == by } { return :verdict_given }
+  if ballots.given.size == 3 { return :all_verdicts_in }
+  if ballots.has_seat(@seat_of(by)) { :seat_judged } else { none }
+}
+
 pub fn Meet.judge(edit self, by: Str, attempt: AttemptId, verdict: Verdict) {
   spec was = (old self).round(attempt.lift)
   spec ballot = Ballot { referee: by, seat: (old self).seat_of(by), verdict }
   claim succeeds == (@has_referee(by) and was.accepts_verdict(attempt.lot, attempt.number, ballot))
+
+  claim if (old self).refusal_of_verdict(by, attempt, verdict) is some(refusal) {
+    fails Refusal(given) and given == refusal
+  } else {
+    succeeds
+  }
 
   // No referee is shut out of an attempt that's undecided, unless their seat has judged it.
   claim if @has_referee(by)

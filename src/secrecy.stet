@@ -4,10 +4,11 @@ part secrecy_lemmas
 import error
 import server/http { Response, SignedIn }
 import server/saved_state { Tx }
-import ./ballots { Verdict }
+import ./ballots { Ballot, Verdict }
 import ./card { Card, Kg }
 import ./meet { AttemptId, Lift, Meet, Name }
 import ./order { Lot }
+import ./refusal { Refusal }
 import ./replies { OfficialNames }
 import ./views
 import ./state { State }

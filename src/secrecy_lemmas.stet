@@ -99,17 +99,15 @@ fn verdicts_agree(
     == is_from_judged_seat(other, tx.user_id, id, :judge(attempt, verdict))
   claim result
 
-  first = outcome(() => replies.judge(edit one, tx, id, attempt, verdict))
-  second = outcome(() => replies.judge(edit other, tx, id, attempt, verdict))
-  spec before = card_in(old one, id, attempt.lift, attempt.lot)
-  prove if before is some(card) and attempt.number > card.taken.size {
-    identical(card_in(one, id, attempt.lift, attempt.lot), before)
-  }
-
-  prove if before is some(card) and attempt.number > card.taken.size {
-    identical(card_in(other, id, attempt.lift, attempt.lot), before)
-  }
-
+  spec before = card_in(one, id, attempt.lift, attempt.lot)
+  spec ballot = Ballot { referee: tx.user_id, seat: one.stored(id)?.seat_of(tx.user_id), verdict }
+  spec refusal = verdict_refusal(one, tx.user_id, id, attempt, verdict)
+  prove identical(card_in(other, id, attempt.lift, attempt.lot), before)
+  prove ballot.seat == other.stored(id)?.seat_of(tx.user_id)
+  prove refusal == verdict_refusal(other, tx.user_id, id, attempt, verdict)
+  prove has_part(one, tx.user_id, id) == has_part(other, tx.user_id, id)
+  first = judge_unseen(edit one, tx, id, attempt, verdict)
+  second = judge_unseen(edit other, tx, id, attempt, verdict)
   prove (first is :replied(_)) == (second is :replied(_))
   prove if first is :refused(_) { identical(first, second) }
   prove if first is :replied(_) {
@@ -117,9 +115,88 @@ fn verdicts_agree(
       card_in(one, id, attempt.lift, attempt.lot),
       card_in(other, id, attempt.lift, attempt.lot),
     )
+  } by {
+    if before is some(was)
+        and attempt.number <= was.taken.size
+        and card_in(one, id, attempt.lift, attempt.lot) is some(card)
+        and card_in(other, id, attempt.lift, attempt.lot) is some(twin) {
+      late_verdicts_agree(was, card, twin, attempt.number, ballot)
+    }
   }
 
   proof_only(identical(first, second))
+}
+
+spec fn has_part(state: State, by: Str, id: Str) -> Bool {
+  state.stored(id) is some(meet) and meet.gives_a_part_to(by)
+}
+
+spec fn verdict_refusal(
+  state: State,
+  by: Str,
+  id: Str,
+  attempt: AttemptId,
+  verdict: Verdict,
+) -> Refusal? {
+  meet = try state.stored(id)
+  meet.refusal_of_verdict(by, attempt, verdict)
+}
+
+// Whether `card` is `was` after a verdict on an attempt that had been decided.
+spec fn has_late_verdict(card: Card, was: Card, number: Int, ballot: Ballot) -> Bool {
+  earlier = was.taken.get(number - 1) else return false
+  taken = card.taken.get(number - 1) else return false
+  card.next == was.next
+    and card.taken.size == was.taken.size
+    and taken.kg == earlier.kg
+    and taken.turn == earlier.turn
+    and taken.ballots.given
+      == (if earlier.ballots.is_repeat(ballot) {
+        earlier.ballots.given
+      } else {
+        earlier.ballots.given + [ballot]
+      })
+    and every at, other in was.taken { at == number - 1 or card.taken[at] == other }
+}
+
+proof fn late_verdicts_agree(was: Card, card: Card, twin: Card, number: Int, ballot: Ballot) {
+  require has_late_verdict(card, was, number, ballot)
+    and has_late_verdict(twin, was, number, ballot)
+  claim identical(card, twin)
+}
+
+// One run of `verdicts_agree`. Its claims say all that the reply is made from, so that the prover
+// needn't follow both runs at once.
+fn judge_unseen(edit state: State, tx: Tx, id: Str, attempt: AttemptId, verdict: Verdict) -> Outcome
+    fails nothing {
+  proved require not is_told(state, tx.user_id, id, :judge(attempt, verdict))
+  spec before = card_in(old state, id, attempt.lift, attempt.lot)
+  claim if before is some(card) and attempt.number > card.taken.size {
+    identical(card_in(state, id, attempt.lift, attempt.lot), before)
+  }
+
+  spec ballot = Ballot {
+    referee: tx.user_id,
+    seat: (old state).stored(id)?.seat_of(tx.user_id),
+    verdict,
+  }
+
+  claim if result is :replied(_) and before is some(was) and attempt.number <= was.taken.size {
+    card_in(state, id, attempt.lift, attempt.lot) is some(card)
+      and has_late_verdict(card, was, attempt.number, ballot)
+  }
+
+  spec refusal = verdict_refusal(old state, tx.user_id, id, attempt, verdict)
+  claim (result is :replied(_)) == (has_part(old state, tx.user_id, id) and refusal is none)
+  claim if result is :refused(given) {
+    if has_part(old state, tx.user_id, id) {
+      refusal is some(reason) and identical(given, reason.to_error())
+    } else {
+      identical(given, error.not_found())
+    }
+  }
+
+  outcome(() => replies.judge(edit state, tx, id, attempt, verdict))
 }
 
 fn calls_agree(edit one: State, edit other: State, tx: Tx, id: Str) -> ProofOnly<Bool>

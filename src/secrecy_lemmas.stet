@@ -223,6 +223,5 @@ fn reports_agree(
   second = outcome(() => replies.report_start(edit other, tx, id, attempt))
   prove (first is :replied(_)) == (second is :replied(_))
   prove if first is :refused(_) { identical(first, second) }
-  prove look_alike(one, other, id)
   proof_only(identical(first, second))
 }

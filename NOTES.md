@@ -42,8 +42,8 @@
 - The deadline binds only the called lifter. Those who are waiting may change at any time. If one
   changes to a place ahead of the open call, it stands, and they're called after it.
 - The deadline is judged by the server's clock, as the change is made. At exactly
-  `changes_close_at`, it's late. The countdown runs on through a restart.
-  If the server's clock is set back, the deadline moves with it.
+  `changes_close_at`, it's late. The countdown runs on through a restart. If the server's clock is
+  set back, the deadline moves with it.
 - A new weight for the called lifter, whether it's a change or a declaration over the automatic
   weight, ends the call and stops their clock. If the very next call is of that attempt, `called_at`
   is the new call's time, and both deadlines come sooner by all the time used so far, even after a
@@ -60,7 +60,7 @@
 - A report gets 403 `not_marshal`, then 404 `no_such_lifter`, then 409 `not_called` for any attempt
   but the open call's, even one that was reported before it was decided. A repeat changes nothing.
   It can't be undone, and moves none of the call's times. Only a report sets `lift_begun`.
-- A verdict can't be taken back. An attempt takes the first three.
+- A verdict can't be taken back. An attempt takes at most three.
 - A seat is a position in `referees`, and gives one verdict on an attempt, before or after the
   decision. The earlier holder's stands, and another's gets 409 `seat_judged`, unless some other
   refusal applies. A referee who has changed seats can still repeat their own, which doesn't use up

@@ -56,7 +56,8 @@ send $cam PUT $meet/lifters/7/snatch/1/verdict '{"verdict":"good_lift"}'
 
 In `rules`, `changes_allowed` is how many changes each attempt gets after its declaration, and
 `change_window_seconds` is how far into the `countdown_seconds` the called lifter's weight can still
-be set. A refusal looks like `{"error":"too_late","message":"…"}`, and src/refusal.stet lists the
+be set. A new weight ends the call and stops their clock, which runs on if they're called again
+next. A refusal looks like `{"error":"too_late","message":"…"}`, and src/refusal.stet lists the
 desk's codes.
 
 **Retries.** A write may have an `idempotency-key` header. For a day, a repeat under that key isn't
@@ -91,16 +92,25 @@ their terms.
 - A coach's new weight is accepted if it's for the lifter's next attempt, in time, within the
   allowance and not below the bar. Any other leaves the meet exactly as it was. A declaration leaves
   the whole allowance, every change is counted, and the same weight can be sent again for free.
-- A call keeps its countdown and its verdicts until it ends. It ends only when the attempt is
-  decided, or when the called lifter changes weight or is withdrawn before any verdict.
-- A referee's first verdict on a called, undecided attempt is accepted, and kept under their id. Two
-  that agree, of at most three, decide it. No referee counts twice, and a result never changes.
+- A call keeps its countdown, its report and its verdicts until it ends. It ends only when the
+  attempt is decided, or when the called lifter changes weight or is withdrawn before any report or
+  verdict.
+- The called lifter's new weight stops their clock. The next call starts with the time that they've
+  used if it's of them, and otherwise with none. That time counts toward their deadline.
+- The marshal's report is accepted for the open call's attempt and no other. It changes nothing
+  but `lift_begun`.
+- A referee's first verdict on a called, undecided attempt is accepted unless their seat has judged,
+  and is kept under their id and seat. Two that agree, of at most three, decide it. No person and no
+  seat counts twice, and a result never changes. A verdict that was saved before seats were recorded
+  uses up no seat.
 - After an attempt, a lifter asks for 1 kg more if it was good, and for the same if it wasn't.
 - Nobody takes a fourth attempt, and nobody is finished with fewer than three unless withdrawn. The
   clean and jerk doesn't begin while anyone has a snatch left.
-- The coach or the marshal can withdraw a lifter who has an attempt left and isn't being judged.
-- A call, a weight, a verdict or a withdrawal leaves the other lift, the other lifters' attempts and
-  weights, and the meet's setup alone. Replacing an official or a coach leaves both lifts alone.
+- The coach or the marshal can withdraw a lifter who has an attempt left, unless their open call
+  has a report or a verdict.
+- A call, a weight, a report, a verdict or a withdrawal leaves the other lift, the other lifters'
+  attempts and weights, and the meet's setup alone. Replacing an official or a coach leaves both
+  lifts alone.
 
 These stop at `Meet`. That a route hands it the attempt, weight or verdict that was sent, and saves
 what it accepted, is only tested.
@@ -110,13 +120,17 @@ These compare the stored meet before and after, given the signed-in caller and t
 they also cover a route that's added later (src/state.stet and src/conduct.stet).
 - A new meet has no lifters, and its organizer is whoever created it. Only they delete it, or change
   its officials or entries. Its rules never change, and nor do its lots after the first call.
-- Only the marshal calls, and only the next lifter. The countdown starts at the server's time, and
-  isn't restarted while the call is open. The bar moves only at a call, and never down.
+- Only the marshal calls, and only the next lifter. The call has the server's time, and its
+  countdown isn't restarted while it's open. The bar moves only at a call, and never down.
+- No request gives a lifter back time that they've used on their next attempt, unless it calls
+  someone else or withdraws them. Setting the server's clock back during a call still can.
+- Only the marshal reports a lift. After that, only the referees' decision ends the call, unless the
+  whole meet is deleted.
 - Apart from the automatic weight after an attempt, only a lifter's coach sets their weight, in time
   and within the allowance. Only their coach or the marshal withdraws them. But before the first
   call, the organizer can remove a lifter and enter them again, which clears both.
-- Only a referee adds a verdict, and only in their own name. No verdict or result is changed or
-  dropped, unless the whole meet is deleted.
+- Only a referee adds a verdict, and only in their own name and for the seat that they hold. No
+  verdict or result is changed or dropped, unless the whole meet is deleted.
 
 ### Proved of what stays hidden
 src/secrecy.stet proves these of the reply or the refusal that any one request under `/meets/:id`
@@ -124,8 +138,9 @@ gets.
 - Someone with no part in a meet gets the same 404 as for an id that was never used, and no reply
   about one meet depends on another.
 - Until an attempt is decided, no reply depends on who gave its verdicts or what they were, but only
-  on their number. The exception is a referee's own verdict on it, if they've given one already or
-  theirs completes a majority. The number itself tells something: if two are in, they disagree.
+  on their number. A referee who sends a verdict also learns whether their seat has judged, but not
+  how. The exception is a referee's own verdict on it, if they've given one already or theirs counts
+  and completes a majority. The number itself tells something: if two are in, they disagree.
 
 `GET /meets` is proved to list only meets that the caller has a part in. That its paging and
 `POST /meets` give nothing away is only tested, and so is that the handlers send just what
@@ -133,10 +148,10 @@ src/replies.stet returns. So is that a repeated `idempotency-key` gets the 404 t
 has lost their part. Nothing covers how long a reply takes, or the time in a new meet's id.
 
 ### Only tested
-- That replies show the meet correctly, including the order of those waiting. Random whole meets
-  are compared with a plain model.
+- That replies show the meet correctly, including the order of those waiting and a call's deadlines.
+  Random whole meets are compared with a plain model.
 - That `GET /meets` lists all of the caller's meets, and that an organizer can delete theirs.
-- Which code a refusal has.
+- Which code a refusal has, except that of a verdict, which is proved.
 - That a repeated `idempotency-key` isn't done again, and that its stored reply is small.
 - That nothing accepted is lost or counted twice in a race, a crash or a disk fault.
 - Signing in, and that whoever can join can be given a part.

@@ -1,9 +1,7 @@
 # Notes
 
 ## Open questions
-- **Should the desk refuse a seating that leaves nobody to break a tie?** Here it doesn't. If a
-  referee who has judged is moved to the only seat that hasn't, no verdict can be added until the
-  organizer gives that seat to someone else.
+None.
 
 ## What must always hold
 1. Nobody is called out of turn: lightest weight first, then the lower attempt number, then whoever
@@ -24,6 +22,11 @@
 11. Changing my weight gains me no time on the clock, unless someone else is called before me.
 12. Once the marshal has reported my lift, only the referees' decision ends my call, short of the
     whole meet being deleted.
+13. Nobody is placed below someone in their category who lifted less, or who reached the same result
+    later.
+14. Once a place is shown as final, it never changes.
+15. If I make the weight that I'm told I need, before anyone else lifts, I get that place or a
+    better one. No lighter weight that the bar allows would do it.
 
 ## Other rules
 - Anyone may sign up and organize. The organizer gives accounts their parts by name, without asking
@@ -38,6 +41,10 @@
   changes, and nor is sending the same weight again. A change may go up or down.
 - Lifters can be entered or removed until the meet's first call. One who is entered again starts
   afresh, with all their changes and no withdrawal.
+- Categories are compared exactly, and don't affect the lifting order. A correction that gives no
+  category, or null, keeps the old one, so only entering a lifter again takes theirs away.
+- Once the meet has had a call, a correction to a different category gets 409 `entries_closed`,
+  unless some other refusal applies, and changes nothing. That includes a lifter who had none.
 - Each lift starts afresh, so a tie between first clean and jerks goes to the lower lot.
 - The deadline binds only the called lifter. Those who are waiting may change at any time. If one
   changes to a place ahead of the open call, it stands, and they're called after it.
@@ -65,10 +72,25 @@
   decision. The earlier holder's stands, and another's gets 409 `seat_judged`, unless some other
   refusal applies. A referee who has changed seats can still repeat their own, which doesn't use up
   the new seat. A verdict that an earlier version saved has no seat, and so uses up none.
+- A seating may leave nobody to break a tie, as when a referee who has judged is moved to the only
+  seat that hasn't. No verdict can then be added until the organizer reseats the referees.
 - The third referee may know that theirs is the deciding verdict, since an open call with two in is
   a split.
 - A withdrawal is from one lift, and is final. It isn't a change, so it has no deadline, but it's
   refused while their open call at that lift has a report or a verdict (409 `being_judged`). A
   lifter who misses all three snatches still gets their clean and jerks.
+- The results list the categories that have a lifter, by their bytes. Those who have none are ranked
+  together, and come last. A ranking lists those with a result by place, and then the rest by lot.
+- A result at a lift is the heaviest attempt that was decided as good, and a withdrawal doesn't take
+  it away. A total needs a result at both lifts, and a place in one lift doesn't.
+- Places are never shared. A result is reached when its weight is first made, and a total is reached
+  with its clean and jerk.
+- A ranking is final when nobody in its category has an attempt left at that lift, or for the total,
+  at either lift. Before the first call, a change of entries can reopen one, but it has no places.
+- `needs` is never below that lift's bar or 1 kg, and takes no account of deadlines, changes left or
+  declarations. An item is null if the lifter holds that place or a better one, or if no weight up
+  to 1,000 kg would do. All three are null unless the order shows that lift, and the lifter has an
+  attempt left at it. For the total, that lift is the clean and jerk.
+- An automatic weight can pass 1,000 kg, and counts as a result like any other.
 - How long a reply takes isn't hidden, so it may hint that a meet exists. A meet's id shows when it
   was made, and whether another id was made in that millisecond.

@@ -45,8 +45,8 @@ send $cam PUT $meet/lifters/7/snatch/1/verdict '{"verdict":"good_lift"}'
 | `GET /meets/:id/order` | The meet's people | The lift, the bar, the open call and who is waiting |
 | `DELETE /meets/:id` | Organizer | Deletes it, even if it's under way |
 | `PUT /meets/:id/officials` | Organizer | `marshal`, and three `referees` |
-| `POST /meets/:id/lifters` | Organizer | `lot`, `name`, `coach` |
-| `PUT /meets/:id/lifters/:lot` | Organizer | `name`, `coach` |
+| `POST /meets/:id/lifters` | Organizer | `lot`, `name`, `coach`, and an optional `category` |
+| `PUT /meets/:id/lifters/:lot` | Organizer | `name`, `coach`, and an optional `category` |
 | `DELETE /meets/:id/lifters/:lot` | Organizer | Removes an entry |
 | `PUT /meets/:id/lifters/:lot/:lift/:number/weight` | The lifter's coach | `kg` |
 | `POST /meets/:id/calls` | Marshal | Calls the next lifter, and starts the countdown |
@@ -73,9 +73,9 @@ begins. The call then shows `lift_begun`, and neither a change nor a withdrawal 
 don't need the report, but a lift which isn't reported is unknown to the desk until its first
 verdict, so until then a change in the window can still take it back.
 
-**Limits.** Declared weights are whole kilograms up to 1,000, lots are 1 to 9,999, and a meet's or a
-lifter's name has up to 200 bytes. A meet takes 200 lifters, and an organizer can have 1,000 meets.
-The rules can allow up to 1,000 changes, and a countdown of up to a day.
+**Limits.** Declared weights are whole kilograms up to 1,000, lots are 1 to 9,999, and a category or a
+meet's or a lifter's name has up to 200 bytes. A meet takes 200 lifters, and an organizer can have
+1,000 meets. The rules can allow up to 1,000 changes, and a countdown of up to a day.
 
 ## What's proved, and what's tested
 

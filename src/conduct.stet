@@ -8,13 +8,17 @@ import ./order { Lot }
 pub spec data Change { was: Meet, meet: Meet, by: Str, now: Moment }
 
 // Only the organizer changes the officials or the entries, and nobody changes the rules. Once a
-// lifter has been called, nobody is entered or removed.
+// lifter has been called, nobody is entered, removed or moved to another category.
 pub spec fn Change.respects_setup(self) -> Bool {
-  has_same_lots = every lot: Lot { @meet.lifters.has(lot) == @was.lifters.has(lot) }
+  has_same_entries = every lot: Lot {
+    @meet.lifters.has(lot) == @was.lifters.has(lot)
+      and @meet.lifters.get(lot)?.category == @was.lifters.get(lot)?.category
+  }
+
   @meet.organizer == @was.organizer
     and @meet.rules == @was.rules
     and (@by == @was.organizer.id or @meet.has_same_setup(@was))
-    and (has_same_lots or @was.has_had_no_call())
+    and (has_same_entries or @was.has_had_no_call())
 }
 
 // Only the marshal's call loads the bar or starts a countdown, and it's of whoever is next. Only

@@ -128,9 +128,10 @@ test "only the organizer deletes a meet" with scenarios {
   })
 }
 
-fn Desk.enter(self, lot: Int, name: Str, coach: Str) -> Reply {
-  body = json.object().put("lot", lot).put("name", name).put("coach", coach).finish()
-  @organizer.post("{@meet}/lifters", body)
+fn Desk.enter(self, lot: Int, name: Str, coach: Str, category: Str? = none) -> Reply {
+  var body = json.object().put("lot", lot).put("name", name).put("coach", coach)
+  if category is some(given) { body = body.put("category", given) }
+  @organizer.post("{@meet}/lifters", body.finish())
 }
 
 test "the organizer enters each lifter with their own lot, and a coach" with scenarios {
@@ -355,6 +356,64 @@ test "entries close at the first call" with scenarios {
     _ = desk.call_next()
     expect outcome(desk.enter(3, "Cy", "coach")) == "409 entries_closed"
     expect outcome(desk.organizer.delete("{desk.meet}/lifters/2")) == "409 entries_closed"
+  })
+}
+
+test "a lifter shows their category, which has 1 to 200 bytes, or null" with scenarios {
+  with_server(() => {
+    desk = open_desk()
+    expect desk.enter(1, "Ana", "marshal", "é".repeat(100)).text_at("category") == "é".repeat(100)
+    expect desk.enter(2, "Bea", "marshal").json_at("category") == "null"
+    for category in ["", "é".repeat(100) + "e"] {
+      expect desk.enter(3, "Cy", "marshal", category).status() == 400
+      expect desk.correct(1, "Ana", json.quote(category)).status() == 400
+    }
+
+    shown = desk.marshal.get(desk.meet)
+    expect shown.text_at("lifters.0.category") == "é".repeat(100)
+    expect shown.json_at("lifters.1.category") == "null" and shown.int_at("lifters.size") == 2
+  })
+}
+
+// `category` is in JSON, so that it can be null.
+fn Desk.correct(self, lot: Int, name: Str, category: Str? = none) -> Reply {
+  field = category.map(given => ",\"category\":{given}") else ""
+  @organizer.put("{@meet}/lifters/{lot}", "\{\"name\":\"{name}\",\"coach\":\"coach\"{field}}")
+}
+
+test "a category can be corrected until the first call, and a name after it too" with scenarios {
+  with_server(() => {
+    (desk, coach) = (open_desk(), sign_up("coach"))
+    _ = desk.enter(1, "Ana", "coach", "A")
+    expect desk.correct(1, "Ana", `"B"`).text_at("category") == "B"
+    expect desk.correct(1, "Ana").text_at("category") == "B"
+    _ = desk.declare(coach, "1/snatch/1", 100)
+    _ = desk.call_next()
+
+    before = coach.get(desk.meet).body
+    for category in [`"A"`, `"b"`, `"B "`] {
+      expect outcome(desk.correct(1, "Anna", category)) == "409 entries_closed"
+    }
+
+    expect coach.get(desk.meet).body == before
+    expect desk.correct(1, "Anna").text_at("category") == "B"
+    expect desk.correct(1, "Anne", "null").text_at("category") == "B"
+    expect desk.correct(1, "Annie", `"B"`).text_at("category") == "B"
+    expect coach.get(desk.meet).text_at("lifters.0.name") == "Annie"
+  })
+}
+
+test "a first category is too late after a call too, and the other refusals come first"
+    with scenarios {
+  with_server(() => {
+    (desk, coach) = desk_with_openers()
+    _ = desk.call_next()
+    expect outcome(desk.correct(2, "Bea", `"A"`)) == "409 entries_closed"
+    expect outcome(desk.correct(3, "Cy", `"A"`)) == "404 no_such_lifter"
+    (entry, correction) = ("{desk.meet}/lifters/2", `{"name":"Bea","coach":"coach","category":"A"}`)
+    expect outcome(coach.put(entry, correction)) == "403 not_organizer"
+    expect outcome(desk.organizer.put(entry, correction.replace(`:"coach"`, `:"nobody"`)))
+      == "400 no_such_account"
   })
 }
 
@@ -846,12 +905,35 @@ test "however large the meet, a write stores little, and its repeat isn't done a
   })
 }
 
+test "the longest reply about one lifter is still kept for a repeat" with scenarios {
+  with_server(() => {
+    (desk, longest, coach_name) = (open_desk(), "\u{1}".repeat(200), "\"".repeat(64))
+    coach = as_user("coach").with_login(join_as(coach_name))
+    _ = desk.enter(9_999, longest, coach_name, longest)
+    for lift in ["snatch", "clean_and_jerk"] {
+      _ = desk.declare(coach, "9999/{lift}/1", 1_000)
+      for number in 1..=3 {
+        _ = desk.lift_next("good_lift")
+        _ = desk.judge(desk.referees[2], "9999/{lift}/{number}", "good_lift")
+      }
+    }
+
+    correction = json.object().put("name", longest).put("coach", coach_name).finish()
+    write =
+      with_key(desk.organizer, "key").new_request("PUT", "{desk.meet}/lifters/9999", correction)
+    first = write.send()
+    expect first.text_at("category") == longest and write.send().body == first.body
+  })
+}
+
 // The next two tests find each route by themselves. If they can't make one work, send it a request
 // here.
 fn set_up_customer(name: Str) -> Customer {
   (desk, coach) = desk_with_openers(name)
   spare = log_in("{name}organizer")
-  _ = desk.enter(3, "{name}Cy", "{name}coach")
+  _ = desk.enter(3, "{name}Cy", "{name}coach", "{name}A")
+  correction = json.object().put("name", "{name}Ana").put("coach", "{name}coach")
+  _ = desk.organizer.put("{desk.meet}/lifters/1", correction.put("category", "{name}B").finish())
   _ = desk.organizer.delete("{desk.meet}/lifters/3")
 
   // This passes through both lifts, and ends with a call open.

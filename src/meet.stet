@@ -16,11 +16,14 @@ pub Lift is Json
 
 pub type Name = Text where 1 <= it.size <= 200
 
+// Lifters of every category share the bar, but are only ranked against their own.
+pub type Category = Text where 1 <= it.size <= 200
+
 // Someone with an account. The id says who they are, and the name is only for showing.
 pub data Person { id: Text, name: Text }
 
 pub data Officials { marshal: Person, referees: [Person; 3] }
-pub data Lifter { name: Name, coach: Person }
+pub data Lifter { name: Name, coach: Person, category: Category? = none }
 
 pub type Meet {
   pub readonly name: Name,
@@ -154,15 +157,21 @@ pub fn Meet.enter(edit self, by: Str, lot: Lot, take lifter: Lifter) {
   @clean_and_jerk.add_lifter(lot)
 }
 
-// Replaces a lifter's name and coach. Their attempts stay as they are.
+// Replaces a lifter's name and coach, and their category if `lifter` has one. Their attempts stay
+// as they are.
 pub fn Meet.correct_entry(edit self, by: Str, lot: Lot, take lifter: Lifter) {
-  claim succeeds == (by == @organizer.id and (old @lifters).has(lot))
-  claim if fails { identical(self, old self) } else { @lifters.get(lot) == old lifter }
+  spec earlier = (old @lifters).get(lot)?.category
+  spec corrected = Lifter { ..old lifter, category: (old lifter).category else earlier }
+  spec is_in_time = corrected.category == earlier or (old self).has_had_no_call()
+  claim succeeds == (by == @organizer.id and (old @lifters).has(lot) and is_in_time)
+  claim if fails { identical(self, old self) } else { @lifters.get(lot) == corrected }
   claim @has_same_lifts(old self) and @differs_only_for(old self, lot)
 
   @check_organizer(by)
-  if not @lifters.has(lot) { fail Refusal.no_such_lifter }
-  @lifters[lot] = lifter
+  entered = @lifters.get(lot) else fail Refusal.no_such_lifter
+  category = lifter.category else entered.category
+  if category != entered.category and @has_begun() { fail Refusal.entries_closed }
+  @lifters[lot] = Lifter { ..lifter, category }
 }
 
 pub fn Meet.remove_entry(edit self, by: Str, lot: Lot) {

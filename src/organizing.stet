@@ -2,7 +2,7 @@
 import json { Json }
 import server/http { Created, Reply, Request, Response, SignedIn }
 import server/verbs { Verbs }
-import ./meet { Meet, Name, Person }
+import ./meet { Category, Meet, Name, Person }
 import ./order { Lot }
 import ./replies { OfficialNames }
 import ./rules { Rules }
@@ -67,18 +67,26 @@ fn appoint_officials(
   )
 }
 
-data NewEntry is Json { lot: Lot, name: Name, coach: Text }
+data NewEntry is Json { lot: Lot, name: Name, coach: Text, category: Category? }
 
 fn enter_lifter(caller: SignedIn<Text>, request: Request, id: Str, entry: NewEntry) -> Response {
   write_meet(
     request,
     caller,
     id,
-    (state, tx) => replies.enter_lifter(edit state, tx, id, entry.lot, entry.name, entry.coach),
+    (state, tx) => replies.enter_lifter(
+      edit state,
+      tx,
+      id,
+      entry.lot,
+      entry.name,
+      entry.coach,
+      entry.category,
+    ),
   )
 }
 
-data Correction is Json { name: Name, coach: Text }
+data Correction is Json { name: Name, coach: Text, category: Category? }
 
 fn correct_entry(
   caller: SignedIn<Text>,
@@ -91,7 +99,15 @@ fn correct_entry(
     request,
     caller,
     id,
-    (state, tx) => replies.correct_entry(edit state, tx, id, lot, entry.name, entry.coach),
+    (state, tx) => replies.correct_entry(
+      edit state,
+      tx,
+      id,
+      lot,
+      entry.name,
+      entry.coach,
+      entry.category,
+    ),
   )
 }
 

@@ -7,7 +7,7 @@ import server/http { Created, Reply, Response, SignedIn }
 import server/saved_state { Tx }
 import ./ballots { Verdict }
 import ./card { Kg }
-import ./meet { AttemptId, Lift, Lifter, Name, Officials, Person }
+import ./meet { AttemptId, Category, Lift, Lifter, Name, Officials, Person }
 import ./order { Lot }
 import ./state { State }
 import ./views { Board, MeetView }
@@ -52,9 +52,10 @@ pub fn enter_lifter(
   lot: Lot,
   name: Name,
   coach: Str,
+  category: Category?,
 ) -> Response {
   meet = state.change_meet(tx, id, meet => {
-    meet.enter(tx.user_id, lot, Lifter { name, coach: person_named(tx, coach) })
+    meet.enter(tx.user_id, lot, Lifter { name, coach: person_named(tx, coach), category })
   })
 
   Created(views.of_lifter(meet, lot)).respond()
@@ -67,9 +68,10 @@ pub fn correct_entry(
   lot: Lot,
   name: Name,
   coach: Str,
+  category: Category?,
 ) -> Response {
   meet = state.change_meet(tx, id, meet => {
-    meet.correct_entry(tx.user_id, lot, Lifter { name, coach: person_named(tx, coach) })
+    meet.correct_entry(tx.user_id, lot, Lifter { name, coach: person_named(tx, coach), category })
   })
 
   http.json_of(200, views.of_lifter(meet, lot))

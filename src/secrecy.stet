@@ -6,7 +6,7 @@ import server/http { Response, SignedIn }
 import server/saved_state { Tx }
 import ./ballots { Ballot, Verdict }
 import ./card { Card, Kg }
-import ./meet { AttemptId, Lift, Meet, Name }
+import ./meet { AttemptId, Category, Lift, Meet, Name }
 import ./order { Lot }
 import ./refusal { Refusal }
 import ./replies { OfficialNames }
@@ -19,8 +19,8 @@ pub type Request =
   | show_order(now: Moment)
   | delete_meet
   | appoint_officials(OfficialNames)
-  | enter_lifter(Lot, Name, coach: Text)
-  | correct_entry(Lot, Name, coach: Text)
+  | enter_lifter(Lot, Name, coach: Text, Category?)
+  | correct_entry(Lot, Name, coach: Text, Category?)
   | remove_entry(Lot)
   | call_next
   | report_start(AttemptId)
@@ -40,8 +40,10 @@ fn reply_to(
     :show_order(now) => http.json_of(200, replies.show_order(state, caller, id, now))
     :delete_meet => replies.delete_meet(edit state, tx, id)
     :appoint_officials(names) => replies.appoint_officials(edit state, tx, id, names)
-    :enter_lifter(lot, name, coach) => replies.enter_lifter(edit state, tx, id, lot, name, coach)
-    :correct_entry(lot, name, coach) => replies.correct_entry(edit state, tx, id, lot, name, coach)
+    :enter_lifter(lot, name, coach, category) =>
+      replies.enter_lifter(edit state, tx, id, lot, name, coach, category)
+    :correct_entry(lot, name, coach, category) =>
+      replies.correct_entry(edit state, tx, id, lot, name, coach, category)
     :remove_entry(lot) => replies.remove_entry(edit state, tx, id, lot)
     :call_next => replies.call_next(edit state, tx, id)
     :report_start(attempt) => replies.report_start(edit state, tx, id, attempt)
@@ -164,8 +166,8 @@ pub fn open_verdicts_change_no_reply(
       spec agree = identical(first, second)
       prove if request is :show_meet { agree }
       prove if request is :show_order(_) { agree }
-      prove if request is :enter_lifter(_, _, _) { agree }
-      prove if request is :correct_entry(_, _, _) { agree }
+      prove if request is :enter_lifter(_, _, _, _) { agree }
+      prove if request is :correct_entry(_, _, _, _) { agree }
       proof_only(agree)
     }
   }

@@ -36,13 +36,16 @@ pub fn of_meet(id: Str, meet: Meet) -> MeetView {
   }
 }
 
-pub data LifterView is Json {
+pub data LifterView {
   lot: Lot,
   name: Text,
   coach: Text,
+  category: Text?,
   snatch: CardView,
   clean_and_jerk: CardView,
 }
+
+pub LifterView is Json { writes_null = true }
 
 pub fn of_lifter(meet: Meet, lot: Lot) -> LifterView {
   lifter = meet.lifters[lot]
@@ -50,6 +53,7 @@ pub fn of_lifter(meet: Meet, lot: Lot) -> LifterView {
     lot,
     name: lifter.name,
     coach: lifter.coach.name,
+    category: lifter.category,
     snatch: of_card(meet, :snatch, lot),
     clean_and_jerk: of_card(meet, :clean_and_jerk, lot),
   }

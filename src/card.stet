@@ -27,6 +27,13 @@ pub fn Card.has_attempts_left(self) -> Bool { @next is :undeclared | :asking(_) 
 
 pub fn Card.next_number(self) -> Int { @taken.size + 1 }
 
+// The heaviest good lift. If that weight was made more than once, it's the first.
+pub fn Card.best(self) -> Attempt? {
+  @taken
+    .filter(attempt => attempt.ballots.decision() == :good_lift)
+    .min_by(attempt => (-attempt.kg, attempt.turn))
+}
+
 // Adds a decided attempt. Until their coach declares, the lifter then asks for 1 kg more after a
 // good lift, and for the same again after a miss.
 pub fn Card.record(edit self, take attempt: Attempt) {

@@ -8,11 +8,13 @@ import ./card { AttemptNumber }
 import ./meet { AttemptId, Lift }
 import ./order { Lot }
 import ./replies
+import ./results { Results }
 import ./state { database, write_meet }
 import ./views { Board }
 
 pub fn add_routes(edit router: http.Router<Text>) {
   router.read("GET /meets/:id/order", show_order)
+  router.read("GET /meets/:id/results", show_results)
   router.write("POST /meets/:id/calls", call_next)
   router.write("POST /meets/:id/lifters/:lot/:lift/:number/start", report_start)
   router.write("PUT /meets/:id/lifters/:lot/:lift/:number/weight", declare)
@@ -23,6 +25,10 @@ pub fn add_routes(edit router: http.Router<Text>) {
 fn show_order(caller: SignedIn<Text>, request: Request, id: Str) -> Board {
   now = Clock.now()
   database.read(request, state => replies.show_order(state, caller, id, now))
+}
+
+fn show_results(caller: SignedIn<Text>, request: Request, id: Str) -> Results {
+  database.read(request, state => replies.show_results(state, caller, id))
 }
 
 fn call_next(caller: SignedIn<Text>, request: Request, id: Str) -> Response {

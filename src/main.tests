@@ -400,6 +400,8 @@ test "a category can be corrected until the first call, and a name after it too"
     expect desk.correct(1, "Anne", "null").text_at("category") == "B"
     expect desk.correct(1, "Annie", `"B"`).text_at("category") == "B"
     expect coach.get(desk.meet).text_at("lifters.0.name") == "Annie"
+    expect desk.results().text_at("categories.0.category") == "B"
+    expect desk.results().text_at("categories.0.snatch.lifters.0.name") == "Annie"
   })
 }
 
@@ -625,6 +627,200 @@ test "once a lift is reported, it can't be taken back, even after a power failur
     next = desk.call_next()
     expect next.int_at("call.lot") == 1 and next.int_at("call.attempt") == 2
     expect next.json_at("call.lift_begun") == "false" and time_given(next) == (30s, 60s)
+  })
+}
+
+// Lot 1 has the first of these categories, and so on. Returns their coach too.
+fn desk_with_entries(categories: [Text?]) -> (Desk, TestClient) {
+  (desk, coach) = (open_desk(), sign_up("coach"))
+  for at, category in categories {
+    expect desk.enter(at + 1, "Lifter {at + 1}", "coach", category).status() == 201
+  }
+
+  (desk, coach)
+}
+
+fn Desk.declare_all(self, coach: TestClient, weights: [(Str, Int)]) {
+  for (attempt, kg) in weights { expect @declare(coach, attempt, kg).status() == 200 }
+}
+
+// Declares this attempt's weight, and has it called in its turn and made.
+fn Desk.make(self, coach: TestClient, attempt: Str, kg: Int) {
+  expect @declare(coach, attempt, kg).status() == 200
+  expect @lift_next("good_lift") == "{attempt} {kg}"
+}
+
+fn Desk.results(self) -> Reply { @marshal.get("{@meet}/results") }
+
+// The JSON of one field of each item in a list, with commas between.
+fn column(reply: Reply, list: Str, field: Str) -> Text {
+  List.filled_by(reply.int_at("{list}.size"), at => reply.json_at("{list}.{at}.{field}")).join(", ")
+}
+
+// A ranking's lots in order, each with its result and place. `ranking` is a category's position and
+// a ranking's name, as in "0.total".
+fn Desk.places(self, ranking: Str) -> Text {
+  (results, list) = (@results(), "categories.{ranking}.lifters")
+  List
+    .filled_by(results.int_at("{list}.size"), at => {
+      [lot, kg, place] = ["lot", "kg", "place"].map(field => results.json_at("{list}.{at}.{field}"))
+        else panic("there are three fields")
+      "{lot}: {kg} #{place}"
+    })
+    .join(", ")
+}
+
+// The rankings that are final.
+fn Desk.finals(self) -> Text {
+  results = @results()
+  List
+    .filled_by(results.int_at("categories.size"), at => rankings.map(name => "{at}.{name}"))
+    .flatten()
+    .filter(ranking => results.json_at("categories.{ranking}.final") == "true")
+    .join(", ")
+}
+
+const rankings = ["snatch", "clean_and_jerk", "total"]
+
+test "before any call, each category lists its lifters by lot, for the meet's people alone"
+    with scenarios {
+  with_server(() => {
+    (desk, coach) = desk_with_entries([])
+    expect desk.results().body == `{"categories":[]}`
+    _ = desk.enter(4, "Di", "coach", "M89")
+    _ = desk.enter(2, "Bea", "coach")
+    _ = desk.enter(3, "Cy", "coach", "M102")
+    _ = desk.enter(1, "Ana", "coach", "M89")
+    expect column(desk.results(), "categories", "category") == `"M102", "M89", null`
+    expect desk.finals() == ""
+    for ranking in rankings {
+      expect desk.places("1.{ranking}") == "1: null #null, 4: null #null"
+    }
+
+    for person in [desk.organizer, desk.referees[0], coach] {
+      expect person.get("{desk.meet}/results").body == desk.results().body
+    }
+
+    expect outcome(sign_up("outsider").get("{desk.meet}/results")) == "404 not_found"
+  })
+}
+
+test "categories are told apart and sorted by their bytes, and show a correction" with scenarios {
+  with_server(() => {
+    (desk, _) = desk_with_entries(["😀", none, "null", "a", "Ａ", "B ", "B", "gone"])
+    _ = desk.correct(8, "Hal", `"a"`)
+    expect column(desk.results(), "categories", "category")
+      == `"B", "B ", "a", "null", "Ａ", "😀", null`
+    expect column(desk.results(), "categories.2.total.lifters", "name") == `"Lifter 4", "Hal"`
+  })
+}
+
+test "whoever made a weight first is ahead, even once they've made it again" with scenarios {
+  with_server(() => {
+    (desk, coach) = desk_with_entries([none, none])
+    desk.declare_all(coach, [("2/snatch/1", 100)])
+    desk.make(coach, "1/snatch/1", 95)
+    desk.declare_all(coach, [("1/snatch/2", 100)])
+    desk.make(coach, "2/snatch/1", 100)
+    desk.make(coach, "1/snatch/2", 100)
+    expect desk.places("0.snatch") == "2: 100 #1, 1: 100 #2"
+
+    before = desk.results().body
+    desk.declare_all(coach, [("1/snatch/3", 105)])
+    desk.make(coach, "2/snatch/2", 100)
+    expect desk.results().body == before
+  })
+}
+
+test "a tie in the total goes to the earlier clean and jerk, and results outlast a restart"
+    with scenarios {
+  with_server(() => {
+    (desk, coach) = desk_with_entries([none, none, none])
+    desk.declare_all(coach, [("2/snatch/1", 100), ("3/snatch/1", 105)])
+    for (lot, kg) in [(1, 95), (2, 100), (3, 105)] {
+      desk.make(coach, "{lot}/snatch/1", kg)
+      _ = desk.withdraw(coach, "{lot}/snatch")
+    }
+
+    expect desk.places("0.snatch") == "3: 105 #1, 2: 100 #2, 1: 95 #3"
+    expect desk.finals() == "0.snatch"
+
+    desk.declare_all(coach, [("1/clean_and_jerk/1", 125), ("2/clean_and_jerk/1", 120)])
+    for (lot, kg) in [(3, 115), (2, 120)] {
+      desk.make(coach, "{lot}/clean_and_jerk/1", kg)
+      desk.declare_all(coach, [("{lot}/clean_and_jerk/2", 130)])
+    }
+
+    expect desk.places("0.total") == "3: 220 #1, 2: 220 #2, 1: null #null"
+    expect desk.places("0.clean_and_jerk") == "2: 120 #1, 3: 115 #2, 1: null #null"
+
+    desk.make(coach, "1/clean_and_jerk/1", 125)
+    expect desk.places("0.total") == "3: 220 #1, 2: 220 #2, 1: 220 #3"
+    desk.make(coach, "1/clean_and_jerk/2", 126)
+    expect desk.places("0.total") == "1: 221 #1, 3: 220 #2, 2: 220 #3"
+    expect desk.finals() == "0.snatch"
+
+    before = desk.results().body
+    power_loss()
+    start([])
+    expect desk.results().body == before
+  })
+}
+
+test "a lifter who made no snatch has no total, but is placed in the clean and jerk"
+    with scenarios {
+  with_server(() => {
+    (desk, coach) = desk_with_entries([none, none])
+    desk.declare_all(coach, [("1/snatch/1", 100), ("2/snatch/1", 110)])
+    desk.declare_all(coach, [("1/clean_and_jerk/1", 130)])
+    for number in 1..=3 { expect desk.lift_next("no_lift") == "1/snatch/{number} 100" }
+    for (lift, kg) in [("snatch", 110), ("clean_and_jerk", 120)] {
+      desk.make(coach, "2/{lift}/1", kg)
+      _ = desk.withdraw(coach, "2/{lift}")
+    }
+
+    desk.make(coach, "1/clean_and_jerk/1", 130)
+    expect desk.places("0.clean_and_jerk") == "1: 130 #1, 2: 120 #2"
+    expect desk.places("0.total") == "2: 230 #1, 1: null #null"
+  })
+}
+
+test "a category's ranking is final while others are still lifting" with scenarios {
+  with_server(() => {
+    (desk, coach) = desk_with_entries(["A", "B"])
+    desk.declare_all(coach, [("2/snatch/1", 100)])
+    for number in 1..=3 { desk.make(coach, "1/snatch/{number}", 49 + number) }
+    expect desk.places("0.snatch") == "1: 52 #1" and desk.finals() == "0.snatch"
+
+    // The total waits for the snatch too.
+    _ = desk.withdraw(coach, "2/clean_and_jerk")
+    expect desk.finals() == "0.snatch, 1.clean_and_jerk"
+
+    for card in ["2/snatch", "1/clean_and_jerk"] { _ = desk.withdraw(coach, card) }
+    expect desk.finals()
+      == "0.snatch, 0.clean_and_jerk, 0.total, 1.snatch, 1.clean_and_jerk, 1.total"
+    expect rankings.map(name => desk.places("0.{name}")).join("; ")
+      == "1: 52 #1; 1: null #null; 1: null #null"
+    for name in rankings { expect desk.places("1.{name}") == "2: null #null" }
+  })
+}
+
+test "an attempt doesn't show in the results until it's decided" with scenarios {
+  with_server(() => {
+    (desk, coach) = desk_with_entries([none, none])
+    desk.declare_all(coach, [("1/snatch/1", 1_000), ("2/snatch/1", 1_000)])
+    _ = desk.call_next()
+    expect desk.places("0.snatch") == "1: null #null, 2: null #null"
+
+    (before, saved) = (desk.results().body, scenarios.stored_rows())
+    expect desk.results().body == before and scenarios.stored_rows() == saved
+    for seat in 0..2 {
+      _ = desk.judge(desk.referees[seat], "1/snatch/1", split_verdicts[seat])
+      expect desk.results().body == before
+    }
+
+    _ = desk.judge(desk.referees[2], "1/snatch/1", "good_lift")
+    expect desk.places("0.snatch") == "1: 1000 #1, 2: null #null"
   })
 }
 

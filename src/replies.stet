@@ -9,6 +9,7 @@ import ./ballots { Verdict }
 import ./card { Kg }
 import ./meet { AttemptId, Category, Lift, Lifter, Name, Officials, Person }
 import ./order { Lot }
+import ./results { Results }
 import ./state { State }
 import ./views { Board, MeetView }
 
@@ -18,6 +19,10 @@ pub fn show_meet(state: State, caller: SignedIn<Text>, id: Str) -> MeetView {
 
 pub fn show_order(state: State, caller: SignedIn<Text>, id: Str, now: Moment) -> Board {
   views.board(state.meet(caller, id), now)
+}
+
+pub fn show_results(state: State, caller: SignedIn<Text>, id: Str) -> Results {
+  results.of_meet(state.meet(caller, id))
 }
 
 pub fn delete_meet(edit state: State, tx: Tx, id: Str) -> Response {

@@ -17,6 +17,7 @@ import ./state { State }
 pub type Request =
   | show_meet
   | show_order(now: Moment)
+  | show_results
   | delete_meet
   | appoint_officials(OfficialNames)
   | enter_lifter(Lot, Name, coach: Text, Category?)
@@ -38,6 +39,7 @@ fn reply_to(
   match request {
     :show_meet => http.json_of(200, replies.show_meet(state, caller, id))
     :show_order(now) => http.json_of(200, replies.show_order(state, caller, id, now))
+    :show_results => http.json_of(200, replies.show_results(state, caller, id))
     :delete_meet => replies.delete_meet(edit state, tx, id)
     :appoint_officials(names) => replies.appoint_officials(edit state, tx, id, names)
     :enter_lifter(lot, name, coach, category) =>

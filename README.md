@@ -43,7 +43,7 @@ send $cam PUT $meet/lifters/7/snatch/1/verdict '{"verdict":"good_lift"}'
 | `GET /meets` | Anyone | Lists their meets. Pass `next` as `?from=` for more |
 | `GET /meets/:id` | The meet's people | The officials, the lifters and their attempts |
 | `GET /meets/:id/order` | The meet's people | The lift, the bar, the open call and who is waiting |
-| `GET /meets/:id/results` | The meet's people | Each category's rankings |
+| `GET /meets/:id/results` | The meet's people | Each category's rankings, and what each lifter needs |
 | `DELETE /meets/:id` | Organizer | Deletes it, even if it's under way |
 | `PUT /meets/:id/officials` | Organizer | `marshal`, and three `referees` |
 | `POST /meets/:id/lifters` | Organizer | `lot`, `name`, `coach`, and an optional `category` |

@@ -3,6 +3,9 @@ import ./ballots { Ballots }
 
 pub const attempts_per_lift = 3
 
+// Only an automatic weight can be heavier.
+pub const max_declared_kg = 1_000
+
 pub type AttemptNumber = Int where 1 <= it <= attempts_per_lift
 pub type Kg = Int where it >= 1
 

@@ -4,7 +4,7 @@ import json { Json }
 import server/http { Request, Response, SignedIn }
 import server/verbs { Verbs }
 import ./ballots { Verdict }
-import ./card { AttemptNumber }
+import ./card { AttemptNumber, max_declared_kg }
 import ./meet { AttemptId, Lift }
 import ./order { Lot }
 import ./replies
@@ -47,7 +47,7 @@ fn report_start(
   write_meet(request, caller, id, (state, tx) => replies.report_start(edit state, tx, id, attempt))
 }
 
-type DeclaredKg = Int where 1 <= it <= 1_000
+type DeclaredKg = Int where 1 <= it <= max_declared_kg
 data Declaration is Json { kg: DeclaredKg }
 
 fn declare(

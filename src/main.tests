@@ -670,6 +670,11 @@ fn Desk.places(self, ranking: Str) -> Text {
     .join(", ")
 }
 
+// What a ranking's lifters need, in its order.
+fn Desk.needs(self, ranking: Str) -> Text {
+  column(@results(), "categories.{ranking}.lifters", "needs")
+}
+
 // The rankings that are final.
 fn Desk.finals(self) -> Text {
   results = @results()
@@ -697,6 +702,15 @@ test "before any call, each category lists its lifters by lot, for the meet's pe
       expect desk.places("1.{ranking}") == "1: null #null, 4: null #null"
     }
 
+    for category, size in [1, 2, 1] {
+      for ranking in rankings {
+        each_needs = if ranking == "snatch" { "[1,1,1]" } else { "[null,null,null]" }
+        expect desk.needs("{category}.{ranking}") == List.filled(size, each_needs).join(", ")
+      }
+    }
+
+    expect desk.results().json_at("categories.2.snatch")
+      == `{"final":false,"lifters":[{"lot":2,"name":"Bea","kg":null,"place":null,"needs":[1,1,1]}]}`
     for person in [desk.organizer, desk.referees[0], coach] {
       expect person.get("{desk.meet}/results").body == desk.results().body
     }
@@ -724,6 +738,7 @@ test "whoever made a weight first is ahead, even once they've made it again" wit
     desk.make(coach, "2/snatch/1", 100)
     desk.make(coach, "1/snatch/2", 100)
     expect desk.places("0.snatch") == "2: 100 #1, 1: 100 #2"
+    expect desk.needs("0.snatch") == "[null,null,null], [101,null,null]"
 
     before = desk.results().body
     desk.declare_all(coach, [("1/snatch/3", 105)])
@@ -752,10 +767,13 @@ test "a tie in the total goes to the earlier clean and jerk, and results outlast
     }
 
     expect desk.places("0.total") == "3: 220 #1, 2: 220 #2, 1: null #null"
+    expect desk.needs("0.total") == "[null,null,null], [121,null,null], [126,126,120]"
     expect desk.places("0.clean_and_jerk") == "2: 120 #1, 3: 115 #2, 1: null #null"
+    expect desk.needs("0.clean_and_jerk") == "[null,null,null], [121,null,null], [121,120,120]"
 
     desk.make(coach, "1/clean_and_jerk/1", 125)
     expect desk.places("0.total") == "3: 220 #1, 2: 220 #2, 1: 220 #3"
+    expect desk.needs("0.total") == "[null,null,null], [125,null,null], [126,126,null]"
     desk.make(coach, "1/clean_and_jerk/2", 126)
     expect desk.places("0.total") == "1: 221 #1, 3: 220 #2, 2: 220 #3"
     expect desk.finals() == "0.snatch"
@@ -779,6 +797,8 @@ test "a lifter who made no snatch has no total, but is placed in the clean and j
       _ = desk.withdraw(coach, "2/{lift}")
     }
 
+    expect desk.needs("0.clean_and_jerk") == "[null,null,null], [121,120,120]"
+    expect desk.needs("0.total") == "[null,null,null], [null,null,null]"
     desk.make(coach, "1/clean_and_jerk/1", 130)
     expect desk.places("0.clean_and_jerk") == "1: 130 #1, 2: 120 #2"
     expect desk.places("0.total") == "2: 230 #1, 1: null #null"
@@ -791,6 +811,7 @@ test "a category's ranking is final while others are still lifting" with scenari
     desk.declare_all(coach, [("2/snatch/1", 100)])
     for number in 1..=3 { desk.make(coach, "1/snatch/{number}", 49 + number) }
     expect desk.places("0.snatch") == "1: 52 #1" and desk.finals() == "0.snatch"
+    expect desk.needs("1.snatch") == "[52,52,52]"
 
     // The total waits for the snatch too.
     _ = desk.withdraw(coach, "2/clean_and_jerk")
@@ -811,6 +832,7 @@ test "an attempt doesn't show in the results until it's decided" with scenarios 
     desk.declare_all(coach, [("1/snatch/1", 1_000), ("2/snatch/1", 1_000)])
     _ = desk.call_next()
     expect desk.places("0.snatch") == "1: null #null, 2: null #null"
+    expect desk.needs("0.snatch") == "[1000,1000,1000], [1000,1000,1000]"
 
     (before, saved) = (desk.results().body, scenarios.stored_rows())
     expect desk.results().body == before and scenarios.stored_rows() == saved
@@ -821,6 +843,20 @@ test "an attempt doesn't show in the results until it's decided" with scenarios 
 
     _ = desk.judge(desk.referees[2], "1/snatch/1", "good_lift")
     expect desk.places("0.snatch") == "1: 1000 #1, 2: null #null"
+    expect desk.needs("0.snatch") == "[null,null,null], [null,1000,1000]"
+  })
+}
+
+test "an automatic weight over 1,000 kg counts, but nobody is told to lift one" with scenarios {
+  with_server(() => {
+    (desk, coach) = desk_with_entries([none, none])
+    desk.declare_all(coach, [("1/snatch/1", 1_000), ("2/snatch/1", 1_000)])
+    for verdict in ["good_lift", "good_lift", "no_lift", "good_lift"] {
+      _ = desk.lift_next(verdict)
+    }
+
+    expect desk.places("0.snatch") == "2: 1001 #1, 1: 1000 #2"
+    expect desk.needs("0.snatch") == "[null,null,null], [null,null,null]"
   })
 }
 

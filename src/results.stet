@@ -1,7 +1,7 @@
-// Who is placed where in each category. It's worked out afresh from the decided attempts, so none
-// of it is stored.
+// Who is placed where in each category, and what it would take to move up. It's worked out afresh
+// from the decided attempts, so none of it is stored.
 import json { Json }
-import ./card { Kg }
+import ./card { Kg, max_declared_kg }
 import ./meet { Category, Lift, Meet }
 import ./order { Lot }
 
@@ -18,7 +18,8 @@ pub CategoryResults is Json { writes_null = true }
 
 pub data Ranking is Json { final: Bool, lifters: List<Standing> }
 
-pub data Standing { lot: Lot, name: Text, kg: Kg?, place: Int? }
+// `needs` has the weights for first, second and third place.
+pub data Standing { lot: Lot, name: Text, kg: Kg?, place: Int?, needs: List<Kg?> }
 pub Standing is Json { writes_null = true }
 
 // What a ranking goes by.
@@ -49,20 +50,43 @@ fn is_done(meet: Meet, contest: Contest, lot: Lot) -> Bool {
     and not (contest is :total and meet.snatch.cards[lot].has_attempts_left())
 }
 
+// The lightest weight that would give a lifter `place` or a better one, if they made it now.
+// `marks` has their category's results by place.
+fn kg_needed(meet: Meet, contest: Contest, marks: [Mark], lot: Lot, place: Int) -> Kg? {
+  round = meet.round(contest.lift())
+  if marks.first_items(place).any(mark => mark.lot == lot) { return none }
+  if not round.cards[lot].has_attempts_left() or meet.current_lift() != contest.lift() {
+    return none
+  }
+
+  carried = try carried_kg(meet, contest, lot)
+
+  // Equaling the holder's result isn't enough, since they reached it first.
+  to_pass = if marks.get(place - 1) is some(holder) { holder.kg + 1 - carried } else { 1 }
+  kg = max(to_pass, max(round.bar, 1))
+  if kg <= max_declared_kg { kg } else { none }
+}
+
+fn standing_of(meet: Meet, contest: Contest, marks: [Mark], lot: Lot) -> Standing {
+  at = marks.find_where(mark => mark.lot == lot)
+  Standing {
+    lot,
+    name: meet.lifters[lot].name,
+    kg: at.map(found => marks[found].kg),
+    place: at.map(found => found + 1),
+    needs: [1, 2, 3].map(place => kg_needed(meet, contest, marks, lot, place)),
+  }
+}
+
 // `lots` has one category's lifters, in order.
 fn rank(meet: Meet, contest: Contest, lots: [Lot]) -> Ranking {
   marks =
     lots.filter_map(lot => mark_of(meet, contest, lot)).sorted_by(mark => (-mark.kg, mark.turn))
-  placed = List.filled_by(marks.size, at => {
-    Mark { lot, kg, .. } = marks[at]
-    Standing { lot, name: meet.lifters[lot].name, kg, place: at + 1 }
-  })
-
-  unplaced = lots
-    .filter(lot => mark_of(meet, contest, lot) is none)
-    .map(lot => Standing { lot, name: meet.lifters[lot].name, kg: none, place: none })
-
-  Ranking { final: lots.all(lot => is_done(meet, contest, lot)), lifters: placed + unplaced }
+  listed = marks.map(mark => mark.lot) + lots.filter(lot => mark_of(meet, contest, lot) is none)
+  Ranking {
+    final: lots.all(lot => is_done(meet, contest, lot)),
+    lifters: listed.map(lot => standing_of(meet, contest, marks, lot)),
+  }
 }
 
 // The categories that have a lifter, by their bytes, with none last.

@@ -1,9 +1,10 @@
-// Plays whole meets at random, on the real code and on a plain model, and compares the board and
-// the lifter's card after every step. The model keeps only a log of what was accepted, and works
-// everything out from that. It's written from SPEC.md and NOTES.md, and has to stay clear of the
-// code that it checks.
+// Plays whole meets at random, on the real code and on a plain model, and compares the board, the
+// results and the lifter's card after every step. The model keeps only a log of what was accepted,
+// and works everything out from that. It's written from SPEC.md and NOTES.md, and has to stay clear
+// of the code that it checks.
 import random
-import ./meet { AttemptId, Lift, Lifter, Meet, Officials, Person }
+import ./meet { AttemptId, Category, Lift, Lifter, Meet, Officials, Person }
+import ./results { Ranking }
 import ./rules { Rules }
 import ./views
 
@@ -110,6 +111,48 @@ fn Model.waiting(self) -> List<(Int, Int, Int, Int)> {
     .sorted()
 }
 
+// The lot and the weight of each good lift, in the order that they were made.
+fn Model.good_lifts(self) -> List<(Int, Int)> {
+  var made = List<(Int, Int)>()
+  for at, event in @log {
+    :called(lot, attempt, kg, _) = event else continue
+    is_called_again = @log[at + 1..].any(
+      later => later is :called(who, number, _, _) and (who, number) == (lot, attempt)
+    )
+    if not is_called_again and @has_majority(lot, attempt, true) { made.push((lot, kg)) }
+  }
+
+  made
+}
+
+// Replays good lifts onto a list of lots and results, which is in order of place. `start` has what
+// is added to each lifter's weights, and leaves out those who can't be placed.
+fn placed_after(made: [(Int, Int)], start: Map<Int, Int>) -> List<(Int, Int)> {
+  var placed = List<(Int, Int)>()
+  for (lot, kg) in made {
+    reached = kg + (start.get(lot) else continue)
+    if placed.any(((who, held)) => who == lot and held >= reached) { continue }
+    placed.retain(((who, _)) => who != lot)
+    placed.insert(placed.count(((_, held)) => held >= reached), (lot, reached))
+  }
+
+  placed
+}
+
+// Tries each weight in turn.
+fn lightest_for(made: [(Int, Int)], start: Map<Int, Int>, lot: Int, place: Int, bar: Int) -> Int? {
+  if not start.has(lot) or is_within(placed_after(made, start), lot, place) { return none }
+  for kg in bar..=1_000 {
+    if is_within(placed_after(made + [(lot, kg)], start), lot, place) { return kg }
+  }
+
+  none
+}
+
+fn is_within(placed: [(Int, Int)], lot: Int, place: Int) -> Bool {
+  placed.find_where(((who, _)) => who == lot) is some(at) and at < place
+}
+
 // Each of the next five returns whether the request is accepted.
 fn Model.declare(edit self, lot: Int, attempt: Int, kg: Int, second: Int) -> Bool {
   if not @is_in(lot) or attempt != @attempt(lot) { return false }
@@ -165,11 +208,15 @@ fn seat_first_three(edit meet: Meet, names: [Str]) {
   meet.appoint("olga", Officials { marshal: person("marshal"), referees: panel })
 }
 
-fn new_meet(rules: Rules) -> Meet {
+fn new_meet(rules: Rules, categories: Map<Int, Category?>) -> Meet {
   var meet = Meet("Open", person("olga"), rules)
   seat_first_three(edit meet, referees)
   for lot in lots {
-    meet.enter("olga", lot, Lifter { name: "{lot}", coach: person("coach") })
+    meet.enter("olga", lot, Lifter {
+      name: "{lot}",
+      coach: person("coach"),
+      category: categories[lot],
+    })
   }
 
   meet
@@ -222,9 +269,62 @@ fn expect_same_card(meet: Meet, lift: Lift, model: Model, lot: Int) {
   expect ask.changes_left == model.rules.changes_allowed - max(declarations - 1, 0)
 }
 
+fn expect_same_ranking(
+  shown: Ranking,
+  models: [Model],
+  lift: Lift,
+  start: Map<Int, Int>,
+  members: [Int],
+) {
+  model = models[Int(lift)]
+  (made, bar) = (model.good_lifts(), model.heaviest_called() else 1)
+  placed = placed_after(made, start)
+  rest = members.filter(lot => not is_within(placed, lot, placed.size))
+  expect shown.lifters.map(lifter => Int(lifter.lot)) == placed.map(((lot, _)) => lot) + rest
+  for at, lifter in shown.lifters {
+    expect lifter.name == "{lifter.lot}" and lifter.kg.map(kg => Int(kg)) == placed.get(at)?.1
+    expect lifter.place == if at < placed.size { some(at + 1) } else { none }
+    may_lift = lift_under_way(models) == lift and model.is_in(lifter.lot)
+    expect lifter.needs.map(need => need.map(kg => Int(kg))) == [1, 2, 3].map(place => if may_lift {
+      lightest_for(made, start, lifter.lot, place, bar)
+    } else {
+      none
+    })
+  }
+}
+
+// In the order that the results list them.
+const category_names: List<Category?> = ["M102", "M89", none]
+
+fn expect_same_results(meet: Meet, models: [Model], categories: Map<Int, Category?>) {
+  shown = results.of_meet(meet).categories
+  expect shown.map(each_one => copy each_one.category)
+    == category_names.filter(name => categories.values().has(name))
+  for rankings in shown {
+    members = lots.filter(lot => categories[lot] == rankings.category).sorted()
+    from_zero = Map.of(members, lot => (lot, 0))
+    from_snatch = Map.of_pairs(placed_after(models[0].good_lifts(), from_zero))
+    expect_same_ranking(rankings.snatch, models, :snatch, from_zero, members)
+    expect_same_ranking(rankings.clean_and_jerk, models, :clean_and_jerk, from_zero, members)
+    expect_same_ranking(rankings.total, models, :clean_and_jerk, from_snatch, members)
+
+    is_over = models.map(model => not members.any(lot => model.is_in(lot)))
+    expect [rankings.snatch.final, rankings.clean_and_jerk.final, rankings.total.final]
+      == [is_over[0], is_over[1], is_over[0] and is_over[1]]
+  }
+}
+
 fn play_meet(edit rng: random.Rng, rules: Rules) {
+  // Most lifters share a category, so that there are places to compete for.
+  usual = rng.below(3)
+  categories = Map.of(
+    lots,
+    lot => (lot, copy category_names[if rng.below(4) == 0 { rng.below(3) } else { usual }]),
+  )
   var second = 0
-  var meet = new_meet(rules), models = [Model { rules }, Model { rules }], panel = referees
+  var meet = new_meet(rules, categories)
+  var models = [Model { rules }, Model { rules }]
+  var panel = referees
   while lift_under_way(models) is some(current) {
     second += rng.below(2)
     now = Moment.from_seconds(second)
@@ -273,6 +373,7 @@ fn play_meet(edit rng: random.Rng, rules: Rules) {
 
     expect_same_card(meet, lift, models[Int(lift)], lot)
     expect_same_board(meet, models, now)
+    expect_same_results(meet, models, categories)
   }
 }
 

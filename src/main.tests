@@ -948,6 +948,39 @@ test "when a referee's verdict races their replacement's, the seat counts once" 
   })
 }
 
+test "when a new category races the first call, it's either in time or refused" with scenarios {
+  with_server(() => {
+    (desk, _) = desk_with_openers()
+    (corrected, shown) = simulate(
+      only: [],
+      () => tasks.all(
+        () => desk.correct(2, "Bea", `"A"`),
+        () => {
+          expect desk.call_next().status() == 201
+          desk.results()
+        },
+      ),
+    )
+    expect (outcome(corrected), column(shown, "categories", "category")) is ("200", `"A", null`)
+      | ("409 entries_closed", "null")
+    expect desk.results().body == shown.body
+  })
+}
+
+test "results that are read as a lift is decided are from before it or after it" with scenarios {
+  with_server(() => {
+    (desk, coach) = desk_with_openers()
+    _ = desk.call_next()
+    before = desk.results().body
+    (_, during) = simulate(
+      only: [],
+      () => tasks.all(() => desk.judge_together(), () => coach.get("{desk.meet}/results")),
+    )
+    expect desk.places("0.snatch") == "1: 100 #1, 2: null #null"
+    expect during.body == before or during.body == desk.results().body
+  })
+}
+
 const split_verdicts = ["good_lift", "no_lift", "good_lift"]
 
 fn Desk.judge_together(self) -> List<Reply> {

@@ -38,9 +38,13 @@ const new_meet =
   `{"name":"Open","rules":{"changes_allowed":2,"countdown_seconds":60,"change_window_seconds":30}}`
 
 data Created is Json { id: Text }
-data Entry is Json { lot: Int, name: Text, coach: Text }
+data Entry is Json { lot: Int, name: Text, coach: Text, category: Text }
 data Call is Json { lot: Int, attempt: Int }
 data Board is Json { lift: Text?, bar_kg: Int?, call: Call? }
+data Standing is Json { place: Int? }
+data Ranking is Json { final: Bool, lifters: List<Standing> }
+data Rankings is Json { total: Ranking }
+data Results is Json { categories: List<Rankings> }
 
 // Olga is the organizer, the marshal and everyone's coach.
 data Desk { id: Text, olga: web.Client, referees: List<web.Client> }
@@ -51,7 +55,9 @@ fn set_up() -> Desk {
   id = olga.post_json<Created>("/meets", new_meet).id
   put(olga, "/meets/{id}/officials", `{"marshal":"olga","referees":["left","center","right"]}`)
   for lot in 1..=lifter_count {
-    entry = Entry { lot, name: "n".repeat(longest_name), coach: "olga" }
+    // Half of them share one category, and the rest have one each.
+    category = "{if lot % 2 == 0 { 0 } else { lot }}".pad_start(longest_name, 'c')
+    entry = Entry { lot, name: "n".repeat(longest_name), coach: "olga", category }
     _ = olga.post("/meets/{id}/lifters", :json(json.encode(entry)))
     opener = json.object().put("kg", 100 + lot % 7).finish()
     for lift in lifts {
@@ -64,7 +70,7 @@ fn set_up() -> Desk {
 
 fn Desk.run_lift(self, lift: Str) {
   var bar = 0
-  for _ in 0..lifter_count * 3 {
+  for turn in 0..lifter_count * 3 {
     board = @olga.post_json<Board>("/meets/{@id}/calls", "\{}")
     call = board.call else panic("nobody was called")
     kg = board.bar_kg else panic("the bar is empty")
@@ -74,6 +80,19 @@ fn Desk.run_lift(self, lift: Str) {
     for referee in @referees {
       path: Url = "/meets/{@id}/lifters/{call.lot}/{lift}/{call.attempt}/verdict"
       put(referee, path, `{"verdict":"good_lift"}`)
+    }
+
+    if turn % 20 == 0 { _ = @olga.get("/meets/{@id}/results") }
+  }
+}
+
+fn Desk.check_totals(self) {
+  totals = @olga.get_json<Results>("/meets/{@id}/results").categories.map(shown => shown.total)
+  if totals.sum(total => total.lifters.size) != lifter_count { panic("a lifter isn't ranked") }
+  for total in totals {
+    if not total.final { panic("a total isn't final") }
+    for at, lifter in total.lifters {
+      if lifter.place != at + 1 { panic("a place is wrong") }
     }
   }
 }
@@ -93,5 +112,6 @@ fn main() {
     panic("the meet isn't over")
   }
 
+  desk.check_totals()
   if exec.stop(server, :term, 10s) is not :exited(0) { panic("the server didn't stop cleanly") }
 }

@@ -32,6 +32,16 @@ pub fn Card.next_number(self) -> Int { @taken.size + 1 }
 
 // The heaviest good lift. If that weight was made more than once, it's the first.
 pub fn Card.best(self) -> Attempt? {
+  claim never panics
+  claim (result is none) == @taken.all(attempt => attempt.ballots.decision() != :good_lift)
+  claim if result is some(best) {
+    @taken.has(best) and best.ballots.decision() == :good_lift and every other in @taken {
+      if other.ballots.decision() == :good_lift {
+        other.kg < best.kg or (other.kg == best.kg and best.turn <= other.turn)
+      }
+    }
+  }
+
   @taken
     .filter(attempt => attempt.ballots.decision() == :good_lift)
     .min_by(attempt => (-attempt.kg, attempt.turn))

@@ -10,6 +10,7 @@ import ./meet { AttemptId, Category, Lift, Meet, Name }
 import ./order { Lot }
 import ./refusal { Refusal }
 import ./replies { OfficialNames }
+import ./results
 import ./views
 import ./state { State }
 
@@ -168,6 +169,12 @@ pub fn open_verdicts_change_no_reply(
       spec agree = identical(first, second)
       prove if request is :show_meet { agree }
       prove if request is :show_order(_) { agree }
+      prove if request is :show_results { agree } by {
+        if one.stored(id) is some(meet) and other.stored(id) is some(twin) {
+          results_agree(meet, twin)
+        }
+      }
+
       prove if request is :enter_lifter(_, _, _, _) { agree }
       prove if request is :correct_entry(_, _, _, _) { agree }
       proof_only(agree)

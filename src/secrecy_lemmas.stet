@@ -14,6 +14,13 @@ proof fn meet_views_agree(meet: Meet, twin: Meet, id: Str) {
   }
 }
 
+proof fn results_agree(meet: Meet, twin: Meet) {
+  require are_alike(meet, twin)
+  claim if results.of_meet(meet) returns first {
+    if results.of_meet(twin) returns second { identical(first, second) }
+  }
+}
+
 fn appointments_agree(
   edit one: State,
   edit other: State,

@@ -57,10 +57,70 @@ pub spec fn is_final(meet: Meet, category: Category?, contest: Contest) -> Bool 
   }
 }
 
+pub spec fn holds(meet: Meet, category: Category?, contest: Contest, lot: Lot, place: Int) -> Bool {
+  place_of(meet, category, contest, lot) is some(held) and held <= place
+}
+
+// Those whose result is at least `kg`.
+spec fn those_with(meet: Meet, category: Category?, contest: Contest, kg: Int) -> [Lot] {
+  claim result.all_distinct(lot => lot)
+  claim every lot: Lot {
+    result.has(lot)
+      == (is_in(meet, category, lot) and score(meet, contest, lot) is some(own) and own.kg >= kg)
+  }
+
+  meet.lifters.keys().filter(
+    lot => is_in(meet, category, lot) and score(meet, contest, lot) is some(own) and own.kg >= kg
+  )
+}
+
+spec fn lift_for(contest: Contest) -> Lift {
+  match contest {
+    :snatch => :snatch
+    :clean_and_jerk | :total => :clean_and_jerk
+  }
+}
+
+spec fn result_of_making(meet: Meet, contest: Contest, lot: Lot, kg: Int) -> Int? {
+  if contest is :total { (try score(meet, :snatch, lot)).kg + kg } else { kg }
+}
+
+// Whether making `kg` now would win a place that the lifter doesn't hold yet.
+spec fn would_win(
+  meet: Meet,
+  category: Category?,
+  contest: Contest,
+  lot: Lot,
+  kg: Int,
+  place: Int,
+) -> Bool {
+  result_of_making(meet, contest, lot, kg) is some(made)
+    and those_with(meet, category, contest, made).size < place
+}
+
+pub spec fn is_need(
+  meet: Meet,
+  category: Category?,
+  contest: Contest,
+  lot: Lot,
+  place: Int,
+  need: Kg?,
+) -> Bool {
+  lift = lift_for(contest)
+  is_lifting = meet.current_lift() == lift and can_lift(meet, lift, lot)
+  if not is_lifting or holds(meet, category, contest, lot, place) { return need is none }
+  lightest = max(meet.round(lift).bar, 1)
+  (if need is some(kg) { lightest <= kg <= 1_000 }) and every kg in lightest..=1_000 {
+    would_win(meet, category, contest, lot, kg, place) == (need is some(least) and least <= kg)
+  }
+}
+
 pub spec fn Standing.is_true_of(self, meet: Meet, category: Category?, contest: Contest) -> Bool {
   is_in(meet, category, @lot)
     and @kg == score(meet, contest, @lot)?.kg
     and @place == place_of(meet, category, contest, @lot)
+    and @needs.size == 3
+    and every at, need in @needs { is_need(meet, category, contest, @lot, at + 1, need) }
 }
 
 // Whether one lifter is listed above another: those with a result by place, and the rest by lot.
@@ -86,88 +146,4 @@ pub spec fn CategoryResults.is_true_of(self, meet: Meet) -> Bool {
   @snatch.is_true_of(meet, @category, :snatch)
     and @clean_and_jerk.is_true_of(meet, @category, :clean_and_jerk)
     and @total.is_true_of(meet, @category, :total)
-}
-
-// Whether `lots` has each of a category's lifters once, in order.
-spec fn are_entries(meet: Meet, category: Category?, lots: [Lot]) -> Bool {
-  (every lot: Lot { lots.has(lot) == is_in(meet, category, lot) }) and every later in 0..lots.size {
-    every earlier in 0..later { lots[earlier] < lots[later] }
-  }
-}
-
-// Whether `marks` has each of a category's results once, with the best first.
-spec fn is_table(meet: Meet, category: Category?, contest: Contest, marks: [Mark]) -> Bool {
-  (every mark in marks {
-    is_in(meet, category, mark.lot)
-      and score(meet, contest, mark.lot) == Score { kg: mark.kg, turn: mark.turn }
-  })
-    and (every lot: Lot {
-      if is_in(meet, category, lot) and score(meet, contest, lot) is not none {
-        any mark in marks { mark.lot == lot }
-      }
-    })
-    and every later in 0..marks.size {
-      every earlier in 0..later {
-        is_ahead(meet, contest, marks[earlier].lot, marks[later].lot)
-      }
-    }
-}
-
-proof fn placed_come_first(
-  meet: Meet,
-  category: Category?,
-  contest: Contest,
-  marks: [Mark],
-  rest: [Lot],
-) {
-  require is_table(meet, category, contest, marks)
-  require every lot: Lot {
-    rest.has(lot) == (is_in(meet, category, lot) and score(meet, contest, lot) is none)
-  }
-
-  require every later in 0..rest.size {
-    every earlier in 0..later { rest[earlier] < rest[later] }
-  }
-
-  claim is_listing(meet, category, contest, marks.map(mark => mark.lot) + rest)
-}
-
-proof fn position_is_place(
-  meet: Meet,
-  category: Category?,
-  contest: Contest,
-  marks: [Mark],
-  at: Int,
-) {
-  require is_table(meet, category, contest, marks), 0 <= at < marks.size
-  claim place_of(meet, category, contest, marks[at].lot) == at + 1
-
-  ahead = those_ahead(meet, category, contest, marks[at].lot)
-  pigeonhole(marks[..at], mark => mark.lot, ahead)
-  pigeonhole(ahead, lot => lot, marks[..at].map(mark => mark.lot))
-}
-
-// Nobody is placed below someone in their category who lifted less, or who reached the same result
-// later. No place is shared.
-pub proof fn better_result_is_placed_higher(
-  meet: Meet,
-  category: Category?,
-  contest: Contest,
-  lot: Lot,
-  other: Lot,
-) {
-  require is_in(meet, category, lot), is_in(meet, category, other), lot != other
-  claim if score(meet, contest, lot) is some(own) and score(meet, contest, other) is some(rival) {
-    place_of(meet, category, contest, lot) is some(place)
-      and place_of(meet, category, contest, other) is some(rival_place)
-      and place != rival_place
-      and if own.kg > rival.kg or (own.kg == rival.kg and own.turn < rival.turn) {
-        place < rival_place
-      }
-  }
-
-  ahead = those_ahead(meet, category, contest, lot)
-  ahead_of_other = those_ahead(meet, category, contest, other)
-  if is_ahead(meet, contest, lot, other) { pigeonhole(ahead + [lot], it => it, ahead_of_other) }
-  if is_ahead(meet, contest, other, lot) { pigeonhole(ahead_of_other + [other], it => it, ahead) }
 }

@@ -1,9 +1,9 @@
 // Who is placed where in each category, and what it would take to move up. It's worked out afresh
 // from the decided attempts, so none of it is stored.
-part placing
+part placing, placing_lemmas, promises
 
 import json { Json }
-import ./card { Card, Kg, max_declared_kg }
+import ./card { Attempt, Card, Kg, max_declared_kg }
 import ./meet { Category, Lift, Meet }
 import ./order { Lot }
 
@@ -68,7 +68,20 @@ fn is_done(meet: Meet, contest: Contest, lot: Lot) -> Bool {
 
 // The lightest weight that would give a lifter `place` or a better one, if they made it now.
 // `marks` has their category's results by place.
-fn kg_needed(meet: Meet, contest: Contest, marks: [Mark], lot: Lot, place: Int) -> Kg? {
+fn kg_needed(
+  meet: Meet,
+  category: Category?,
+  contest: Contest,
+  marks: [Mark],
+  lot: Lot,
+  place: Int,
+) -> Kg? {
+  proved require is_table(meet, category, contest, marks)
+    and is_in(meet, category, lot)
+    and place >= 1
+  claim is_need(meet, category, contest, lot, place, result)
+
+  proof top_marks_hold_places(meet, category, contest, marks, lot, place)
   if marks.first_items(place).any(mark => mark.lot == lot) { return none }
   if not card_of(meet, contest, lot).has_attempts_left() or meet.current_lift() != contest.lift() {
     return none
@@ -78,6 +91,12 @@ fn kg_needed(meet: Meet, contest: Contest, marks: [Mark], lot: Lot, place: Int) 
 
   // Equaling the holder's result isn't enough, since they reached it first.
   to_pass = if marks.get(place - 1) is some(holder) { holder.kg + 1 - carried } else { 1 }
+  prove every made in 1..=1_000 {
+    would_win(meet, category, contest, lot, made, place) == (made >= to_pass)
+  } by {
+    holder_decides(meet, category, contest, marks, place, carried + made)
+  }
+
   kg = max(to_pass, max(bar_of(meet, contest), 1))
   if kg <= max_declared_kg { kg } else { none }
 }
@@ -102,7 +121,7 @@ fn standing_of(
     name: meet.lifters[lot].name,
     kg: at.map(found => marks[found].kg),
     place: at.map(found => found + 1),
-    needs: [1, 2, 3].map(place => kg_needed(meet, contest, marks, lot, place)),
+    needs: [1, 2, 3].map(place => kg_needed(meet, category, contest, marks, lot, place)),
   }
 }
 

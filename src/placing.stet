@@ -47,13 +47,17 @@ spec fn can_lift(meet: Meet, lift: Lift, lot: Lot) -> Bool {
     and card.next is not :withdrawn
 }
 
+spec fn is_done_in(meet: Meet, contest: Contest, lot: Lot) -> Bool {
+  match contest {
+    :snatch => not can_lift(meet, :snatch, lot)
+    :clean_and_jerk => not can_lift(meet, :clean_and_jerk, lot)
+    :total => not can_lift(meet, :snatch, lot) and not can_lift(meet, :clean_and_jerk, lot)
+  }
+}
+
 pub spec fn is_final(meet: Meet, category: Category?, contest: Contest) -> Bool {
   every lot, lifter in meet.lifters {
-    lifter.category != category or match contest {
-      :snatch => not can_lift(meet, :snatch, lot)
-      :clean_and_jerk => not can_lift(meet, :clean_and_jerk, lot)
-      :total => not can_lift(meet, :snatch, lot) and not can_lift(meet, :clean_and_jerk, lot)
-    }
+    lifter.category != category or is_done_in(meet, contest, lot)
   }
 }
 

@@ -187,3 +187,39 @@ proof fn would_win_is_right(
     pigeonhole(rivals, it => it, ahead)
   }
 }
+
+proof fn last_attempts_stand(change: Change, lift: Lift, lot: Lot) {
+  require change.respects_weights(lift, lot), change.respects_results(lift, lot)
+  require every attempt: Int { change.respects_verdicts(lift, lot, attempt) }
+  require change.was.lifters.has(lot),
+    change.meet.lifters.has(lot),
+    not can_lift(change.was, lift, lot)
+  claim not can_lift(change.meet, lift, lot)
+    and has_same_attempts(change.meet, change.was, lift, lot)
+
+  before = change.was.round(lift).cards[lot]
+  card = change.meet.round(lift).cards[lot]
+  prove card.taken.size == before.taken.size
+  prove every at in 0..before.taken.size {
+    card.taken[at].ballots.decision() == before.taken[at].ballots.decision()
+  } by {
+    prove change.respects_verdicts(lift, lot, at + 1)
+  }
+}
+
+proof fn last_score_stands(change: Change, contest: Contest, lot: Lot) {
+  require every lift: Lift {
+    change.respects_weights(lift, lot) and change.respects_results(lift, lot)
+  }
+
+  require every lift: Lift, attempt: Int { change.respects_verdicts(lift, lot, attempt) }
+  require change.was.lifters.has(lot),
+    change.meet.lifters.has(lot),
+    is_done_in(change.was, contest, lot)
+  claim is_done_in(change.meet, contest, lot)
+  claim score(change.meet, contest, lot) == score(change.was, contest, lot)
+
+  if contest is not :clean_and_jerk { last_attempts_stand(change, :snatch, lot) }
+  if contest is not :snatch { last_attempts_stand(change, :clean_and_jerk, lot) }
+  same_attempts_score_alike(change.meet, change.was, contest, lot)
+}

@@ -87,3 +87,51 @@ pub proof fn needed_weight_is_exact(
 
   would_win_is_right(meet, was, category, contest, lot, kg, place)
 }
+
+// Whether a place that was final is still the same, and still final.
+pub spec fn keeps_final_place(
+  change: Change,
+  category: Category?,
+  contest: Contest,
+  lot: Lot,
+) -> Bool {
+  place = place_of(change.was, category, contest, lot) else return true
+  if is_in(change.was, category, lot) and is_final(change.was, category, contest) {
+    is_in(change.meet, category, lot)
+      and is_final(change.meet, category, contest)
+      and place_of(change.meet, category, contest, lot) == place
+  }
+}
+
+// Once a place is shown as final, it never changes. `State.rules` applies this to every saved
+// change.
+pub proof fn final_place_stands(change: Change, category: Category?, contest: Contest, lot: Lot) {
+  require change.respects_setup()
+  require every lift: Lift, other: Lot { change.respects_weights(lift, other) }
+  require every lift: Lift, other: Lot { change.respects_results(lift, other) }
+  require every lift: Lift, other: Lot, attempt: Int {
+    change.respects_verdicts(lift, other, attempt)
+  }
+
+  claim keeps_final_place(change, category, contest, lot)
+
+  (was, meet) = (change.was, change.meet)
+  if not is_in(was, category, lot) or not is_final(was, category, contest) { return }
+  if score(was, contest, lot) is none { return }
+
+  // Someone has a result, so the entries are closed.
+  prove not was.has_had_no_call()
+  prove every other: Lot { is_in(meet, category, other) == is_in(was, category, other) }
+  prove every other: Lot {
+    if is_in(was, category, other) {
+      is_done_in(meet, contest, other) and score(meet, contest, other) == score(was, contest, other)
+    }
+  } by {
+    if is_in(was, category, other) { last_score_stands(change, contest, other) }
+  }
+
+  ahead_before = those_ahead(was, category, contest, lot)
+  ahead = those_ahead(meet, category, contest, lot)
+  pigeonhole(ahead_before, it => it, ahead)
+  pigeonhole(ahead, it => it, ahead_before)
+}

@@ -6,8 +6,9 @@ import server/saved_state { Tx }
 import server/store
 import ./conduct { Change }
 import ./order { Lot }
-import ./meet { Lift, Meet }
+import ./meet { Category, Lift, Meet }
 import ./refusal { Refusal }
+import ./results { Contest }
 
 const max_meets_per_organizer = 1_000
 
@@ -175,6 +176,27 @@ pub State is saved_state.Stored {
           change.respects_verdicts(lift, lot, attempt)
         },
       )
+
+      // Nothing uses this step. It shows that the rules above keep every final place as it is.
+      prove every id: Text, category: Category?, contest: Contest, lot: Lot {
+        if before.meets.row(id) is some(was) and meets.row(id) is some(meet) {
+          results.keeps_final_place(
+            Change { was, meet, by: tx.user_id, now: tx.now },
+            category,
+            contest,
+            lot,
+          )
+        }
+      } by {
+        if before.meets.row(id) is some(was) and meets.row(id) is some(meet) {
+          results.final_place_stands(
+            Change { was, meet, by: tx.user_id, now: tx.now },
+            category,
+            contest,
+            lot,
+          )
+        }
+      }
 
       // A new meet has no lifters, and so no results.
       proved require every id: Text {

@@ -126,6 +126,7 @@ proof fn same_attempts_score_alike(meet: Meet, was: Meet, contest: Contest, lot:
     same_attempts_have_same_best(card, before)
   }
 
+  // The clean and jerk is the same case again.
   if contest is not :snatch
       and meet.clean_and_jerk.cards.get(lot) is some(card)
       and was.clean_and_jerk.cards.get(lot) is some(before) {
@@ -220,6 +221,8 @@ proof fn last_score_stands(change: Change, contest: Contest, lot: Lot) {
   claim score(change.meet, contest, lot) == score(change.was, contest, lot)
 
   if contest is not :clean_and_jerk { last_attempts_stand(change, :snatch, lot) }
+
+  // The clean and jerk is the same case again.
   if contest is not :snatch { last_attempts_stand(change, :clean_and_jerk, lot) }
   same_attempts_score_alike(change.meet, change.was, contest, lot)
 }

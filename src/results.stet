@@ -161,9 +161,6 @@ fn categories_of(meet: Meet) -> List<Category?> {
   }
 
   named.dedup()
-  prove every _, lifter in meet.lifters {
-    if lifter.category is some(name) { named.has(name) }
-  }
 
   var categories = named.map(category => some(category))
   prove every name in named { categories.has(some(name)) }

@@ -1,9 +1,9 @@
 # Attempt Order Desk
 
 An HTTP service that runs the lifting order at a weightlifting meet. Coaches declare weights, a
-marshal calls the next lifter, and three referees give verdicts. A meet is the snatch and then the
-clean and jerk, with three attempts at each. SPEC.md is the brief, and NOTES.md has the finer rules
-and the open questions.
+marshal calls the next lifter, three referees give verdicts, and the desk works out the places. A
+meet is the snatch and then the clean and jerk, with three attempts at each. SPEC.md is the brief,
+and NOTES.md has the finer rules and any open questions.
 
 ## Running it
 
@@ -61,6 +61,12 @@ be set. A new weight ends the call and stops their clock, which runs on if they'
 next. A refusal looks like `{"error":"too_late","message":"…"}`, and src/refusal.stet lists the
 desk's codes.
 
+**Results.** The reply has `categories`, each with its `category` and three rankings: `snatch`,
+`clean_and_jerk` and `total`. A ranking has `final` and `lifters`, and a lifter in it looks like
+`{"lot":2,"name":"Bea","kg":220,"place":2,"needs":[121,null,null]}`. The heaviest result wins, and a
+tie goes to whoever reached it first. `needs` has the lightest weights that would give the lifter
+first, second and third place if they made them now. For the total, they're clean and jerks.
+
 **Retries.** A write may have an `idempotency-key` header. For a day, a repeat under that key isn't
 done again, and gets the first reply. If that was over 4 KB, as a large meet's board is, the repeat
 gets 409 `already_done`, which means that the write worked.
@@ -112,6 +118,8 @@ their terms.
 - A call, a weight, a report, a verdict or a withdrawal leaves the other lift, the other lifters'
   attempts and weights, and the meet's setup alone. Replacing an official or a coach leaves both
   lifts alone.
+- The organizer's correction of an entry is accepted unless it gives a different category after the
+  first call, and then it changes nothing. One that gives no category keeps the old one.
 
 These stop at `Meet`. That a route hands it the attempt, weight or verdict that was sent, and saves
 what it accepted, is only tested.
@@ -120,7 +128,8 @@ what it accepted, is only tested.
 These compare the stored meet before and after, given the signed-in caller and the server's time, so
 they also cover a route that's added later (src/state.stet and src/conduct.stet).
 - A new meet has no lifters, and its organizer is whoever created it. Only they delete it, or change
-  its officials or entries. Its rules never change, and nor do its lots after the first call.
+  its officials or entries. Its rules never change, and nor do its lots or its lifters' categories
+  after the first call.
 - Only the marshal calls, and only the next lifter. The call has the server's time, and its
   countdown isn't restarted while it's open. The bar moves only at a call, and never down.
 - No request gives a lifter back time that they've used on their next attempt, unless it calls
@@ -132,6 +141,25 @@ they also cover a route that's added later (src/state.stet and src/conduct.stet)
   call, the organizer can remove a lifter and enter them again, which clears both.
 - Only a referee adds a verdict, and only in their own name and for the seat that they hold. No
   verdict or result is changed or dropped, unless the whole meet is deleted.
+- A place in a final ranking stays the same, and stays final, unless the whole meet is deleted.
+
+### Proved of the results
+These are claims on `results.of_meet`, in the terms of src/placing.stet, and the rules that
+src/promises.stet draws from them.
+- Every lifter's category is shown. Each ranking lists just that category's lifters, once each:
+  those with a result by place, and then the rest by lot.
+- A result is the heaviest good lift, reached when it was first made. A total is the sum of two,
+  reached with the clean and jerk.
+- A place is one more than the number of lifters ahead, and is never shared. Nobody is placed below
+  someone in their category who lifted less, or who reached the same result later.
+- A ranking is final just when nobody in its category has an attempt left that counts toward it.
+- A lifter who makes the weight that they need, before anyone else lifts, gets that place or a
+  better one, and no lighter weight that the bar allows would do it. That weight is never below the
+  bar. It's null only if they hold such a place, have no attempt left at that lift, it isn't the
+  lift that the order shows, or nothing up to 1,000 kg would do.
+
+The lifters' names, the order of the categories, that none of those is empty or repeated, and the
+JSON that the route sends are only tested.
 
 ### Proved of what stays hidden
 src/secrecy.stet proves these of the reply or the refusal that any one request under `/meets/:id`
@@ -156,7 +184,7 @@ has lost their part. Nothing covers how long a reply takes, or the time in a new
 - That a repeated `idempotency-key` isn't done again, and that its stored reply is small.
 - That nothing accepted is lost or counted twice in a race, a crash or a disk fault.
 - Signing in, and that whoever can join can be given a part.
-- A meet of 200 lifters, which test/run.stet runs through the built server.
+- A meet of 200 lifters and its results, which test/run.stet runs through the built server.
 
 ### Checked at run time
 Every saved change is checked for the organizer's quota, which isn't proved. It's also checked for

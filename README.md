@@ -80,9 +80,9 @@ begins. The call then shows `lift_begun`, and neither a change nor a withdrawal 
 don't need the report, but a lift which isn't reported is unknown to the desk until its first
 verdict, so until then a change in the window can still take it back.
 
-**Limits.** Declared weights are whole kilograms up to 1,000, lots are 1 to 9,999, and a category or a
-meet's or a lifter's name has up to 200 bytes. A meet takes 200 lifters, and an organizer can have
-1,000 meets. The rules can allow up to 1,000 changes, and a countdown of up to a day.
+**Limits.** Declared weights are whole kilograms up to 1,000, lots are 1 to 9,999, and a category,
+or a meet's or a lifter's name, has up to 200 bytes. A meet takes 200 lifters, and an organizer can
+have 1,000 meets. The rules can allow up to 1,000 changes, and a countdown of up to a day.
 
 ## What's proved, and what's tested
 

@@ -126,7 +126,7 @@ fn standing_of(
   }
 }
 
-// A category's results, with the best first.
+// A category's results, with the best first. No two have the same turn, so the lot never decides.
 fn marks_of(meet: Meet, category: Category?, contest: Contest, lots: [Lot]) -> List<Mark> {
   proved require are_entries(meet, category, lots)
   claim is_table(meet, category, contest, result)
@@ -161,7 +161,6 @@ fn categories_of(meet: Meet) -> List<Category?> {
   }
 
   named.dedup()
-
   var categories = named.map(category => some(category))
   prove every name in named { categories.has(some(name)) }
   if meet.lifters.any((_, lifter) => lifter.category is none) { categories.push(none) }

@@ -1,7 +1,15 @@
 # Notes
 
 ## Open questions
-None.
+- Should a withdrawal that made a ranking final be open to recall? For now it stands, by rule 14. So
+  a mistaken withdrawal of the last lifter left in a category can't be put right once anyone there
+  has a good lift. That's so even if they're alone in it, since their place would stop being final.
+- Should a lifter whose weight the bar has passed come back at a heavier one? For now their
+  withdrawal stands, since the bar can't drop (rule 2) and only their coach sets weights (rule 6).
+- Should a lifter who was withdrawn during their own call come back with the clock as it was? For
+  now they're waiting like anyone else, so their next call has the full time, and they can use a
+  change that they had left even if its deadline had passed. A coach could seek that on purpose, and
+  only the marshal's judgment prevents it.
 
 ## What must always hold
 1. Nobody is called out of turn: lightest weight first, then the lower attempt number, then whoever
@@ -27,6 +35,9 @@ None.
 14. Once a place is shown as final, it never changes.
 15. If I make the weight that I'm told I need, before anyone else lifts, I get that place or a
     better one. No lighter weight that the bar allows would do it.
+16. Having my withdrawal taken back gives me no extra attempt and no extra change.
+17. Only the marshal takes back a withdrawal, and doing so changes nobody else's attempts or
+    weights.
 
 ## Other rules
 - Anyone may sign up and organize. The organizer gives accounts their parts by name, without asking
@@ -76,9 +87,20 @@ None.
   seat that hasn't. No verdict can then be added until the organizer reseats the referees.
 - The third referee may know that theirs is the deciding verdict, since an open call with two in is
   a split.
-- A withdrawal is from one lift, and is final. It isn't a change, so it has no deadline, but it's
-  refused while their open call at that lift has a report or a verdict (409 `being_judged`). A
-  lifter who misses all three snatches still gets their clean and jerks.
+- A withdrawal is from one lift, and a repeat changes nothing. It isn't a change, so it has no
+  deadline, but it's refused while their open call at that lift has a report or a verdict (409
+  `being_judged`). A lifter who misses all three snatches still gets their clean and jerks.
+- Taking back a withdrawal gets 403 `not_marshal`, then 404 `no_such_lifter`, then 409
+  `not_withdrawn`, and last 409 `withdrawal_stands`. A withdrawal stands just if:
+  - the bar has gone past the weight that the lifter had, whether declared or automatic;
+  - it's from the snatch, and a clean and jerk has been called;
+  - their category's ranking at that lift is final, and gives anyone a place; or
+  - an earlier version saved it, even if it has been repeated since.
+- A lifter who comes back without a first attempt holds up that lift's next call (409
+  `openers_missing`), until they declare one that the bar allows or are withdrawn again.
+- A lifter who comes back to a place ahead of the open call is called after it. A call that their
+  withdrawal ended isn't reopened, and their next has the full time. But a clock that a new weight
+  had left stopped still runs on, if theirs is the very next call.
 - The results list the categories that have a lifter, by their bytes. Those who have none are ranked
   together, and come last. A ranking lists those with a result by place, and then the rest by lot.
 - A result at a lift is the heaviest attempt that was decided as good, and a withdrawal doesn't take
@@ -86,7 +108,8 @@ None.
 - Places are never shared. A result is reached when its weight is first made, and a total is reached
   with its clean and jerk.
 - A ranking is final when nobody in its category has an attempt left at that lift, or for the total,
-  at either lift. Before the first call, a change of entries can reopen one, but it has no places.
+  at either lift. Only one that has no places can be reopened, by taking back a withdrawal or,
+  before the first call, by a change of entries.
 - `needs` is never below that lift's bar or 1 kg, and takes no account of deadlines, changes left or
   declarations. An item is null if the lifter holds that place or a better one, or if no weight up
   to 1,000 kg would do. All three are null unless the order shows that lift, and the lifter has an

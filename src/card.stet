@@ -20,7 +20,13 @@ pub data Ask { kg: Kg, is_declared: Bool = true, changes: Size = 0 }
 // Only a first attempt can be undeclared, since each later one has an automatic weight.
 pub type Next = undeclared | asking(Ask) | finished | withdrawn
 
-pub data Card { taken: List<Attempt> = [], next: Next = :undeclared }
+pub data Card {
+  taken: List<Attempt> = [],
+  next: Next = :undeclared,
+
+  // While the lifter is withdrawn, what `next` was before that. Earlier versions didn't keep it.
+  given_up: Next? = none,
+}
 
 pub fn Card.ask(self) -> Ask? {
   if @next is :asking(ask) { ask } else { none }

@@ -97,6 +97,17 @@ pub type Round {
     if card.next is :asking(ask) { ask.changes <= @rules.changes_allowed }
   }
 
+  // Only a withdrawn lifter has given up an attempt, and it's one that they could have had.
+  claim every _, card in @cards {
+    if card.given_up is some(next) {
+      card.next is :withdrawn and match next {
+        :undeclared => card.taken.is_empty()
+        :asking(ask) => ask.changes <= @rules.changes_allowed
+        :finished | :withdrawn => false
+      }
+    }
+  }
+
 pub Round is store.Row
 
 pub fn Round.new(rules: Rules) -> Round { Round { rules } }
@@ -236,14 +247,16 @@ pub fn Round.judge(edit self, lot: Lot, attempt: AttemptNumber, ballot: Ballot) 
   }
 }
 
-// Gives up a lifter's remaining attempts for good. The ones that they've taken stand.
+// Gives up a lifter's remaining attempts. The ones that they've taken stand.
 pub fn Round.withdraw(edit self, lot: Lot) {
   claim succeeds == (old self).accepts_withdrawal(lot)
   claim if fails { identical(self, old self) } else { @follows_withdrawal(old self, lot) }
 
   card = @cards.get(lot) else fail Refusal.no_such_lifter
   if card.next is :finished { fail Refusal.no_attempts_left }
+  if card.next is :withdrawn { return }  // A repeat mustn't lose what the first one kept.
   if @is_being_judged(lot) { fail Refusal.being_judged }
   if @is_called(lot) { @call = none }
+  @cards[lot].given_up = card.next
   @cards[lot].next = :withdrawn
 }

@@ -1,4 +1,5 @@
 import ./ballots { Verdict }
+import ./card { Next }
 
 const start = Moment.epoch()
 const usual_rules = Rules { changes_allowed: 2, countdown_seconds: 60, change_window_seconds: 30 }
@@ -143,6 +144,15 @@ test "a withdrawal ends the lifter's call, keeps their attempts, and is final" {
   expect round.call is none and round.cards[1].taken.size == 1 and round.bar == 101
   expect round.declare(1, 2, 110, start) fails :no_attempts_left
   expect round.lift_next(:good_lift) == (2, 105)
+}
+
+test "a withdrawal keeps the attempt that was given up, even if it's repeated" {
+  var round = opening_at([100])
+  round.declare(1, 1, 101, start)
+  round.add_lifter(2)
+  for lot in [1, 2, 1, 2] { round.withdraw(lot) }
+  expect round.cards[1].given_up == Next.asking(Ask { kg: 101, changes: 1 })
+  expect round.cards[2].given_up == Next.undeclared
 }
 
 test "a withdrawal can't wipe out a verdict" {

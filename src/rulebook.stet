@@ -212,6 +212,7 @@ pub spec fn Round.follows_withdrawal(self, was: Round, lot: Lot) -> Bool {
   before = was.cards.get(lot) else return false
   card = @cards.get(lot) else return false
   card.next is :withdrawn
+    and (if before.next is :withdrawn { card == before } else { card.given_up == before.next })
     and (if was.call?.lot == lot { @call is none } else { @call == was.call })
     and @stopped == was.stopped
     and @bar == was.bar

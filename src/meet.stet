@@ -346,3 +346,22 @@ pub fn Meet.withdraw(edit self, by: Str, lot: Lot, lift: Lift) {
   if by != @coach_id(lot) and not @is_marshal(by) { fail Refusal.not_coach_or_marshal }
   @round_to_edit(lift).withdraw(lot)
 }
+
+// Whether a category's ranking at this lift is final, and gives anyone a place. Its total can't be
+// like that unless both of its lifts are.
+fn Meet.has_final_places(self, category: Category?, lift: Lift) -> Bool {
+  cards = @round(lift).cards
+  lots = @lifters.keys().filter(lot => @lifters[lot].category == category)
+  lots.all(lot => not cards[lot].has_attempts_left())
+    and lots.any(lot => cards[lot].best() is not none)
+}
+
+// Takes back a lifter's withdrawal from one lift, unless the meet has moved on without them.
+pub fn Meet.reinstate(edit self, by: Str, lot: Lot, lift: Lift) {
+  if not @is_marshal(by) { fail Refusal.not_marshal }
+  lifter = @lifters.get(lot) else fail Refusal.no_such_lifter
+  if @round(lift).cards[lot].next is not :withdrawn { fail Refusal.not_withdrawn }
+  if lift is :snatch and @clean_and_jerk.has_begun() { fail Refusal.withdrawal_stands }
+  if @has_final_places(lifter.category, lift) { fail Refusal.withdrawal_stands }
+  @round_to_edit(lift).reinstate(lot)
+}

@@ -25,6 +25,8 @@ pub table Refusal      | status: u16 | message: Literal {
   no_attempts_left     | 409         | "The lifter has no attempts left at this lift."
   being_judged         | 409         | "The referees have begun to judge the lifter's attempt."
   not_coach_or_marshal | 403         | "Only the lifter's coach or the marshal may do that."
+  not_withdrawn        | 409         | "The lifter isn't withdrawn from this lift."
+  withdrawal_stands    | 409         | "This withdrawal can't be taken back."
 }
 
 pub fn Refusal.to_error(self) -> error.Error { error.new(@status, "{@message}", code: "{self}") }

@@ -260,3 +260,11 @@ pub fn Round.withdraw(edit self, lot: Lot) {
   @cards[lot].given_up = card.next
   @cards[lot].next = :withdrawn
 }
+
+// Gives a withdrawn lifter back the attempt that they gave up, unless the bar has gone past it.
+pub fn Round.reinstate(edit self, lot: Lot) {
+  next = @cards.get(lot)?.given_up else fail Refusal.withdrawal_stands
+  if next is :asking(ask) and ask.kg < @bar { fail Refusal.withdrawal_stands }
+  @cards[lot].next = next
+  @cards[lot].given_up = none
+}

@@ -136,7 +136,7 @@ test "only an attempt that was called can be judged" {
   expect round.judge(1, 2, ballot) fails :not_called
 }
 
-test "a withdrawal ends the lifter's call, keeps their attempts, and is final" {
+test "a withdrawal ends the lifter's call, keeps their attempts, and leaves them no more" {
   var round = opening_at([100, 105])
   _ = round.lift_next(:good_lift)
   round.call_next(start)
@@ -229,4 +229,45 @@ test "a report fixes the lifter's weight just as a verdict does, and nobody else
   round.call_next(start)
   round.report_start(1, 2)
   for kg in [101, 102] { expect round.declare(1, 2, kg, start) fails :too_late }
+}
+
+test "a withdrawal can be taken back until the bar has gone past the lifter's weight" {
+  var round = opening_at([100, 100, 100])
+  for lot in 2..=3 { round.withdraw(lot) }
+  expect round.lift_next(:good_lift) == (1, 100)
+  round.reinstate(2)
+  expect round.lift_next(:good_lift) == (2, 100)
+  round.call_next(start)
+  expect round.reinstate(3) fails :withdrawal_stands
+}
+
+test "a withdrawal that an earlier version saved stands, even once it has been repeated" {
+  var round = Round { rules: usual_rules, cards: Map.of_pairs([(1, Card { next: :withdrawn })]) }
+  expect round.reinstate(1) fails :withdrawal_stands
+  round.withdraw(1)
+  expect round.reinstate(1) fails :withdrawal_stands
+}
+
+test "a lifter who comes back without an opener holds up the next call" {
+  var round = opening_at([100])
+  round.add_lifter(2)
+  round.withdraw(2)
+  _ = round.lift_next(:good_lift)
+  round.reinstate(2)
+  expect round.call_next(start) fails :openers_missing
+  expect round.declare(2, 1, 99, start) fails :below_bar
+  round.declare(2, 1, 100, start)
+  expect round.lift_next(:good_lift) == (2, 100)
+}
+
+test "a stopped clock outlasts a withdrawal, but a call that one ended starts afresh" {
+  var round = opening_at([100])
+  round.call_next(start)
+  round.declare(1, 1, 101, start + 20s)
+  for used in [20s, 0s] {
+    round.withdraw(1)
+    round.reinstate(1)
+    round.call_next(start + 1m)
+    expect round.call == Call { lot: 1, at: start + 1m, used }
+  }
 }

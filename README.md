@@ -54,6 +54,7 @@ send $cam PUT $meet/lifters/7/snatch/1/verdict '{"verdict":"good_lift"}'
 | `POST /meets/:id/lifters/:lot/:lift/:number/start` | Marshal | Reports that the called lift has begun, and returns the order |
 | `PUT /meets/:id/lifters/:lot/:lift/:number/verdict` | Referee | `verdict`: `good_lift` or `no_lift` |
 | `POST /meets/:id/lifters/:lot/:lift/withdrawal` | The lifter's coach, or the marshal | Gives up the rest of that lift |
+| `DELETE /meets/:id/lifters/:lot/:lift/withdrawal` | Marshal | Takes that back |
 
 In `rules`, `changes_allowed` is how many changes each attempt gets after its declaration, and
 `change_window_seconds` is how far into the `countdown_seconds` the called lifter's weight can still
@@ -79,6 +80,11 @@ and for the same weight after a miss.
 begins. The call then shows `lift_begun`, and neither a change nor a withdrawal can end it. Verdicts
 don't need the report, but a lift which isn't reported is unknown to the desk until its first
 verdict, so until then a change in the window can still take it back.
+
+**Mistaken withdrawals.** When the marshal takes one back, the lifter returns to the order with the
+attempts, the weight and the changes that they had. Do it promptly. It gets 409 `withdrawal_stands`
+once the bar has passed that weight, once their category has a final place at that lift, or for a
+snatch, once a clean and jerk has been called. So does one that an earlier version saved.
 
 **Limits.** Declared weights are whole kilograms up to 1,000, lots are 1 to 9,999, and a category,
 or a meet's or a lifter's name, has up to 200 bytes. A meet takes 200 lifters, and an organizer can

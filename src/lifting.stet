@@ -20,6 +20,7 @@ pub fn add_routes(edit router: http.Router<Text>) {
   router.write("PUT /meets/:id/lifters/:lot/:lift/:number/weight", declare)
   router.write("PUT /meets/:id/lifters/:lot/:lift/:number/verdict", judge)
   router.write("POST /meets/:id/lifters/:lot/:lift/withdrawal", withdraw)
+  router.write("DELETE /meets/:id/lifters/:lot/:lift/withdrawal", reinstate)
 }
 
 fn show_order(caller: SignedIn<Text>, request: Request, id: Str) -> Board {
@@ -90,4 +91,8 @@ fn judge(
 
 fn withdraw(caller: SignedIn<Text>, request: Request, id: Str, lot: Lot, lift: Lift) -> Response {
   write_meet(request, caller, id, (state, tx) => replies.withdraw(edit state, tx, id, lot, lift))
+}
+
+fn reinstate(caller: SignedIn<Text>, request: Request, id: Str, lot: Lot, lift: Lift) -> Response {
+  write_meet(request, caller, id, (state, tx) => replies.reinstate(edit state, tx, id, lot, lift))
 }

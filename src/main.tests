@@ -860,6 +860,140 @@ test "an automatic weight over 1,000 kg counts, but nobody is told to lift one" 
   })
 }
 
+fn Desk.reinstate(self, by: TestClient, card: Str) -> Reply {
+  by.delete("{@meet}/lifters/{card}/withdrawal")
+}
+
+// Lots 1, 2 and 3 open the snatch at 100, 105 and 110 kg. Returns their coach too.
+fn desk_with_three_openers() -> (Desk, TestClient) {
+  (desk, coach) = desk_with_entries([none, none, none])
+  desk.declare_all(coach, [("1/snatch/1", 100), ("2/snatch/1", 105), ("3/snatch/1", 110)])
+  (desk, coach)
+}
+
+test "a lifter whose withdrawal is taken back returns to the order as they were" with scenarios {
+  with_server(() => {
+    (desk, coach) = desk_with_three_openers()
+    desk.declare_all(coach, [("1/snatch/1", 101)])
+    _ = desk.withdraw(desk.marshal, "1/snatch")
+    expect desk.waiting_lots() == [2, 3]
+
+    back = desk.reinstate(desk.marshal, "1/snatch")
+    expect back.status() == 200
+    expect back.json_at("attempts") == "[]" and back.json_at("withdrawn") == "false"
+    expect back.json_at("next") == `{"attempt":1,"kg":101,"declared":true,"changes_left":1}`
+    expect desk.waiting_lots() == [1, 2, 3]
+    called = desk.call_next()
+    expect called.int_at("call.lot") == 1 and called.int_at("bar_kg") == 101
+  })
+}
+
+test "an automatic weight comes back as one, so declaring over it is still free" with scenarios {
+  with_server(() => {
+    (desk, coach) = desk_with_three_openers()
+    desk.make(coach, "1/snatch/1", 100)
+    _ = desk.withdraw(coach, "1/snatch")
+    back = desk.reinstate(desk.marshal, "1/snatch")
+    expect back.json_at("attempts")
+      == `[{"kg":100,"decision":"good_lift","verdicts":["good_lift","good_lift"]}]`
+    expect back.json_at("next") == `{"attempt":2,"kg":101,"declared":false,"changes_left":2}`
+    expect desk.declare(coach, "1/snatch/2", 105).int_at("next.changes_left") == 2
+    expect desk.waiting_lots() == [2, 1, 3]
+  })
+}
+
+test "changes that were used stay used, through a withdrawal and restarts" with scenarios {
+  with_server(() => {
+    (desk, coach) = desk_with_three_openers()
+    desk.declare_all(coach, [("2/snatch/1", 106), ("2/snatch/1", 107)])
+    _ = desk.withdraw(coach, "2/snatch")
+    power_loss()
+    start([])
+    expect desk.reinstate(desk.marshal, "2/snatch").json_at("next")
+      == `{"attempt":1,"kg":107,"declared":true,"changes_left":0}`
+    expect outcome(desk.declare(coach, "2/snatch/1", 108)) == "409 no_changes_left"
+
+    power_loss()
+    start([])
+    expect desk.waiting_lots() == [1, 2, 3]
+  })
+}
+
+test "taking back a withdrawal leaves someone else's open call alone" with scenarios {
+  with_server(() => {
+    (desk, coach) = desk_with_three_openers()
+    _ = desk.withdraw(coach, "2/snatch")
+    _ = desk.call_next()
+    _ = desk.judge(desk.referees[0], "1/snatch/1", "good_lift")
+    before = desk.board()
+    expect before.int_at("call.lot") == 1 and before.int_at("call.verdicts_in") == 1
+
+    wait(5s)
+    expect desk.reinstate(desk.marshal, "2/snatch").status() == 200
+    expect desk.board().json_at("call") == before.json_at("call")
+    expect desk.waiting_lots() == [2, 3]
+  })
+}
+
+test "a withdrawal is taken back from one lift, with or without an opener" with scenarios {
+  with_server(() => {
+    (desk, coach) = desk_with_three_openers()
+    for card in ["3/snatch", "3/clean_and_jerk"] { _ = desk.withdraw(coach, card) }
+    back = desk.reinstate(desk.marshal, "3/clean_and_jerk")
+    expect back.status() == 200 and back.body == `{"attempts":[],"next":null,"withdrawn":false}`
+    expect coach.get(desk.meet).json_at("lifters.2.snatch.withdrawn") == "true"
+    expect outcome(desk.reinstate(desk.marshal, "3/clean_and_jerk")) == "409 not_withdrawn"
+
+    desk.declare_all(coach, [("3/clean_and_jerk/1", 130)])
+    _ = desk.withdraw(coach, "3/clean_and_jerk")
+    expect desk.reinstate(desk.marshal, "3/clean_and_jerk").json_at("next")
+      == `{"attempt":1,"kg":130,"declared":true,"changes_left":2}`
+  })
+}
+
+test "only the marshal takes back a withdrawal, and only one that was made" with scenarios {
+  with_server(() => {
+    (desk, coach) = desk_with_three_openers()
+    _ = desk.withdraw(coach, "2/snatch")
+    for other in [coach, desk.referees[0], desk.organizer] {
+      for card in ["2/snatch", "9/snatch"] {
+        expect outcome(desk.reinstate(other, card)) == "403 not_marshal"
+      }
+    }
+
+    expect outcome(desk.reinstate(sign_up("outsider"), "2/snatch")) == "404 not_found"
+    expect outcome(desk.reinstate(desk.marshal, "9/snatch")) == "404 no_such_lifter"
+    expect outcome(desk.reinstate(desk.marshal, "1/snatch")) == "409 not_withdrawn"
+    expect coach.get(desk.meet).json_at("lifters.1.snatch.withdrawn") == "true"
+  })
+}
+
+test "the results count a lifter who is back as lifting again" with scenarios {
+  with_server(() => {
+    (desk, coach) = desk_with_three_openers()
+    desk.make(coach, "1/snatch/1", 100)
+    _ = desk.withdraw(coach, "2/snatch")
+    expect desk.needs("0.snatch") == "[null,null,null], [null,null,null], [101,100,100]"
+    _ = desk.reinstate(desk.marshal, "2/snatch")
+    expect desk.needs("0.snatch") == "[null,null,null], [101,100,100], [101,100,100]"
+    expect desk.places("0.snatch") == "1: 100 #1, 2: null #null, 3: null #null"
+  })
+}
+
+test "a withdrawal that made a place final stands, and the refusal changes nothing" with scenarios {
+  with_server(() => {
+    (desk, coach) = desk_with_openers()
+    for _ in 1..=3 { _ = desk.lift_next("good_lift") }
+    _ = desk.withdraw(coach, "2/snatch")
+    expect desk.finals() == "0.snatch"
+
+    saved = scenarios.stored_rows("meets")
+    expect outcome(desk.reinstate(desk.marshal, "2/snatch")) == "409 withdrawal_stands"
+    expect outcome(desk.reinstate(desk.marshal, "1/snatch")) == "409 not_withdrawn"
+    expect scenarios.stored_rows("meets") == saved
+  })
+}
+
 // With `only: []` there are no faults, and just the order of the server's tasks changes.
 test "changes that arrive together can't exceed the allowance" with scenarios {
   with_server(() => {
@@ -1067,6 +1201,7 @@ fn Desk.keyed_writes(self, coach: TestClient) -> List<Call> {
     @organizer.new_request("PUT", lifter, `{"name":"Anna","coach":"coach"}`),
     coach.new_request("PUT", "{lifter}/snatch/1/weight", `{"kg":100}`),
     coach.new_request("POST", "{lifter}/clean_and_jerk/withdrawal", ""),
+    @marshal.new_request("DELETE", "{lifter}/clean_and_jerk/withdrawal", ""),
     @marshal.new_request("POST", "{@meet}/calls", ""),
     @marshal.new_request("POST", "{lifter}/snatch/1/start", ""),
     @referees[0].new_request("PUT", "{lifter}/snatch/1/verdict", `{"verdict":"good_lift"}`),
@@ -1203,6 +1338,8 @@ fn set_up_customer(name: Str) -> Customer {
 
   // This passes through both lifts, and ends with a call open.
   _ = desk.lift_next("good_lift")
+  _ = desk.withdraw(coach, "2/snatch")
+  _ = desk.reinstate(desk.marshal, "2/snatch")
   for lot in 1..=2 {
     _ = desk.withdraw(coach, "{lot}/snatch")
     _ = desk.declare(coach, "{lot}/clean_and_jerk/1", 120)

@@ -111,3 +111,8 @@ pub fn withdraw(edit state: State, tx: Tx, id: Str, lot: Lot, lift: Lift) -> Res
   meet = state.change_meet(tx, id, meet => meet.withdraw(tx.user_id, lot, lift))
   http.json_of(200, views.of_card(meet, lift, lot))
 }
+
+pub fn reinstate(edit state: State, tx: Tx, id: Str, lot: Lot, lift: Lift) -> Response {
+  meet = state.change_meet(tx, id, meet => meet.reinstate(tx.user_id, lot, lift))
+  http.json_of(200, views.of_card(meet, lift, lot))
+}

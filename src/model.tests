@@ -14,6 +14,7 @@ type Event =
   | began(lot: Int, attempt: Int)
   | judged(lot: Int, attempt: Int, referee: Text, is_good: Bool, seat: Int)
   | withdrew(lot: Int)
+  | came_back(lot: Int)
 
 const lots = [3, 1, 2]
 
@@ -41,7 +42,12 @@ fn Model.attempt(self, lot: Int) -> Int {
   )
 }
 
-fn Model.is_in(self, lot: Int) -> Bool { @attempt(lot) <= 3 and not @log.has(:withdrew(lot)) }
+fn Model.is_withdrawn(self, lot: Int) -> Bool {
+  at = @log.find_last_where(event => event == :withdrew(lot)) else return false
+  not @log[at..].has(:came_back(lot))
+}
+
+fn Model.is_in(self, lot: Int) -> Bool { @attempt(lot) <= 3 and not @is_withdrawn(lot) }
 
 fn Model.is_reported(self, lot: Int) -> Bool { @log.has(:began(lot, @attempt(lot))) }
 
@@ -73,11 +79,13 @@ fn Model.open_call(self) -> (Int, Int)? {
   :called(lot, attempt, kg, second) = @log[at] else panic("that was a call")
   was_changed =
     @log[at..].any(event => event is :declared(who, _, new_kg, _) and who == lot and new_kg != kg)
-  if was_changed or @attempt(lot) != attempt or not @is_in(lot) { none } else { (lot, second) }
+  was_withdrawn = @log[at..].has(:withdrew(lot))
+  if was_changed or was_withdrawn or @attempt(lot) != attempt { none } else { (lot, second) }
 }
 
 // The seconds that the last call's attempt had used before it. They're from the unbroken run of its
-// calls that leads up to it, each of which lasted until its weight first moved.
+// calls that leads up to it, each of which lasted until its weight first moved. A withdrawal during
+// one of them breaks the run.
 fn Model.seconds_used(self) -> Int {
   var used = 0, last_called: (Int, Int)? = none, running: (Int, Int)? = none
   for event in @log {
@@ -91,6 +99,8 @@ fn Model.seconds_used(self) -> Int {
         and kg != called_kg {
       used += second - since
       running = none
+    } else if event is :withdrew(lot) and last_called?.0 == lot and running is not none {
+      last_called = none
     }
   }
 
@@ -153,7 +163,7 @@ fn is_within(placed: [(Int, Int)], lot: Int, place: Int) -> Bool {
   placed.find_where(((who, _)) => who == lot) is some(at) and at < place
 }
 
-// Each of the next five returns whether the request is accepted.
+// Each of the next six returns whether the request is accepted.
 fn Model.declare(edit self, lot: Int, attempt: Int, kg: Int, second: Int) -> Bool {
   if not @is_in(lot) or attempt != @attempt(lot) { return false }
   earlier = @declarations(lot, attempt)
@@ -198,6 +208,16 @@ fn Model.withdraw(edit self, lot: Int) -> Bool {
   if @attempt(lot) > 3 { return false }
   if @open_call()?.0 == lot and @has_lifted(lot) { return false }
   @log.push(:withdrew(lot))
+  true
+}
+
+// `rivals` has everyone in the lifter's category.
+fn Model.reinstate(edit self, lot: Int, rivals: [Int], is_next_lift_called: Bool) -> Bool {
+  if not @is_withdrawn(lot) or is_next_lift_called { return false }
+  if @weight(lot, @attempt(lot)) is some(kg) and kg < (@heaviest_called() else 0) { return false }
+  is_anyone_placed = @good_lifts().any(((who, _)) => rivals.has(who))
+  if is_anyone_placed and not rivals.any(rival => @is_in(rival)) { return false }
+  @log.push(:came_back(lot))
   true
 }
 
@@ -253,7 +273,7 @@ fn expect_same_board(meet: Meet, models: [Model], now: Moment) {
 fn expect_same_card(meet: Meet, lift: Lift, model: Model, lot: Int) {
   card = views.of_card(meet, lift, lot)
   number = model.attempt(lot)
-  expect card.attempts.size == number - 1 and card.withdrawn == model.log.has(:withdrew(lot))
+  expect card.attempts.size == number - 1 and card.withdrawn == model.is_withdrawn(lot)
   for at, shown in card.attempts {
     expect model.weight(lot, at + 1) == Int(shown.kg)
     expect model.has_majority(lot, at + 1, shown.decision is :good_lift)
@@ -314,7 +334,8 @@ fn expect_same_results(meet: Meet, models: [Model], categories: Map<Int, Categor
   }
 }
 
-fn play_meet(edit rng: random.Rng, rules: Rules) {
+// With `has_mistakes`, withdrawals are common, and the marshal often tries to take one back.
+fn play_meet(edit rng: random.Rng, rules: Rules, has_mistakes: Bool) {
   // Most lifters share a category, so that there are places to compete for.
   usual = rng.below(3)
   categories = Map.of(
@@ -331,6 +352,7 @@ fn play_meet(edit rng: random.Rng, rules: Rules) {
 
     // Most requests are about the lift, the lifter and the attempt that are up, at close weights.
     lift = if rng.below(10) == 0 { Lift.all[rng.below(2)] } else { current }
+    is_next_lift_called = lift is :snatch and models[1].heaviest_called() is not none
     edit model = models[Int(lift)]
     lot = if model.open_call() is some((called, _)) and rng.below(2) == 0 {
       called
@@ -340,8 +362,9 @@ fn play_meet(edit rng: random.Rng, rules: Rules) {
 
     number = if rng.below(5) == 0 { 1 + rng.below(3) } else { min(model.attempt(lot), 3) }
     attempt = AttemptId { lot, lift, number }
-    match rng.below(200) {
-      0 => expect is_accepted(() => meet.withdraw("coach", lot, lift)) == model.withdraw(lot)
+    match rng.below(if has_mistakes { 250 } else { 200 }) {
+      0 | 200..=209 =>
+        expect is_accepted(() => meet.withdraw("coach", lot, lift)) == model.withdraw(lot)
       1..=80 => {
         // A few go well above the bar, so that someone else can change and still be next.
         kg = (model.heaviest_called() else 100)
@@ -361,6 +384,11 @@ fn play_meet(edit rng: random.Rng, rules: Rules) {
       126..=140 => {
         expect is_accepted(() => meet.report_start("marshal", attempt))
           == model.report_start(lot, number)
+      }
+      210..=249 => {
+        rivals = lots.filter(other => categories[other] == categories[lot])
+        expect is_accepted(() => meet.reinstate("marshal", lot, lift))
+          == model.reinstate(lot, rivals, is_next_lift_called)
       }
       else => {
         (seat, is_good) = (rng.below(3), rng.below(2) == 0)
@@ -382,7 +410,8 @@ test "a whole meet agrees with the model" (seed: u64) {
   var rng = random.new(seed)
   for changes_allowed in 0..=3 {
     for change_window_seconds in [rng.below(6), 20] {
-      play_meet(edit rng, Rules { changes_allowed, countdown_seconds: 20, change_window_seconds })
+      rules = Rules { changes_allowed, countdown_seconds: 20, change_window_seconds }
+      for has_mistakes in [false, true] { play_meet(edit rng, rules, has_mistakes) }
     }
   }
 }

@@ -1101,6 +1101,20 @@ test "when a new category races the first call, it's either in time or refused" 
   })
 }
 
+test "when taking back a withdrawal races the call, the lifter is called or stays out"
+    with scenarios {
+  with_server(() => {
+    (desk, coach) = desk_with_openers()
+    _ = desk.withdraw(coach, "1/snatch")
+    (called, back) = simulate(
+      only: [],
+      () => tasks.all(() => desk.call_next(), () => desk.reinstate(desk.marshal, "1/snatch")),
+    )
+    expect (outcome(back), called.int_at("call.lot"), called.int_at("bar_kg")) is ("200", 1, 100)
+      | ("409 withdrawal_stands", 2, 105)
+  })
+}
+
 test "results that are read as a lift is decided are from before it or after it" with scenarios {
   with_server(() => {
     (desk, coach) = desk_with_openers()
@@ -1158,6 +1172,20 @@ test "whatever fails, a change is kept or lost whole, and sending it again costs
     expect next == (107, 1) or (next == (105, 2) and reply.end is not :status(200))
     expect desk.declare(coach, "2/snatch/1", 107).int_at("next.changes_left") == 1
     expect desk.board().int_at("call.lot") == 1
+  })
+}
+
+test "whatever fails, a withdrawal is taken back whole or not at all" with scenarios {
+  set_time_limit(120s)
+  with_server(() => {
+    (desk, coach) = desk_with_openers()
+    before = desk.declare(coach, "2/snatch/1", 107)
+    _ = desk.withdraw(coach, "2/snatch")
+    reply = simulate(() => desk.reinstate(desk.marshal, "2/snatch"))
+
+    again = outcome(desk.reinstate(desk.marshal, "2/snatch"))
+    expect again == "409 not_withdrawn" or (again == "200" and reply.end is not :status(200))
+    expect coach.get(desk.meet).json_at("lifters.1.snatch") == before.body
   })
 }
 
@@ -1397,6 +1425,7 @@ const lifting_writes = [
   "PUT /meets/:id/lifters/:lot/:lift/:number/weight",
   "PUT /meets/:id/lifters/:lot/:lift/:number/verdict",
   "POST /meets/:id/lifters/:lot/:lift/withdrawal",
+  "DELETE /meets/:id/lifters/:lot/:lift/withdrawal",
 ]
 
 // Every word and person in a scene adds requests, so this one is as small as it can be.
@@ -1426,6 +1455,9 @@ test "until an attempt is decided, the organizer can't tell what a referee said"
     expect desk.declare(olga, "1/snatch/1", 100).status() == 200
     expect outcome(desk.judge(olga, "1/snatch/1", "good_lift")) == "403 not_referee"
     expect outcome(desk.withdraw(olga, "1/snatch")) == "409 being_judged"
+    expect outcome(desk.reinstate(olga, "1/snatch")) == "409 not_withdrawn"
+    _ = desk.withdraw(olga, "1/clean_and_jerk")
+    expect desk.reinstate(olga, "1/clean_and_jerk").status() == 200
     expect outcome(desk.call_next()) == "409 call_open"
     expect desk.report_start(olga, "1/snatch/1").status() == 200
     expect outcome(olga.delete("{meet}/lifters/1")) == "409 entries_closed"

@@ -86,6 +86,15 @@ fn Desk.run_lift(self, lift: Str) {
   }
 }
 
+// Withdraws everyone from the clean and jerk, or takes that back.
+fn Desk.send_withdrawals(self, method: Literal) {
+  for lot in 1..=lifter_count {
+    _ = @olga.request("/meets/{@id}/lifters/{lot}/clean_and_jerk/withdrawal", web.Request {
+      method,
+    })
+  }
+}
+
 fn Desk.check_totals(self) {
   totals = @olga.get_json<Results>("/meets/{@id}/results").categories.map(shown => shown.total)
   if totals.sum(total => total.lifters.size) != lifter_count { panic("a lifter isn't ranked") }
@@ -102,10 +111,14 @@ fn main() {
   desk = set_up()
   desk.run_lift("snatch")
 
+  with_everyone = desk.olga.get("/meets/{desk.id}").body
+  desk.send_withdrawals("POST")
   before = desk.olga.get("/meets/{desk.id}").body
   _ = exec.stop(server, :kill, 0s)
   server = start()
   if desk.olga.get("/meets/{desk.id}").body != before { panic("the meet changed in the restart") }
+  desk.send_withdrawals("DELETE")
+  if desk.olga.get("/meets/{desk.id}").body != with_everyone { panic("a lifter came back changed") }
 
   desk.run_lift("clean_and_jerk")
   if desk.olga.get_json<Board>("/meets/{desk.id}/order").lift is not none {

@@ -2,6 +2,7 @@
 // proved for every route, including one that's added later, and they never run. So they catch a
 // handler that passes the wrong caller or time, and code that replaces a whole lift or a whole
 // meet.
+import ./card { Card }
 import ./meet { Lift, Meet }
 import ./order { Lot }
 
@@ -36,7 +37,7 @@ pub spec fn Change.respects_order(self, lift: Lift) -> Bool {
 }
 
 // Unless a lifter has just taken an attempt, what they ask for changes only by their coach's valid
-// declaration or change, or by a withdrawal.
+// declaration or change, by a withdrawal, or by the marshal's taking one back, which does no more.
 pub spec fn Change.respects_weights(self, lift: Lift, lot: Lot) -> Bool {
   (was, round) = (@was.round(lift), @meet.round(lift))
   card = round.cards.get(lot) else return true
@@ -48,15 +49,41 @@ pub spec fn Change.respects_weights(self, lift: Lift, lot: Lot) -> Bool {
       and card.taken.last()?.kg == was.bar
   }
 
-  if card.next == before.next { return true }
+  if card.next == before.next { return card.given_up == before.given_up }
+  is_marshal = @was.officials?.marshal.id == @by
+  if before.next is :withdrawn {
+    return is_marshal
+      and @was.accepts_return(lot, lift)
+      and round.follows_return(was, lot)
+      and @meet.differs_only_in(@was, lift)
+  }
+
   is_coach = @was.lifters.get(lot)?.coach.id == @by
   match card.next {
     :asking(ask) => is_coach
       and was.allows(lot, before.taken.size + 1, ask.kg, @now)
       and round.follows_declaration(was, lot, ask.kg, @now)
-    :withdrawn => (is_coach or @was.officials?.marshal.id == @by) and was.accepts_withdrawal(lot)
+    :withdrawn =>
+      (is_coach or is_marshal) and was.accepts_withdrawal(lot) and card.given_up == before.next
     :undeclared | :finished => false
   }
+}
+
+// How many weights a coach has set for a lifter's next attempt, even if it has been given up.
+spec fn weights_set(card: Card) -> Int {
+  if (card.given_up else card.next) is :asking(ask) and ask.is_declared {
+    1 + ask.changes
+  } else {
+    0
+  }
+}
+
+// Nothing gives a lifter back an attempt, or a declaration or a change on the one that's next.
+pub spec fn Change.respects_allowance(self, lift: Lift, lot: Lot) -> Bool {
+  before = @was.round(lift).cards.get(lot) else return true
+  card = @meet.round(lift).cards.get(lot) else return true
+  card.taken.size > before.taken.size
+    or (card.taken.size == before.taken.size and weights_set(card) >= weights_set(before))
 }
 
 // Nothing gives a lifter back any time on an attempt that they have yet to take, unless someone

@@ -197,7 +197,7 @@ fn Meet.coach_id(self, lot: Lot) -> Str {
 }
 
 // Whether this is `was`, apart from one of its lifts.
-spec fn Meet.differs_only_in(self, was: Meet, lift: Lift) -> Bool {
+pub spec fn Meet.differs_only_in(self, was: Meet, lift: Lift) -> Bool {
   is_other_lift_alike = match lift {
     :snatch => identical(@clean_and_jerk, was.clean_and_jerk)
     :clean_and_jerk => identical(@snatch, was.snatch)
@@ -347,17 +347,48 @@ pub fn Meet.withdraw(edit self, by: Str, lot: Lot, lift: Lift) {
   @round_to_edit(lift).withdraw(lot)
 }
 
+// Whether everyone in a category is done with this lift, and one of them has a result. The claims
+// use this, and the code doesn't.
+pub spec fn Meet.is_settled(self, category: Category?, lift: Lift) -> Bool {
+  cards = @round(lift).cards
+  is_done = every lot, lifter in @lifters {
+    lifter.category != category or cards[lot].taken.size == 3 or cards[lot].next is :withdrawn
+  }
+
+  is_done and any lot, lifter in @lifters {
+    lifter.category == category and cards[lot].best() is not none
+  }
+}
+
 // Whether a category's ranking at this lift is final, and gives anyone a place. Its total can't be
 // like that unless both of its lifts are.
 fn Meet.has_final_places(self, category: Category?, lift: Lift) -> Bool {
+  claim result == @is_settled(category, lift)
+
   cards = @round(lift).cards
   lots = @lifters.keys().filter(lot => @lifters[lot].category == category)
   lots.all(lot => not cards[lot].has_attempts_left())
     and lots.any(lot => cards[lot].best() is not none)
 }
 
+// Whether this withdrawal can be taken back. The claims use this, and the code doesn't.
+pub spec fn Meet.accepts_return(self, lot: Lot, lift: Lift) -> Bool {
+  lifter = @lifters.get(lot) else return false
+  @round(lift).accepts_return(lot)
+    and (lift is :clean_and_jerk or @clean_and_jerk.bar <= 0)
+    and not @is_settled(lifter.category, lift)
+}
+
 // Takes back a lifter's withdrawal from one lift, unless the meet has moved on without them.
 pub fn Meet.reinstate(edit self, by: Str, lot: Lot, lift: Lift) {
+  claim succeeds == (@officials?.marshal.id == by and (old self).accepts_return(lot, lift))
+  claim @differs_only_in(old self, lift)
+  claim if fails {
+    identical(self, old self)
+  } else {
+    @round(lift).follows_return((old self).round(lift), lot)
+  }
+
   if not @is_marshal(by) { fail Refusal.not_marshal }
   lifter = @lifters.get(lot) else fail Refusal.no_such_lifter
   if @round(lift).cards[lot].next is not :withdrawn { fail Refusal.not_withdrawn }

@@ -122,6 +122,10 @@ pub proof fn final_place_stands(change: Change, category: Category?, contest: Co
   // Someone has a result, so the entries are closed.
   prove not was.has_had_no_call()
   prove every other: Lot { is_in(meet, category, other) == is_in(was, category, other) }
+
+  // And the category's withdrawals stand.
+  prove contest is :clean_and_jerk or was.is_settled(category, :snatch)
+  prove contest is :snatch or was.is_settled(category, :clean_and_jerk)
   prove every other: Lot {
     if is_in(was, category, other) {
       is_done_in(meet, contest, other) and score(meet, contest, other) == score(was, contest, other)
@@ -134,4 +138,13 @@ pub proof fn final_place_stands(change: Change, category: Category?, contest: Co
   ahead = those_ahead(meet, category, contest, lot)
   pigeonhole(ahead_before, it => it, ahead)
   pigeonhole(ahead, it => it, ahead_before)
+}
+
+// The results only keep a withdrawal from being taken back if they do show a final place.
+pub proof fn settled_lift_has_final_place(meet: Meet, category: Category?, contest: Contest) {
+  require contest is not :total, meet.is_settled(category, lift_for(contest))
+  claim is_final(meet, category, contest)
+  claim any lot, _ in meet.lifters {
+    is_in(meet, category, lot) and place_of(meet, category, contest, lot) is not none
+  }
 }

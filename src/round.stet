@@ -263,6 +263,9 @@ pub fn Round.withdraw(edit self, lot: Lot) {
 
 // Gives a withdrawn lifter back the attempt that they gave up, unless the bar has gone past it.
 pub fn Round.reinstate(edit self, lot: Lot) {
+  claim succeeds == (old self).accepts_return(lot)
+  claim if fails { identical(self, old self) } else { @follows_return(old self, lot) }
+
   next = @cards.get(lot)?.given_up else fail Refusal.withdrawal_stands
   if next is :asking(ask) and ask.kg < @bar { fail Refusal.withdrawal_stands }
   @cards[lot].next = next

@@ -178,6 +178,7 @@ pub spec fn Round.follows_verdict(
     // A verdict that comes after the decision doesn't touch whoever is called by then.
     @call == was.call
       and card.next == before.next
+      and card.given_up == before.given_up
       and card.taken.size == before.taken.size
       and card.taken[attempt - 1].kg == before.taken[attempt - 1].kg
       and card.taken[attempt - 1].turn == before.taken[attempt - 1].turn
@@ -217,6 +218,25 @@ pub spec fn Round.follows_withdrawal(self, was: Round, lot: Lot) -> Bool {
     and @stopped == was.stopped
     and @bar == was.bar
     and card.taken == before.taken
+    and @keeps_other_cards(was, lot)
+}
+
+// Whether the attempt that this lifter gave up was kept, and the bar still allows it.
+pub spec fn Round.accepts_return(self, lot: Lot) -> Bool {
+  card = @cards.get(lot) else return false
+  card.next is :withdrawn and match card.given_up {
+    some(:undeclared) => true
+    some(:asking(ask)) => ask.kg >= @bar
+    else => false
+  }
+}
+
+pub spec fn Round.follows_return(self, was: Round, lot: Lot) -> Bool {
+  before = was.cards.get(lot) else return false
+  card = @cards.get(lot) else return false
+  before.given_up == card.next
+    and card.taken == before.taken
+    and identical(self, Round { ..was, cards: @cards })
     and @keeps_other_cards(was, lot)
 }
 

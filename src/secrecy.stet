@@ -29,6 +29,7 @@ pub type Request =
   | declare(AttemptId, Kg)
   | judge(AttemptId, Verdict)
   | withdraw(Lot, Lift)
+  | reinstate(Lot, Lift)
 
 fn reply_to(
   edit state: State,
@@ -53,6 +54,7 @@ fn reply_to(
     :declare(attempt, kg) => replies.declare(edit state, tx, id, attempt, kg)
     :judge(attempt, verdict) => replies.judge(edit state, tx, id, attempt, verdict)
     :withdraw(lot, lift) => replies.withdraw(edit state, tx, id, lot, lift)
+    :reinstate(lot, lift) => replies.reinstate(edit state, tx, id, lot, lift)
   }
 }
 
@@ -161,6 +163,7 @@ pub fn open_verdicts_change_no_reply(
     :declare(attempt, kg) => declarations_agree(edit one, edit other, tx, id, attempt, kg)
     :judge(attempt, verdict) => verdicts_agree(edit one, edit other, tx, id, attempt, verdict)
     :withdraw(lot, lift) => withdrawals_agree(edit one, edit other, tx, id, lot, lift)
+    :reinstate(lot, lift) => returns_agree(edit one, edit other, tx, id, lot, lift)
     :call_next => calls_agree(edit one, edit other, tx, id)
     :report_start(attempt) => reports_agree(edit one, edit other, tx, id, attempt)
     else => {

@@ -91,6 +91,31 @@ fn withdrawals_agree(
   proof_only(identical(first, second))
 }
 
+fn returns_agree(
+  edit one: State,
+  edit other: State,
+  tx: Tx,
+  id: Str,
+  lot: Lot,
+  lift: Lift,
+) -> ProofOnly<Bool> fails nothing {
+  proved require look_alike(one, other, id)
+  claim result
+
+  prove if one.stored(id) is some(meet)
+      and other.stored(id) is some(twin)
+      and meet.lifters.get(lot) is some(lifter) {
+    meet.is_settled(lifter.category, lift) == twin.is_settled(lifter.category, lift)
+  }
+
+  first = outcome(() => replies.reinstate(edit one, tx, id, lot, lift))
+  second = outcome(() => replies.reinstate(edit other, tx, id, lot, lift))
+  prove (first is :replied(_)) == (second is :replied(_))
+  prove if first is :refused(_) { identical(first, second) }
+
+  proof_only(identical(first, second))
+}
+
 fn verdicts_agree(
   edit one: State,
   edit other: State,
@@ -154,6 +179,7 @@ spec fn has_late_verdict(card: Card, was: Card, number: Int, ballot: Ballot) -> 
   earlier = was.taken.get(number - 1) else return false
   taken = card.taken.get(number - 1) else return false
   card.next == was.next
+    and card.given_up == was.given_up
     and card.taken.size == was.taken.size
     and taken.kg == earlier.kg
     and taken.turn == earlier.turn

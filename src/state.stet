@@ -162,6 +162,10 @@ pub State is saved_state.Stored {
       })
 
       proved require before.every_change(after, tx, change => every lift: Lift, lot: Lot {
+        change.respects_allowance(lift, lot)
+      })
+
+      proved require before.every_change(after, tx, change => every lift: Lift, lot: Lot {
         change.respects_clock(lift, lot)
       })
 

@@ -121,6 +121,9 @@ their terms.
   clean and jerk doesn't begin while anyone has a snatch left.
 - The coach or the marshal can withdraw a lifter who has an attempt left, unless their open call
   has a report or a verdict.
+- The marshal can take back a withdrawal, unless the bar has passed the lifter's weight, their
+  category has a final place at that lift, it's from the snatch and a clean and jerk has been
+  called, or an earlier version saved it. A refusal leaves the meet exactly as it was.
 - A call, a weight, a report, a verdict or a withdrawal leaves the other lift, the other lifters'
   attempts and weights, and the meet's setup alone. Replacing an official or a coach leaves both
   lifts alone.
@@ -139,12 +142,16 @@ they also cover a route that's added later (src/state.stet and src/conduct.stet)
 - Only the marshal calls, and only the next lifter. The call has the server's time, and its
   countdown isn't restarted while it's open. The bar moves only at a call, and never down.
 - No request gives a lifter back time that they've used on their next attempt, unless it calls
-  someone else or withdraws them. Setting the server's clock back during a call still can.
+  someone else or withdraws them. So one who is withdrawn during their call, and then brought back,
+  isn't covered. Setting the server's clock back during a call can give time back too.
 - Only the marshal reports a lift. After that, only the referees' decision ends the call, unless the
   whole meet is deleted.
 - Apart from the automatic weight after an attempt, only a lifter's coach sets their weight, in time
   and within the allowance. Only their coach or the marshal withdraws them. But before the first
   call, the organizer can remove a lifter and enter them again, which clears both.
+- Only the marshal takes back a withdrawal. The lifter gets just the attempts, the weight and the
+  changes that they had, and nothing else in the meet changes, including an open call. No request
+  gives a lifter back an attempt, a declaration or a change, short of that removal and new entry.
 - Only a referee adds a verdict, and only in their own name and for the seat that they hold. No
   verdict or result is changed or dropped, unless the whole meet is deleted.
 - A place in a final ranking stays the same, and stays final, unless the whole meet is deleted.

@@ -70,7 +70,8 @@ first, second and third place if they made them now. For the total, they're clea
 
 **Retries.** A write may have an `idempotency-key` header. For a day, a repeat under that key isn't
 done again, and gets the first reply. If that was over 4 KB, as a large meet's board is, the repeat
-gets 409 `already_done`, which means that the write worked.
+gets 409 `already_done`, which means that the write worked. A write that was refused is tried afresh,
+and so are `/join` and `/login`.
 
 **Missing declarations.** A lift can't begin until each lifter has declared a first attempt or been
 withdrawn from it. After that, a lifter with no declaration asks for 1 kg more after a good lift,
@@ -93,12 +94,17 @@ have 1,000 meets. The rules can allow up to 1,000 changes, and a countdown of up
 ## What's proved, and what's tested
 
 The proofs cover every input, for requests that don't panic. They take the word of Stet's libraries
-for who is signed in, what time it is, and that a stored row reads back as it was saved. "In time"
-means by the server's clock, so setting that back can reopen a deadline.
+for who is signed in, what time it is, and that a stored row reads back as it was saved. Several
+rules share these limits:
+- A person means an account. At any time, the organizer can make any account the marshal, a referee
+  or a coach, including their own and others that they've made.
+- Time is the server's clock. Setting that back can reopen a deadline, and give a lifter time back.
+- A deadline binds only while the lifter's call is open, and an attempt counts only once it's
+  decided. So a lifter who is withdrawn during their call, and then brought back, has that attempt
+  again with the full time. They can use any change that they had left, even if it had been too late.
 
 ### Proved of a meet's logic
-These are claims on `Meet`, which the routes call, and on its parts. src/rulebook.stet has most of
-their terms.
+These are proved of `Meet`, which the routes call (src/meet.stet and src/rulebook.stet).
 - The marshal's call is accepted unless one is open, an opener is missing or nobody is left. It's of
   the current lift's next lifter by the tie rules, at the weight that they asked for.
 - Within a lift the bar never drops, and nobody is left asking for less than is on it.
@@ -130,8 +136,9 @@ their terms.
 - The organizer's correction of an entry is accepted unless it gives a different category after the
   first call, and then it changes nothing. One that gives no category keeps the old one.
 
-These stop at `Meet`. That a route hands it the attempt, weight or verdict that was sent, and saves
-what it accepted, is only tested.
+It's only tested that a route passes on what was sent, and saves what `Meet` accepted. That includes
+the meet's rules, the accounts named as officials and coaches, and each lot, category, attempt,
+weight and verdict.
 
 ### Proved of every saved change, whichever route makes it
 These compare the stored meet before and after, given the signed-in caller and the server's time, so
@@ -142,23 +149,22 @@ they also cover a route that's added later (src/state.stet and src/conduct.stet)
 - Only the marshal calls, and only the next lifter. The call has the server's time, and its
   countdown isn't restarted while it's open. The bar moves only at a call, and never down.
 - No request gives a lifter back time that they've used on their next attempt, unless it calls
-  someone else or withdraws them. So one who is withdrawn during their call, and then brought back,
-  isn't covered. Setting the server's clock back during a call can give time back too.
+  someone else or withdraws them.
 - Only the marshal reports a lift. After that, only the referees' decision ends the call, unless the
   whole meet is deleted.
 - Apart from the automatic weight after an attempt, only a lifter's coach sets their weight, in time
   and within the allowance. Only their coach or the marshal withdraws them. But before the first
   call, the organizer can remove a lifter and enter them again, which clears both.
 - Only the marshal takes back a withdrawal. The lifter gets just the attempts, the weight and the
-  changes that they had, and nothing else in the meet changes, including an open call. No request
-  gives a lifter back an attempt, a declaration or a change, short of that removal and new entry.
+  changes that they had, and nothing else in the meet changes, including an open call.
+- No request gives a lifter back an attempt that was decided, or a declaration or a change that they
+  used, unless they're removed and entered again before the first call.
 - Only a referee adds a verdict, and only in their own name and for the seat that they hold. No
   verdict or result is changed or dropped, unless the whole meet is deleted.
 - A place in a final ranking stays the same, and stays final, unless the whole meet is deleted.
 
 ### Proved of the results
-These are claims on `results.of_meet`, in the terms of src/placing.stet, and the rules that
-src/promises.stet draws from them.
+These are proved of the code that works out the results (src/placing.stet and src/promises.stet).
 - Every lifter's category is shown. Each ranking lists just that category's lifters, once each:
   those with a result by place, and then the rest by lot.
 - A result is the heaviest good lift, reached when it was first made. A total is the sum of two,
@@ -168,33 +174,36 @@ src/promises.stet draws from them.
 - A ranking is final just when nobody in its category has an attempt left that counts toward it.
 - A lifter who makes the weight that they need, before anyone else lifts, gets that place or a
   better one, and no lighter weight that the bar allows would do it. That weight is never below the
-  bar. It's null only if they hold such a place, have no attempt left at that lift, it isn't the
-  lift that the order shows, or nothing up to 1,000 kg would do.
+  bar, but they may have no change or no time left to ask for it.
+- A needed weight is null only if the lifter holds that place or a better one, they have no attempt
+  left at that lift, it isn't the lift under way, or nothing up to 1,000 kg would do.
 
-The lifters' names, the order of the categories, that none of those is empty or repeated, and the
-JSON that the route sends are only tested.
+Which lift counts as under way between calls is only tested, both here and in the order. So are the
+lifters' names, the JSON that's sent, and that the categories are sorted, with none empty or repeated.
 
 ### Proved of what stays hidden
-src/secrecy.stet proves these of the reply or the refusal that any one request under `/meets/:id`
-gets.
+These are proved of the reply or the refusal to a well-formed request, for each of today's routes
+under `/meets/:id` (src/secrecy.stet).
 - Someone with no part in a meet gets the same 404 as for an id that was never used, and no reply
   about one meet depends on another.
 - Until an attempt is decided, no reply depends on who gave its verdicts or what they were, but only
-  on their number. A referee who sends a verdict also learns whether their seat has judged, but not
-  how. The exception is a referee's own verdict on it, if they've given one already or theirs counts
-  and completes a majority. The number itself tells something: if two are in, they disagree.
+  on their number. That tells something, though: if two are in, they disagree.
+- The one exception is a referee who sends a verdict. They learn whether their seat has judged, but
+  not how. If they've already judged that attempt, or their verdict decides it, the proof doesn't
+  cover their reply.
 
-`GET /meets` is proved to list only meets that the caller has a part in. That its paging and
-`POST /meets` give nothing away is only tested, and so is that the handlers send just what
-src/replies.stet returns. So is that a repeated `idempotency-key` gets the 404 too, once its sender
-has lost their part. Nothing covers how long a reply takes, or the time in a new meet's id.
+`GET /meets` is proved to list only meets that the caller has a part in. Nothing covers how long a
+reply takes, or the time in a new meet's id.
 
 ### Only tested
 - That replies show the meet correctly, including the order of those waiting and a call's deadlines.
   Random whole meets are compared with a plain model.
 - That `GET /meets` lists all of the caller's meets, and that an organizer can delete theirs.
 - Which code a refusal has, except that of a verdict, which is proved.
-- That a repeated `idempotency-key` isn't done again, and that its stored reply is small.
+- That the routes send just the replies that were proved, and that `POST /meets` and the paging of
+  `GET /meets` give nothing away.
+- That a write which worked isn't done again under its `idempotency-key`, that its stored reply is
+  small, and that its repeat gets the 404 once the sender has lost their part.
 - That nothing accepted is lost or counted twice in a race, a crash or a disk fault.
 - Signing in, and that whoever can join can be given a part.
 - A meet of 200 lifters and its results, which test/run.stet runs through the built server.

@@ -51,3 +51,52 @@ and 110. The first three are also NOTES.md's open questions.
 The owner has already accepted these, which are still so: a change can take back a lift that wasn't
 reported, a seating can leave nobody to break a tie, a verdict from before seats were saved lets its
 seat count twice, and the organizer can delete a meet that's under way.
+
+## 2027-01-06, of 88cc93b
+**No bug found.** The code is the same as above, so I looked where that review didn't. One of its
+results doesn't always hold: a full server can stop another meet (item 1 below).
+
+### What I tried
+All of it was over HTTP, against the built server.
+- The clock that the server sees, set back by seconds, by an hour and to 1970, and forward past a
+  key's day and a token's 30 days. Ties, places and a stopped clock's used time were unaffected.
+- Requests whose last bytes came after the deadline, after the referee was replaced, or after they
+  logged out. Each was refused.
+- Upgrades from e1d54ec, beed74b and 179a3c8, singly and in turn, with a verdict in, a stopped
+  clock, a withdrawal and a kept reply. Going back to 179a3c8 was refused, and lost nothing.
+- The journal removed, replaced, cut short or unable to grow while in use. Writes were then refused.
+  With the data folder moved, one more write was accepted, and it was in the moved folder. Five
+  SIGTERMs among 20 writers lost nothing.
+- One idempotency key across callers, routes and logins. Names that differ by case or accents,
+  passwords that differ only at the end, doubled JSON fields, and odd paths for `DELETE`.
+- 630 requests by a stranger, with `HEAD`, `OPTIONS` and bad bodies, each to a real meet and to an
+  unused id. The replies and headers matched. I found no token or password in the log or the data.
+- 200 callers at once reading the largest results (200 categories, 1 MB) or writing to 100 full
+  meets, and floods of bad tokens and passwords. Another meet's change took at most 20 ms.
+- README.md's example, which works.
+
+### For the owner to decide
+I saw each of these. They follow from rules that you've accepted, but may cost more than you meant.
+
+1. **One account, within its quota, can stop the meets on a small server.** With `STET_MEMORY=128M`,
+   a stranger makes meets of 200 lifters, with 200-byte names and categories. After about 460 meets
+   and a minute they get 507, and keep trying. In both runs, other meets' calls and verdicts then
+   got 507 `memory` for half a minute or more, as did some changes. In one, verdicts still did 15
+   seconds after the stranger stopped. Reads worked, and after a restart so did the verdicts. You
+   accepted that "enough accounts can fill the server". Should one be enough?
+2. **A lift can be credited at a weight that wasn't lifted.** Lots 1 and 2 declare 100 and 130.
+   Lot 1 is called and makes 100 early, with no report. Their coach changes to 120 in the window, so
+   two `good_lift` verdicts get `not_called`. The marshal calls lot 1 again. The referees' retries,
+   even under the same idempotency keys, now record a good lift at 120, which can't be undone. So do
+   verdicts that were only slow to arrive. You accepted that a change can take back an unreported
+   lift. Should its verdicts count for the new call?
+3. **An outage uses up the called lifter's time.** With a 3-second window, call lot 1, kill the
+   server, and start it 3 seconds later. Their coach's first chance to change gets `too_late`.
+4. **Someone at the marshal's address can keep them from logging in,** as on a venue's shared
+   network. During a flood of wrong passwords for that name, the right one got 429. Tokens that were
+   already given, other names and other addresses still worked. This is the server library's limit.
+5. **`/healthz` answers 200 while nothing can be saved.** It did so in item 1, and with the journal
+   removed, when every change got 503. Should it warn an operator?
+
+The owner has already accepted these, which are still so: setting the clock back reopens a missed
+deadline, and a stranger's 100 meets push someone's own off the first page of their list.

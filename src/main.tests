@@ -419,8 +419,10 @@ test "a first category is too late after a call too, and the other refusals come
   })
 }
 
-fn Desk.judge(self, referee: TestClient, attempt: Str, verdict: Str) -> Reply {
-  referee.put("{@meet}/lifters/{attempt}/verdict", json.object().put("verdict", verdict).finish())
+// `kg` is in JSON, so that it can be null.
+fn Desk.judge(self, referee: TestClient, attempt: Str, verdict: Str, kg: Str? = none) -> Reply {
+  field = kg.map(given => ",\"kg\":{given}") else ""
+  referee.put("{@meet}/lifters/{attempt}/verdict", "\{\"verdict\":\"{verdict}\"{field}}")
 }
 
 test "two referees decide, and a slow third's verdict doesn't land on the next attempt"
@@ -560,8 +562,8 @@ test "the marshal withdraws a lifter whose opener is missing, from that lift alo
   })
 }
 
-fn Desk.report_start(self, by: TestClient, attempt: Str) -> Reply {
-  by.post("{@meet}/lifters/{attempt}/start", "")
+fn Desk.report_start(self, by: TestClient, attempt: Str, body: Str = "") -> Reply {
+  by.post("{@meet}/lifters/{attempt}/start", body)
 }
 
 test "the marshal's report shows on the call, and neither it nor its repeat moves the times"
@@ -991,6 +993,79 @@ test "a withdrawal that made a place final stands, and the refusal changes nothi
     expect outcome(desk.reinstate(desk.marshal, "2/snatch")) == "409 withdrawal_stands"
     expect outcome(desk.reinstate(desk.marshal, "1/snatch")) == "409 not_withdrawn"
     expect scenarios.stored_rows("meets") == saved
+  })
+}
+
+// Lots 1 and 2 open the snatch at 100 and 130 kg, and lot 1 has just been called. Returns their
+// coach and that call's board too.
+fn desk_with_call() -> (Desk, TestClient, Reply) {
+  (desk, coach) = desk_with_entries([none, none])
+  desk.declare_all(coach, [("1/snatch/1", 100), ("2/snatch/1", 130)])
+  called = desk.call_next()
+  (desk, coach, called)
+}
+
+test "a verdict or a report that was held up doesn't land on a call at another weight"
+    with scenarios {
+  with_server(() => {
+    (desk, coach, _) = desk_with_call()
+    (attempt, referees) = ("1/snatch/1", desk.referees)
+    desk.declare_all(coach, [(attempt, 120)])
+    expect outcome(desk.judge(referees[0], attempt, "good_lift", "100")) == "409 not_called"
+    expect outcome(desk.report_start(desk.marshal, attempt, `{"kg":100}`)) == "409 not_called"
+
+    _ = desk.call_next()
+    expect outcome(desk.judge(referees[0], attempt, "good_lift", "100")) == "409 wrong_weight"
+    expect outcome(desk.report_start(desk.marshal, attempt, `{"kg":100}`)) == "409 wrong_weight"
+    expect desk.board().int_at("call.verdicts_in") == 0
+    expect desk.board().json_at("call.lift_begun") == "false"
+
+    for body in [`{"kg":120}`, ""] {
+      expect desk.report_start(desk.marshal, attempt, body).json_at("call.lift_begun") == "true"
+    }
+
+    expect outcome(desk.report_start(desk.marshal, attempt, `{"kg":100}`)) == "409 wrong_weight"
+    _ = desk.judge(referees[0], attempt, "no_lift", "120")
+    expect desk.judge(referees[1], attempt, "no_lift").json_at("attempts")
+      == `[{"kg":120,"decision":"no_lift","verdicts":["no_lift","no_lift"]}]`
+
+    expect outcome(desk.judge(referees[2], attempt, "good_lift", "100")) == "409 wrong_weight"
+    expect desk.judge(referees[2], attempt, "good_lift", "120").json_at("attempts")
+      == `[{"kg":120,"decision":"no_lift","verdicts":["no_lift","no_lift","good_lift"]}]`
+  })
+}
+
+test "a verdict can name an automatic weight over 1,000 kg, and a decided attempt keeps its own"
+    with scenarios {
+  with_server(() => {
+    (desk, coach) = desk_with_entries([none])
+    desk.make(coach, "1/snatch/1", 1_000)
+    expect desk.call_next().int_at("bar_kg") == 1_001
+    referees = desk.referees
+    expect desk.judge(referees[0], "1/snatch/2", "good_lift", "0").status() == 400
+    expect outcome(desk.judge(referees[0], "1/snatch/2", "good_lift", "1000")) == "409 wrong_weight"
+    expect outcome(desk.judge(referees[2], "1/snatch/1", "good_lift", "1001")) == "409 wrong_weight"
+    expect desk.judge(referees[2], "1/snatch/1", "good_lift", "1000").status() == 200
+
+    _ = desk.judge(referees[0], "1/snatch/2", "good_lift", "1001")
+    expect desk.judge(referees[1], "1/snatch/2", "good_lift", "1001").json_at("attempts.1")
+      == `{"kg":1001,"decision":"good_lift","verdicts":["good_lift","good_lift"]}`
+  })
+}
+
+test "a named weight is a whole number from 1, or null" with scenarios {
+  with_server(() => {
+    (desk, _, called) = desk_with_call()
+    for kg in ["0", "-100", "100.5", `"100"`, "true", "[100]", "100,", `100,"kg":120`] {
+      expect desk.judge(desk.referees[0], "1/snatch/1", "good_lift", kg).status() == 400
+      expect desk.report_start(desk.marshal, "1/snatch/1", "\{\"kg\":{kg}}").status() == 400
+    }
+
+    expect desk.board().json_at("call") == called.json_at("call")
+    expect desk.judge(desk.referees[0], "1/snatch/1", "good_lift", "null").status() == 200
+    for body in [`{"kg":null}`, `{}`, `{"platform":"A"}`, "null", "\n"] {
+      expect desk.report_start(desk.marshal, "1/snatch/1", body).status() == 200
+    }
   })
 }
 

@@ -111,6 +111,13 @@ pub spec fn Change.respects_verdicts(self, lift: Lift, lot: Lot, attempt: Int) -
       and given == earlier + [added])
 }
 
+// Once an attempt has a verdict, it keeps its weight. So no verdict is carried to another.
+pub spec fn Change.respects_judged_weight(self, lift: Lift, lot: Lot, attempt: Int) -> Bool {
+  (was, round) = (@was.round(lift), @meet.round(lift))
+  earlier = was.ballots_on(lot, attempt) else return true
+  earlier.given.size == 0 or round.weight_of(lot, attempt) == was.weight_of(lot, attempt)
+}
+
 // A new attempt comes after every earlier one, since that order breaks ties.
 pub spec fn Change.respects_turns(self, lift: Lift, lot: Lot) -> Bool {
   was = @was.round(lift)

@@ -45,7 +45,12 @@ fn report_start(
   number: AttemptNumber,
 ) -> Response {
   attempt = AttemptId { lot, lift, number }
-  write_meet(request, caller, id, (state, tx) => replies.report_start(edit state, tx, id, attempt))
+  write_meet(
+    request,
+    caller,
+    id,
+    (state, tx) => replies.report_start(edit state, tx, id, attempt, none),
+  )
 }
 
 type DeclaredKg = Int where 1 <= it <= max_declared_kg
@@ -85,7 +90,7 @@ fn judge(
     request,
     caller,
     id,
-    (state, tx) => replies.judge(edit state, tx, id, attempt, judgment.verdict),
+    (state, tx) => replies.judge(edit state, tx, id, attempt, judgment.verdict, none),
   )
 }
 

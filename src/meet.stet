@@ -253,14 +253,17 @@ pub fn Meet.call_next(edit self, by: Str, now: Moment) {
   @round_to_edit(lift).call_next(now)
 }
 
-pub fn Meet.report_start(edit self, by: Str, attempt: AttemptId) {
+pub fn Meet.report_start(edit self, by: Str, attempt: AttemptId, kg: Kg? = none) {
   spec was = (old self).round(attempt.lift)
-  claim succeeds == (@officials?.marshal.id == by and was.is_open_call(attempt.lot, attempt.number))
+  claim succeeds
+    == (@officials?.marshal.id == by
+      and was.is_open_call(attempt.lot, attempt.number)
+      and was.fits_weight(attempt.lot, attempt.number, kg))
   claim @differs_only_in(old self, attempt.lift)
   claim if fails { identical(self, old self) } else { @round(attempt.lift).follows_report(was) }
 
   if not @is_marshal(by) { fail Refusal.not_marshal }
-  @round_to_edit(attempt.lift).report_start(attempt.lot, attempt.number)
+  @round_to_edit(attempt.lift).report_start(attempt.lot, attempt.number, kg)
 }
 
 pub fn Meet.seat_of(self, id: Str) -> Seat? {
@@ -282,30 +285,36 @@ pub spec fn Meet.refusal_of_verdict(
   by: Str,
   attempt: AttemptId,
   verdict: Verdict,
+  kg: Kg?,
 ) -> Refusal? {
   if not @has_referee(by) { return :not_referee }
   round = @round(attempt.lift)
   if not round.cards.has(attempt.lot) { return :no_such_lifter }
   ballots = round.ballots_on(attempt.lot, attempt.number) else return :not_called
+  if not round.fits_weight(attempt.lot, attempt.number, kg) { return :wrong_weight }
   if ballots.is_repeat(Ballot { referee: by, verdict }) { return none }
   if any given in ballots.given { given.referee == by } { return :verdict_given }
   if ballots.given.size == 3 { return :all_verdicts_in }
   if ballots.has_seat(@seat_of(by)) { :seat_judged } else { none }
 }
 
-pub fn Meet.judge(edit self, by: Str, attempt: AttemptId, verdict: Verdict) {
+pub fn Meet.judge(edit self, by: Str, attempt: AttemptId, verdict: Verdict, kg: Kg? = none) {
   spec was = (old self).round(attempt.lift)
   spec ballot = Ballot { referee: by, seat: (old self).seat_of(by), verdict }
-  claim succeeds == (@has_referee(by) and was.accepts_verdict(attempt.lot, attempt.number, ballot))
+  spec fits = was.fits_weight(attempt.lot, attempt.number, kg)
+  claim succeeds
+    == (@has_referee(by) and fits and was.accepts_verdict(attempt.lot, attempt.number, ballot))
 
-  claim if (old self).refusal_of_verdict(by, attempt, verdict) is some(refusal) {
+  claim if (old self).refusal_of_verdict(by, attempt, verdict, kg) is some(refusal) {
     fails Refusal(given) and given == refusal
   } else {
     succeeds
   }
 
-  // No referee is shut out of an attempt that's undecided, unless their seat has judged it.
+  // No referee is shut out of an attempt that's undecided, unless their seat has judged it or they
+  // name another weight.
   claim if @has_referee(by)
+      and fits
       and was.ballots_on(attempt.lot, attempt.number) is some(ballots)
       and ballots.decision() is none
       and ballots.given.all(given => given.referee != by)
@@ -329,7 +338,7 @@ pub fn Meet.judge(edit self, by: Str, attempt: AttemptId, verdict: Verdict) {
 
   seat = @seat_of(by) else fail Refusal.not_referee
   @round_to_edit(attempt.lift)
-    .judge(attempt.lot, attempt.number, Ballot { referee: by, seat, verdict })
+    .judge(attempt.lot, attempt.number, Ballot { referee: by, seat, verdict }, kg)
 }
 
 // The marshal may do this too, so that a coach who never declares can't hold up the meet.

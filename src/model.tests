@@ -3,6 +3,7 @@
 // and works everything out from that. It's written from SPEC.md and NOTES.md, and has to stay clear
 // of the code that it checks.
 import random
+import ./card { Kg }
 import ./meet { AttemptId, Category, Lift, Lifter, Meet, Officials, Person }
 import ./results { Ranking }
 import ./rules { Rules }
@@ -163,6 +164,10 @@ fn is_within(placed: [(Int, Int)], lot: Int, place: Int) -> Bool {
   placed.find_where(((who, _)) => who == lot) is some(at) and at < place
 }
 
+fn Model.is_other_weight(self, lot: Int, attempt: Int, kg: Kg?) -> Bool {
+  kg is some(named) and @weight(lot, attempt) != Int(named)
+}
+
 // Each of the next six returns whether the request is accepted.
 fn Model.declare(edit self, lot: Int, attempt: Int, kg: Int, second: Int) -> Bool {
   if not @is_in(lot) or attempt != @attempt(lot) { return false }
@@ -186,15 +191,25 @@ fn Model.call_next(edit self, second: Int) -> Bool {
   true
 }
 
-fn Model.report_start(edit self, lot: Int, attempt: Int) -> Bool {
+fn Model.report_start(edit self, lot: Int, attempt: Int, kg: Kg?) -> Bool {
   if @open_call()?.0 != lot or attempt != @attempt(lot) { return false }
+  if @is_other_weight(lot, attempt, kg) { return false }
   @log.push(:began(lot, attempt))
   true
 }
 
-fn Model.judge(edit self, lot: Int, attempt: Int, referee: Str, is_good: Bool, seat: Int) -> Bool {
+fn Model.judge(
+  edit self,
+  lot: Int,
+  attempt: Int,
+  referee: Str,
+  is_good: Bool,
+  seat: Int,
+  kg: Kg?,
+) -> Bool {
   is_called = @open_call()?.0 == lot and attempt == @attempt(lot)
   if not is_called and attempt >= @attempt(lot) { return false }
+  if @is_other_weight(lot, attempt, kg) { return false }
   if @votes(lot, attempt).first_where(vote => vote.0 == referee) is some(vote) {
     return vote.1 == is_good
   }
@@ -334,6 +349,17 @@ fn expect_same_results(meet: Meet, models: [Model], categories: Map<Int, Categor
   }
 }
 
+// What an official says is on the bar: nothing, the attempt's weight, or that of any earlier call.
+fn named_weight(edit rng: random.Rng, model: Model, lot: Int, attempt: Int) -> Kg? {
+  called =
+    model.log.filter_map(event => if event is :called(_, _, kg, _) { some(kg) } else { none })
+  match rng.below(5) {
+    0 | 1 => none
+    2 | 3 => Kg.of(try model.weight(lot, attempt))
+    else => Kg.of(try rng.choice(called))
+  }
+}
+
 // With `has_mistakes`, withdrawals are common, and the marshal often tries to take one back.
 fn play_meet(edit rng: random.Rng, rules: Rules, has_mistakes: Bool) {
   // Most lifters share a category, so that there are places to compete for.
@@ -382,8 +408,9 @@ fn play_meet(edit rng: random.Rng, rules: Rules, has_mistakes: Bool) {
         seat_first_three(edit meet, panel)
       }
       126..=140 => {
-        expect is_accepted(() => meet.report_start("marshal", attempt))
-          == model.report_start(lot, number)
+        kg = named_weight(edit rng, model, lot, number)
+        expect is_accepted(() => meet.report_start("marshal", attempt, kg))
+          == model.report_start(lot, number, kg)
       }
       210..=249 => {
         rivals = lots.filter(other => categories[other] == categories[lot])
@@ -393,9 +420,10 @@ fn play_meet(edit rng: random.Rng, rules: Rules, has_mistakes: Bool) {
       else => {
         (seat, is_good) = (rng.below(3), rng.below(2) == 0)
         referee = panel[seat]
+        kg = named_weight(edit rng, model, lot, number)
         expect is_accepted(
-          () => meet.judge(referee, attempt, if is_good { :good_lift } else { :no_lift })
-        ) == model.judge(lot, number, referee, is_good, seat)
+          () => meet.judge(referee, attempt, if is_good { :good_lift } else { :no_lift }, kg)
+        ) == model.judge(lot, number, referee, is_good, seat, kg)
       }
     }
 

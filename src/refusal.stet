@@ -22,6 +22,7 @@ pub table Refusal      | status: u16 | message: Literal {
   seat_judged          | 409         | "Your seat has already given its verdict on this attempt."
   not_referee          | 403         | "Only a referee may do that."
   not_called           | 409         | "That attempt hasn't been called."
+  wrong_weight         | 409         | "That isn't the attempt's weight."
   no_attempts_left     | 409         | "The lifter has no attempts left at this lift."
   being_judged         | 409         | "The referees have begun to judge the lifter's attempt."
   not_coach_or_marshal | 403         | "Only the lifter's coach or the marshal may do that."

@@ -92,8 +92,8 @@ pub fn call_next(edit state: State, tx: Tx, id: Str) -> Response {
   Created(views.board(meet, tx.now)).respond()
 }
 
-pub fn report_start(edit state: State, tx: Tx, id: Str, attempt: AttemptId) -> Response {
-  meet = state.change_meet(tx, id, meet => meet.report_start(tx.user_id, attempt))
+pub fn report_start(edit state: State, tx: Tx, id: Str, attempt: AttemptId, kg: Kg?) -> Response {
+  meet = state.change_meet(tx, id, meet => meet.report_start(tx.user_id, attempt, kg))
   http.json_of(200, views.board(meet, tx.now))
 }
 
@@ -102,8 +102,23 @@ pub fn declare(edit state: State, tx: Tx, id: Str, attempt: AttemptId, kg: Kg) -
   http.json_of(200, views.of_card(meet, attempt.lift, attempt.lot))
 }
 
-pub fn judge(edit state: State, tx: Tx, id: Str, attempt: AttemptId, verdict: Verdict) -> Response {
-  meet = state.change_meet(tx, id, meet => meet.judge(tx.user_id, attempt, verdict))
+pub fn judge(
+  edit state: State,
+  tx: Tx,
+  id: Str,
+  attempt: AttemptId,
+  verdict: Verdict,
+  kg: Kg?,
+) -> Response {
+  // A verdict that names a weight is only saved on an attempt at that weight. From then on,
+  // `Change.respects_judged_weight` keeps the attempt there.
+  claim if succeeds and kg is some(named) {
+    state.stored(id) is some(saved)
+      and saved.round(attempt.lift).weight_of(attempt.lot, attempt.number) is some(weight)
+      and weight == named
+  }
+
+  meet = state.change_meet(tx, id, meet => meet.judge(tx.user_id, attempt, verdict, kg))
   http.json_of(200, views.of_card(meet, attempt.lift, attempt.lot))
 }
 

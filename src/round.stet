@@ -161,8 +161,9 @@ pub fn Round.call_next(edit self, now: Moment) {
 
 // Takes the marshal's report that the called lifter has begun. The attempt is named, so that a
 // report which was held up can't land on the next one.
-pub fn Round.report_start(edit self, lot: Lot, attempt: AttemptNumber) {
-  claim succeeds == (old self).is_open_call(lot, attempt)
+pub fn Round.report_start(edit self, lot: Lot, attempt: AttemptNumber, kg: Kg? = none) {
+  claim succeeds
+    == ((old self).is_open_call(lot, attempt) and (old self).fits_weight(lot, attempt, kg))
   claim if fails { identical(self, old self) } else { @follows_report(old self) }
 
   card = @cards.get(lot) else fail Refusal.no_such_lifter
@@ -220,8 +221,10 @@ pub fn Round.declare(edit self, lot: Lot, attempt: AttemptNumber, kg: Kg, now: M
 
 // Takes a referee's verdict. The one that makes a majority ends the call, and the third referee's
 // is still recorded after that. The attempt is named, so that it can't land on the next lifter.
-pub fn Round.judge(edit self, lot: Lot, attempt: AttemptNumber, ballot: Ballot) {
-  claim succeeds == (old self).accepts_verdict(lot, attempt, ballot)
+pub fn Round.judge(edit self, lot: Lot, attempt: AttemptNumber, ballot: Ballot, kg: Kg? = none) {
+  claim succeeds
+    == ((old self).accepts_verdict(lot, attempt, ballot)
+      and (old self).fits_weight(lot, attempt, kg))
   claim if (old self).has_no_verdict_like(lot, attempt, ballot.verdict) {
     identical(@cards, old @cards)
   }

@@ -35,6 +35,19 @@ pub spec fn Round.is_open_call(self, lot: Lot, attempt: Int) -> Bool {
   @call?.lot == lot and @cards.get(lot) is some(card) and attempt == card.taken.size + 1
 }
 
+// The weight of one of a lifter's attempts, or none if it has been neither taken nor called.
+pub spec fn Round.weight_of(self, lot: Lot, attempt: Int) -> Int? {
+  card = try @cards.get(lot)
+  if 1 <= attempt <= card.taken.size { return card.taken[attempt - 1].kg }
+  if @is_open_call(lot, attempt) { @bar } else { none }
+}
+
+// Whether a verdict or a report gives this attempt's weight, or none at all.
+pub spec fn Round.fits_weight(self, lot: Lot, attempt: Int, kg: Kg?) -> Bool {
+  named = kg else return true
+  @weight_of(lot, attempt) is some(weight) and weight == named
+}
+
 pub spec fn Round.follows_report(self, was: Round) -> Bool {
   call = was.call else return false
   identical(self, Round { ..was, call: Call { ..call, lift_begun: true } })

@@ -25,9 +25,9 @@ pub type Request =
   | correct_entry(Lot, Name, coach: Text, Category?)
   | remove_entry(Lot)
   | call_next
-  | report_start(AttemptId)
+  | report_start(AttemptId, Kg?)
   | declare(AttemptId, Kg)
-  | judge(AttemptId, Verdict)
+  | judge(AttemptId, Verdict, Kg?)
   | withdraw(Lot, Lift)
   | reinstate(Lot, Lift)
 
@@ -50,9 +50,9 @@ fn reply_to(
       replies.correct_entry(edit state, tx, id, lot, name, coach, category)
     :remove_entry(lot) => replies.remove_entry(edit state, tx, id, lot)
     :call_next => replies.call_next(edit state, tx, id)
-    :report_start(attempt) => replies.report_start(edit state, tx, id, attempt)
+    :report_start(attempt, kg) => replies.report_start(edit state, tx, id, attempt, kg)
     :declare(attempt, kg) => replies.declare(edit state, tx, id, attempt, kg)
-    :judge(attempt, verdict) => replies.judge(edit state, tx, id, attempt, verdict)
+    :judge(attempt, verdict, kg) => replies.judge(edit state, tx, id, attempt, verdict, kg)
     :withdraw(lot, lift) => replies.withdraw(edit state, tx, id, lot, lift)
     :reinstate(lot, lift) => replies.reinstate(edit state, tx, id, lot, lift)
   }
@@ -121,7 +121,7 @@ spec fn look_alike(one: State, other: State, id: Str) -> Bool {
 
 // Whether this is a referee's verdict, on an attempt that their seat has judged.
 spec fn is_from_judged_seat(state: State, by: Str, id: Str, request: Request) -> Bool {
-  :judge(attempt, _) = request else return false
+  :judge(attempt, _, _) = request else return false
   meet = state.stored(id) else return false
   ballots = meet.round(attempt.lift).ballots_on(attempt.lot, attempt.number) else return false
   ballots.has_seat(meet.seat_of(by))
@@ -130,7 +130,7 @@ spec fn is_from_judged_seat(state: State, by: Str, id: Str, request: Request) ->
 // Whether this is a referee's verdict on the open call, whose reply has to tell them something of
 // what the verdicts were: they've given one already, or theirs counts and completes a majority.
 spec fn is_told(state: State, by: Str, id: Str, request: Request) -> Bool {
-  :judge(attempt, verdict) = request else return false
+  :judge(attempt, verdict, _) = request else return false
   meet = state.stored(id) else return false
   round = meet.round(attempt.lift)
   ballots = round.ballots_on(attempt.lot, attempt.number) else return false
@@ -161,11 +161,12 @@ pub fn open_verdicts_change_no_reply(
   match request {
     :appoint_officials(names) => appointments_agree(edit one, edit other, tx, id, names)
     :declare(attempt, kg) => declarations_agree(edit one, edit other, tx, id, attempt, kg)
-    :judge(attempt, verdict) => verdicts_agree(edit one, edit other, tx, id, attempt, verdict)
+    :judge(attempt, verdict, kg) =>
+      verdicts_agree(edit one, edit other, tx, id, attempt, verdict, kg)
     :withdraw(lot, lift) => withdrawals_agree(edit one, edit other, tx, id, lot, lift)
     :reinstate(lot, lift) => returns_agree(edit one, edit other, tx, id, lot, lift)
     :call_next => calls_agree(edit one, edit other, tx, id)
-    :report_start(attempt) => reports_agree(edit one, edit other, tx, id, attempt)
+    :report_start(attempt, kg) => reports_agree(edit one, edit other, tx, id, attempt, kg)
     else => {
       first = outcome_of(edit one, caller, tx, id, request)
       second = outcome_of(edit other, caller, tx, id, request)

@@ -123,23 +123,24 @@ fn verdicts_agree(
   id: Str,
   attempt: AttemptId,
   verdict: Verdict,
+  kg: Kg?,
 ) -> ProofOnly<Bool> fails nothing {
   proved require look_alike(one, other, id)
-  proved require not is_told(one, tx.user_id, id, :judge(attempt, verdict))
-    and not is_told(other, tx.user_id, id, :judge(attempt, verdict))
-  proved require is_from_judged_seat(one, tx.user_id, id, :judge(attempt, verdict))
-    == is_from_judged_seat(other, tx.user_id, id, :judge(attempt, verdict))
+  proved require not is_told(one, tx.user_id, id, :judge(attempt, verdict, kg))
+    and not is_told(other, tx.user_id, id, :judge(attempt, verdict, kg))
+  proved require is_from_judged_seat(one, tx.user_id, id, :judge(attempt, verdict, kg))
+    == is_from_judged_seat(other, tx.user_id, id, :judge(attempt, verdict, kg))
   claim result
 
   spec before = card_in(one, id, attempt.lift, attempt.lot)
   spec ballot = Ballot { referee: tx.user_id, seat: one.stored(id)?.seat_of(tx.user_id), verdict }
-  spec refusal = verdict_refusal(one, tx.user_id, id, attempt, verdict)
+  spec refusal = verdict_refusal(one, tx.user_id, id, attempt, verdict, kg)
   prove identical(card_in(other, id, attempt.lift, attempt.lot), before)
   prove ballot.seat == other.stored(id)?.seat_of(tx.user_id)
-  prove refusal == verdict_refusal(other, tx.user_id, id, attempt, verdict)
+  prove refusal == verdict_refusal(other, tx.user_id, id, attempt, verdict, kg)
   prove has_part(one, tx.user_id, id) == has_part(other, tx.user_id, id)
-  first = judge_unseen(edit one, tx, id, attempt, verdict)
-  second = judge_unseen(edit other, tx, id, attempt, verdict)
+  first = judge_unseen(edit one, tx, id, attempt, verdict, kg)
+  second = judge_unseen(edit other, tx, id, attempt, verdict, kg)
   prove (first is :replied(_)) == (second is :replied(_))
   prove if first is :refused(_) { identical(first, second) }
   prove if first is :replied(_) {
@@ -169,9 +170,10 @@ spec fn verdict_refusal(
   id: Str,
   attempt: AttemptId,
   verdict: Verdict,
+  kg: Kg?,
 ) -> Refusal? {
   meet = try state.stored(id)
-  meet.refusal_of_verdict(by, attempt, verdict)
+  meet.refusal_of_verdict(by, attempt, verdict, kg)
 }
 
 // Whether `card` is `was` after a verdict on an attempt that had been decided.
@@ -200,9 +202,15 @@ proof fn late_verdicts_agree(was: Card, card: Card, twin: Card, number: Int, bal
 
 // One run of `verdicts_agree`. Its claims say all that the reply is made from, so that the prover
 // needn't follow both runs at once.
-fn judge_unseen(edit state: State, tx: Tx, id: Str, attempt: AttemptId, verdict: Verdict) -> Outcome
-    fails nothing {
-  proved require not is_told(state, tx.user_id, id, :judge(attempt, verdict))
+fn judge_unseen(
+  edit state: State,
+  tx: Tx,
+  id: Str,
+  attempt: AttemptId,
+  verdict: Verdict,
+  kg: Kg?,
+) -> Outcome fails nothing {
+  proved require not is_told(state, tx.user_id, id, :judge(attempt, verdict, kg))
   spec before = card_in(old state, id, attempt.lift, attempt.lot)
   claim if before is some(card) and attempt.number > card.taken.size {
     identical(card_in(state, id, attempt.lift, attempt.lot), before)
@@ -219,7 +227,7 @@ fn judge_unseen(edit state: State, tx: Tx, id: Str, attempt: AttemptId, verdict:
       and has_late_verdict(card, was, attempt.number, ballot)
   }
 
-  spec refusal = verdict_refusal(old state, tx.user_id, id, attempt, verdict)
+  spec refusal = verdict_refusal(old state, tx.user_id, id, attempt, verdict, kg)
   claim (result is :replied(_)) == (has_part(old state, tx.user_id, id) and refusal is none)
   claim if result is :refused(given) {
     if has_part(old state, tx.user_id, id) {
@@ -229,7 +237,7 @@ fn judge_unseen(edit state: State, tx: Tx, id: Str, attempt: AttemptId, verdict:
     }
   }
 
-  outcome(() => replies.judge(edit state, tx, id, attempt, verdict))
+  outcome(() => replies.judge(edit state, tx, id, attempt, verdict, kg))
 }
 
 fn calls_agree(edit one: State, edit other: State, tx: Tx, id: Str) -> ProofOnly<Bool>
@@ -248,12 +256,13 @@ fn reports_agree(
   tx: Tx,
   id: Str,
   attempt: AttemptId,
+  kg: Kg?,
 ) -> ProofOnly<Bool> fails nothing {
   proved require look_alike(one, other, id)
   claim result
 
-  first = outcome(() => replies.report_start(edit one, tx, id, attempt))
-  second = outcome(() => replies.report_start(edit other, tx, id, attempt))
+  first = outcome(() => replies.report_start(edit one, tx, id, attempt, kg))
+  second = outcome(() => replies.report_start(edit other, tx, id, attempt, kg))
   prove (first is :replied(_)) == (second is :replied(_))
   prove if first is :refused(_) { identical(first, second) }
   proof_only(identical(first, second))

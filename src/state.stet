@@ -181,6 +181,14 @@ pub State is saved_state.Stored {
         },
       )
 
+      proved require before.every_change(
+        after,
+        tx,
+        change => every lift: Lift, lot: Lot, attempt: Int {
+          change.respects_judged_weight(lift, lot, attempt)
+        },
+      )
+
       // Nothing uses this step. It shows that the rules above keep every final place as it is.
       prove every id: Text, category: Category?, contest: Contest, lot: Lot {
         if before.meets.row(id) is some(was) and meets.row(id) is some(meet) {

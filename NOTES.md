@@ -38,6 +38,7 @@
 16. Having my withdrawal taken back gives me no extra attempt and no extra change.
 17. Only the marshal takes back a withdrawal, and doing so changes nobody else's attempts or
     weights.
+18. A verdict that names a weight never counts for a lift at another.
 
 ## Other rules
 - Anyone may sign up and organize. The organizer gives accounts their parts by name, without asking
@@ -78,6 +79,10 @@
 - A report gets 403 `not_marshal`, then 404 `no_such_lifter`, then 409 `not_called` for any attempt
   but the open call's, even one that was reported before it was decided. A repeat changes nothing.
   It can't be undone, and moves none of the call's times. Only a report sets `lift_begun`.
+- A verdict or a report whose `kg` isn't the attempt's weight gets 409 `wrong_weight`, straight after
+  `not_called`, and changes nothing. That includes a repeat, and a verdict on a decided attempt.
+- A report's body is ignored, apart from its `kg`. One that mentions `kg`, and isn't a JSON object
+  with a valid one, gets 400.
 - A verdict can't be taken back. An attempt takes at most three.
 - A seat is a position in `referees`, and gives one verdict on an attempt, before or after the
   decision. The earlier holder's stands, and another's gets 409 `seat_judged`, unless some other

@@ -27,8 +27,9 @@ send $olga PUT $meet/officials '{"marshal":"olga","referees":["lee","cam","ray"]
 send $olga POST $meet/lifters '{"lot":7,"name":"Ana","coach":"olga"}'
 send $olga PUT $meet/lifters/7/snatch/1/weight '{"kg":100}'
 send $olga POST $meet/calls '{}'
-send $lee PUT $meet/lifters/7/snatch/1/verdict '{"verdict":"good_lift"}'
-send $cam PUT $meet/lifters/7/snatch/1/verdict '{"verdict":"good_lift"}'
+send $olga POST $meet/lifters/7/snatch/1/start '{"kg":100}'
+send $lee PUT $meet/lifters/7/snatch/1/verdict '{"verdict":"good_lift","kg":100}'
+send $cam PUT $meet/lifters/7/snatch/1/verdict '{"verdict":"good_lift","kg":100}'
 ```
 
 ## Routes
@@ -51,8 +52,8 @@ send $cam PUT $meet/lifters/7/snatch/1/verdict '{"verdict":"good_lift"}'
 | `DELETE /meets/:id/lifters/:lot` | Organizer | Removes an entry |
 | `PUT /meets/:id/lifters/:lot/:lift/:number/weight` | The lifter's coach | `kg` |
 | `POST /meets/:id/calls` | Marshal | Calls the next lifter, and starts the countdown |
-| `POST /meets/:id/lifters/:lot/:lift/:number/start` | Marshal | Reports that the called lift has begun, and returns the order |
-| `PUT /meets/:id/lifters/:lot/:lift/:number/verdict` | Referee | `verdict`: `good_lift` or `no_lift` |
+| `POST /meets/:id/lifters/:lot/:lift/:number/start` | Marshal | Reports that the called lift has begun, and returns the order. An optional `kg` |
+| `PUT /meets/:id/lifters/:lot/:lift/:number/verdict` | Referee | `verdict`: `good_lift` or `no_lift`, and an optional `kg` |
 | `POST /meets/:id/lifters/:lot/:lift/withdrawal` | The lifter's coach, or the marshal | Gives up the rest of that lift |
 | `DELETE /meets/:id/lifters/:lot/:lift/withdrawal` | Marshal | Takes that back |
 
@@ -81,6 +82,11 @@ and for the same weight after a miss.
 begins. The call then shows `lift_begun`, and neither a change nor a withdrawal can end it. Verdicts
 don't need the report, but a lift which isn't reported is unknown to the desk until its first
 verdict, so until then a change in the window can still take it back.
+
+**Naming the weight.** A verdict or a report should give the `kg` that its sender saw lifted, which
+is a whole number from 1, and may pass 1,000. If that isn't the attempt's weight, it gets 409
+`wrong_weight`. Without `kg`, the desk can't tell: one that was held up while the lifter changed
+weight and was called again counts at the new weight.
 
 **Mistaken withdrawals.** When the marshal takes one back, the lifter returns to the order with the
 attempts, the weight and the changes that they had. Do it promptly. It gets 409 `withdrawal_stands`
@@ -116,12 +122,13 @@ These are proved of `Meet`, which the routes call (src/meet.stet and src/ruleboo
   verdict.
 - The called lifter's new weight stops their clock. The next call starts with the time that they've
   used if it's of them, and otherwise with none. That time counts toward their deadline.
-- The marshal's report is accepted for the open call's attempt and no other. It changes nothing
-  but `lift_begun`.
-- A referee's first verdict on a called, undecided attempt is accepted unless their seat has judged,
-  and is kept under their id and seat. Two that agree, of at most three, decide it. No person and no
-  seat counts twice, and a result never changes. A verdict that was saved before seats were recorded
-  uses up no seat.
+- The marshal's report is accepted just for the open call's attempt, unless it names another weight.
+  It changes nothing but `lift_begun`.
+- A referee's first verdict on a called, undecided attempt is accepted unless their seat has judged
+  or it names another weight, and is kept under their id and seat. Two that agree, of at most three,
+  decide it. No person and no seat counts twice, and a result never changes. A verdict that was
+  saved before seats were recorded uses up no seat.
+- A verdict that names a weight is accepted only on an attempt at that weight, decided or not.
 - After an attempt, a lifter asks for 1 kg more if it was good, and for the same if it wasn't.
 - Nobody takes a fourth attempt, and nobody is finished with fewer than three unless withdrawn. The
   clean and jerk doesn't begin while anyone has a snatch left.
@@ -161,6 +168,7 @@ they also cover a route that's added later (src/state.stet and src/conduct.stet)
   used, unless they're removed and entered again before the first call.
 - Only a referee adds a verdict, and only in their own name and for the seat that they hold. No
   verdict or result is changed or dropped, unless the whole meet is deleted.
+- Once an attempt has a verdict, its weight never changes.
 - A place in a final ranking stays the same, and stays final, unless the whole meet is deleted.
 
 ### Proved of the results

@@ -1,10 +1,11 @@
 // The routes that run a meet. Each write checks and acts in one change, so requests that arrive
 // together take effect one after another.
+import error
 import json { Json }
 import server/http { Request, Response, SignedIn }
 import server/verbs { Verbs }
 import ./ballots { Verdict }
-import ./card { AttemptNumber, max_declared_kg }
+import ./card { AttemptNumber, Kg, max_declared_kg }
 import ./meet { AttemptId, Lift }
 import ./order { Lot }
 import ./replies
@@ -36,6 +37,18 @@ fn call_next(caller: SignedIn<Text>, request: Request, id: Str) -> Response {
   write_meet(request, caller, id, (state, tx) => replies.call_next(edit state, tx, id))
 }
 
+data Report is Json { kg: Kg? }
+
+// A report needs no body, so one that can't be read is refused only if it tries to give a weight.
+fn reported_kg(body: http.Body) -> Kg? {
+  report = json.decode<Report>(body.bytes) catch e {
+    if e.path != "kg" and not body.bytes.contains("kg") { return none }
+    fail error.with_field(error.bad_request("kg has to be a whole number from 1, in JSON."), "kg")
+  }
+
+  report.kg
+}
+
 fn report_start(
   caller: SignedIn<Text>,
   request: Request,
@@ -43,13 +56,15 @@ fn report_start(
   lot: Lot,
   lift: Lift,
   number: AttemptNumber,
+  body: http.Body,
 ) -> Response {
   attempt = AttemptId { lot, lift, number }
+  kg = reported_kg(body)
   write_meet(
     request,
     caller,
     id,
-    (state, tx) => replies.report_start(edit state, tx, id, attempt, none),
+    (state, tx) => replies.report_start(edit state, tx, id, attempt, kg),
   )
 }
 
@@ -74,7 +89,7 @@ fn declare(
   )
 }
 
-data Judgment is Json { verdict: Verdict }
+data Judgment is Json { verdict: Verdict, kg: Kg? }
 
 fn judge(
   caller: SignedIn<Text>,
@@ -90,7 +105,7 @@ fn judge(
     request,
     caller,
     id,
-    (state, tx) => replies.judge(edit state, tx, id, attempt, judgment.verdict, none),
+    (state, tx) => replies.judge(edit state, tx, id, attempt, judgment.verdict, judgment.kg),
   )
 }
 

@@ -1063,7 +1063,7 @@ test "a named weight is a whole number from 1, or null" with scenarios {
 
     expect desk.board().json_at("call") == called.json_at("call")
     expect desk.judge(desk.referees[0], "1/snatch/1", "good_lift", "null").status() == 200
-    for body in [`{"kg":null}`, `{}`, `{"platform":"A"}`, "null", "\n"] {
+    for body in [`{"kg":null}`, `{}`, `{"platform":"A"}`, "null", "\n", "go"] {
       expect desk.report_start(desk.marshal, "1/snatch/1", body).status() == 200
     }
   })

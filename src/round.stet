@@ -159,6 +159,12 @@ pub fn Round.call_next(edit self, now: Moment) {
   @stopped = none
 }
 
+// An attempt can be called at one weight and then at another, so a verdict or a report may name the
+// one that its sender saw.
+fn check_weight(named: Kg?, weight: Int) {
+  if named is some(kg) and kg != weight { fail Refusal.wrong_weight }
+}
+
 // Takes the marshal's report that the called lifter has begun. The attempt is named, so that a
 // report which was held up can't land on the next one.
 pub fn Round.report_start(edit self, lot: Lot, attempt: AttemptNumber, kg: Kg? = none) {
@@ -169,6 +175,7 @@ pub fn Round.report_start(edit self, lot: Lot, attempt: AttemptNumber, kg: Kg? =
   card = @cards.get(lot) else fail Refusal.no_such_lifter
   call = @call else fail Refusal.not_called
   if call.lot != lot or attempt != card.next_number() { fail Refusal.not_called }
+  check_weight(kg, @bar)
   @call = Call { ..call, lift_begun: true }
 }
 
@@ -236,10 +243,14 @@ pub fn Round.judge(edit self, lot: Lot, attempt: AttemptNumber, ballot: Ballot, 
   }
 
   card = @cards.get(lot) else fail Refusal.no_such_lifter
-  if attempt <= card.taken.size { return @cards[lot].taken[attempt - 1].ballots.add(ballot) }
+  if attempt <= card.taken.size {
+    check_weight(kg, card.taken[attempt - 1].kg)
+    return @cards[lot].taken[attempt - 1].ballots.add(ballot)
+  }
 
   var call = @call else fail Refusal.not_called
   if call.lot != lot or attempt != card.next_number() { fail Refusal.not_called }
+  check_weight(kg, @bar)
   call.ballots.add(ballot)
   if call.ballots.decision() is none {
     @call = call

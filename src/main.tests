@@ -1069,6 +1069,75 @@ test "a named weight is a whole number from 1, or null" with scenarios {
   })
 }
 
+fn Desk.withdraw_and_return(self, coach: TestClient) {
+  expect @withdraw(coach, "1/snatch").status() == 200
+  expect @reinstate(@marshal, "1/snatch").status() == 200
+}
+
+test "a deadline that has passed outlasts a withdrawal and a restart" with scenarios {
+  with_server(() => {
+    (desk, coach, first) = desk_with_call()
+    wait_into_call(first, 35s)
+    _ = desk.withdraw(coach, "1/snatch")
+    wait_into_call(first, 50s)
+    _ = desk.reinstate(desk.marshal, "1/snatch")
+    power_loss()
+    start([])
+
+    expect outcome(desk.declare(coach, "1/snatch/1", 103)) == "409 too_late"
+    expect coach.get(desk.meet).json_at("lifters.0.snatch.next")
+      == `{"attempt":1,"kg":100,"declared":true,"changes_left":2}`
+    expect desk.declare(coach, "1/snatch/1", 100).status() == 200
+
+    called = desk.call_next()
+    expect called.int_at("call.lot") == 1 and called.int_at("bar_kg") == 100
+    expect time_given(called) == (-5s, 25s)
+    expect outcome(desk.declare(coach, "1/snatch/1", 103)) == "409 too_late"
+  })
+}
+
+test "the time used adds up over withdrawals, even past the countdown's end" with scenarios {
+  with_server(() => {
+    (desk, coach, first) = desk_with_call()
+    wait_into_call(first, 20s)
+    _ = desk.withdraw(coach, "1/snatch")
+    wait(1m)
+    _ = desk.reinstate(desk.marshal, "1/snatch")
+    desk.declare_all(coach, [("1/snatch/1", 101)])
+    second = desk.call_next()
+    expect second.int_at("call.lot") == 1 and time_given(second) == (10s, 40s)
+
+    wait_into_call(second, 50s)
+    desk.withdraw_and_return(coach)
+    expect time_given(desk.call_next()) == (-40s, -10s)
+
+    _ = desk.judge(desk.referees[0], "1/snatch/1", "no_lift")
+    expect desk.judge(desk.referees[1], "1/snatch/1", "no_lift").text_at("attempts.0.decision")
+      == "no_lift"
+    next = desk.call_next()
+    expect next.int_at("call.lot") == 1 and next.int_at("call.attempt") == 2
+    expect time_given(next) == (30s, 60s)
+  })
+}
+
+test "a lifter who comes back after someone else's call has the full time" with scenarios {
+  with_server(() => {
+    (desk, coach, first) = desk_with_call()
+    desk.declare_all(coach, [("2/snatch/1", 100)])
+    wait_into_call(first, 35s)
+    _ = desk.withdraw(coach, "1/snatch")
+    other = desk.call_next()
+    expect other.int_at("call.lot") == 2 and time_given(other) == (30s, 60s)
+
+    _ = desk.reinstate(desk.marshal, "1/snatch")
+    desk.declare_all(coach, [("1/snatch/1", 101)])
+    for referee in desk.referees[..2] { _ = desk.judge(referee, "2/snatch/1", "good_lift") }
+    called = desk.call_next()
+    expect called.int_at("call.lot") == 1 and called.int_at("bar_kg") == 101
+    expect time_given(called) == (30s, 60s)
+  })
+}
+
 // With `only: []` there are no faults, and just the order of the server's tasks changes.
 test "changes that arrive together can't exceed the allowance" with scenarios {
   with_server(() => {

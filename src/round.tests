@@ -260,14 +260,14 @@ test "a lifter who comes back without an opener holds up the next call" {
   expect round.lift_next(:good_lift) == (2, 100)
 }
 
-test "a stopped clock outlasts a withdrawal, but a call that one ended starts afresh" {
+test "a stopped clock outlasts a withdrawal, and one that ends a call stops the clock" {
   var round = opening_at([100])
   round.call_next(start)
   round.declare(1, 1, 101, start + 20s)
-  for used in [20s, 0s] {
+  for _ in 0..2 {
     round.withdraw(1)
     round.reinstate(1)
     round.call_next(start + 1m)
-    expect round.call == Call { lot: 1, at: start + 1m, used }
+    expect round.call == Call { lot: 1, at: start + 1m, used: 20s }
   }
 }

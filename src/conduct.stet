@@ -93,9 +93,19 @@ pub spec fn Change.respects_clock(self, lift: Lift, lot: Lot) -> Bool {
   before = was.cards.get(lot) else return true
   card = round.cards.get(lot) else return true
   card.taken.size > before.taken.size
-    or card.next is :withdrawn
     or (round.call is some(call) and call.lot != lot)
     or round.time_used(lot, @now) >= was.time_used(lot, @now)
+}
+
+// Once a lifter's deadline has passed, that attempt keeps its weight and they stay late, until
+// they've taken it or someone else is called.
+pub spec fn Change.respects_deadline(self, lift: Lift, lot: Lot) -> Bool {
+  (was, round) = (@was.round(lift), @meet.round(lift))
+  before = was.cards.get(lot) else return true
+  card = round.cards.get(lot) else return true
+  if not was.is_late(lot, @now) or card.taken.size > before.taken.size { return true }
+  (card.given_up else card.next) == (before.given_up else before.next)
+    and (round.is_late(lot, @now) or (round.call is some(call) and call.lot != lot))
 }
 
 // An attempt's verdicts stay as they are, except that a referee may add one in their own name,

@@ -14,7 +14,7 @@ type Event =
   | called(lot: Int, attempt: Int, kg: Int, second: Int)
   | began(lot: Int, attempt: Int)
   | judged(lot: Int, attempt: Int, referee: Text, is_good: Bool, seat: Int)
-  | withdrew(lot: Int)
+  | withdrew(lot: Int, second: Int)
   | came_back(lot: Int)
 
 const lots = [3, 1, 2]
@@ -44,7 +44,7 @@ fn Model.attempt(self, lot: Int) -> Int {
 }
 
 fn Model.is_withdrawn(self, lot: Int) -> Bool {
-  at = @log.find_last_where(event => event == :withdrew(lot)) else return false
+  at = @log.find_last_where(event => event is :withdrew(who, _) and who == lot) else return false
   not @log[at..].has(:came_back(lot))
 }
 
@@ -80,13 +80,12 @@ fn Model.open_call(self) -> (Int, Int)? {
   :called(lot, attempt, kg, second) = @log[at] else panic("that was a call")
   was_changed =
     @log[at..].any(event => event is :declared(who, _, new_kg, _) and who == lot and new_kg != kg)
-  was_withdrawn = @log[at..].has(:withdrew(lot))
+  was_withdrawn = @log[at..].any(event => event is :withdrew(who, _) and who == lot)
   if was_changed or was_withdrawn or @attempt(lot) != attempt { none } else { (lot, second) }
 }
 
-// The seconds that the last call's attempt had used before it. They're from the unbroken run of its
-// calls that leads up to it, each of which lasted until its weight first moved. A withdrawal during
-// one of them breaks the run.
+// The seconds that the last call's attempt has used, apart from a call that's still open. They're
+// from the unbroken run of its calls, each of which lasted until a new weight or a withdrawal.
 fn Model.seconds_used(self) -> Int {
   var used = 0, last_called: (Int, Int)? = none, running: (Int, Int)? = none
   for event in @log {
@@ -100,8 +99,11 @@ fn Model.seconds_used(self) -> Int {
         and kg != called_kg {
       used += second - since
       running = none
-    } else if event is :withdrew(lot) and last_called?.0 == lot and running is not none {
-      last_called = none
+    } else if event is :withdrew(lot, second)
+        and last_called?.0 == lot
+        and running is some((_, since)) {
+      used += second - since
+      running = none
     }
   }
 
@@ -177,6 +179,10 @@ fn Model.declare(edit self, lot: Int, attempt: Int, kg: Int, second: Int) -> Boo
   if @open_call() is some((called, since)) and called == lot {
     if @seconds_used() + second - since >= @rules.change_window_seconds { return false }
     if @has_lifted(lot) { return false }
+  } else if @log.last_where(event => event is :called(_, _, _, _))
+        is some(:called(who, number, _, _))
+      and (who, number) == (lot, attempt) {
+    if @seconds_used() >= @rules.change_window_seconds { return false }
   }
 
   @log.push(:declared(lot, attempt, kg, second))
@@ -219,10 +225,10 @@ fn Model.judge(
   true
 }
 
-fn Model.withdraw(edit self, lot: Int) -> Bool {
+fn Model.withdraw(edit self, lot: Int, second: Int) -> Bool {
   if @attempt(lot) > 3 { return false }
   if @open_call()?.0 == lot and @has_lifted(lot) { return false }
-  @log.push(:withdrew(lot))
+  @log.push(:withdrew(lot, second))
   true
 }
 
@@ -390,7 +396,7 @@ fn play_meet(edit rng: random.Rng, rules: Rules, has_mistakes: Bool) {
     attempt = AttemptId { lot, lift, number }
     match rng.below(if has_mistakes { 250 } else { 200 }) {
       0 | 200..=209 =>
-        expect is_accepted(() => meet.withdraw("coach", lot, lift)) == model.withdraw(lot)
+        expect is_accepted(() => meet.withdraw("coach", lot, lift)) == model.withdraw(lot, second)
       1..=80 => {
         // A few go well above the bar, so that someone else can change and still be next.
         kg = (model.heaviest_called() else 100)

@@ -15,6 +15,12 @@ pub spec fn Round.time_used(self, lot: Lot, now: Moment) -> Duration {
   if @stopped is some(clock) and clock.lot == lot { clock.used } else { 0s }
 }
 
+// Whether a lifter's clock, running or stopped, has used up their window.
+pub spec fn Round.is_late(self, lot: Lot, now: Moment) -> Bool {
+  (@call?.lot == lot or @stopped?.lot == lot)
+    and @time_used(lot, now) >= Duration.from_seconds(@rules.change_window_seconds)
+}
+
 pub spec fn Round.follows_call(self, was: Round, now: Moment) -> Bool {
   call = @call else return false
   called = was.cards.get(call.lot) else return false

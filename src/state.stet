@@ -170,6 +170,10 @@ pub State is saved_state.Stored {
       })
 
       proved require before.every_change(after, tx, change => every lift: Lift, lot: Lot {
+        change.respects_deadline(lift, lot)
+      })
+
+      proved require before.every_change(after, tx, change => every lift: Lift, lot: Lot {
         change.respects_turns(lift, lot)
       })
 

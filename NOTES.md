@@ -6,10 +6,6 @@
   has a good lift. That's so even if they're alone in it, since their place would stop being final.
 - Should a lifter whose weight the bar has passed come back at a heavier one? For now their
   withdrawal stands, since the bar can't drop (rule 2) and only their coach sets weights (rule 6).
-- Should a lifter who was withdrawn during their own call come back with the clock as it was? For
-  now they're waiting like anyone else, so their next call has the full time, and they can use a
-  change that they had left even if its deadline had passed. A coach could seek that on purpose, and
-  only the marshal's judgment prevents it.
 
 ## What must always hold
 1. Nobody is called out of turn: lightest weight first, then the lower attempt number, then whoever
@@ -27,7 +23,7 @@
 10. To someone with no part in a meet, it doesn't exist (404). That includes a replaced official,
     even if they repeat an earlier write. Only the repeat of a meet's creation or deletion gets its
     first reply once the meet is gone.
-11. Changing my weight gains me no time on the clock, unless someone else is called before me.
+11. Nothing gives me back time or reopens my deadline, unless someone else is called before me.
 12. Once the marshal has reported my lift, only the referees' decision ends my call, short of the
     whole meet being deleted.
 13. Nobody is placed below someone in their category who lifted less, or who reached the same result
@@ -58,17 +54,19 @@
 - Once the meet has had a call, a correction to a different category gets 409 `entries_closed`,
   unless some other refusal applies, and changes nothing. That includes a lifter who had none.
 - Each lift starts afresh, so a tie between first clean and jerks goes to the lower lot.
-- The deadline binds only the called lifter. Those who are waiting may change at any time. If one
-  changes to a place ahead of the open call, it stands, and they're called after it.
+- The deadline binds only the lifter who was called last, on that attempt. The others may change at
+  any time. If one changes to a place ahead of the open call, it stands, and they're called after it.
 - The deadline is judged by the server's clock, as the change is made. At exactly
   `changes_close_at`, it's late. The countdown runs on through a restart. If the server's clock is
-  set back, the deadline moves with it.
+  set back, the open call's deadline moves with it, unless that call began with no window left.
 - A new weight for the called lifter, whether it's a change or a declaration over the automatic
-  weight, ends the call and stops their clock. If the very next call is of that attempt, `called_at`
-  is the new call's time, and both deadlines come sooner by all the time used so far, even after a
-  restart. Once anyone else has been called, they have the full time again.
-- The wait between calls isn't counted, and the coach may change during it, within the allowance. If
-  the server's clock is set back to before a call, that call counts as having used no time.
+  weight, ends the call and stops their clock. So does their withdrawal, unless an earlier version
+  saved it. If the very next call is of that attempt, `called_at` is the new call's time, and both
+  deadlines come sooner by all the time used so far, even after a restart, and even if that puts
+  them before `called_at`. Once anyone else has been called, they have the full time again.
+- The wait between calls isn't counted, and the coach may change during it, within the allowance,
+  unless the window was used up (409 `too_late`). If the server's clock is set back to before a
+  call, that call counts as having used no time.
 - Nothing happens when the countdown reaches zero. The referees rule on whether the lift was in
   time, and a verdict is never late.
 - Declaring over an automatic weight isn't a change, but has the same deadline. Declaring the
@@ -104,8 +102,7 @@
 - A lifter who comes back without a first attempt holds up that lift's next call (409
   `openers_missing`), until they declare one that the bar allows or are withdrawn again.
 - A lifter who comes back to a place ahead of the open call is called after it. A call that their
-  withdrawal ended isn't reopened, and their next has the full time. But a clock that a new weight
-  had left stopped still runs on, if theirs is the very next call.
+  withdrawal ended isn't reopened.
 - The results list the categories that have a lifter, by their bytes. Those who have none are ranked
   together, and come last. A ranking lists those with a result by place, and then the rest by lot.
 - A result at a lift is the heaviest attempt that was decided as good, and a withdrawal doesn't take

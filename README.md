@@ -59,9 +59,9 @@ send $cam PUT $meet/lifters/7/snatch/1/verdict '{"verdict":"good_lift","kg":100}
 
 In `rules`, `changes_allowed` is how many changes each attempt gets after its declaration, and
 `change_window_seconds` is how far into the `countdown_seconds` the called lifter's weight can still
-be set. A new weight ends the call and stops their clock, which runs on if they're called again
-next. A refusal looks like `{"error":"too_late","message":"…"}`, and src/refusal.stet lists the
-desk's codes.
+be set. A new weight or a withdrawal ends the call and stops their clock, which runs on if they're
+called again next. A refusal looks like `{"error":"too_late","message":"…"}`, and src/refusal.stet
+lists the desk's codes.
 
 **Results.** The reply has `categories`, each with its `category` and three rankings: `snatch`,
 `clean_and_jerk` and `total`. A ranking has `final` and `lifters`, and a lifter in it looks like
@@ -91,7 +91,9 @@ weight and was called again counts at the new weight.
 **Mistaken withdrawals.** When the marshal takes one back, the lifter returns to the order with the
 attempts, the weight and the changes that they had. Do it promptly. It gets 409 `withdrawal_stands`
 once the bar has passed that weight, once their category has a final place at that lift, or for a
-snatch, once a clean and jerk has been called. So does one that an earlier version saved.
+snatch, once a clean and jerk has been called. So does one that an earlier version saved. A lifter
+who was withdrawn during their call comes back with the time that they had left, and is still late
+if they were, until someone else is called. So a call's deadlines can be before its `called_at`.
 
 **Limits.** Declared weights are whole kilograms up to 1,000, lots are 1 to 9,999, and a category,
 or a meet's or a lifter's name, has up to 200 bytes. A meet takes 200 lifters, and an organizer can
@@ -105,9 +107,8 @@ rules share these limits:
 - A person means an account. At any time, the organizer can make any account the marshal, a referee
   or a coach, including their own and others that they've made.
 - Time is the server's clock. Setting that back can reopen a deadline, and give a lifter time back.
-- A deadline binds only while the lifter's call is open, and an attempt counts only once it's
-  decided. So a lifter who is withdrawn during their call, and then brought back, has that attempt
-  again with the full time. They can use any change that they had left, even if it had been too late.
+- A withdrawal that an earlier version saved didn't stop a clock. If it's taken back, the lifter has
+  the full time.
 
 ### Proved of a meet's logic
 These are proved of `Meet`, which the routes call (src/meet.stet and src/rulebook.stet).
@@ -120,8 +121,9 @@ These are proved of `Meet`, which the routes call (src/meet.stet and src/ruleboo
 - A call keeps its countdown, its report and its verdicts until it ends. It ends only when the
   attempt is decided, or when the called lifter changes weight or is withdrawn before any report or
   verdict.
-- The called lifter's new weight stops their clock. The next call starts with the time that they've
-  used if it's of them, and otherwise with none. That time counts toward their deadline.
+- The called lifter's new weight or withdrawal stops their clock. The next call starts with the time
+  that they've used if it's of them, and otherwise with none. That time counts toward their
+  deadline, between the calls too.
 - The marshal's report is accepted just for the open call's attempt, unless it names another weight.
   It changes nothing but `lift_begun`.
 - A referee's first verdict on a called, undecided attempt is accepted unless their seat has judged
@@ -156,7 +158,7 @@ they also cover a route that's added later (src/state.stet and src/conduct.stet)
 - Only the marshal calls, and only the next lifter. The call has the server's time, and its
   countdown isn't restarted while it's open. The bar moves only at a call, and never down.
 - No request gives a lifter back time that they've used on their next attempt, unless it calls
-  someone else or withdraws them.
+  someone else. Until then, a lifter who is late stays late, and that attempt keeps its weight.
 - Only the marshal reports a lift. After that, only the referees' decision ends the call, unless the
   whole meet is deleted.
 - Apart from the automatic weight after an attempt, only a lifter's coach sets their weight, in time

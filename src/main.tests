@@ -1069,11 +1069,6 @@ test "a named weight is a whole number from 1, or null" with scenarios {
   })
 }
 
-fn Desk.withdraw_and_return(self, coach: TestClient) {
-  expect @withdraw(coach, "1/snatch").status() == 200
-  expect @reinstate(@marshal, "1/snatch").status() == 200
-}
-
 test "a deadline that has passed outlasts a withdrawal and a restart" with scenarios {
   with_server(() => {
     (desk, coach, first) = desk_with_call()
@@ -1093,30 +1088,6 @@ test "a deadline that has passed outlasts a withdrawal and a restart" with scena
     expect called.int_at("call.lot") == 1 and called.int_at("bar_kg") == 100
     expect time_given(called) == (-5s, 25s)
     expect outcome(desk.declare(coach, "1/snatch/1", 103)) == "409 too_late"
-  })
-}
-
-test "the time used adds up over withdrawals, even past the countdown's end" with scenarios {
-  with_server(() => {
-    (desk, coach, first) = desk_with_call()
-    wait_into_call(first, 20s)
-    _ = desk.withdraw(coach, "1/snatch")
-    wait(1m)
-    _ = desk.reinstate(desk.marshal, "1/snatch")
-    desk.declare_all(coach, [("1/snatch/1", 101)])
-    second = desk.call_next()
-    expect second.int_at("call.lot") == 1 and time_given(second) == (10s, 40s)
-
-    wait_into_call(second, 50s)
-    desk.withdraw_and_return(coach)
-    expect time_given(desk.call_next()) == (-40s, -10s)
-
-    _ = desk.judge(desk.referees[0], "1/snatch/1", "no_lift")
-    expect desk.judge(desk.referees[1], "1/snatch/1", "no_lift").text_at("attempts.0.decision")
-      == "no_lift"
-    next = desk.call_next()
-    expect next.int_at("call.lot") == 1 and next.int_at("call.attempt") == 2
-    expect time_given(next) == (30s, 60s)
   })
 }
 

@@ -342,18 +342,23 @@ pub fn Meet.judge(edit self, by: Str, attempt: AttemptId, verdict: Verdict, kg: 
 }
 
 // The marshal may do this too, so that a coach who never declares can't hold up the meet.
-pub fn Meet.withdraw(edit self, by: Str, lot: Lot, lift: Lift) {
+pub fn Meet.withdraw(edit self, by: Str, lot: Lot, lift: Lift, now: Moment) {
   spec may_withdraw = (old @lifters).get(lot)?.coach.id == by or (old @officials)?.marshal.id == by
   claim succeeds == (may_withdraw and (old self).round(lift).accepts_withdrawal(lot))
   claim @differs_only_in(old self, lift)
   claim if fails {
     identical(self, old self)
   } else {
-    @round(lift).follows_withdrawal((old self).round(lift), lot)
+    @round(lift).follows_withdrawal((old self).round(lift), lot, now)
+  }
+
+  // It moves nobody's deadline.
+  claim every anyone: Lot {
+    @round(lift).is_late(anyone, now) == (old self).round(lift).is_late(anyone, now)
   }
 
   if by != @coach_id(lot) and not @is_marshal(by) { fail Refusal.not_coach_or_marshal }
-  @round_to_edit(lift).withdraw(lot)
+  @round_to_edit(lift).withdraw(lot, now)
 }
 
 // Whether everyone in a category is done with this lift, and one of them has a result. The claims

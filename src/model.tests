@@ -395,8 +395,8 @@ fn play_meet(edit rng: random.Rng, rules: Rules, has_mistakes: Bool) {
     number = if rng.below(5) == 0 { 1 + rng.below(3) } else { min(model.attempt(lot), 3) }
     attempt = AttemptId { lot, lift, number }
     match rng.below(if has_mistakes { 250 } else { 200 }) {
-      0 | 200..=209 =>
-        expect is_accepted(() => meet.withdraw("coach", lot, lift)) == model.withdraw(lot, second)
+      0 | 200..=209 => expect is_accepted(() => meet.withdraw("coach", lot, lift, now))
+        == model.withdraw(lot, second)
       1..=80 => {
         // A few go well above the bar, so that someone else can change and still be next.
         kg = (model.heaviest_called() else 100)

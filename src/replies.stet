@@ -123,7 +123,7 @@ pub fn judge(
 }
 
 pub fn withdraw(edit state: State, tx: Tx, id: Str, lot: Lot, lift: Lift) -> Response {
-  meet = state.change_meet(tx, id, meet => meet.withdraw(tx.user_id, lot, lift))
+  meet = state.change_meet(tx, id, meet => meet.withdraw(tx.user_id, lot, lift, tx.now))
   http.json_of(200, views.of_card(meet, lift, lot))
 }
 

@@ -85,7 +85,7 @@ test "a needed weight wins its place, a lighter one doesn't, and a final ranking
   while meet.current_lift() is some(lift) {
     waiting = rng.choice(meet.round(lift).waiting()) else panic("the lift isn't over")
     match rng.below(20) {
-      0 => meet.withdraw("olga", waiting.lot, lift)
+      0 => meet.withdraw("olga", waiting.lot, lift, now)
       1..=6 =>
         declare_next(edit meet, lift, waiting.lot, max(meet.round(lift).bar, 100) + rng.below(4))
       7..=10 => lift_next(edit meet, lift, :no_lift)

@@ -23,9 +23,10 @@ pub data Call {
   ballots: Ballots = Ballots(),
 }
 
-fn Call.used_by(self, now: Moment) -> Duration { @used + (now - @at) }
+// If the server's clock has been set back to before the call, that mustn't refund any time.
+fn Call.used_by(self, now: Moment) -> TimeUsed { @used + max(now - @at, 0s) }
 
-// The countdown of a lifter whose new weight ended their call.
+// The countdown of a lifter whose call was ended by a new weight or a withdrawal.
 pub data StoppedClock { lot: Lot, used: TimeUsed }
 
 pub type Round {
@@ -136,8 +137,6 @@ pub fn Round.is_over(self) -> Bool {
   @cards.all((_, card) => not card.has_attempts_left())
 }
 
-fn Round.is_called(self, lot: Lot) -> Bool { @call?.lot == lot }
-
 // The lifters who are still to be called, with the next one first.
 pub fn Round.waiting(self) -> List<Place> {
   called = @call?.lot
@@ -145,7 +144,7 @@ pub fn Round.waiting(self) -> List<Place> {
 }
 
 // Calls the next lifter, which loads the bar and starts their countdown. If the last call was
-// theirs and a new weight ended it, the countdown runs on from where it stopped.
+// theirs and their clock was stopped, the countdown runs on from there.
 pub fn Round.call_next(edit self, now: Moment) {
   claim succeeds == (old self).is_ready_for_call()
   claim if fails { identical(self, old self) } else { @follows_call(old self, now) }
@@ -186,7 +185,11 @@ fn Round.is_being_judged(self, lot: Lot) -> Bool {
 }
 
 fn Round.is_past_deadline(self, lot: Lot, now: Moment) -> Bool {
-  @call is some(call) and call.lot == lot and call.used_by(now) >= @rules.change_window()
+  if @call is some(call) {
+    return call.lot == lot and call.used_by(now) >= @rules.change_window()
+  }
+
+  @stopped is some(clock) and clock.lot == lot and clock.used >= @rules.change_window()
 }
 
 // Sets the weight of a lifter's next attempt. The first time is its declaration, and each different
@@ -218,8 +221,7 @@ pub fn Round.declare(edit self, lot: Lot, attempt: AttemptNumber, kg: Kg, now: M
 
   // Someone else may be next now, so the marshal has to call again.
   if @call is some(call) and call.lot == lot and kg != @bar {
-    // If the server's clock has been set back to before the call, that mustn't refund any time.
-    @stopped = StoppedClock { lot, used: max(call.used_by(now), call.used) }
+    @stopped = StoppedClock { lot, used: call.used_by(now) }
     @call = none
   }
 
@@ -262,15 +264,19 @@ pub fn Round.judge(edit self, lot: Lot, attempt: AttemptNumber, ballot: Ballot, 
 }
 
 // Gives up a lifter's remaining attempts. The ones that they've taken stand.
-pub fn Round.withdraw(edit self, lot: Lot) {
+pub fn Round.withdraw(edit self, lot: Lot, now: Moment) {
   claim succeeds == (old self).accepts_withdrawal(lot)
-  claim if fails { identical(self, old self) } else { @follows_withdrawal(old self, lot) }
+  claim if fails { identical(self, old self) } else { @follows_withdrawal(old self, lot, now) }
 
   card = @cards.get(lot) else fail Refusal.no_such_lifter
   if card.next is :finished { fail Refusal.no_attempts_left }
   if card.next is :withdrawn { return }  // A repeat mustn't lose what the first one kept.
   if @is_being_judged(lot) { fail Refusal.being_judged }
-  if @is_called(lot) { @call = none }
+  if @call is some(call) and call.lot == lot {
+    @stopped = StoppedClock { lot, used: call.used_by(now) }
+    @call = none
+  }
+
   @cards[lot].given_up = card.next
   @cards[lot].next = :withdrawn
 }

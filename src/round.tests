@@ -140,7 +140,7 @@ test "a withdrawal ends the lifter's call, keeps their attempts, and leaves them
   var round = opening_at([100, 105])
   _ = round.lift_next(:good_lift)
   round.call_next(start)
-  for _ in 0..2 { round.withdraw(1) }
+  for _ in 0..2 { round.withdraw(1, start) }
   expect round.call is none and round.cards[1].taken.size == 1 and round.bar == 101
   expect round.declare(1, 2, 110, start) fails :no_attempts_left
   expect round.lift_next(:good_lift) == (2, 105)
@@ -150,7 +150,7 @@ test "a withdrawal keeps the attempt that was given up, even if it's repeated" {
   var round = opening_at([100])
   round.declare(1, 1, 101, start)
   round.add_lifter(2)
-  for lot in [1, 2, 1, 2] { round.withdraw(lot) }
+  for lot in [1, 2, 1, 2] { round.withdraw(lot, start) }
   expect round.cards[1].given_up == Next.asking(Ask { kg: 101, changes: 1 })
   expect round.cards[2].given_up == Next.undeclared
 }
@@ -159,7 +159,7 @@ test "a withdrawal can't wipe out a verdict" {
   var round = opening_at([100])
   round.call_next(start)
   round.judge(1, 1, Ballot { referee: "left", verdict: :no_lift })
-  expect round.withdraw(1) fails :being_judged
+  expect round.withdraw(1, start) fails :being_judged
 }
 
 test "a repeated weight, a first verdict and a rival's requests leave the countdown alone" {
@@ -169,7 +169,7 @@ test "a repeated weight, a first verdict and a rival's requests leave the countd
   round.judge(1, 1, Ballot { referee: "left", verdict: :no_lift })
   round.declare(1, 1, 100, start + 41s)
   round.declare(2, 1, 100, start + 42s)
-  round.withdraw(3)
+  round.withdraw(3, start)
   expect round.call?.at == start and round.call?.ballots.given.size == 1
 }
 
@@ -200,7 +200,7 @@ test "a rival's change or withdrawal between calls gives no time back" {
   round.call_next(start)
   round.declare(1, 1, 106, start + 20s)
   round.declare(2, 1, 107, start + 21s)
-  round.withdraw(3)
+  round.withdraw(3, start)
   round.call_next(start + 22s)
   expect round.call == Call { lot: 1, at: start + 22s, used: 20s }
 }
@@ -221,7 +221,7 @@ test "a report fixes the lifter's weight just as a verdict does, and nobody else
   round.report_start(1, 1)
   round.declare(1, 1, 100, start)
   round.declare(2, 1, 100, start)
-  round.withdraw(3)
+  round.withdraw(3, start)
   expect round.call == Call { lot: 1, at: start, lift_begun: true }
 
   round = opening_at([100])
@@ -233,7 +233,7 @@ test "a report fixes the lifter's weight just as a verdict does, and nobody else
 
 test "a withdrawal can be taken back until the bar has gone past the lifter's weight" {
   var round = opening_at([100, 100, 100])
-  for lot in 2..=3 { round.withdraw(lot) }
+  for lot in 2..=3 { round.withdraw(lot, start) }
   expect round.lift_next(:good_lift) == (1, 100)
   round.reinstate(2)
   expect round.lift_next(:good_lift) == (2, 100)
@@ -244,14 +244,14 @@ test "a withdrawal can be taken back until the bar has gone past the lifter's we
 test "a withdrawal that an earlier version saved stands, even once it has been repeated" {
   var round = Round { rules: usual_rules, cards: Map.of_pairs([(1, Card { next: :withdrawn })]) }
   expect round.reinstate(1) fails :withdrawal_stands
-  round.withdraw(1)
+  round.withdraw(1, start)
   expect round.reinstate(1) fails :withdrawal_stands
 }
 
 test "a lifter who comes back without an opener holds up the next call" {
   var round = opening_at([100])
   round.add_lifter(2)
-  round.withdraw(2)
+  round.withdraw(2, start)
   _ = round.lift_next(:good_lift)
   round.reinstate(2)
   expect round.call_next(start) fails :openers_missing
@@ -265,9 +265,31 @@ test "a stopped clock outlasts a withdrawal, and one that ends a call stops the 
   round.call_next(start)
   round.declare(1, 1, 101, start + 20s)
   for _ in 0..2 {
-    round.withdraw(1)
+    round.withdraw(1, start + 1m)
     round.reinstate(1)
     round.call_next(start + 1m)
     expect round.call == Call { lot: 1, at: start + 1m, used: 20s }
   }
+}
+
+test "a window that was used up stays shut for an automatic weight, and for nobody else" {
+  window = each(0, 30)
+  var round = opening_at([100, 105], Rules { ..usual_rules, change_window_seconds: window })
+  _ = round.lift_next(:good_lift)
+  round.call_next(start)
+  round.withdraw(1, start + window * 1s)
+  round.reinstate(1)
+  for kg in [101, 102] { expect round.declare(1, 2, kg, start + 1m) fails :too_late }
+  round.declare(2, 1, 106, start + 1m)
+}
+
+test "setting the server's clock back doesn't reopen a window that an earlier call used up" {
+  var round = opening_at([100])
+  round.call_next(start)
+  round.withdraw(1, start + 35s)
+  round.reinstate(1)
+  round.call_next(start + 1m)
+  expect round.declare(1, 1, 101, start - 1h) fails :too_late
+  round.withdraw(1, start - 1h)
+  expect round.stopped == StoppedClock { lot: 1, used: 35s }
 }

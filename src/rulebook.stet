@@ -11,7 +11,10 @@ pub spec fn Round.is_ready_for_call(self) -> Bool {
 
 // How much of their countdown a lifter has used by `now`, whether it's running or stopped.
 pub spec fn Round.time_used(self, lot: Lot, now: Moment) -> Duration {
-  if @call is some(call) and call.lot == lot { return call.used + (now - call.at) }
+  if @call is some(call) and call.lot == lot {
+    return if now < call.at { call.used } else { call.used + (now - call.at) }
+  }
+
   if @stopped is some(clock) and clock.lot == lot { clock.used } else { 0s }
 }
 
@@ -91,13 +94,10 @@ pub spec fn Round.keeps_other_cards(self, was: Round, lot: Lot) -> Bool {
 // Whether the specification lets this lifter's attempt go to a new weight.
 pub spec fn Round.allows(self, lot: Lot, attempt: Int, kg: Int, now: Moment) -> Bool {
   card = @cards.get(lot) else return false
-  is_in_time = if @call is some(call) and call.lot == lot {
-    @time_used(lot, now) < Duration.from_seconds(@rules.change_window_seconds)
-      and not call.lift_begun
-      and call.ballots.given.size == 0
-  } else {
-    true
-  }
+  is_in_time = not @is_late(lot, now)
+    and if @call is some(call) and call.lot == lot {
+      not call.lift_begun and call.ballots.given.size == 0
+    }
 
   is_within_allowance = match card.next {
     :undeclared => true
@@ -112,6 +112,14 @@ pub spec fn Round.allows(self, lot: Lot, attempt: Int, kg: Int, now: Moment) -> 
 pub spec fn Round.has_declared(self, lot: Lot, attempt: Int, kg: Int) -> Bool {
   card = @cards.get(lot) else return false
   attempt == card.taken.size + 1 and card.next is :asking(ask) and ask.is_declared and ask.kg == kg
+}
+
+// Whether this lifter's call has ended, with their clock stopped at the time that they had used.
+spec fn Round.follows_stop(self, was: Round, lot: Lot, now: Moment) -> Bool {
+  @call is none
+    and @stopped is some(clock)
+    and clock.lot == lot
+    and clock.used == was.time_used(lot, now)
 }
 
 pub spec fn Round.follows_declaration(self, was: Round, lot: Lot, kg: Int, now: Moment) -> Bool {
@@ -129,10 +137,7 @@ pub spec fn Round.follows_declaration(self, was: Round, lot: Lot, kg: Int, now: 
   // Only a new weight for the called lifter touches the call, and that ends it and stops their
   // clock.
   is_call_right = if was.call is some(call) and call.lot == lot and kg != was.bar {
-    @call is none
-      and @stopped is some(clock)
-      and clock.lot == lot
-      and clock.used == if now < call.at { call.used } else { was.time_used(lot, now) }
+    @follows_stop(was, lot, now)
   } else {
     @call == was.call and @stopped == was.stopped
   }
@@ -228,13 +233,18 @@ pub spec fn Round.accepts_withdrawal(self, lot: Lot) -> Bool {
   card.taken.size < 3 and verdicts_in == 0 and not is_reported
 }
 
-pub spec fn Round.follows_withdrawal(self, was: Round, lot: Lot) -> Bool {
+pub spec fn Round.follows_withdrawal(self, was: Round, lot: Lot, now: Moment) -> Bool {
   before = was.cards.get(lot) else return false
   card = @cards.get(lot) else return false
+  is_call_right = if was.call?.lot == lot {
+    @follows_stop(was, lot, now)
+  } else {
+    @call == was.call and @stopped == was.stopped
+  }
+
   card.next is :withdrawn
     and (if before.next is :withdrawn { card == before } else { card.given_up == before.next })
-    and (if was.call?.lot == lot { @call is none } else { @call == was.call })
-    and @stopped == was.stopped
+    and is_call_right
     and @bar == was.bar
     and card.taken == before.taken
     and @keeps_other_cards(was, lot)

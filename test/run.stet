@@ -1,44 +1,11 @@
-// Runs the largest meet through the built server, and kills it halfway. It runs in an empty folder,
-// with the program's path in PROGRAM, a free port in PORT, and its address in URL.
+// Runs the largest meet through the built server, and kills it halfway.
 import exec
 import json { Json }
-import settings
 import web
+import ./serving { Entry, create_meet, lifter_count, longest_name, put, sign_up, start }
 
-data Login is Json { name: Text, password: Text }
-data Joined is Json { token: Text }
-
-// Starts the server, and waits until it says that it's ready.
-fn start() -> exec.Child {
-  program = settings.program("PROGRAM") else panic("PROGRAM isn't set")
-  options = exec.Start { output: :pipe, error: :inherit, overrides: exec.any_environment() }
-  :started(server) = exec.start(program, options) else panic("the server didn't start")
-  if Exec.stream(server, :output)?.next() is none { panic("the server didn't start") }
-  server
-}
-
-fn sign_up(name: Str) -> web.Client {
-  url = settings.url("URL") else panic("URL isn't set")
-  var client = web.Client { site: web.site(url) }
-  login = Login { name, password: "a long password" }
-  token = client.post_json<Joined>("/join", json.encode(login)).token
-  client.auth = web.bearer_from_secret(copy token, url)
-  client
-}
-
-fn put(client: web.Client, path: Url, body: json.Whole) {
-  _ = client.request(path, web.Request { method: "PUT", body: :json(body) })
-}
-
-const lifter_count = 200
-const longest_name = 200
 const lifts = ["snatch", "clean_and_jerk"]
 
-const new_meet =
-  `{"name":"Open","rules":{"changes_allowed":2,"countdown_seconds":60,"change_window_seconds":30}}`
-
-data Created is Json { id: Text }
-data Entry is Json { lot: Int, name: Text, coach: Text, category: Text }
 data Call is Json { lot: Int, attempt: Int }
 data Board is Json { lift: Text?, bar_kg: Int?, call: Call? }
 data Standing is Json { place: Int? }
@@ -52,7 +19,7 @@ data Desk { id: Text, olga: web.Client, referees: List<web.Client> }
 fn set_up() -> Desk {
   olga = sign_up("olga")
   referees = ["left", "center", "right"].map(name => sign_up(name))
-  id = olga.post_json<Created>("/meets", new_meet).id
+  id = create_meet(olga)
   put(olga, "/meets/{id}/officials", `{"marshal":"olga","referees":["left","center","right"]}`)
   for lot in 1..=lifter_count {
     // Half of them share one category, and the rest have one each.

@@ -12,6 +12,7 @@ import ./results { Contest }
 
 const max_meets_per_organizer = 1_000
 
+// An organizer's amount is the number of lifters in all of their meets.
 data MeetIndexes { organizer: store.Index<Text>, person: store.Index<Text> }
 
 MeetIndexes is store.Indexes<Text, Meet> {
@@ -20,7 +21,7 @@ MeetIndexes is store.Indexes<Text, Meet> {
       @person.has(user_id) == ((old @person).has(user_id) or meet.gives_a_part_to(user_id))
     }
 
-    @organizer.add(meet.organizer.id)
+    @organizer.add_amount(meet.organizer.id, meet.lifters.size)
     for id in meet.people() { @person.add(id) }
   }
 }
@@ -145,6 +146,16 @@ pub State is saved_state.Stored {
       is_within_quota,
       message: "You have too many meets.",
     )
+
+    // An earlier version may have saved more, and then only adding to them breaks this.
+    has_room = meets.all_changes(before.meets, (_, old_meet, new_meet) => {
+      meet = new_meet else return true
+      meet.lifters.size <= (old_meet?.lifters.size else 0)
+        or meets.sum_by(it => it.organizer, meet.organizer.id) <= 10_000
+    })
+
+    kept_room = tx.keeps_rule("no entry takes an organizer past 10,000 lifters", has_room)
+    proved require kept_room
 
     // The rest are only proved, so they cost nothing as the server runs.
     if not tx.skips_proof {

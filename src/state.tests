@@ -28,6 +28,10 @@ fn meet_called_at(kg: Int) -> Meet {
 fn is_allowed(user_id: Str, make_edit: fn(edit State)) -> Bool {
   var before = State {}
   before.meets.put("0", meet_called_at(100))
+  is_allowed_from(before, user_id, make_edit)
+}
+
+fn is_allowed_from(before: State, user_id: Str, make_edit: fn(edit State)) -> Bool {
   var after = copy before, tx = saved_state.fake_tx(user_id, Moment.epoch())
   make_edit(edit after)
   saved_state.run_rules(before, after, edit tx)
@@ -56,4 +60,38 @@ test "an organizer has at most 1,000 meets" {
     "olga",
     state => for i in 1..1_001 { state.meets.put("{i}", meet_of("olga")) },
   )
+}
+
+// Bo coaches them all.
+fn meet_with_lifters(organizer: Str, count: Int) -> Meet {
+  var meet = meet_of(organizer)
+  for lot in 1..=count {
+    meet.enter(organizer, lot, Lifter { name: "Ana", coach: person("bo") })
+  }
+
+  meet
+}
+
+// Olga has this many lifters in all, of whom one is in the meet "0". The rest fill other meets.
+fn state_with_lifters(count: Int) -> State {
+  var state = State {}
+  state.meets.put("0", meet_with_lifters("olga", 1))
+  for first in 1..count by 200 {
+    state.meets.put("{first}", meet_with_lifters("olga", min(count - first, 200)))
+  }
+
+  state
+}
+
+test "no entry takes an organizer past 10,000 lifters, and nothing else is held to that" {
+  count = each(9_999, 10_000, 10_002)
+  before = state_with_lifters(count)
+  for (size, is_right) in [(0, true), (1, true), (2, count < 10_000), (3, false)] {
+    meet = meet_with_lifters("olga", size)
+    expect is_allowed_from(before, "olga", state => state.meets.put("0", meet)) == is_right
+  }
+
+  expect is_allowed_from(before, "olga", state => state.meets.put("new", meet_of("olga")))
+  own = meet_with_lifters("bo", 1)
+  expect is_allowed_from(before, "bo", state => state.meets.put("new", own))
 }

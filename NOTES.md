@@ -35,6 +35,7 @@
 17. Only the marshal takes back a withdrawal, and doing so changes nobody else's attempts or
     weights.
 18. A verdict that names a weight never counts for a lift at another.
+19. No entry takes an organizer past 10,000 lifters.
 
 ## Other rules
 - Anyone may sign up and organize. The organizer gives accounts their parts by name, without asking
@@ -49,6 +50,9 @@
   changes, and nor is sending the same weight again. A change may go up or down.
 - Lifters can be entered or removed until the meet's first call. One who is entered again starts
   afresh, with all their changes and no withdrawal.
+- An entry gets 409 `too_many_lifters` only if no other refusal applies. Every lifter in the
+  organizer's meets counts, even if they're withdrawn or the meet is over. An organizer whom an
+  earlier version let pass the limit is only refused new entries.
 - Categories are compared exactly, and don't affect the lifting order. A correction that gives no
   category, or null, keeps the old one, so only entering a lifter again takes theirs away.
 - Once the meet has had a call, a correction to a different category gets 409 `entries_closed`,

@@ -97,7 +97,10 @@ if they were, until someone else is called. So a call's deadlines can be before 
 
 **Limits.** Declared weights are whole kilograms up to 1,000, lots are 1 to 9,999, and a category,
 or a meet's or a lifter's name, has up to 200 bytes. A meet takes 200 lifters, and an organizer can
-have 1,000 meets. The rules can allow up to 1,000 changes, and a countdown of up to a day.
+have 1,000 meets, with 10,000 lifters across them all. A further entry gets 409 `too_many_lifters`,
+until they remove one or delete a meet. Anyone can sign up, so enough accounts can still fill a
+server, and other meets' writes then get 507. The rules can allow up to 1,000 changes, and a
+countdown of up to a day.
 
 ## What's proved, and what's tested
 
@@ -195,7 +198,8 @@ lifters' names, the JSON that's sent, and that the categories are sorted, with n
 These are proved of the reply or the refusal to a well-formed request, for each of today's routes
 under `/meets/:id` (src/secrecy.stet).
 - Someone with no part in a meet gets the same 404 as for an id that was never used, and no reply
-  about one meet depends on another.
+  about one meet depends on another, except that an entry's depends on whether its sender has
+  reached 10,000 lifters.
 - Until an attempt is decided, no reply depends on who gave its verdicts or what they were, but only
   on their number. That tells something, though: if two are in, they disagree.
 - The one exception is a referee who sends a verdict. They learn whether their seat has judged, but
@@ -217,8 +221,10 @@ reply takes, or the time in a new meet's id.
 - That nothing accepted is lost or counted twice in a race, a crash or a disk fault.
 - Signing in, and that whoever can join can be given a part.
 - A meet of 200 lifters and its results, which test/run.stet runs through the built server.
+- That an organizer's lifters are counted correctly, and that another meet goes on beside 10,000 of
+  them on a server of 128 MB (test/quota.stet).
 
 ### Checked at run time
-Every saved change is checked for the organizer's quota, which isn't proved. It's also checked for
-three rules that are: the bar hasn't dropped, the caller has a part in the meet, and a new meet's
-organizer is its creator.
+Every saved change is checked for the organizer's quotas of meets and of lifters, which aren't
+proved. It's also checked for three rules that are: the bar hasn't dropped, the caller has a part in
+the meet, and a new meet's organizer is its creator.

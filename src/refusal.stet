@@ -7,6 +7,7 @@ pub table Refusal      | status: u16 | message: Literal {
   no_such_lifter       | 404         | "No lifter in this meet has that lot."
   lot_taken            | 409         | "Another lifter drew that lot."
   meet_full            | 409         | "The meet can't take any more lifters."
+  too_many_lifters     | 409         | "You have too many lifters across your meets."
   not_coach            | 403         | "Only the lifter's coach may do that."
   not_next_attempt     | 409         | "That isn't the lifter's next attempt."
   no_changes_left      | 409         | "This attempt has had all the changes that it allows."

@@ -9,6 +9,7 @@ import ./ballots { Verdict }
 import ./card { Kg }
 import ./meet { AttemptId, Category, Lift, Lifter, Name, Officials, Person }
 import ./order { Lot }
+import ./refusal { Refusal }
 import ./results { Results }
 import ./state { State }
 import ./views { Board, MeetView }
@@ -59,8 +60,12 @@ pub fn enter_lifter(
   coach: Str,
   category: Category?,
 ) -> Response {
+  has_room = state.has_room_for_lifter(tx.user_id)
   meet = state.change_meet(tx, id, meet => {
     meet.enter(tx.user_id, lot, Lifter { name, coach: person_named(tx, coach), category })
+
+    // The meet's own refusals come first.
+    if not has_room { fail Refusal.too_many_lifters }
   })
 
   Created(views.of_lifter(meet, lot)).respond()

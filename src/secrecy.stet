@@ -91,7 +91,14 @@ pub fn hidden_meet_is_not_found(
   proof_only(outcome is :refused(refusal) and identical(refusal, error.not_found()))
 }
 
-// A reply about one meet doesn't depend on any other.
+// Whether this isn't an entry, or its sender has room for another lifter in both or in neither.
+spec fn have_same_room(one: State, other: State, by: Str, request: Request) -> Bool {
+  request is not :enter_lifter(_, _, _, _)
+    or one.has_room_for_lifter(by) == other.has_room_for_lifter(by)
+}
+
+// A reply about one meet doesn't depend on any other, except that an entry's depends on whether
+// those that its sender organizes leave room for it.
 pub fn other_meets_change_no_reply(
   edit one: State,
   edit other: State,
@@ -101,6 +108,7 @@ pub fn other_meets_change_no_reply(
   request: Request,
 ) -> ProofOnly<Bool> fails nothing {
   proved require identical(one.stored(id), other.stored(id))
+  proved require have_same_room(one, other, tx.user_id, request)
   claim result
 
   first = outcome_of(edit one, caller, tx, id, request)
@@ -152,6 +160,7 @@ pub fn open_verdicts_change_no_reply(
   request: Request,
 ) -> ProofOnly<Bool> fails nothing {
   proved require look_alike(one, other, id)
+  proved require have_same_room(one, other, tx.user_id, request)
   proved require not is_told(one, tx.user_id, id, request)
   proved require not is_told(other, tx.user_id, id, request)
   proved require is_from_judged_seat(one, tx.user_id, id, request)

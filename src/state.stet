@@ -11,6 +11,7 @@ import ./refusal { Refusal }
 import ./results { Contest }
 
 const max_meets_per_organizer = 1_000
+const max_lifters_per_organizer = 10_000
 
 // An organizer's amount is the number of lifters in all of their meets.
 data MeetIndexes { organizer: store.Index<Text>, person: store.Index<Text> }
@@ -77,6 +78,11 @@ pub fn State.meets_of<T: Owned>(
 
   rows = @meets.all_with_key(it => it.person, caller.id).reversed()
   rows.page<T>(cursor, page_size, (id, meet) => to_item(id, meet))
+}
+
+// Whether an organizer may have another lifter, in any of their meets.
+pub fn State.has_room_for_lifter(self, organizer: Str) -> Bool {
+  @meets.sum_by(it => it.organizer, organizer) < max_lifters_per_organizer
 }
 
 pub fn State.add_meet(edit self, id: Str, take meet: Meet) { @meets.insert(id, meet) }
@@ -154,8 +160,7 @@ pub State is saved_state.Stored {
         or meets.sum_by(it => it.organizer, meet.organizer.id) <= 10_000
     })
 
-    kept_room = tx.keeps_rule("no entry takes an organizer past 10,000 lifters", has_room)
-    proved require kept_room
+    tx.guard_rule("no entry takes an organizer past 10,000 lifters", has_room)
 
     // The rest are only proved, so they cost nothing as the server runs.
     if not tx.skips_proof {

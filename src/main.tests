@@ -419,6 +419,25 @@ test "a first category is too late after a call too, and the other refusals come
   })
 }
 
+test "a category with white space at either end is refused, and so is a name that's only that"
+    with scenarios {
+  with_server(() => {
+    (desk, _) = desk_with_entries([])
+    for category in ["M89 ", " M89", " ", "M89\t", "M89\u{a0}"] {
+      expect desk.enter(1, "Ana", "coach", category).status() == 400
+    }
+
+    expect desk.enter(1, " ", "coach").status() == 400
+    expect create_meet(desk.organizer, " ").status() == 400
+    expect desk.enter(1, "Ana", "coach", "Men 89").status() == 201
+
+    before = desk.organizer.get(desk.meet).body
+    expect desk.correct(1, "Anna", `"Men 89 "`).status() == 400
+    expect desk.correct(1, " ").status() == 400
+    expect desk.organizer.get(desk.meet).body == before
+  })
+}
+
 // `kg` is in JSON, so that it can be null.
 fn Desk.judge(self, referee: TestClient, attempt: Str, verdict: Str, kg: Str? = none) -> Reply {
   field = kg.map(given => ",\"kg\":{given}") else ""

@@ -1,3 +1,4 @@
+import ./results
 import ./views
 
 fn person(name: Str) -> Person { Person { id: name, name } }
@@ -103,4 +104,16 @@ test "the time used adds up over withdrawals, even past the countdown's end" {
   for referee in ["left", "center"] { meet.judge(referee, opener, :no_lift) }
   expect meet.snatch.cards[1].taken[0].ballots.decision() == :no_lift
   expect meet.call_at(now + 140s) == (1, 2, 30s, 60s)
+}
+
+test "names and categories that an earlier version saved with white space still work" {
+  var meet = meet_with(["M89", "M89 "])
+  meet.correct_entry("olga", 2, Lifter { name: " ", coach: person("olga") })
+  for lot in 1..=2 { meet.take_opener(lot, :snatch, :good_lift) }
+  meet.correct_entry("olga", 2, Lifter { name: "Bea", coach: person("cy") })
+
+  shown = views.of_lifter(meet, 2)
+  expect shown.category == "M89 " and shown.coach == "cy"
+  ranked = results.of_meet(meet).categories[1]
+  expect ranked.category == "M89 " and ranked.snatch.lifters[0].place == 1
 }

@@ -2,6 +2,7 @@
 // proved for every route, including one that's added later, and they never run. So they catch a
 // handler that passes the wrong caller or time, and code that replaces a whole lift or a whole
 // meet.
+import unicode
 import ./card { Card }
 import ./meet { Lift, Meet }
 import ./order { Lot }
@@ -20,6 +21,17 @@ pub spec fn Change.respects_setup(self) -> Bool {
     and @meet.rules == @was.rules
     and (@by == @was.organizer.id or @meet.has_same_setup(@was))
     and (has_same_entries or @was.has_had_no_call())
+}
+
+// A lifter's new name isn't just white space, and their new category has none at either end, where
+// it couldn't be seen.
+pub spec fn Change.respects_spelling(self, lot: Lot) -> Bool {
+  lifter = @meet.lifters.get(lot) else return true
+  before = @was.lifters.get(lot)
+  (before?.name == lifter.name or not unicode.trim(lifter.name).is_empty())
+    and if lifter.category is some(category) and before?.category != category {
+      unicode.trim(category) == category
+    }
 }
 
 // Only the marshal's call loads the bar or starts a countdown, and it's of whoever is next. Only

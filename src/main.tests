@@ -438,6 +438,50 @@ test "a category with white space at either end is refused, and so is a name tha
   })
 }
 
+// Unicode's White_Space property.
+const white_space = "\t\n\u{b}\u{c}\r \u{85}\u{a0}\u{1680}\u{2028}\u{2029}\u{202f}\u{205f}\u{3000}"
+  + "\u{2000}\u{2001}\u{2002}\u{2003}\u{2004}\u{2005}\u{2006}\u{2007}\u{2008}\u{2009}\u{200a}"
+
+// These can't be seen either, or are white space in some other list.
+const near_white_space = "\u{1c}\u{1f}\u{ad}\u{180e}\u{200b}\u{2060}\u{feff}"
+
+test "white space is just what Unicode calls so, and is only refused where it would mislead"
+    with scenarios {
+  set_time_limit(120s)
+  with_server(() => {
+    (desk, _) = desk_with_entries([none])
+    for mark in "{white_space}{near_white_space}".chars {
+      is_space = white_space.contains("{mark}")
+      for (text, is_name, is_category) in [
+        ("{mark}{mark}", not is_space, not is_space),
+        ("{mark}é", true, not is_space),
+        ("é{mark}", true, not is_space),
+        ("é{mark}é", true, true),
+      ] {
+        expect create_meet(desk.organizer, json.quote(text).trim_chars("\"")).status()
+          == if is_name { 201 } else { 400 }
+        desk.expect_entry(text, "A", is_name)
+        desk.expect_entry("Ana", text, is_category)
+      }
+    }
+  })
+}
+
+// Tries these in a new entry and in lot 1's correction. They're kept as they are, or get 400.
+fn Desk.expect_entry(self, name: Str, category: Str, is_right: Bool) {
+  correction = json.object().put("name", name).put("coach", "coach").put("category", category)
+  corrected = @organizer.put("{@meet}/lifters/1", correction.finish())
+  for reply in [corrected, @enter(2, name, "coach", category)] {
+    if is_right {
+      expect reply.text_at("name") == name and reply.text_at("category") == category
+    } else {
+      expect reply.status() == 400
+    }
+  }
+
+  if is_right { _ = @organizer.delete("{@meet}/lifters/2") }
+}
+
 // `kg` is in JSON, so that it can be null.
 fn Desk.judge(self, referee: TestClient, attempt: Str, verdict: Str, kg: Str? = none) -> Reply {
   field = kg.map(given => ",\"kg\":{given}") else ""

@@ -1,6 +1,7 @@
 // The stored data, and the rules that every change to it has to pass. A meet is one row, so each
 // request sees and saves all of it at once.
 import error
+import unicode
 import server/http
 import server/saved_state { Tx }
 import server/store
@@ -165,6 +166,10 @@ pub State is saved_state.Stored {
     // The rest are only proved, so they cost nothing as the server runs.
     if not tx.skips_proof {
       proved require before.every_change(after, tx, change => change.respects_setup())
+      proved require before.every_change(after, tx, change => every lot: Lot {
+        change.respects_spelling(lot)
+      })
+
       proved require before.every_change(after, tx, change => every lift: Lift {
         change.respects_order(lift)
       })
@@ -233,6 +238,13 @@ pub State is saved_state.Stored {
       // A new meet has no lifters, and so no results.
       proved require every id: Text {
         if before.meets.row(id) is none and meets.row(id) is some(meet) { meet.lifters.size == 0 }
+      }
+
+      // A meet's new name isn't just white space.
+      proved require every id: Text {
+        if meets.row(id) is some(meet) and before.meets.row(id)?.name != meet.name {
+          not unicode.trim(meet.name).is_empty()
+        }
       }
 
       // Only its organizer deletes a meet.

@@ -55,6 +55,9 @@
   earlier version let pass the limit is only refused new entries.
 - Categories are compared exactly, and don't affect the lifting order. A correction that gives no
   category, or null, keeps the old one, so only entering a lifter again takes theirs away.
+- White space is what Unicode calls so, which leaves out zero-width characters. A name may begin or
+  end with it. A correction is held to the rules on white space even if it repeats what an earlier
+  version saved, so it has to leave such a category out, and replace such a name.
 - Once the meet has had a call, a correction to a different category gets 409 `entries_closed`,
   unless some other refusal applies, and changes nothing. That includes a lifter who had none.
 - Each lift starts afresh, so a tie between first clean and jerks goes to the lower lot.

@@ -63,6 +63,11 @@ be set. A new weight or a withdrawal ends the call and stops their clock, which 
 called again next. A refusal looks like `{"error":"too_late","message":"…"}`, and src/refusal.stet
 lists the desk's codes.
 
+**Categories.** They're compared exactly. One that begins or ends with white space gets 400, as does
+a lifter's or a meet's name that's only white space. Any other slip, such as `m89` for `M89`, makes
+a separate category, and has to be corrected before the first call. What an earlier version saved
+stays as it is.
+
 **Results.** The reply has `categories`, each with its `category` and three rankings: `snatch`,
 `clean_and_jerk` and `total`. A ranking has `final` and `lifters`, and a lifter in it looks like
 `{"lot":2,"name":"Bea","kg":220,"place":2,"needs":[121,null,null]}`. The heaviest result wins, and a
@@ -158,6 +163,8 @@ they also cover a route that's added later (src/state.stet and src/conduct.stet)
 - A new meet has no lifters, and its organizer is whoever created it. Only they delete it, or change
   its officials or entries. Its rules never change, and nor do its lots or its lifters' categories
   after the first call.
+- No lifter is given a category that begins or ends with white space, and no lifter or meet a name
+  that's only that. Which characters are white space is only tested.
 - Only the marshal calls, and only the next lifter. The call has the server's time, and its
   countdown isn't restarted while it's open. The bar moves only at a call, and never down.
 - No request gives a lifter back time that they've used on their next attempt, unless it calls

@@ -391,7 +391,7 @@ test "a category can be corrected until the first call, and a name after it too"
     _ = desk.call_next()
 
     before = coach.get(desk.meet).body
-    for category in [`"A"`, `"b"`, `"B "`] {
+    for category in [`"A"`, `"b"`, `"B."`] {
       expect outcome(desk.correct(1, "Anna", category)) == "409 entries_closed"
     }
 
@@ -786,10 +786,10 @@ test "before any call, each category lists its lifters by lot, for the meet's pe
 
 test "categories are told apart and sorted by their bytes, and show a correction" with scenarios {
   with_server(() => {
-    (desk, _) = desk_with_entries(["😀", none, "null", "a", "Ａ", "B ", "B", "gone"])
+    (desk, _) = desk_with_entries(["😀", none, "null", "a", "Ａ", "B 1", "B", "gone"])
     _ = desk.correct(8, "Hal", `"a"`)
     expect column(desk.results(), "categories", "category")
-      == `"B", "B ", "a", "null", "Ａ", "😀", null`
+      == `"B", "B 1", "a", "null", "Ａ", "😀", null`
     expect column(desk.results(), "categories.2.total.lifters", "name") == `"Lifter 4", "Hal"`
   })
 }

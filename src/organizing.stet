@@ -1,5 +1,6 @@
 // The routes that set a meet up.
 import json { Json }
+import unicode
 import server/http { Created, Reply, Request, Response, SignedIn }
 import server/verbs { Verbs }
 import ./meet { Category, Meet, Name, Person }
@@ -20,7 +21,11 @@ pub fn add_routes(edit router: http.Router<Text>) {
   router.write("DELETE /meets/:id/lifters/:lot", remove_entry)
 }
 
-data NewMeet is Json { name: Name, rules: Rules }
+// These are stricter than the stored types, which have to read what earlier versions accepted.
+type NewName = Name where not unicode.trim(it).is_empty(), "can't be only white space"
+type NewCategory = Category where unicode.trim(it) == it, "can't begin or end with white space"
+
+data NewMeet is Json { name: NewName, rules: Rules }
 
 fn create_meet(caller: SignedIn<Text>, request: Request, new: NewMeet) -> Response {
   database.write(request, caller, (state, tx) => {
@@ -67,7 +72,7 @@ fn appoint_officials(
   )
 }
 
-data NewEntry is Json { lot: Lot, name: Name, coach: Text, category: Category? }
+data NewEntry is Json { lot: Lot, name: NewName, coach: Text, category: NewCategory? }
 
 fn enter_lifter(caller: SignedIn<Text>, request: Request, id: Str, entry: NewEntry) -> Response {
   write_meet(
@@ -86,7 +91,7 @@ fn enter_lifter(caller: SignedIn<Text>, request: Request, id: Str, entry: NewEnt
   )
 }
 
-data Correction is Json { name: Name, coach: Text, category: Category? }
+data Correction is Json { name: NewName, coach: Text, category: NewCategory? }
 
 fn correct_entry(
   caller: SignedIn<Text>,

@@ -4,7 +4,9 @@ import tasks
 import time
 import server/access_test { Customer }
 import server/request_search
-import server/scenarios { Call, Reply, TestClient, anonymous, as_user, power_loss, start, wait }
+import server/scenarios {
+  Call, Reply, TestClient, anonymous, as_user, kill, power_loss, set_disk_fault, start, wait,
+}
 import server/two_worlds
 
 fn with_server(scenario: fn()) { scenarios.run(main, scenario) }
@@ -1456,6 +1458,29 @@ test "a repeated write gets its first reply, for as long as its sender has a par
     }
 
     for write in writes { expect write.send().body == never_used }
+  })
+}
+
+// The health check's status, a second from now.
+fn health() -> Int {
+  wait(1s)
+  anonymous().get("/healthz").status()
+}
+
+test "once a write couldn't be saved, the health check fails until a restart" with scenarios {
+  with_server(() => {
+    (desk, coach, _) = desk_with_call()
+    expect health() == 200
+    expect outcome(desk.call_next()) == "409 call_open" and health() == 200
+
+    set_disk_fault(:error)
+    expect desk.declare(coach, "2/snatch/1", 131).status() == 503 and health() == 503
+    expect desk.board().status() == 200 and health() == 503
+
+    kill()
+    set_disk_fault(:ok)
+    start([])
+    expect health() == 200
   })
 }
 

@@ -1484,6 +1484,72 @@ test "once a write couldn't be saved, the health check fails until a restart" wi
   })
 }
 
+// A request to each route that saves anything. They work in this order, on a desk with openers.
+fn Desk.all_writes(self, coach: TestClient) -> List<Call> {
+  login = `{"name":"ann","password":"a long password"}`
+  others = [
+    anonymous().new_request("POST", "/join", login),
+    anonymous().new_request("POST", "/login", login),
+    coach.new_request("POST", "/logout", ""),
+    @organizer.new_request("POST", "/meets", "\{\"name\":\"Open\",\"rules\":{usual_rules}}"),
+    @organizer.new_request("DELETE", @meet, ""),
+  ]
+
+  for (method, pattern) in scenarios.served_routes() {
+    if method == "GET" or pattern.starts_with("/meets/:id") { continue }
+    expect others.any(write => write.method == method and write.path == pattern)
+  }
+
+  @keyed_writes(coach) + others
+}
+
+test "any route's failed write fails the health check, and any route's saved write mends it"
+    with scenarios {
+  set_time_limit(120s)
+  with_server(() => {
+    (desk, coach) = desk_with_openers()
+    for write in desk.all_writes(coach) {
+      set_disk_fault(:error)
+      expect write.send().status() == 503 and health() == 503
+      set_disk_fault(:ok)
+      expect health() == 503
+      expect write.send().status() < 300 and health() == 200
+    }
+  })
+}
+
+test "a refusal, a repeat or a full disk leaves the health check as it was" with scenarios {
+  with_server(() => {
+    (desk, coach) = desk_with_openers()
+    call = with_key(desk.marshal, "call").new_request("POST", "{desk.meet}/calls", "")
+    expect call.send().status() == 201
+    for status in [200, 503] {
+      expect call.send().status() == 201 and health() == status
+      expect outcome(desk.call_next()) == "409 call_open" and health() == status
+      expect anonymous().post("/login", "name=coach&password=wrong", :form).status() == 401
+      expect health() == status
+
+      set_disk_fault(:full)
+      expect desk.declare(coach, "2/snatch/1", 110).status() == 507 and health() == status
+
+      set_disk_fault(:error)
+      expect desk.declare(coach, "2/snatch/1", 110).status() == 503
+      set_disk_fault(:ok)
+      expect health() == 503
+    }
+  })
+}
+
+test "when the disk fails among several writes, those that were saved first don't hide it"
+    with scenarios {
+  with_server(() => {
+    (desk, _, _) = desk_with_call()
+    set_disk_fault(:error_after(1), optional: true)
+    replies = simulate(only: [], () => desk.judge_together())
+    expect health() == if replies.all(reply => reply.status() == 200) { 200 } else { 503 }
+  })
+}
+
 // Its other lifters have the names that take the most room in JSON, so showing them takes 40 KB.
 fn desk_with_long_names() -> (Desk, TestClient) {
   (desk, coach) = desk_with_openers()

@@ -124,5 +124,8 @@
   to 1,000 kg would do. All three are null unless the order shows that lift, and the lifter has an
   attempt left at it. For the total, that lift is the clean and jerk.
 - An automatic weight can pass 1,000 kg, and counts as a result like any other.
+- For `/healthz`, joining, logging in and logging out are writes too. Only a write that began after
+  the last failure mends it, and the repeat of an `idempotency-key` doesn't. The 503 of a server
+  that's too busy or too full to hash a password isn't a failure to save.
 - How long a reply takes isn't hidden, so it may hint that a meet exists. A meet's id shows when it
   was made, and whether another id was made in that millisecond.

@@ -13,6 +13,11 @@ and NOTES.md has the finer rules and any open questions.
 It listens on 127.0.0.1:8080 and keeps its data in data/. `HOST`, `PORT` and `DATA` change those,
 and `HOSTS` lists the names that it answers to.
 
+`GET /healthz` needs no token. Once a write has got 503 because it couldn't be saved, it answers 503
+within a second, until a write is saved or the server restarts. It only knows once a write has
+failed, so an idle server whose disk is broken still answers 200. Other refusals don't affect it,
+including the 507 of a server that's full.
+
 This runs one attempt. Olga is the organizer, the marshal and the coach.
 
 ```sh
@@ -226,6 +231,8 @@ reply takes, or the time in a new meet's id.
 - That a write which worked isn't done again under its `idempotency-key`, that its stored reply is
   small, and that its repeat gets the 404 once the sender has lost their part.
 - That nothing accepted is lost or counted twice in a race, a crash or a disk fault.
+- That `/healthz` follows failed and saved writes, on every route. test/health.stet removes the built
+  server's data files.
 - Signing in, and that whoever can join can be given a part.
 - A meet of 200 lifters and its results, which test/run.stet runs through the built server.
 - That an organizer's lifters are counted correctly, and that another meet goes on beside 10,000 of

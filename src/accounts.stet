@@ -4,6 +4,7 @@ import error
 import server/http { Anyone, NoLimit, Request, Response, SignedIn }
 import server/members
 import server/verbs { Verbs }
+import ./health
 import ./state { database }
 
 pub fn add_routes(edit router: http.Router<Text>) {
@@ -19,7 +20,7 @@ pub fn add_routes(edit router: http.Router<Text>) {
 // server/members limits the rate of these two itself.
 fn join(_: Anyone<NoLimit>, request: Request) -> Response {
   login = members.login_in(request, "name")
-  members.sign_up_and_log_in(request, login, database, (_, member) => {
+  health.watch(() => members.sign_up_and_log_in(request, login, database, (_, member) => {
     // An address isn't found by name until it's confirmed, and the desk sends no mail. So no
     // organizer could give this account a part.
     if member.unconfirmed {
@@ -27,13 +28,13 @@ fn join(_: Anyone<NoLimit>, request: Request) -> Response {
     }
 
     member.to_member().to_response()
-  })
+  }))
 }
 
 fn log_in(_: Anyone<NoLimit>, request: Request) -> Response {
-  members.log_in_by_name(request, database)
+  health.watch(() => members.log_in_by_name(request, database))
 }
 
 fn log_out(caller: SignedIn<Text>, request: Request) -> Response {
-  members.log_out(request, caller, database)
+  health.watch(() => members.log_out(request, caller, database))
 }

@@ -43,7 +43,7 @@ data Report is Json { kg: Kg? }
 fn reported_kg(body: http.Body) -> Kg? {
   report = json.decode<Report>(body.bytes) catch e {
     if e.path != "kg" and not body.bytes.contains("kg") { return none }
-    fail error.with_field(error.bad_request("kg has to be a whole number from 1, in JSON."), "kg")
+    fail error.with_field(error.bad_request("has to be a whole number from 1, in JSON"), "kg")
   }
 
   report.kg

@@ -10,6 +10,7 @@ import server/http
 import server/members
 import server/saved_state
 import ./accounts
+import ./health { SaveRecord, Saves }
 import ./lifting
 import ./organizing
 import ./secrecy
@@ -19,7 +20,7 @@ fn add_routes(edit router: http.Router<Text>) {
   accounts.add_routes(edit router)
   organizing.add_routes(edit router)
   lifting.add_routes(edit router)
-  router.health("/healthz", () => true)
+  router.health("/healthz", () => Saves.are_working())
 }
 
 fn sign_in(request: http.SignInRequest) -> auth.SignIn<Text> {
@@ -38,7 +39,7 @@ fn main() {
 
   // Check the settings first, since opening the data may upgrade it, and that can't be undone.
   http_config.validate(host)
-  with saved_state.Store = database.open() {
+  with saved_state.Store = database.open(), Saves = SaveRecord() {
     cores.each(config.core_count(port), _ => {
       http.serve(
         host,

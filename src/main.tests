@@ -1518,6 +1518,20 @@ test "any route's failed write fails the health check, and any route's saved wri
   })
 }
 
+test "a write that a store which is already down turns away fails the health check" with scenarios {
+  with_server(() => {
+    (desk, coach, _) = desk_with_call()
+
+    // The server notes who was seen, and that's the first write to fail.
+    wait(2m)
+    set_disk_fault(:error)
+    _ = desk.board()
+    wait(2m)
+    expect health() == 200
+    expect outcome(desk.declare(coach, "2/snatch/1", 131)) == "503 unavailable" and health() == 503
+  })
+}
+
 test "a refusal, a repeat or a full disk leaves the health check as it was" with scenarios {
   with_server(() => {
     (desk, coach) = desk_with_openers()

@@ -3,6 +3,7 @@ import json { Json }
 import unicode
 import server/http { Created, Reply, Request, Response, SignedIn }
 import server/verbs { Verbs }
+import ./health
 import ./meet { Category, Meet, Name, Person }
 import ./order { Lot }
 import ./replies { OfficialNames }
@@ -28,13 +29,13 @@ type NewCategory = Category where unicode.trim(it) == it, "can't begin or end wi
 data NewMeet is Json { name: NewName, rules: Rules }
 
 fn create_meet(caller: SignedIn<Text>, request: Request, new: NewMeet) -> Response {
-  database.write(request, caller, (state, tx) => {
+  health.watch(() => database.write(request, caller, (state, tx) => {
     member = tx.members.get(tx.user_id) else panic("a signed-in caller has an account")
     id = tx.new_id()
     meet = Meet(new.name, Person { id: tx.user_id, name: member.name }, new.rules)
     state.add_meet(id, meet)
     Created(views.of_meet(id, meet)).respond()
-  })
+  }))
 }
 
 data Cursor is http.Query { from: Text = "" }
@@ -55,7 +56,9 @@ fn show_meet(caller: SignedIn<Text>, request: Request, id: Str) -> MeetView {
 
 // This doesn't use `write_meet`, so that a repeat still gets its 204 once the meet is gone.
 fn delete_meet(caller: SignedIn<Text>, request: Request, id: Str) -> Response {
-  database.write(request, caller, (state, tx) => replies.delete_meet(edit state, tx, id))
+  health.watch(
+    () => database.write(request, caller, (state, tx) => replies.delete_meet(edit state, tx, id))
+  )
 }
 
 fn appoint_officials(

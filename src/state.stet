@@ -6,6 +6,7 @@ import server/http
 import server/saved_state { Tx }
 import server/store
 import ./conduct { Change }
+import ./health
 import ./order { Lot }
 import ./meet { Category, Lift, Meet }
 import ./refusal { Refusal }
@@ -57,7 +58,7 @@ pub inline fn write_meet(
   change: saved_state.Edit<State, http.Response>,
 ) -> http.Response {
   _ = database.state().find_meet(caller.id, id)
-  database.write(request, caller, change)
+  health.watch(() => database.write(request, caller, change))
 }
 
 const page_size = 100

@@ -27,12 +27,15 @@ pub fn start(variables: List<exec.EnvVar> = []) -> exec.Child {
   server
 }
 
+fn server_url() -> Url { settings.url("URL") else panic("URL isn't set") }
+
+pub fn anonymous() -> web.Client { web.Client { site: web.site(server_url()) } }
+
 pub fn sign_up(name: Str) -> web.Client {
-  url = settings.url("URL") else panic("URL isn't set")
-  var client = web.Client { site: web.site(url) }
+  var client = anonymous()
   login = Login { name, password: "a long password" }
   token = client.post_json<Joined>("/join", json.encode(login)).token
-  client.auth = web.bearer_from_secret(copy token, url)
+  client.auth = web.bearer_from_secret(copy token, server_url())
   client
 }
 
@@ -40,7 +43,7 @@ pub fn put(client: web.Client, path: Url, body: json.Whole) {
   _ = client.request(path, web.Request { method: "PUT", body: :json(body) })
 }
 
-const new_meet =
+pub const new_meet =
   `{"name":"Open","rules":{"changes_allowed":2,"countdown_seconds":60,"change_window_seconds":30}}`
 
 data Created is Json { id: Text }

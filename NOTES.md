@@ -6,6 +6,10 @@
   has a good lift. That's so even if they're alone in it, since their place would stop being final.
 - Should a lifter whose weight the bar has passed come back at a heavier one? For now their
   withdrawal stands, since the bar can't drop (rule 2) and only their coach sets weights (rule 6).
+- Should an account's idempotency keys have a tighter limit? For now it may keep 100,000 for a day,
+  and about 50,000 fill a 128 MB server to 70%. Anyone who has used 1,000 keys that day, as a
+  referee of 200 lifters could, then gets 507 for a write under a new key. Writes without a key
+  still work.
 
 ## What must always hold
 1. Nobody is called out of turn: lightest weight first, then the lower attempt number, then whoever
@@ -62,15 +66,16 @@
   unless some other refusal applies, and changes nothing. That includes a lifter who had none.
 - Each lift starts afresh, so a tie between first clean and jerks goes to the lower lot.
 - The deadline binds only the lifter who was called last, on that attempt. The others may change at
-  any time. If one changes to a place ahead of the open call, it stands, and they're called after it.
+  any time. If one changes to a place ahead of the open call, it stands, and they're called after
+  it.
 - The deadline is judged by the server's clock, as the change is made. At exactly
   `changes_close_at`, it's late. The countdown runs on through a restart. If the server's clock is
   set back, the open call's deadline moves with it, unless that call began with no window left.
 - A new weight for the called lifter, whether it's a change or a declaration over the automatic
-  weight, ends the call and stops their clock. So does their withdrawal, unless an earlier version
-  saved it. If the very next call is of that attempt, `called_at` is the new call's time, and both
-  deadlines come sooner by all the time used so far, even after a restart, and even if that puts
-  them before `called_at`. Once anyone else has been called, they have the full time again.
+  weight, ends the call and stops their clock. So does their withdrawal. If the very next call is of
+  that attempt, `called_at` is the new call's time, and both deadlines come sooner by all the time
+  used so far, even after a restart, and even if that puts them before `called_at`. Once anyone else
+  has been called, they have the full time again.
 - The wait between calls isn't counted, and the coach may change during it, within the allowance,
   unless the window was used up (409 `too_late`). If the server's clock is set back to before a
   call, that call counts as having used no time.
@@ -84,8 +89,9 @@
 - A report gets 403 `not_marshal`, then 404 `no_such_lifter`, then 409 `not_called` for any attempt
   but the open call's, even one that was reported before it was decided. A repeat changes nothing.
   It can't be undone, and moves none of the call's times. Only a report sets `lift_begun`.
-- A verdict or a report whose `kg` isn't the attempt's weight gets 409 `wrong_weight`, straight after
-  `not_called`, and changes nothing. That includes a repeat, and a verdict on a decided attempt.
+- A verdict or a report whose `kg` isn't the attempt's weight gets 409 `wrong_weight`, straight
+  after `not_called`, and changes nothing. That includes a repeat, and a verdict on a decided
+  attempt.
 - A report's body is ignored, apart from its `kg`. One that mentions `kg`, and isn't a JSON object
   with a valid one, gets 400.
 - A verdict can't be taken back. An attempt takes at most three.
@@ -105,7 +111,7 @@
   - the bar has gone past the weight that the lifter had, whether declared or automatic;
   - it's from the snatch, and a clean and jerk has been called;
   - their category's ranking at that lift is final, and gives anyone a place; or
-  - an earlier version saved it, even if it has been repeated since.
+  - it was saved before withdrawals could be taken back, even if it has been repeated since.
 - A lifter who comes back without a first attempt holds up that lift's next call (409
   `openers_missing`), until they declare one that the bar allows or are withdrawn again.
 - A lifter who comes back to a place ahead of the open call is called after it. A call that their

@@ -101,9 +101,10 @@ weight and was called again counts at the new weight.
 **Mistaken withdrawals.** When the marshal takes one back, the lifter returns to the order with the
 attempts, the weight and the changes that they had. Do it promptly. It gets 409 `withdrawal_stands`
 once the bar has passed that weight, once their category has a final place at that lift, or for a
-snatch, once a clean and jerk has been called. So does one that an earlier version saved. A lifter
-who was withdrawn during their call comes back with the time that they had left, and is still late
-if they were, until someone else is called. So a call's deadlines can be before its `called_at`.
+snatch, once a clean and jerk has been called. So does one that was saved before withdrawals could
+be taken back. A lifter who was withdrawn during their call comes back with the time that they had
+left, and is still late if they were, until someone else is called. So a call's deadlines can be
+before its `called_at`.
 
 **Limits.** Declared weights are whole kilograms up to 1,000, lots are 1 to 9,999, and a category,
 or a meet's or a lifter's name, has up to 200 bytes. A meet takes 200 lifters, and an organizer can
@@ -120,8 +121,8 @@ rules share these limits:
 - A person means an account. At any time, the organizer can make any account the marshal, a referee
   or a coach, including their own and others that they've made.
 - Time is the server's clock. Setting that back can reopen a deadline, and give a lifter time back.
-- A withdrawal that an earlier version saved didn't stop a clock. If it's taken back, the lifter has
-  the full time.
+- Earlier versions didn't stop the clock at a withdrawal. If one that they saved is taken back, the
+  lifter may have the full time.
 
 ### Proved of a meet's logic
 These are proved of `Meet`, which the routes call (src/meet.stet and src/rulebook.stet).
@@ -151,7 +152,8 @@ These are proved of `Meet`, which the routes call (src/meet.stet and src/ruleboo
   has a report or a verdict.
 - The marshal can take back a withdrawal, unless the bar has passed the lifter's weight, their
   category has a final place at that lift, it's from the snatch and a clean and jerk has been
-  called, or an earlier version saved it. A refusal leaves the meet exactly as it was.
+  called, or it was saved before withdrawals could be taken back. A refusal leaves the meet exactly
+  as it was.
 - A call, a weight, a report, a verdict or a withdrawal leaves the other lift, the other lifters'
   attempts and weights, and the meet's setup alone. Replacing an official or a coach leaves both
   lifts alone.
@@ -231,8 +233,8 @@ reply takes, or the time in a new meet's id.
 - That a write which worked isn't done again under its `idempotency-key`, that its stored reply is
   small, and that its repeat gets the 404 once the sender has lost their part.
 - That nothing accepted is lost or counted twice in a race, a crash or a disk fault.
-- That `/healthz` follows failed and saved writes, on every route. test/health.stet removes the built
-  server's data files.
+- That `/healthz` follows failed and saved writes, on every route. test/health.stet removes the
+  built server's data files.
 - Signing in, and that whoever can join can be given a part.
 - A meet of 200 lifters and its results, which test/run.stet runs through the built server.
 - That an organizer's lifters are counted correctly, and that another meet goes on beside 10,000 of

@@ -3,7 +3,7 @@
 An HTTP service that runs the lifting order at a weightlifting meet. Coaches declare weights, a
 marshal calls the next lifter, three referees give verdicts, and the desk works out the places. A
 meet is the snatch and then the clean and jerk, with three attempts at each. SPEC.md is the brief,
-and NOTES.md has the finer rules and any open questions.
+and NOTES.md has the finer rules.
 
 ## Running it
 
@@ -82,7 +82,9 @@ first, second and third place if they made them now. For the total, they're clea
 **Retries.** A write may have an `idempotency-key` header. For a day, a repeat under that key isn't
 done again, and gets the first reply. If that was over 4 KB, as a large meet's board is, the repeat
 gets 409 `already_done`, which means that the write worked. A write that was refused is tried afresh,
-and so are `/join` and `/login`.
+and so are `/join` and `/login`. An account may keep 100,000 keys for a day, and about 50,000 fill a
+128 MB server to 70%. Anyone who has used 1,000 keys that day, as a referee of 200 lifters could,
+then gets 507 for a write under a new key. Writes without a key still work.
 
 **Missing declarations.** A lift can't begin until each lifter has declared a first attempt or been
 withdrawn from it. After that, a lifter with no declaration asks for 1 kg more after a good lift,

@@ -4,9 +4,10 @@
 // of the code that it checks.
 import random
 import ./card { Kg }
-import ./meet { AttemptId, Category, Lift, Lifter, Meet, Officials, Person }
+import ./meet { AttemptId, Category, Lift, Lifter, Meet, Officials }
 import ./results { Ranking }
 import ./rules { Rules }
+import ./sample_meet { new_meet, person }
 import ./views
 
 type Event =
@@ -242,15 +243,14 @@ fn Model.reinstate(edit self, lot: Int, rivals: [Int], is_next_lift_called: Bool
   true
 }
 
-fn person(name: Str) -> Person { Person { id: name, name } }
-
 fn seat_first_three(edit meet: Meet, names: [Str]) {
   panel = [person(names[0]), person(names[1]), person(names[2])]
   meet.appoint("olga", Officials { marshal: person("marshal"), referees: panel })
 }
 
-fn new_meet(rules: Rules, categories: Map<Int, Category?>) -> Meet {
-  var meet = Meet("Open", person("olga"), rules)
+// The lots are entered out of order, and the marshal and the coach have no other part.
+fn meet_to_play(rules: Rules, categories: Map<Int, Category?>) -> Meet {
+  var meet = new_meet(rules: rules)
   seat_first_three(edit meet, referees)
   for lot in lots {
     meet.enter("olga", lot, Lifter {
@@ -375,7 +375,7 @@ fn play_meet(edit rng: random.Rng, rules: Rules, has_mistakes: Bool) {
     lot => (lot, copy category_names[if rng.below(4) == 0 { rng.below(3) } else { usual }]),
   )
   var second = 0
-  var meet = new_meet(rules, categories)
+  var meet = meet_to_play(rules, categories)
   var models = [Model { rules }, Model { rules }]
   var panel = referees
   while lift_under_way(models) is some(current) {

@@ -1,42 +1,20 @@
 // Plays meets with more lifters than there are medals, at weights that often tie, and holds the
 // results to their word.
 import random
-import ./ballots { Verdict }
-import ./meet { AttemptId, Lifter, Officials, Person }
 import ./rules { Rules }
+import ./sample_meet { declare_next, lift_next, new_meet, start, usual_rules }
 
 const lifter_count = 7
-const now = Moment.epoch()
 
-fn person(name: Str) -> Person { Person { id: name, name } }
-
-// Olga is the organizer, the marshal and everyone's coach.
-fn new_meet(edit rng: random.Rng) -> Meet {
-  rules = Rules { changes_allowed: 1_000, countdown_seconds: 60, change_window_seconds: 30 }
-  var meet = Meet("Open", person("olga"), rules)
-  referees = [person("left"), person("center"), person("right")]
-  meet.appoint("olga", Officials { marshal: person("olga"), referees })
+fn random_meet(edit rng: random.Rng) -> Meet {
+  categories: List<Category?> =
+    List.filled_by(lifter_count, _ => if rng.below(4) == 0 { none } else { "A" })
+  var meet = new_meet(categories, rules: Rules { ..usual_rules, changes_allowed: 1_000 })
   for lot in 1..=lifter_count {
-    category: Category? = if rng.below(4) == 0 { none } else { "A" }
-    meet.enter("olga", lot, Lifter { name: "{lot}", coach: person("olga"), category })
     for lift in Lift.all { declare_next(edit meet, lift, lot, 100 + rng.below(4)) }
   }
 
   meet
-}
-
-fn declare_next(edit meet: Meet, lift: Lift, lot: Lot, kg: Kg) {
-  number = meet.round(lift).cards[lot].next_number()
-  meet.declare("olga", AttemptId { lot, lift, number }, kg, now)
-}
-
-fn lift_next(edit meet: Meet, lift: Lift, verdict: Verdict) {
-  meet.call_next("olga", now)
-  lot = meet.round(lift).call?.lot else panic("someone was called")
-  number = meet.round(lift).cards[lot].next_number()
-  for referee in ["left", "center"] {
-    meet.judge(referee, AttemptId { lot, lift, number }, verdict)
-  }
 }
 
 fn ranking_of(meet: Meet, contest: Contest, lot: Lot) -> Ranking {
@@ -62,7 +40,7 @@ fn wins_place(take before: Meet, contest: Contest, lot: Lot, kg: Kg, place: Int)
     declare_next(edit meet, lift, waiting.lot, if waiting.lot == lot { kg } else { kg + 1 })
   }
 
-  lift_next(edit meet, lift, :good_lift)
+  expect lift_next(edit meet, :good_lift).lot == lot
   shown_for(meet, contest, lot).place is some(won) and won <= place
 }
 
@@ -81,15 +59,15 @@ test "a needed weight wins its place, a lighter one doesn't, and a final ranking
 ) {
   set_time_limit(120s)
   var rng = random.new(seed)
-  var meet = new_meet(edit rng), finals = Map<(Contest, Lot), Ranking>()
+  var meet = random_meet(edit rng), finals = Map<(Contest, Lot), Ranking>()
   while meet.current_lift() is some(lift) {
     waiting = rng.choice(meet.round(lift).waiting()) else panic("the lift isn't over")
     match rng.below(20) {
-      0 => meet.withdraw("olga", waiting.lot, lift, now)
+      0 => meet.withdraw("olga", waiting.lot, lift, start)
       1..=6 =>
         declare_next(edit meet, lift, waiting.lot, max(meet.round(lift).bar, 100) + rng.below(4))
-      7..=10 => lift_next(edit meet, lift, :no_lift)
-      else => lift_next(edit meet, lift, :good_lift)
+      7..=10 => _ = lift_next(edit meet, :no_lift)
+      else => _ = lift_next(edit meet, :good_lift)
     }
 
     for contest in Contest.all {

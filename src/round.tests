@@ -1,8 +1,6 @@
 import ./ballots { Verdict }
 import ./card { Next }
-
-const start = Moment.epoch()
-const usual_rules = Rules { changes_allowed: 2, countdown_seconds: 60, change_window_seconds: 30 }
+import ./sample_meet { start, usual_rules }
 
 // A round whose lifters have the lots 1, 2 and so on, and have declared these first attempts.
 fn opening_at(openers: [Kg], rules: Rules = usual_rules) -> Round {

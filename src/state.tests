@@ -1,25 +1,10 @@
 // These tests break each rule in `State.rules` on purpose. The routes never do, so nothing else
 // would notice if a rule were weakened or removed.
-import ./meet { AttemptId, Lifter, Officials, Person }
-import ./rules { Rules }
-
-fn person(name: Str) -> Person { Person { id: name, name } }
-
-fn meet_of(organizer: Str) -> Meet {
-  rules = Rules { changes_allowed: 2, countdown_seconds: 60, change_window_seconds: 30 }
-  Meet("Open", person(organizer), rules)
-}
+import ./sample_meet { new_meet, start }
 
 fn meet_called_at(kg: Int) -> Meet {
-  var meet = meet_of("olga")
-  meet.appoint("olga", Officials {
-    marshal: person("olga"),
-    referees: [person("a"), person("b"), person("c")],
-  })
-
-  meet.enter("olga", 1, Lifter { name: "Ana", coach: person("olga") })
-  meet.declare("olga", AttemptId { lot: 1, lift: :snatch, number: 1 }, kg, Moment.epoch())
-  meet.call_next("olga", Moment.epoch())
+  var meet = new_meet([none], opener: kg)
+  meet.call_next("olga", start)
   meet
 }
 
@@ -32,15 +17,15 @@ fn is_allowed(user_id: Str, make_edit: fn(edit State)) -> Bool {
 }
 
 fn is_allowed_from(before: State, user_id: Str, make_edit: fn(edit State)) -> Bool {
-  var after = copy before, tx = saved_state.fake_tx(user_id, Moment.epoch())
+  var after = copy before, tx = saved_state.fake_tx(user_id, start)
   make_edit(edit after)
   saved_state.run_rules(before, after, edit tx)
   tx.broken_rule is none
 }
 
 test "a meet's organizer is whoever created it" {
-  expect is_allowed("bo", state => state.meets.put("1", meet_of("bo")))
-  expect not is_allowed("bo", state => state.meets.put("1", meet_of("olga")))
+  expect is_allowed("bo", state => state.meets.put("1", new_meet(organizer: "bo")))
+  expect not is_allowed("bo", state => state.meets.put("1", new_meet()))
 }
 
 test "only someone with a part in a meet can change it" {
@@ -55,21 +40,13 @@ test "within a lift, the bar never drops" {
 }
 
 test "an organizer has at most 1,000 meets" {
-  expect is_allowed("olga", state => for i in 1..1_000 { state.meets.put("{i}", meet_of("olga")) })
-  expect not is_allowed(
-    "olga",
-    state => for i in 1..1_001 { state.meets.put("{i}", meet_of("olga")) },
-  )
+  expect is_allowed("olga", state => for i in 1..1_000 { state.meets.put("{i}", new_meet()) })
+  expect not is_allowed("olga", state => for i in 1..1_001 { state.meets.put("{i}", new_meet()) })
 }
 
 // Bo coaches them all.
 fn meet_with_lifters(organizer: Str, count: Int) -> Meet {
-  var meet = meet_of(organizer)
-  for lot in 1..=count {
-    meet.enter(organizer, lot, Lifter { name: "Ana", coach: person("bo") })
-  }
-
-  meet
+  new_meet(List.filled(count, none), organizer: organizer, coach: "bo")
 }
 
 // Olga has this many lifters in all, of whom one is in the meet "0". The rest fill other meets.
@@ -91,7 +68,7 @@ test "no entry takes an organizer past 10,000 lifters, and nothing else is held 
     expect is_allowed_from(before, "olga", state => state.meets.put("0", meet)) == is_right
   }
 
-  expect is_allowed_from(before, "olga", state => state.meets.put("new", meet_of("olga")))
+  expect is_allowed_from(before, "olga", state => state.meets.put("new", new_meet()))
   own = meet_with_lifters("bo", 1)
   expect is_allowed_from(before, "bo", state => state.meets.put("new", own))
 }

@@ -8,22 +8,9 @@ import server/scenarios {
   Call, Reply, TestClient, anonymous, as_user, kill, power_loss, set_disk_fault, start, wait,
 }
 import server/two_worlds
-
-fn with_server(scenario: fn()) { scenarios.run(main, scenario) }
-
-fn sign_up(name: Str) -> TestClient {
-  as_user(name).with_login(anonymous().post("/join", "name={name}&password={name}+password", :form))
-}
-
-fn log_in(name: Str) -> TestClient {
-  as_user(name)
-    .with_login(anonymous().post("/login", "name={name}&password={name}+password", :form))
-}
-
-const usual_rules = `{"changes_allowed":2,"countdown_seconds":60,"change_window_seconds":30}`
-
-fn create_meet(organizer: TestClient, name: Str, rules: Str = usual_rules) -> Reply {
-  organizer.post("/meets", "\{\"name\":\"{name}\",\"rules\":{rules}}")
+import ./scenes/desk {
+  Desk, appoint, column, create_meet, join_as, log_in, open_desk, outcome, rankings, sign_up,
+  split_verdicts, time_given, time_in, usual_rules, wait_into_call, with_key, with_server,
 }
 
 test "whoever creates a meet organizes it, and sets its rules" with scenarios {
@@ -47,39 +34,6 @@ test "rules that make no sense are refused" with scenarios {
       expect create_meet(olga, "Open", rules).status() == 400
     }
   })
-}
-
-fn appoint(organizer: TestClient, meet: Str, marshal: Str, referees: List<Text>) -> Reply {
-  body = json.object().put("marshal", marshal).put("referees", referees).finish()
-  organizer.put("{meet}/officials", body)
-}
-
-// The status, and the error's code if there is one.
-fn outcome(reply: Reply) -> Text {
-  if reply.status() < 400 {
-    "{reply.status()}"
-  } else {
-    "{reply.status()} {reply.text_at("error")}"
-  }
-}
-
-// A meet's path, and its people.
-data Desk { meet: Text, organizer: TestClient, marshal: TestClient, referees: List<TestClient> }
-
-// Each person's name is `prefix` and their role.
-fn open_desk(prefix: Str = "") -> Desk {
-  organizer = sign_up("{prefix}organizer")
-  meet = "/meets/{create_meet(organizer, "{prefix}open").text_at("id")}"
-  names: List<Text> = ["{prefix}left", "{prefix}center", "{prefix}right"]
-  desk = Desk {
-    meet,
-    organizer,
-    marshal: sign_up("{prefix}marshal"),
-    referees: names.map(name => sign_up(name)),
-  }
-
-  expect appoint(organizer, meet, "{prefix}marshal", names).status() == 200
-  desk
 }
 
 test "only the organizer appoints officials, and the referees are three people" with scenarios {
@@ -130,24 +84,18 @@ test "only the organizer deletes a meet" with scenarios {
   })
 }
 
-fn Desk.enter(self, lot: Int, name: Str, coach: Str, category: Str? = none) -> Reply {
-  var body = json.object().put("lot", lot).put("name", name).put("coach", coach)
-  if category is some(given) { body = body.put("category", given) }
-  @organizer.post("{@meet}/lifters", body.finish())
-}
-
 test "the organizer enters each lifter with their own lot, and a coach" with scenarios {
   with_server(() => {
-    (desk, coach) = (open_desk(), sign_up("coach"))
-    expect desk.enter(7, "Ana", "coach").status() == 201
-    expect desk.enter(3, "Bea", "coach").status() == 201
-    expect outcome(desk.enter(7, "Cy", "coach")) == "409 lot_taken"
-    expect outcome(desk.enter(8, "Cy", "nobody")) == "400 no_such_account"
-    expect desk.enter(0, "Cy", "coach").status() == 400
+    desk = open_desk()
+    expect desk.enter(7, "Ana").status() == 201
+    expect desk.enter(3, "Bea").status() == 201
+    expect outcome(desk.enter(7, "Cy")) == "409 lot_taken"
+    expect outcome(desk.enter(8, "Cy", coach: "nobody")) == "400 no_such_account"
+    expect desk.enter(0, "Cy").status() == 400
     entry = `{"lot":8,"name":"Cy","coach":"coach"}`
-    expect outcome(coach.post("{desk.meet}/lifters", entry)) == "403 not_organizer"
+    expect outcome(desk.coach.post("{desk.meet}/lifters", entry)) == "403 not_organizer"
 
-    shown = coach.get(desk.meet)
+    shown = desk.coach.get(desk.meet)
     expect shown.int_at("lifters.size") == 2
     expect shown.text_at("lifters.0.name") == "Bea" and shown.int_at("lifters.1.lot") == 7
   })
@@ -155,32 +103,27 @@ test "the organizer enters each lifter with their own lot, and a coach" with sce
 
 test "the organizer corrects or removes an entry" with scenarios {
   with_server(() => {
-    (desk, coach) = (open_desk(), sign_up("coach"))
-    _ = desk.enter(7, "Ana", "coach")
+    desk = open_desk()
+    _ = desk.enter(7, "Ana")
     (entry, correction) = ("{desk.meet}/lifters/7", `{"name":"Anna","coach":"organizer"}`)
-    expect outcome(coach.put(entry, correction)) == "403 not_organizer"
-    expect outcome(coach.delete(entry)) == "403 not_organizer"
+    expect outcome(desk.coach.put(entry, correction)) == "403 not_organizer"
+    expect outcome(desk.coach.delete(entry)) == "403 not_organizer"
 
     expect desk.organizer.put(entry, correction).text_at("name") == "Anna"
-    expect coach.get(desk.meet).status() == 404
+    expect desk.coach.get(desk.meet).status() == 404
 
     expect desk.organizer.delete(entry).status() == 204
     expect outcome(desk.organizer.delete(entry)) == "404 no_such_lifter"
     expect outcome(desk.organizer.put(entry, correction)) == "404 no_such_lifter"
-    expect desk.enter(7, "Bea", "coach").status() == 201
+    expect desk.enter(7, "Bea").status() == 201
   })
-}
-
-fn join_as(name: Str) -> Reply {
-  body = json.object().put("name", name).put("password", "a long password").finish()
-  anonymous().post("/join", body)
 }
 
 test "an email address is refused as a name, since no organizer could give it a part"
     with scenarios {
   with_server(() => {
     expect outcome(join_as("ann@example.com")) == "400 bad_name"
-    expect outcome(open_desk().enter(7, "Ana", "ann@example.com")) == "400 no_such_account"
+    expect outcome(open_desk().enter(7, "Ana", coach: "ann@example.com")) == "400 no_such_account"
   })
 }
 
@@ -197,9 +140,9 @@ test "whoever can join can be given a part, by the name that they chose" with sc
         if outcome(joined) == "400 bad_name" { continue }
         accepted.push(name)
         expect appoint(desk.organizer, desk.meet, name, [name, "left", "right"]).status() == 200
-        expect desk.enter(accepted.size, "Ana", name).status() == 201
-        coach = as_user("coach").with_login(joined)
-        expect desk.declare(coach, "{accepted.size}/snatch/1", 100).status() == 200
+        expect desk.enter(accepted.size, "Ana", coach: name).status() == 201
+        coach = as_user("chosen").with_login(joined)
+        expect desk.declare("{accepted.size}/snatch/1", 100, by: coach).status() == 200
       }
     }
 
@@ -209,66 +152,41 @@ test "whoever can join can be given a part, by the name that they chose" with sc
   })
 }
 
-// `attempt` is a lot, a lift and a number, as in "7/snatch/1".
-fn Desk.declare(self, coach: TestClient, attempt: Str, kg: Int) -> Reply {
-  coach.put("{@meet}/lifters/{attempt}/weight", json.object().put("kg", kg).finish())
-}
-
-fn Desk.board(self) -> Reply { @marshal.get("{@meet}/order") }
-
-fn Desk.waiting_lots(self) -> List<Int> {
-  board = @board()
-  List.filled_by(board.int_at("waiting.size"), at => board.int_at("waiting.{at}.lot"))
-}
-
-// Ana has lot 1 and Bea lot 2, and they open the snatch at 100 and 105 kg. Returns their coach too.
-fn desk_with_openers(prefix: Str = "") -> (Desk, TestClient) {
-  (desk, coach) = (open_desk(prefix), sign_up("{prefix}coach"))
-  for (lot, name, kg) in [(1, "Ana", 100), (2, "Bea", 105)] {
-    _ = desk.enter(lot, "{prefix}{name}", "{prefix}coach")
-    expect desk.declare(coach, "{lot}/snatch/1", kg).status() == 200
-  }
-
-  (desk, coach)
-}
-
 test "a coach's changes move the order, until the allowance is used up" with scenarios {
   with_server(() => {
-    (desk, coach) = desk_with_openers()
+    desk = open_desk([100, 105])
     expect desk.waiting_lots() == [1, 2]
-    expect desk.declare(coach, "1/snatch/1", 102).int_at("next.changes_left") == 1
-    expect desk.declare(coach, "1/snatch/1", 106).int_at("next.changes_left") == 0
+    expect desk.declare("1/snatch/1", 102).int_at("next.changes_left") == 1
+    expect desk.declare("1/snatch/1", 106).int_at("next.changes_left") == 0
     expect desk.waiting_lots() == [2, 1]
 
     before = desk.board().json_at("waiting")
-    expect outcome(desk.declare(coach, "1/snatch/1", 100)) == "409 no_changes_left"
+    expect outcome(desk.declare("1/snatch/1", 100)) == "409 no_changes_left"
     expect desk.board().json_at("waiting") == before
   })
 }
 
 test "only a lifter's own coach declares, and only a weight that makes sense" with scenarios {
   with_server(() => {
-    (desk, coach) = desk_with_openers()
+    desk = open_desk([100, 105])
     rival = sign_up("rival")
-    _ = desk.enter(3, "Cy", "rival")
+    _ = desk.enter(3, "Cy", coach: "rival")
     for other in [rival, desk.organizer, desk.marshal, desk.referees[0]] {
-      expect outcome(desk.declare(other, "1/snatch/1", 110)) == "403 not_coach"
+      expect outcome(desk.declare("1/snatch/1", 110, by: other)) == "403 not_coach"
     }
 
-    for kg in [-1, 0, 1_001] { expect desk.declare(coach, "1/snatch/1", kg).status() == 400 }
+    for kg in [-1, 0, 1_001] { expect desk.declare("1/snatch/1", kg).status() == 400 }
     for attempt in ["4/snatch/1", "1/press/1", "1/snatch/4"] {
-      expect desk.declare(coach, attempt, 110).status() == 404
+      expect desk.declare(attempt, 110).status() == 404
     }
   })
 }
 
-fn Desk.call_next(self) -> Reply { @marshal.post("{@meet}/calls", "") }
-
 test "the marshal's call starts a countdown, and a late change leaves the order alone"
     with scenarios {
   with_server(() => {
-    (desk, coach) = desk_with_openers()
-    expect outcome(coach.post("{desk.meet}/calls", "")) == "403 not_marshal"
+    desk = open_desk([100, 105])
+    expect outcome(desk.call_next(by: desk.coach)) == "403 not_marshal"
     called = desk.call_next()
     expect called.text_at("call.name") == "Ana" and called.int_at("bar_kg") == 100
     called_at = time.parse(called.text_at("call.called_at")) else panic("a time is in RFC 3339")
@@ -276,7 +194,7 @@ test "the marshal's call starts a countdown, and a late change leaves the order 
     expect time.parse(called.text_at("call.countdown_ends_at")) == called_at + 60s
 
     wait(30s)
-    expect outcome(desk.declare(coach, "1/snatch/1", 110)) == "409 too_late"
+    expect outcome(desk.declare("1/snatch/1", 110)) == "409 too_late"
     expect desk.board().json_at("call") == called.json_at("call")
     expect desk.board().json_at("waiting") == called.json_at("waiting")
   })
@@ -284,41 +202,26 @@ test "the marshal's call starts a countdown, and a late change leaves the order 
 
 test "a change in time ends the call" with scenarios {
   with_server(() => {
-    (desk, coach) = desk_with_openers()
+    desk = open_desk([100, 105])
     _ = desk.call_next()
     wait(29s)
-    expect desk.declare(coach, "1/snatch/1", 110).status() == 200
+    expect desk.declare("1/snatch/1", 110).status() == 200
     expect desk.call_next().text_at("call.name") == "Bea"
   })
 }
 
-fn time_in(board: Reply, field: Str) -> Moment {
-  time.parse(board.text_at("call.{field}")) else panic("a time is in RFC 3339")
-}
-
-// How much of the window and of the countdown a board's call began with.
-fn time_given(board: Reply) -> (Duration, Duration) {
-  called_at = time_in(board, "called_at")
-  (time_in(board, "changes_close_at") - called_at, time_in(board, "countdown_ends_at") - called_at)
-}
-
-// Waits until exactly this long after a board's call. Saving the call took some of that time.
-fn wait_into_call(board: Reply, delay: Duration) {
-  wait(time_in(board, "called_at") + delay - Clock.now())
-}
-
 test "after a change, the same lifter's call has only the time that was left" with scenarios {
   with_server(() => {
-    (desk, coach) = desk_with_openers()
+    desk = open_desk([100, 105])
     wait_into_call(desk.call_next(), 20s)
-    expect desk.declare(coach, "1/snatch/1", 101).status() == 200
+    expect desk.declare("1/snatch/1", 101).status() == 200
     wait(30s)
     called = desk.call_next()
     expect called.int_at("call.lot") == 1 and time_given(called) == (10s, 40s)
     expect called.text_at("call.called_at") == called.text_at("now")
 
     wait_into_call(called, 10s)
-    expect outcome(desk.declare(coach, "1/snatch/1", 102)) == "409 too_late"
+    expect outcome(desk.declare("1/snatch/1", 102)) == "409 too_late"
     expect desk.board().json_at("call") == called.json_at("call")
     expect desk.board().json_at("waiting") == called.json_at("waiting")
   })
@@ -326,10 +229,10 @@ test "after a change, the same lifter's call has only the time that was left" wi
 
 test "the time used adds up over changes, and outlasts a power failure" with scenarios {
   with_server(() => {
-    (desk, coach) = desk_with_openers()
+    desk = open_desk([100, 105])
     for (delay, kg) in [(20s, 101), (5s, 102)] {
       wait_into_call(desk.call_next(), delay)
-      expect desk.declare(coach, "1/snatch/1", kg).status() == 200
+      expect desk.declare("1/snatch/1", kg).status() == 200
     }
 
     power_loss()
@@ -341,11 +244,11 @@ test "the time used adds up over changes, and outlasts a power failure" with sce
 
 test "once someone else has been called, a lifter has the full time again" with scenarios {
   with_server(() => {
-    (desk, coach) = desk_with_openers()
+    desk = open_desk([100, 105])
     _ = desk.call_next()
     for (delay, attempt, kg, next) in [(20s, "1/snatch/1", 111, 2), (10s, "2/snatch/1", 115, 1)] {
       wait(delay)
-      expect desk.declare(coach, attempt, kg).status() == 200
+      expect desk.declare(attempt, kg).status() == 200
       called = desk.call_next()
       expect called.int_at("call.lot") == next and time_given(called) == (30s, 60s)
     }
@@ -354,9 +257,9 @@ test "once someone else has been called, a lifter has the full time again" with 
 
 test "entries close at the first call" with scenarios {
   with_server(() => {
-    (desk, _) = desk_with_openers()
+    desk = open_desk([100, 105])
     _ = desk.call_next()
-    expect outcome(desk.enter(3, "Cy", "coach")) == "409 entries_closed"
+    expect outcome(desk.enter(3, "Cy")) == "409 entries_closed"
     expect outcome(desk.organizer.delete("{desk.meet}/lifters/2")) == "409 entries_closed"
   })
 }
@@ -364,11 +267,12 @@ test "entries close at the first call" with scenarios {
 test "a lifter shows their category, which has 1 to 200 bytes, or null" with scenarios {
   with_server(() => {
     desk = open_desk()
-    expect desk.enter(1, "Ana", "marshal", "é".repeat(100)).text_at("category") == "é".repeat(100)
-    expect desk.enter(2, "Bea", "marshal").json_at("category") == "null"
+    expect desk.enter(1, "Ana", "é".repeat(100), coach: "marshal").text_at("category")
+      == "é".repeat(100)
+    expect desk.enter(2, "Bea", coach: "marshal").json_at("category") == "null"
     for category in ["", "é".repeat(100) + "e"] {
-      expect desk.enter(3, "Cy", "marshal", category).status() == 400
-      expect desk.correct(1, "Ana", json.quote(category)).status() == 400
+      expect desk.enter(3, "Cy", category, coach: "marshal").status() == 400
+      expect desk.correct(1, "Ana", category).status() == 400
     }
 
     shown = desk.marshal.get(desk.meet)
@@ -377,31 +281,26 @@ test "a lifter shows their category, which has 1 to 200 bytes, or null" with sce
   })
 }
 
-// `category` is in JSON, so that it can be null.
-fn Desk.correct(self, lot: Int, name: Str, category: Str? = none) -> Reply {
-  field = category.map(given => ",\"category\":{given}") else ""
-  @organizer.put("{@meet}/lifters/{lot}", "\{\"name\":\"{name}\",\"coach\":\"coach\"{field}}")
-}
-
 test "a category can be corrected until the first call, and a name after it too" with scenarios {
   with_server(() => {
-    (desk, coach) = (open_desk(), sign_up("coach"))
-    _ = desk.enter(1, "Ana", "coach", "A")
-    expect desk.correct(1, "Ana", `"B"`).text_at("category") == "B"
+    desk = open_desk()
+    _ = desk.enter(1, "Ana", "A")
+    expect desk.correct(1, "Ana", "B").text_at("category") == "B"
     expect desk.correct(1, "Ana").text_at("category") == "B"
-    _ = desk.declare(coach, "1/snatch/1", 100)
+    _ = desk.declare("1/snatch/1", 100)
     _ = desk.call_next()
 
-    before = coach.get(desk.meet).body
-    for category in [`"A"`, `"b"`, `"B."`] {
+    before = desk.coach.get(desk.meet).body
+    for category in ["A", "b", "B."] {
       expect outcome(desk.correct(1, "Anna", category)) == "409 entries_closed"
     }
 
-    expect coach.get(desk.meet).body == before
+    expect desk.coach.get(desk.meet).body == before
     expect desk.correct(1, "Anna").text_at("category") == "B"
-    expect desk.correct(1, "Anne", "null").text_at("category") == "B"
-    expect desk.correct(1, "Annie", `"B"`).text_at("category") == "B"
-    expect coach.get(desk.meet).text_at("lifters.0.name") == "Annie"
+    with_null = `{"name":"Anne","coach":"coach","category":null}`
+    expect desk.organizer.put("{desk.meet}/lifters/1", with_null).text_at("category") == "B"
+    expect desk.correct(1, "Annie", "B").text_at("category") == "B"
+    expect desk.coach.get(desk.meet).text_at("lifters.0.name") == "Annie"
     expect desk.results().text_at("categories.0.category") == "B"
     expect desk.results().text_at("categories.0.snatch.lifters.0.name") == "Annie"
   })
@@ -410,12 +309,12 @@ test "a category can be corrected until the first call, and a name after it too"
 test "a first category is too late after a call too, and the other refusals come first"
     with scenarios {
   with_server(() => {
-    (desk, coach) = desk_with_openers()
+    desk = open_desk([100, 105])
     _ = desk.call_next()
-    expect outcome(desk.correct(2, "Bea", `"A"`)) == "409 entries_closed"
-    expect outcome(desk.correct(3, "Cy", `"A"`)) == "404 no_such_lifter"
+    expect outcome(desk.correct(2, "Bea", "A")) == "409 entries_closed"
+    expect outcome(desk.correct(3, "Cy", "A")) == "404 no_such_lifter"
     (entry, correction) = ("{desk.meet}/lifters/2", `{"name":"Bea","coach":"coach","category":"A"}`)
-    expect outcome(coach.put(entry, correction)) == "403 not_organizer"
+    expect outcome(desk.coach.put(entry, correction)) == "403 not_organizer"
     expect outcome(desk.organizer.put(entry, correction.replace(`:"coach"`, `:"nobody"`)))
       == "400 no_such_account"
   })
@@ -424,17 +323,17 @@ test "a first category is too late after a call too, and the other refusals come
 test "a category with white space at either end is refused, and so is a name that's only that"
     with scenarios {
   with_server(() => {
-    (desk, _) = desk_with_entries([])
+    desk = open_desk()
     for category in ["M89 ", " M89", " ", "M89\t", "M89\u{a0}"] {
-      expect desk.enter(1, "Ana", "coach", category).status() == 400
+      expect desk.enter(1, "Ana", category).status() == 400
     }
 
-    expect desk.enter(1, " ", "coach").status() == 400
+    expect desk.enter(1, " ").status() == 400
     expect create_meet(desk.organizer, " ").status() == 400
-    expect desk.enter(1, "Ana", "coach", "Men 89").status() == 201
+    expect desk.enter(1, "Ana", "Men 89").status() == 201
 
     before = desk.organizer.get(desk.meet).body
-    expect desk.correct(1, "Anna", `"Men 89 "`).status() == 400
+    expect desk.correct(1, "Anna", "Men 89 ").status() == 400
     expect desk.correct(1, " ").status() == 400
     expect desk.organizer.get(desk.meet).body == before
   })
@@ -451,7 +350,7 @@ test "white space is just what Unicode calls so, and is only refused where it wo
     with scenarios {
   set_time_limit(120s)
   with_server(() => {
-    (desk, _) = desk_with_entries([none])
+    desk = open_desk(categories: [none])
     for mark in "{white_space}{near_white_space}".chars {
       is_space = white_space.contains("{mark}")
       for (text, is_name, is_category) in [
@@ -462,18 +361,16 @@ test "white space is just what Unicode calls so, and is only refused where it wo
       ] {
         expect create_meet(desk.organizer, json.quote(text).trim_chars("\"")).status()
           == if is_name { 201 } else { 400 }
-        desk.expect_entry(text, "A", is_name)
-        desk.expect_entry("Ana", text, is_category)
+        expect_entry(desk, text, "A", is_name)
+        expect_entry(desk, "Ana", text, is_category)
       }
     }
   })
 }
 
 // Tries these in a new entry and in lot 1's correction. They're kept as they are, or get 400.
-fn Desk.expect_entry(self, name: Str, category: Str, is_right: Bool) {
-  correction = json.object().put("name", name).put("coach", "coach").put("category", category)
-  corrected = @organizer.put("{@meet}/lifters/1", correction.finish())
-  for reply in [corrected, @enter(2, name, "coach", category)] {
+fn expect_entry(desk: Desk, name: Str, category: Str, is_right: Bool) {
+  for reply in [desk.correct(1, name, category), desk.enter(2, name, category)] {
     if is_right {
       expect reply.text_at("name") == name and reply.text_at("category") == category
     } else {
@@ -481,21 +378,15 @@ fn Desk.expect_entry(self, name: Str, category: Str, is_right: Bool) {
     }
   }
 
-  if is_right { _ = @organizer.delete("{@meet}/lifters/2") }
-}
-
-// `kg` is in JSON, so that it can be null.
-fn Desk.judge(self, referee: TestClient, attempt: Str, verdict: Str, kg: Str? = none) -> Reply {
-  field = kg.map(given => ",\"kg\":{given}") else ""
-  referee.put("{@meet}/lifters/{attempt}/verdict", "\{\"verdict\":\"{verdict}\"{field}}")
+  if is_right { _ = desk.organizer.delete("{desk.meet}/lifters/2") }
 }
 
 test "two referees decide, and a slow third's verdict doesn't land on the next attempt"
     with scenarios {
   with_server(() => {
-    (desk, coach) = desk_with_openers()
+    desk = open_desk([100, 105])
     _ = desk.call_next()
-    expect outcome(desk.judge(coach, "1/snatch/1", "good_lift")) == "403 not_referee"
+    expect outcome(desk.judge(desk.coach, "1/snatch/1", "good_lift")) == "403 not_referee"
     expect desk.judge(desk.referees[0], "1/snatch/1", "good_lift").int_at("attempts.size") == 0
     expect desk.board().int_at("call.verdicts_in") == 1 and not desk.board().contains("good_lift")
 
@@ -513,7 +404,7 @@ test "two referees decide, and a slow third's verdict doesn't land on the next a
 test "a referee who changes seats has no second vote, and a replacement breaks a tie"
     with scenarios {
   with_server(() => {
-    (desk, _) = desk_with_openers()
+    desk = open_desk([100, 105])
     _ = desk.call_next()
     _ = desk.judge(desk.referees[0], "1/snatch/1", "good_lift")
     _ = desk.judge(desk.referees[1], "1/snatch/1", "no_lift")
@@ -531,19 +422,19 @@ test "a referee who changes seats has no second vote, and a replacement breaks a
 }
 
 // Has a new account, "relief", join, and seats these referees.
-fn Desk.bring_in_relief(self, referees: List<Text>) -> TestClient {
+fn bring_in_relief(desk: Desk, referees: List<Text>) -> TestClient {
   relief = sign_up("relief")
-  expect appoint(@organizer, @meet, "marshal", referees).status() == 200
+  expect appoint(desk.organizer, desk.meet, "marshal", referees).status() == 200
   relief
 }
 
 test "a replacement has no verdict in a seat that has judged, and isn't told how it did"
     with scenarios {
   with_server(() => {
-    (desk, _) = desk_with_openers()
+    desk = open_desk([100, 105])
     _ = desk.call_next()
     _ = desk.judge(desk.referees[0], "1/snatch/1", "good_lift")
-    relief = desk.bring_in_relief(["relief", "center", "right"])
+    relief = bring_in_relief(desk, ["relief", "center", "right"])
     agreeing = desk.judge(relief, "1/snatch/1", "good_lift")
     expect outcome(agreeing) == "409 seat_judged"
     expect desk.judge(relief, "1/snatch/1", "no_lift").body == agreeing.body
@@ -557,11 +448,11 @@ test "a replacement has no verdict in a seat that has judged, and isn't told how
 
 test "a replacement in a seat that hasn't judged breaks a tie" with scenarios {
   with_server(() => {
-    (desk, _) = desk_with_openers()
+    desk = open_desk([100, 105])
     _ = desk.call_next()
     _ = desk.judge(desk.referees[0], "1/snatch/1", "good_lift")
     _ = desk.judge(desk.referees[1], "1/snatch/1", "no_lift")
-    relief = desk.bring_in_relief(["left", "center", "relief"])
+    relief = bring_in_relief(desk, ["left", "center", "relief"])
     expect desk.judge(relief, "1/snatch/1", "good_lift").text_at("attempts.0.decision")
       == "good_lift"
   })
@@ -569,9 +460,9 @@ test "a replacement in a seat that hasn't judged breaks a tie" with scenarios {
 
 test "after the decision, the third verdict is still the third seat's" with scenarios {
   with_server(() => {
-    (desk, _) = desk_with_openers()
+    desk = open_desk([100, 105])
     _ = desk.lift_next("good_lift")
-    relief = desk.bring_in_relief(["relief", "center", "right"])
+    relief = bring_in_relief(desk, ["relief", "center", "right"])
     expect outcome(desk.judge(relief, "1/snatch/1", "no_lift")) == "409 seat_judged"
     expect desk.judge(desk.referees[2], "1/snatch/1", "no_lift").json_at("attempts.0.verdicts")
       == `["good_lift","good_lift","no_lift"]`
@@ -579,25 +470,17 @@ test "after the decision, the third verdict is still the third seat's" with scen
   })
 }
 
-// Calls the next lifter, and has two referees agree. Returns the attempt and its weight.
-fn Desk.lift_next(self, verdict: Str) -> Text {
-  board = @call_next()
-  attempt = "{board.int_at("call.lot")}/{board.text_at("lift")}/{board.int_at("call.attempt")}"
-  for referee in @referees[..2] { expect @judge(referee, attempt, verdict).status() == 200 }
-  "{attempt} {board.int_at("bar_kg")}"
-}
-
 test "the clean and jerk follows the snatch, with a bar of its own" with scenarios {
   with_server(() => {
-    (desk, coach) = desk_with_openers()
-    _ = desk.declare(coach, "2/clean_and_jerk/1", 90)
+    desk = open_desk([100, 105])
+    _ = desk.declare("2/clean_and_jerk/1", 90)
     expect List.filled_by(6, _ => desk.lift_next("good_lift")).join(", ")
       == "1/snatch/1 100, 1/snatch/2 101, 1/snatch/3 102, 2/snatch/1 105, 2/snatch/2 106, 2/snatch/3 107"
     expect desk.board().text_at("lift") == "clean_and_jerk"
       and desk.board().json_at("bar_kg") == "null"
 
     expect outcome(desk.call_next()) == "409 openers_missing"
-    _ = desk.declare(coach, "1/clean_and_jerk/1", 90)
+    _ = desk.declare("1/clean_and_jerk/1", 90)
     for number in 1..=3 {
       for lot in 1..=2 {
         expect desk.lift_next("no_lift") == "{lot}/clean_and_jerk/{number} 90"
@@ -609,37 +492,28 @@ test "the clean and jerk follows the snatch, with a bar of its own" with scenari
   })
 }
 
-// `card` is a lot and a lift, as in "7/snatch".
-fn Desk.withdraw(self, by: TestClient, card: Str) -> Reply {
-  by.post("{@meet}/lifters/{card}/withdrawal", "")
-}
-
 test "the marshal withdraws a lifter whose opener is missing, from that lift alone" with scenarios {
   with_server(() => {
-    (desk, coach) = desk_with_openers()
+    desk = open_desk([100, 105])
     absent = sign_up("absent")
-    _ = desk.enter(3, "Cy", "absent")
+    _ = desk.enter(3, "Cy", coach: "absent")
     expect outcome(desk.call_next()) == "409 openers_missing"
-    expect outcome(desk.withdraw(coach, "3/snatch")) == "403 not_coach_or_marshal"
-    expect desk.withdraw(desk.marshal, "3/snatch").json_at("withdrawn") == "true"
+    expect outcome(desk.withdraw("3/snatch")) == "403 not_coach_or_marshal"
+    expect desk.withdraw("3/snatch", by: desk.marshal).json_at("withdrawn") == "true"
     expect desk.call_next().status() == 201
-    expect desk.declare(absent, "3/clean_and_jerk/1", 120).status() == 200
+    expect desk.declare("3/clean_and_jerk/1", 120, by: absent).status() == 200
   })
-}
-
-fn Desk.report_start(self, by: TestClient, attempt: Str, body: Str = "") -> Reply {
-  by.post("{@meet}/lifters/{attempt}/start", body)
 }
 
 test "the marshal's report shows on the call, and neither it nor its repeat moves the times"
     with scenarios {
   with_server(() => {
-    (desk, _) = desk_with_openers()
+    desk = open_desk([100, 105])
     called = desk.call_next()
     expect called.json_at("call.lift_begun") == "false"
     for _ in 0..2 {
       wait(5s)
-      reported = desk.report_start(desk.marshal, "1/snatch/1")
+      reported = desk.report_start("1/snatch/1")
       expect reported.status() == 200 and reported.json_at("waiting") == called.json_at("waiting")
       expect reported.json_at("call")
         == called.json_at("call").replace(`"lift_begun":false`, `"lift_begun":true`)
@@ -649,40 +523,40 @@ test "the marshal's report shows on the call, and neither it nor its repeat move
 
 test "only the marshal reports a lift, and only that of the open call" with scenarios {
   with_server(() => {
-    (desk, coach) = desk_with_openers()
+    desk = open_desk([100, 105])
     _ = desk.call_next()
-    for other in [coach, desk.organizer, desk.referees[0]] {
+    for other in [desk.coach, desk.organizer, desk.referees[0]] {
       for attempt in ["1/snatch/1", "3/snatch/1"] {
-        expect outcome(desk.report_start(other, attempt)) == "403 not_marshal"
+        expect outcome(desk.report_start(attempt, by: other)) == "403 not_marshal"
       }
     }
 
-    expect outcome(desk.report_start(desk.marshal, "3/snatch/1")) == "404 no_such_lifter"
+    expect outcome(desk.report_start("3/snatch/1")) == "404 no_such_lifter"
     for attempt in ["2/snatch/1", "1/snatch/2", "1/clean_and_jerk/1"] {
-      expect outcome(desk.report_start(desk.marshal, attempt)) == "409 not_called"
+      expect outcome(desk.report_start(attempt)) == "409 not_called"
     }
 
-    expect desk.declare(coach, "1/snatch/1", 101).status() == 200
-    expect outcome(desk.report_start(desk.marshal, "1/snatch/1")) == "409 not_called"
+    expect desk.declare("1/snatch/1", 101).status() == 200
+    expect outcome(desk.report_start("1/snatch/1")) == "409 not_called"
 
     // Nor does a report that was held up land on the lifter's next attempt.
     _ = desk.lift_next("no_lift")
     _ = desk.call_next()
-    expect outcome(desk.report_start(desk.marshal, "1/snatch/1")) == "409 not_called"
+    expect outcome(desk.report_start("1/snatch/1")) == "409 not_called"
   })
 }
 
 test "once a lift is reported, it can't be taken back, even after a power failure" with scenarios {
   with_server(() => {
-    (desk, coach) = desk_with_openers()
+    desk = open_desk([100, 105])
     wait_into_call(desk.call_next(), 5s)
-    reported = desk.report_start(desk.marshal, "1/snatch/1")
+    reported = desk.report_start("1/snatch/1")
     power_loss()
     start([])
 
-    expect outcome(desk.declare(coach, "1/snatch/1", 101)) == "409 too_late"
-    for by in [coach, desk.marshal] {
-      expect outcome(desk.withdraw(by, "1/snatch")) == "409 being_judged"
+    expect outcome(desk.declare("1/snatch/1", 101)) == "409 too_late"
+    for by in [desk.coach, desk.marshal] {
+      expect outcome(desk.withdraw("1/snatch", by: by)) == "409 being_judged"
     }
 
     expect desk.board().json_at("call") == reported.json_at("call")
@@ -697,72 +571,15 @@ test "once a lift is reported, it can't be taken back, even after a power failur
   })
 }
 
-// Lot 1 has the first of these categories, and so on. Returns their coach too.
-fn desk_with_entries(categories: [Text?]) -> (Desk, TestClient) {
-  (desk, coach) = (open_desk(), sign_up("coach"))
-  for at, category in categories {
-    expect desk.enter(at + 1, "Lifter {at + 1}", "coach", category).status() == 201
-  }
-
-  (desk, coach)
-}
-
-fn Desk.declare_all(self, coach: TestClient, weights: [(Str, Int)]) {
-  for (attempt, kg) in weights { expect @declare(coach, attempt, kg).status() == 200 }
-}
-
-// Declares this attempt's weight, and has it called in its turn and made.
-fn Desk.make(self, coach: TestClient, attempt: Str, kg: Int) {
-  expect @declare(coach, attempt, kg).status() == 200
-  expect @lift_next("good_lift") == "{attempt} {kg}"
-}
-
-fn Desk.results(self) -> Reply { @marshal.get("{@meet}/results") }
-
-// The JSON of one field of each item in a list, with commas between.
-fn column(reply: Reply, list: Str, field: Str) -> Text {
-  List.filled_by(reply.int_at("{list}.size"), at => reply.json_at("{list}.{at}.{field}")).join(", ")
-}
-
-// A ranking's lots in order, each with its result and place. `ranking` is a category's position and
-// a ranking's name, as in "0.total".
-fn Desk.places(self, ranking: Str) -> Text {
-  (results, list) = (@results(), "categories.{ranking}.lifters")
-  List
-    .filled_by(results.int_at("{list}.size"), at => {
-      [lot, kg, place] = ["lot", "kg", "place"].map(field => results.json_at("{list}.{at}.{field}"))
-        else panic("there are three fields")
-      "{lot}: {kg} #{place}"
-    })
-    .join(", ")
-}
-
-// What a ranking's lifters need, in its order.
-fn Desk.needs(self, ranking: Str) -> Text {
-  column(@results(), "categories.{ranking}.lifters", "needs")
-}
-
-// The rankings that are final.
-fn Desk.finals(self) -> Text {
-  results = @results()
-  List
-    .filled_by(results.int_at("categories.size"), at => rankings.map(name => "{at}.{name}"))
-    .flatten()
-    .filter(ranking => results.json_at("categories.{ranking}.final") == "true")
-    .join(", ")
-}
-
-const rankings = ["snatch", "clean_and_jerk", "total"]
-
 test "before any call, each category lists its lifters by lot, for the meet's people alone"
     with scenarios {
   with_server(() => {
-    (desk, coach) = desk_with_entries([])
+    desk = open_desk()
     expect desk.results().body == `{"categories":[]}`
-    _ = desk.enter(4, "Di", "coach", "M89")
-    _ = desk.enter(2, "Bea", "coach")
-    _ = desk.enter(3, "Cy", "coach", "M102")
-    _ = desk.enter(1, "Ana", "coach", "M89")
+    _ = desk.enter(4, "Di", "M89")
+    _ = desk.enter(2, "Bea")
+    _ = desk.enter(3, "Cy", "M102")
+    _ = desk.enter(1, "Ana", "M89")
     expect column(desk.results(), "categories", "category") == `"M102", "M89", null`
     expect desk.finals() == ""
     for ranking in rankings {
@@ -778,7 +595,7 @@ test "before any call, each category lists its lifters by lot, for the meet's pe
 
     expect desk.results().json_at("categories.2.snatch")
       == `{"final":false,"lifters":[{"lot":2,"name":"Bea","kg":null,"place":null,"needs":[1,1,1]}]}`
-    for person in [desk.organizer, desk.referees[0], coach] {
+    for person in [desk.organizer, desk.referees[0], desk.coach] {
       expect person.get("{desk.meet}/results").body == desk.results().body
     }
 
@@ -788,28 +605,28 @@ test "before any call, each category lists its lifters by lot, for the meet's pe
 
 test "categories are told apart and sorted by their bytes, and show a correction" with scenarios {
   with_server(() => {
-    (desk, _) = desk_with_entries(["😀", none, "null", "a", "Ａ", "B 1", "B", "gone"])
-    _ = desk.correct(8, "Hal", `"a"`)
+    desk = open_desk(categories: ["😀", none, "null", "a", "Ａ", "B 1", "B", "gone"])
+    _ = desk.correct(8, "Hal", "a")
     expect column(desk.results(), "categories", "category")
       == `"B", "B 1", "a", "null", "Ａ", "😀", null`
-    expect column(desk.results(), "categories.2.total.lifters", "name") == `"Lifter 4", "Hal"`
+    expect column(desk.results(), "categories.2.total.lifters", "name") == `"Di", "Hal"`
   })
 }
 
 test "whoever made a weight first is ahead, even once they've made it again" with scenarios {
   with_server(() => {
-    (desk, coach) = desk_with_entries([none, none])
-    desk.declare_all(coach, [("2/snatch/1", 100)])
-    desk.make(coach, "1/snatch/1", 95)
-    desk.declare_all(coach, [("1/snatch/2", 100)])
-    desk.make(coach, "2/snatch/1", 100)
-    desk.make(coach, "1/snatch/2", 100)
+    desk = open_desk(categories: [none, none])
+    desk.declare_all([("2/snatch/1", 100)])
+    desk.make("1/snatch/1", 95)
+    desk.declare_all([("1/snatch/2", 100)])
+    desk.make("2/snatch/1", 100)
+    desk.make("1/snatch/2", 100)
     expect desk.places("0.snatch") == "2: 100 #1, 1: 100 #2"
     expect desk.needs("0.snatch") == "[null,null,null], [101,null,null]"
 
     before = desk.results().body
-    desk.declare_all(coach, [("1/snatch/3", 105)])
-    desk.make(coach, "2/snatch/2", 100)
+    desk.declare_all([("1/snatch/3", 105)])
+    desk.make("2/snatch/2", 100)
     expect desk.results().body == before
   })
 }
@@ -817,20 +634,20 @@ test "whoever made a weight first is ahead, even once they've made it again" wit
 test "a tie in the total goes to the earlier clean and jerk, and results outlast a restart"
     with scenarios {
   with_server(() => {
-    (desk, coach) = desk_with_entries([none, none, none])
-    desk.declare_all(coach, [("2/snatch/1", 100), ("3/snatch/1", 105)])
+    desk = open_desk(categories: [none, none, none])
+    desk.declare_all([("2/snatch/1", 100), ("3/snatch/1", 105)])
     for (lot, kg) in [(1, 95), (2, 100), (3, 105)] {
-      desk.make(coach, "{lot}/snatch/1", kg)
-      _ = desk.withdraw(coach, "{lot}/snatch")
+      desk.make("{lot}/snatch/1", kg)
+      _ = desk.withdraw("{lot}/snatch")
     }
 
     expect desk.places("0.snatch") == "3: 105 #1, 2: 100 #2, 1: 95 #3"
     expect desk.finals() == "0.snatch"
 
-    desk.declare_all(coach, [("1/clean_and_jerk/1", 125), ("2/clean_and_jerk/1", 120)])
+    desk.declare_all([("1/clean_and_jerk/1", 125), ("2/clean_and_jerk/1", 120)])
     for (lot, kg) in [(3, 115), (2, 120)] {
-      desk.make(coach, "{lot}/clean_and_jerk/1", kg)
-      desk.declare_all(coach, [("{lot}/clean_and_jerk/2", 130)])
+      desk.make("{lot}/clean_and_jerk/1", kg)
+      desk.declare_all([("{lot}/clean_and_jerk/2", 130)])
     }
 
     expect desk.places("0.total") == "3: 220 #1, 2: 220 #2, 1: null #null"
@@ -838,10 +655,10 @@ test "a tie in the total goes to the earlier clean and jerk, and results outlast
     expect desk.places("0.clean_and_jerk") == "2: 120 #1, 3: 115 #2, 1: null #null"
     expect desk.needs("0.clean_and_jerk") == "[null,null,null], [121,null,null], [121,120,120]"
 
-    desk.make(coach, "1/clean_and_jerk/1", 125)
+    desk.make("1/clean_and_jerk/1", 125)
     expect desk.places("0.total") == "3: 220 #1, 2: 220 #2, 1: 220 #3"
     expect desk.needs("0.total") == "[null,null,null], [125,null,null], [126,126,null]"
-    desk.make(coach, "1/clean_and_jerk/2", 126)
+    desk.make("1/clean_and_jerk/2", 126)
     expect desk.places("0.total") == "1: 221 #1, 3: 220 #2, 2: 220 #3"
     expect desk.finals() == "0.snatch"
 
@@ -855,18 +672,17 @@ test "a tie in the total goes to the earlier clean and jerk, and results outlast
 test "a lifter who made no snatch has no total, but is placed in the clean and jerk"
     with scenarios {
   with_server(() => {
-    (desk, coach) = desk_with_entries([none, none])
-    desk.declare_all(coach, [("1/snatch/1", 100), ("2/snatch/1", 110)])
-    desk.declare_all(coach, [("1/clean_and_jerk/1", 130)])
+    desk = open_desk([100, 110])
+    desk.declare_all([("1/clean_and_jerk/1", 130)])
     for number in 1..=3 { expect desk.lift_next("no_lift") == "1/snatch/{number} 100" }
     for (lift, kg) in [("snatch", 110), ("clean_and_jerk", 120)] {
-      desk.make(coach, "2/{lift}/1", kg)
-      _ = desk.withdraw(coach, "2/{lift}")
+      desk.make("2/{lift}/1", kg)
+      _ = desk.withdraw("2/{lift}")
     }
 
     expect desk.needs("0.clean_and_jerk") == "[null,null,null], [121,120,120]"
     expect desk.needs("0.total") == "[null,null,null], [null,null,null]"
-    desk.make(coach, "1/clean_and_jerk/1", 130)
+    desk.make("1/clean_and_jerk/1", 130)
     expect desk.places("0.clean_and_jerk") == "1: 130 #1, 2: 120 #2"
     expect desk.places("0.total") == "2: 230 #1, 1: null #null"
   })
@@ -874,17 +690,17 @@ test "a lifter who made no snatch has no total, but is placed in the clean and j
 
 test "a category's ranking is final while others are still lifting" with scenarios {
   with_server(() => {
-    (desk, coach) = desk_with_entries(["A", "B"])
-    desk.declare_all(coach, [("2/snatch/1", 100)])
-    for number in 1..=3 { desk.make(coach, "1/snatch/{number}", 49 + number) }
+    desk = open_desk(categories: ["A", "B"])
+    desk.declare_all([("2/snatch/1", 100)])
+    for number in 1..=3 { desk.make("1/snatch/{number}", 49 + number) }
     expect desk.places("0.snatch") == "1: 52 #1" and desk.finals() == "0.snatch"
     expect desk.needs("1.snatch") == "[52,52,52]"
 
     // The total waits for the snatch too.
-    _ = desk.withdraw(coach, "2/clean_and_jerk")
+    _ = desk.withdraw("2/clean_and_jerk")
     expect desk.finals() == "0.snatch, 1.clean_and_jerk"
 
-    for card in ["2/snatch", "1/clean_and_jerk"] { _ = desk.withdraw(coach, card) }
+    for card in ["2/snatch", "1/clean_and_jerk"] { _ = desk.withdraw(card) }
     expect desk.finals()
       == "0.snatch, 0.clean_and_jerk, 0.total, 1.snatch, 1.clean_and_jerk, 1.total"
     expect rankings.map(name => desk.places("0.{name}")).join("; ")
@@ -895,8 +711,7 @@ test "a category's ranking is final while others are still lifting" with scenari
 
 test "an attempt doesn't show in the results until it's decided" with scenarios {
   with_server(() => {
-    (desk, coach) = desk_with_entries([none, none])
-    desk.declare_all(coach, [("1/snatch/1", 1_000), ("2/snatch/1", 1_000)])
+    desk = open_desk([1_000, 1_000])
     _ = desk.call_next()
     expect desk.places("0.snatch") == "1: null #null, 2: null #null"
     expect desk.needs("0.snatch") == "[1000,1000,1000], [1000,1000,1000]"
@@ -916,8 +731,7 @@ test "an attempt doesn't show in the results until it's decided" with scenarios 
 
 test "an automatic weight over 1,000 kg counts, but nobody is told to lift one" with scenarios {
   with_server(() => {
-    (desk, coach) = desk_with_entries([none, none])
-    desk.declare_all(coach, [("1/snatch/1", 1_000), ("2/snatch/1", 1_000)])
+    desk = open_desk([1_000, 1_000])
     for verdict in ["good_lift", "good_lift", "no_lift", "good_lift"] {
       _ = desk.lift_next(verdict)
     }
@@ -927,25 +741,14 @@ test "an automatic weight over 1,000 kg counts, but nobody is told to lift one" 
   })
 }
 
-fn Desk.reinstate(self, by: TestClient, card: Str) -> Reply {
-  by.delete("{@meet}/lifters/{card}/withdrawal")
-}
-
-// Lots 1, 2 and 3 open the snatch at 100, 105 and 110 kg. Returns their coach too.
-fn desk_with_three_openers() -> (Desk, TestClient) {
-  (desk, coach) = desk_with_entries([none, none, none])
-  desk.declare_all(coach, [("1/snatch/1", 100), ("2/snatch/1", 105), ("3/snatch/1", 110)])
-  (desk, coach)
-}
-
 test "a lifter whose withdrawal is taken back returns to the order as they were" with scenarios {
   with_server(() => {
-    (desk, coach) = desk_with_three_openers()
-    desk.declare_all(coach, [("1/snatch/1", 101)])
-    _ = desk.withdraw(desk.marshal, "1/snatch")
+    desk = open_desk([100, 105, 110])
+    desk.declare_all([("1/snatch/1", 101)])
+    _ = desk.withdraw("1/snatch", by: desk.marshal)
     expect desk.waiting_lots() == [2, 3]
 
-    back = desk.reinstate(desk.marshal, "1/snatch")
+    back = desk.reinstate("1/snatch")
     expect back.status() == 200
     expect back.json_at("attempts") == "[]" and back.json_at("withdrawn") == "false"
     expect back.json_at("next") == `{"attempt":1,"kg":101,"declared":true,"changes_left":1}`
@@ -957,28 +760,28 @@ test "a lifter whose withdrawal is taken back returns to the order as they were"
 
 test "an automatic weight comes back as one, so declaring over it is still free" with scenarios {
   with_server(() => {
-    (desk, coach) = desk_with_three_openers()
-    desk.make(coach, "1/snatch/1", 100)
-    _ = desk.withdraw(coach, "1/snatch")
-    back = desk.reinstate(desk.marshal, "1/snatch")
+    desk = open_desk([100, 105, 110])
+    desk.make("1/snatch/1", 100)
+    _ = desk.withdraw("1/snatch")
+    back = desk.reinstate("1/snatch")
     expect back.json_at("attempts")
       == `[{"kg":100,"decision":"good_lift","verdicts":["good_lift","good_lift"]}]`
     expect back.json_at("next") == `{"attempt":2,"kg":101,"declared":false,"changes_left":2}`
-    expect desk.declare(coach, "1/snatch/2", 105).int_at("next.changes_left") == 2
+    expect desk.declare("1/snatch/2", 105).int_at("next.changes_left") == 2
     expect desk.waiting_lots() == [2, 1, 3]
   })
 }
 
 test "changes that were used stay used, through a withdrawal and restarts" with scenarios {
   with_server(() => {
-    (desk, coach) = desk_with_three_openers()
-    desk.declare_all(coach, [("2/snatch/1", 106), ("2/snatch/1", 107)])
-    _ = desk.withdraw(coach, "2/snatch")
+    desk = open_desk([100, 105, 110])
+    desk.declare_all([("2/snatch/1", 106), ("2/snatch/1", 107)])
+    _ = desk.withdraw("2/snatch")
     power_loss()
     start([])
-    expect desk.reinstate(desk.marshal, "2/snatch").json_at("next")
+    expect desk.reinstate("2/snatch").json_at("next")
       == `{"attempt":1,"kg":107,"declared":true,"changes_left":0}`
-    expect outcome(desk.declare(coach, "2/snatch/1", 108)) == "409 no_changes_left"
+    expect outcome(desk.declare("2/snatch/1", 108)) == "409 no_changes_left"
 
     power_loss()
     start([])
@@ -988,15 +791,15 @@ test "changes that were used stay used, through a withdrawal and restarts" with 
 
 test "taking back a withdrawal leaves someone else's open call alone" with scenarios {
   with_server(() => {
-    (desk, coach) = desk_with_three_openers()
-    _ = desk.withdraw(coach, "2/snatch")
+    desk = open_desk([100, 105, 110])
+    _ = desk.withdraw("2/snatch")
     _ = desk.call_next()
     _ = desk.judge(desk.referees[0], "1/snatch/1", "good_lift")
     before = desk.board()
     expect before.int_at("call.lot") == 1 and before.int_at("call.verdicts_in") == 1
 
     wait(5s)
-    expect desk.reinstate(desk.marshal, "2/snatch").status() == 200
+    expect desk.reinstate("2/snatch").status() == 200
     expect desk.board().json_at("call") == before.json_at("call")
     expect desk.waiting_lots() == [2, 3]
   })
@@ -1004,44 +807,44 @@ test "taking back a withdrawal leaves someone else's open call alone" with scena
 
 test "a withdrawal is taken back from one lift, with or without an opener" with scenarios {
   with_server(() => {
-    (desk, coach) = desk_with_three_openers()
-    for card in ["3/snatch", "3/clean_and_jerk"] { _ = desk.withdraw(coach, card) }
-    back = desk.reinstate(desk.marshal, "3/clean_and_jerk")
+    desk = open_desk([100, 105, 110])
+    for card in ["3/snatch", "3/clean_and_jerk"] { _ = desk.withdraw(card) }
+    back = desk.reinstate("3/clean_and_jerk")
     expect back.status() == 200 and back.body == `{"attempts":[],"next":null,"withdrawn":false}`
-    expect coach.get(desk.meet).json_at("lifters.2.snatch.withdrawn") == "true"
-    expect outcome(desk.reinstate(desk.marshal, "3/clean_and_jerk")) == "409 not_withdrawn"
+    expect desk.coach.get(desk.meet).json_at("lifters.2.snatch.withdrawn") == "true"
+    expect outcome(desk.reinstate("3/clean_and_jerk")) == "409 not_withdrawn"
 
-    desk.declare_all(coach, [("3/clean_and_jerk/1", 130)])
-    _ = desk.withdraw(coach, "3/clean_and_jerk")
-    expect desk.reinstate(desk.marshal, "3/clean_and_jerk").json_at("next")
+    desk.declare_all([("3/clean_and_jerk/1", 130)])
+    _ = desk.withdraw("3/clean_and_jerk")
+    expect desk.reinstate("3/clean_and_jerk").json_at("next")
       == `{"attempt":1,"kg":130,"declared":true,"changes_left":2}`
   })
 }
 
 test "only the marshal takes back a withdrawal, and only one that was made" with scenarios {
   with_server(() => {
-    (desk, coach) = desk_with_three_openers()
-    _ = desk.withdraw(coach, "2/snatch")
-    for other in [coach, desk.referees[0], desk.organizer] {
+    desk = open_desk([100, 105, 110])
+    _ = desk.withdraw("2/snatch")
+    for other in [desk.coach, desk.referees[0], desk.organizer] {
       for card in ["2/snatch", "9/snatch"] {
-        expect outcome(desk.reinstate(other, card)) == "403 not_marshal"
+        expect outcome(desk.reinstate(card, by: other)) == "403 not_marshal"
       }
     }
 
-    expect outcome(desk.reinstate(sign_up("outsider"), "2/snatch")) == "404 not_found"
-    expect outcome(desk.reinstate(desk.marshal, "9/snatch")) == "404 no_such_lifter"
-    expect outcome(desk.reinstate(desk.marshal, "1/snatch")) == "409 not_withdrawn"
-    expect coach.get(desk.meet).json_at("lifters.1.snatch.withdrawn") == "true"
+    expect outcome(desk.reinstate("2/snatch", by: sign_up("outsider"))) == "404 not_found"
+    expect outcome(desk.reinstate("9/snatch")) == "404 no_such_lifter"
+    expect outcome(desk.reinstate("1/snatch")) == "409 not_withdrawn"
+    expect desk.coach.get(desk.meet).json_at("lifters.1.snatch.withdrawn") == "true"
   })
 }
 
 test "the results count a lifter who is back as lifting again" with scenarios {
   with_server(() => {
-    (desk, coach) = desk_with_three_openers()
-    desk.make(coach, "1/snatch/1", 100)
-    _ = desk.withdraw(coach, "2/snatch")
+    desk = open_desk([100, 105, 110])
+    desk.make("1/snatch/1", 100)
+    _ = desk.withdraw("2/snatch")
     expect desk.needs("0.snatch") == "[null,null,null], [null,null,null], [101,100,100]"
-    _ = desk.reinstate(desk.marshal, "2/snatch")
+    _ = desk.reinstate("2/snatch")
     expect desk.needs("0.snatch") == "[null,null,null], [101,100,100], [101,100,100]"
     expect desk.places("0.snatch") == "1: 100 #1, 2: null #null, 3: null #null"
   })
@@ -1049,47 +852,39 @@ test "the results count a lifter who is back as lifting again" with scenarios {
 
 test "a withdrawal that made a place final stands, and the refusal changes nothing" with scenarios {
   with_server(() => {
-    (desk, coach) = desk_with_openers()
+    desk = open_desk([100, 105])
     for _ in 1..=3 { _ = desk.lift_next("good_lift") }
-    _ = desk.withdraw(coach, "2/snatch")
+    _ = desk.withdraw("2/snatch")
     expect desk.finals() == "0.snatch"
 
     saved = scenarios.stored_rows("meets")
-    expect outcome(desk.reinstate(desk.marshal, "2/snatch")) == "409 withdrawal_stands"
-    expect outcome(desk.reinstate(desk.marshal, "1/snatch")) == "409 not_withdrawn"
+    expect outcome(desk.reinstate("2/snatch")) == "409 withdrawal_stands"
+    expect outcome(desk.reinstate("1/snatch")) == "409 not_withdrawn"
     expect scenarios.stored_rows("meets") == saved
   })
-}
-
-// Lots 1 and 2 open the snatch at 100 and 130 kg, and lot 1 has just been called. Returns their
-// coach and that call's board too.
-fn desk_with_call() -> (Desk, TestClient, Reply) {
-  (desk, coach) = desk_with_entries([none, none])
-  desk.declare_all(coach, [("1/snatch/1", 100), ("2/snatch/1", 130)])
-  called = desk.call_next()
-  (desk, coach, called)
 }
 
 test "a verdict or a report that was held up doesn't land on a call at another weight"
     with scenarios {
   with_server(() => {
-    (desk, coach, _) = desk_with_call()
+    desk = open_desk([100, 130])
+    _ = desk.call_next()
     (attempt, referees) = ("1/snatch/1", desk.referees)
-    desk.declare_all(coach, [(attempt, 120)])
+    desk.declare_all([(attempt, 120)])
     expect outcome(desk.judge(referees[0], attempt, "good_lift", "100")) == "409 not_called"
-    expect outcome(desk.report_start(desk.marshal, attempt, `{"kg":100}`)) == "409 not_called"
+    expect outcome(desk.report_start(attempt, `{"kg":100}`)) == "409 not_called"
 
     _ = desk.call_next()
     expect outcome(desk.judge(referees[0], attempt, "good_lift", "100")) == "409 wrong_weight"
-    expect outcome(desk.report_start(desk.marshal, attempt, `{"kg":100}`)) == "409 wrong_weight"
+    expect outcome(desk.report_start(attempt, `{"kg":100}`)) == "409 wrong_weight"
     expect desk.board().int_at("call.verdicts_in") == 0
     expect desk.board().json_at("call.lift_begun") == "false"
 
     for body in [`{"kg":120}`, ""] {
-      expect desk.report_start(desk.marshal, attempt, body).json_at("call.lift_begun") == "true"
+      expect desk.report_start(attempt, body).json_at("call.lift_begun") == "true"
     }
 
-    expect outcome(desk.report_start(desk.marshal, attempt, `{"kg":100}`)) == "409 wrong_weight"
+    expect outcome(desk.report_start(attempt, `{"kg":100}`)) == "409 wrong_weight"
     _ = desk.judge(referees[0], attempt, "no_lift", "120")
     expect desk.judge(referees[1], attempt, "no_lift").json_at("attempts")
       == `[{"kg":120,"decision":"no_lift","verdicts":["no_lift","no_lift"]}]`
@@ -1103,8 +898,8 @@ test "a verdict or a report that was held up doesn't land on a call at another w
 test "a verdict can name an automatic weight over 1,000 kg, and a decided attempt keeps its own"
     with scenarios {
   with_server(() => {
-    (desk, coach) = desk_with_entries([none])
-    desk.make(coach, "1/snatch/1", 1_000)
+    desk = open_desk(categories: [none])
+    desk.make("1/snatch/1", 1_000)
     expect desk.call_next().int_at("bar_kg") == 1_001
     referees = desk.referees
     expect desk.judge(referees[0], "1/snatch/2", "good_lift", "0").status() == 400
@@ -1120,53 +915,56 @@ test "a verdict can name an automatic weight over 1,000 kg, and a decided attemp
 
 test "a named weight is a whole number from 1, or null" with scenarios {
   with_server(() => {
-    (desk, _, called) = desk_with_call()
+    desk = open_desk([100, 130])
+    called = desk.call_next()
     for kg in ["0", "-100", "100.5", `"100"`, "true", "[100]", "100,", `100,"kg":120`] {
       expect desk.judge(desk.referees[0], "1/snatch/1", "good_lift", kg).status() == 400
-      expect desk.report_start(desk.marshal, "1/snatch/1", "\{\"kg\":{kg}}").status() == 400
+      expect desk.report_start("1/snatch/1", "\{\"kg\":{kg}}").status() == 400
     }
 
     expect desk.board().json_at("call") == called.json_at("call")
     expect desk.judge(desk.referees[0], "1/snatch/1", "good_lift", "null").status() == 200
     for body in [`{"kg":null}`, `{}`, `{"platform":"A"}`, "null", "\n", "go"] {
-      expect desk.report_start(desk.marshal, "1/snatch/1", body).status() == 200
+      expect desk.report_start("1/snatch/1", body).status() == 200
     }
   })
 }
 
 test "a deadline that has passed outlasts a withdrawal and a restart" with scenarios {
   with_server(() => {
-    (desk, coach, first) = desk_with_call()
+    desk = open_desk([100, 130])
+    first = desk.call_next()
     wait_into_call(first, 35s)
-    _ = desk.withdraw(coach, "1/snatch")
+    _ = desk.withdraw("1/snatch")
     wait_into_call(first, 50s)
-    _ = desk.reinstate(desk.marshal, "1/snatch")
+    _ = desk.reinstate("1/snatch")
     power_loss()
     start([])
 
-    expect outcome(desk.declare(coach, "1/snatch/1", 103)) == "409 too_late"
-    expect coach.get(desk.meet).json_at("lifters.0.snatch.next")
+    expect outcome(desk.declare("1/snatch/1", 103)) == "409 too_late"
+    expect desk.coach.get(desk.meet).json_at("lifters.0.snatch.next")
       == `{"attempt":1,"kg":100,"declared":true,"changes_left":2}`
-    expect desk.declare(coach, "1/snatch/1", 100).status() == 200
+    expect desk.declare("1/snatch/1", 100).status() == 200
 
     called = desk.call_next()
     expect called.int_at("call.lot") == 1 and called.int_at("bar_kg") == 100
     expect time_given(called) == (-5s, 25s)
-    expect outcome(desk.declare(coach, "1/snatch/1", 103)) == "409 too_late"
+    expect outcome(desk.declare("1/snatch/1", 103)) == "409 too_late"
   })
 }
 
 test "a lifter who comes back after someone else's call has the full time" with scenarios {
   with_server(() => {
-    (desk, coach, first) = desk_with_call()
-    desk.declare_all(coach, [("2/snatch/1", 100)])
+    desk = open_desk([100, 130])
+    first = desk.call_next()
+    desk.declare_all([("2/snatch/1", 100)])
     wait_into_call(first, 35s)
-    _ = desk.withdraw(coach, "1/snatch")
+    _ = desk.withdraw("1/snatch")
     other = desk.call_next()
     expect other.int_at("call.lot") == 2 and time_given(other) == (30s, 60s)
 
-    _ = desk.reinstate(desk.marshal, "1/snatch")
-    desk.declare_all(coach, [("1/snatch/1", 101)])
+    _ = desk.reinstate("1/snatch")
+    desk.declare_all([("1/snatch/1", 101)])
     for referee in desk.referees[..2] { _ = desk.judge(referee, "2/snatch/1", "good_lift") }
     called = desk.call_next()
     expect called.int_at("call.lot") == 1 and called.int_at("bar_kg") == 101
@@ -1177,10 +975,10 @@ test "a lifter who comes back after someone else's call has the full time" with 
 // With `only: []` there are no faults, and just the order of the server's tasks changes.
 test "changes that arrive together can't exceed the allowance" with scenarios {
   with_server(() => {
-    (desk, coach) = desk_with_openers()
+    desk = open_desk([100, 105])
     outcomes = simulate(
       only: [],
-      () => tasks.map_index(3, i => outcome(desk.declare(coach, "1/snatch/1", 110 + i))),
+      () => tasks.map_index(3, i => outcome(desk.declare("1/snatch/1", 110 + i))),
     )
     expect outcomes.sorted().join(", ") == "200, 200, 409 no_changes_left"
   })
@@ -1188,10 +986,10 @@ test "changes that arrive together can't exceed the allowance" with scenarios {
 
 test "when a drop in weight races the call, just one of them wins" with scenarios {
   with_server(() => {
-    (desk, coach) = desk_with_openers()
+    desk = open_desk([100, 105])
     (called, dropped) = simulate(
       only: [],
-      () => tasks.all(() => desk.call_next(), () => desk.declare(coach, "2/snatch/1", 95)),
+      () => tasks.all(() => desk.call_next(), () => desk.declare("2/snatch/1", 95)),
     )
     expect (outcome(dropped), called.int_at("call.lot"), called.int_at("bar_kg")) is ("200", 2, 95)
       | ("409 below_bar", 1, 100)
@@ -1200,14 +998,14 @@ test "when a drop in weight races the call, just one of them wins" with scenario
 
 test "when a verdict races a change and a withdrawal, it's either refused or kept" with scenarios {
   with_server(() => {
-    (desk, coach) = desk_with_openers()
+    desk = open_desk([100, 105])
     _ = desk.call_next()
     (judged, changed, withdrew) = simulate(
       only: [],
       () => tasks.all(
         () => desk.judge(desk.referees[0], "1/snatch/1", "no_lift"),
-        () => desk.declare(coach, "1/snatch/1", 110),
-        () => desk.withdraw(desk.marshal, "1/snatch"),
+        () => desk.declare("1/snatch/1", 110),
+        () => desk.withdraw("1/snatch", by: desk.marshal),
       ),
     )
     expect (outcome(judged), outcome(changed), outcome(withdrew)) is (
@@ -1225,14 +1023,11 @@ test "when a verdict races a change and a withdrawal, it's either refused or kep
 
 test "when the marshal's report races a change, just one of them wins" with scenarios {
   with_server(() => {
-    (desk, coach) = desk_with_openers()
+    desk = open_desk([100, 105])
     _ = desk.call_next()
     (reported, changed) = simulate(
       only: [],
-      () => tasks.all(
-        () => desk.report_start(desk.marshal, "1/snatch/1"),
-        () => desk.declare(coach, "1/snatch/1", 101),
-      ),
+      () => tasks.all(() => desk.report_start("1/snatch/1"), () => desk.declare("1/snatch/1", 101)),
     )
     expect (outcome(reported), outcome(changed)) is ("200", "409 too_late")
       | ("409 not_called", "200")
@@ -1243,7 +1038,7 @@ test "when the marshal's report races a change, just one of them wins" with scen
 
 test "when a referee's verdict races their replacement's, the seat counts once" with scenarios {
   with_server(() => {
-    (desk, _) = desk_with_openers()
+    desk = open_desk([100, 105])
     relief = sign_up("relief")
     _ = desk.call_next()
     (first, second) = simulate(
@@ -1264,11 +1059,11 @@ test "when a referee's verdict races their replacement's, the seat counts once" 
 
 test "when a new category races the first call, it's either in time or refused" with scenarios {
   with_server(() => {
-    (desk, _) = desk_with_openers()
+    desk = open_desk([100, 105])
     (corrected, shown) = simulate(
       only: [],
       () => tasks.all(
-        () => desk.correct(2, "Bea", `"A"`),
+        () => desk.correct(2, "Bea", "A"),
         () => {
           expect desk.call_next().status() == 201
           desk.results()
@@ -1284,12 +1079,10 @@ test "when a new category races the first call, it's either in time or refused" 
 test "when taking back a withdrawal races the call, the lifter is called or stays out"
     with scenarios {
   with_server(() => {
-    (desk, coach) = desk_with_openers()
-    _ = desk.withdraw(coach, "1/snatch")
-    (called, back) = simulate(
-      only: [],
-      () => tasks.all(() => desk.call_next(), () => desk.reinstate(desk.marshal, "1/snatch")),
-    )
+    desk = open_desk([100, 105])
+    _ = desk.withdraw("1/snatch")
+    (called, back) =
+      simulate(only: [], () => tasks.all(() => desk.call_next(), () => desk.reinstate("1/snatch")))
     expect (outcome(back), called.int_at("call.lot"), called.int_at("bar_kg")) is ("200", 1, 100)
       | ("409 withdrawal_stands", 2, 105)
   })
@@ -1297,29 +1090,23 @@ test "when taking back a withdrawal races the call, the lifter is called or stay
 
 test "results that are read as a lift is decided are from before it or after it" with scenarios {
   with_server(() => {
-    (desk, coach) = desk_with_openers()
+    desk = open_desk([100, 105])
     _ = desk.call_next()
     before = desk.results().body
     (_, during) = simulate(
       only: [],
-      () => tasks.all(() => desk.judge_together(), () => coach.get("{desk.meet}/results")),
+      () => tasks.all(() => desk.judge_together(), () => desk.coach.get("{desk.meet}/results")),
     )
     expect desk.places("0.snatch") == "1: 100 #1, 2: null #null"
     expect during.body == before or during.body == desk.results().body
   })
 }
 
-const split_verdicts = ["good_lift", "no_lift", "good_lift"]
-
-fn Desk.judge_together(self) -> List<Reply> {
-  tasks.map_index(3, seat => @judge(@referees[seat], "1/snatch/1", split_verdicts[seat]))
-}
-
 // This runs many times, each with a different crash, power loss or disk fault inside `simulate`.
 test "whatever fails, an acknowledged verdict is kept, and none counts twice" with scenarios {
   set_time_limit(120s)
   with_server(() => {
-    (desk, _) = desk_with_openers()
+    desk = open_desk([100, 105])
     _ = desk.call_next()
     replies = simulate(() => desk.judge_together())
 
@@ -1342,15 +1129,15 @@ test "whatever fails, a change is kept or lost whole, and sending it again costs
     with scenarios {
   set_time_limit(120s)
   with_server(() => {
-    (desk, coach) = desk_with_openers()
+    desk = open_desk([100, 105])
     _ = desk.call_next()
-    reply = simulate(() => desk.declare(coach, "2/snatch/1", 107))
+    reply = simulate(() => desk.declare("2/snatch/1", 107))
 
     shown = desk.marshal.get(desk.meet)
     next =
       (shown.int_at("lifters.1.snatch.next.kg"), shown.int_at("lifters.1.snatch.next.changes_left"))
     expect next == (107, 1) or (next == (105, 2) and reply.end is not :status(200))
-    expect desk.declare(coach, "2/snatch/1", 107).int_at("next.changes_left") == 1
+    expect desk.declare("2/snatch/1", 107).int_at("next.changes_left") == 1
     expect desk.board().int_at("call.lot") == 1
   })
 }
@@ -1358,38 +1145,34 @@ test "whatever fails, a change is kept or lost whole, and sending it again costs
 test "whatever fails, a withdrawal is taken back whole or not at all" with scenarios {
   set_time_limit(120s)
   with_server(() => {
-    (desk, coach) = desk_with_openers()
-    before = desk.declare(coach, "2/snatch/1", 107)
-    _ = desk.withdraw(coach, "2/snatch")
-    reply = simulate(() => desk.reinstate(desk.marshal, "2/snatch"))
+    desk = open_desk([100, 105])
+    before = desk.declare("2/snatch/1", 107)
+    _ = desk.withdraw("2/snatch")
+    reply = simulate(() => desk.reinstate("2/snatch"))
 
-    again = outcome(desk.reinstate(desk.marshal, "2/snatch"))
+    again = outcome(desk.reinstate("2/snatch"))
     expect again == "409 not_withdrawn" or (again == "200" and reply.end is not :status(200))
-    expect coach.get(desk.meet).json_at("lifters.1.snatch") == before.body
+    expect desk.coach.get(desk.meet).json_at("lifters.1.snatch") == before.body
   })
 }
 
 test "a call, its deadline and the changes used outlast a power failure" with scenarios {
   with_server(() => {
-    (desk, coach) = desk_with_openers()
-    for kg in [106, 107] { _ = desk.declare(coach, "2/snatch/1", kg) }
+    desk = open_desk([100, 105])
+    for kg in [106, 107] { _ = desk.declare("2/snatch/1", kg) }
     called = desk.call_next()
     power_loss()
     wait(30s)
     start([])
     expect desk.board().json_at("call") == called.json_at("call")
-    expect outcome(desk.declare(coach, "1/snatch/1", 110)) == "409 too_late"
-    expect outcome(desk.declare(coach, "2/snatch/1", 110)) == "409 no_changes_left"
+    expect outcome(desk.declare("1/snatch/1", 110)) == "409 too_late"
+    expect outcome(desk.declare("2/snatch/1", 110)) == "409 no_changes_left"
   })
-}
-
-fn with_key(client: TestClient, key: Str) -> TestClient {
-  client.with_header("idempotency-key", key)
 }
 
 test "a replaced marshal who repeats a call is told that there's no such meet" with scenarios {
   with_server(() => {
-    (desk, _) = desk_with_openers()
+    desk = open_desk([100, 105])
     call = with_key(desk.marshal, "first-call").new_request("POST", "{desk.meet}/calls", "")
     expect call.send().status() == 201
     _ = appoint(desk.organizer, desk.meet, "organizer", ["left", "center", "right"])
@@ -1399,23 +1182,27 @@ test "a replaced marshal who repeats a call is told that there's no such meet" w
 
 // A request to each route that changes a meet, under a key of its own. They work in this order, on
 // a desk with openers. This fails if a route is missing, so add a request for each new one.
-fn Desk.keyed_writes(self, coach: TestClient) -> List<Call> {
-  lifter = "{@meet}/lifters/1"
+fn keyed_writes(desk: Desk) -> List<Call> {
+  lifter = "{desk.meet}/lifters/1"
   officials = `{"marshal":"marshal","referees":["left","center","right"]}`
   writes = [
-    @organizer.new_request("PUT", "{@meet}/officials", officials),
-    @organizer.new_request("DELETE", lifter, ""),
-    @organizer.new_request("POST", "{@meet}/lifters", `{"lot":1,"name":"Ana","coach":"coach"}`),
-    @organizer.new_request("PUT", lifter, `{"name":"Anna","coach":"coach"}`),
-    coach.new_request("PUT", "{lifter}/snatch/1/weight", `{"kg":100}`),
-    coach.new_request("POST", "{lifter}/clean_and_jerk/withdrawal", ""),
-    @marshal.new_request("DELETE", "{lifter}/clean_and_jerk/withdrawal", ""),
-    @marshal.new_request("POST", "{@meet}/calls", ""),
-    @marshal.new_request("POST", "{lifter}/snatch/1/start", ""),
-    @referees[0].new_request("PUT", "{lifter}/snatch/1/verdict", `{"verdict":"good_lift"}`),
+    desk.organizer.new_request("PUT", "{desk.meet}/officials", officials),
+    desk.organizer.new_request("DELETE", lifter, ""),
+    desk.organizer.new_request(
+      "POST",
+      "{desk.meet}/lifters",
+      `{"lot":1,"name":"Ana","coach":"coach"}`,
+    ),
+    desk.organizer.new_request("PUT", lifter, `{"name":"Anna","coach":"coach"}`),
+    desk.coach.new_request("PUT", "{lifter}/snatch/1/weight", `{"kg":100}`),
+    desk.coach.new_request("POST", "{lifter}/clean_and_jerk/withdrawal", ""),
+    desk.marshal.new_request("DELETE", "{lifter}/clean_and_jerk/withdrawal", ""),
+    desk.marshal.new_request("POST", "{desk.meet}/calls", ""),
+    desk.marshal.new_request("POST", "{lifter}/snatch/1/start", ""),
+    desk.referees[0].new_request("PUT", "{lifter}/snatch/1/verdict", `{"verdict":"good_lift"}`),
   ]
 
-  values: List<Text> = [@meet.trim_prefix("/meets/"), "1", "snatch", "clean_and_jerk"]
+  values: List<Text> = [desk.meet.trim_prefix("/meets/"), "1", "snatch", "clean_and_jerk"]
   for (method, pattern) in scenarios.served_routes() {
     if method == "GET" or not pattern.starts_with("/meets/:id") { continue }
     if method == "DELETE" and pattern == "/meets/:id" { continue }
@@ -1432,8 +1219,8 @@ fn Desk.keyed_writes(self, coach: TestClient) -> List<Call> {
 test "a repeated write gets its first reply, for as long as its sender has a part in the meet"
     with scenarios {
   with_server(() => {
-    (desk, coach) = desk_with_openers()
-    writes = desk.keyed_writes(coach)
+    desk = open_desk([100, 105])
+    writes = keyed_writes(desk)
     first = writes.map(write => write.send())
     for at, write in writes {
       again = write.send()
@@ -1442,11 +1229,9 @@ test "a repeated write gets its first reply, for as long as its sender has a par
 
     // Everyone but the organizer is replaced.
     _ = appoint(desk.organizer, desk.meet, "organizer", ["organizer", "center", "right"])
-    for lot in 1..=2 {
-      _ = desk.organizer.put("{desk.meet}/lifters/{lot}", `{"name":"Cy","coach":"organizer"}`)
-    }
+    for lot in 1..=2 { _ = desk.correct(lot, "Cy", coach: "organizer") }
 
-    never_used = coach.get("/meets/unused").body
+    never_used = desk.coach.get("/meets/unused").body
     for at, write in writes {
       expect write.send().body
         == if write.client == "organizer" { first[at].body } else { never_used }
@@ -1469,12 +1254,13 @@ fn health() -> Int {
 
 test "once a write couldn't be saved, the health check fails until a restart" with scenarios {
   with_server(() => {
-    (desk, coach, _) = desk_with_call()
+    desk = open_desk([100, 130])
+    _ = desk.call_next()
     expect health() == 200
     expect outcome(desk.call_next()) == "409 call_open" and health() == 200
 
     set_disk_fault(:error)
-    expect desk.declare(coach, "2/snatch/1", 131).status() == 503 and health() == 503
+    expect desk.declare("2/snatch/1", 131).status() == 503 and health() == 503
     expect desk.board().status() == 200 and health() == 503
 
     kill()
@@ -1485,14 +1271,14 @@ test "once a write couldn't be saved, the health check fails until a restart" wi
 }
 
 // A request to each route that saves anything. They work in this order, on a desk with openers.
-fn Desk.all_writes(self, coach: TestClient) -> List<Call> {
+fn all_writes(desk: Desk) -> List<Call> {
   login = `{"name":"ann","password":"a long password"}`
   others = [
     anonymous().new_request("POST", "/join", login),
     anonymous().new_request("POST", "/login", login),
-    coach.new_request("POST", "/logout", ""),
-    @organizer.new_request("POST", "/meets", "\{\"name\":\"Open\",\"rules\":{usual_rules}}"),
-    @organizer.new_request("DELETE", @meet, ""),
+    desk.coach.new_request("POST", "/logout", ""),
+    desk.organizer.new_request("POST", "/meets", "\{\"name\":\"Open\",\"rules\":{usual_rules}}"),
+    desk.organizer.new_request("DELETE", desk.meet, ""),
   ]
 
   for (method, pattern) in scenarios.served_routes() {
@@ -1500,15 +1286,15 @@ fn Desk.all_writes(self, coach: TestClient) -> List<Call> {
     expect others.any(write => write.method == method and write.path == pattern)
   }
 
-  @keyed_writes(coach) + others
+  keyed_writes(desk) + others
 }
 
 test "any route's failed write fails the health check, and any route's saved write mends it"
     with scenarios {
   set_time_limit(120s)
   with_server(() => {
-    (desk, coach) = desk_with_openers()
-    for write in desk.all_writes(coach) {
+    desk = open_desk([100, 105])
+    for write in all_writes(desk) {
       set_disk_fault(:error)
       expect write.send().status() == 503 and health() == 503
       set_disk_fault(:ok)
@@ -1520,7 +1306,8 @@ test "any route's failed write fails the health check, and any route's saved wri
 
 test "a write that a store which is already down turns away fails the health check" with scenarios {
   with_server(() => {
-    (desk, coach, _) = desk_with_call()
+    desk = open_desk([100, 130])
+    _ = desk.call_next()
 
     // The server notes who was seen, and that's the first write to fail.
     wait(2m)
@@ -1528,13 +1315,13 @@ test "a write that a store which is already down turns away fails the health che
     _ = desk.board()
     wait(2m)
     expect health() == 200
-    expect outcome(desk.declare(coach, "2/snatch/1", 131)) == "503 unavailable" and health() == 503
+    expect outcome(desk.declare("2/snatch/1", 131)) == "503 unavailable" and health() == 503
   })
 }
 
 test "a refusal, a repeat or a full disk leaves the health check as it was" with scenarios {
   with_server(() => {
-    (desk, coach) = desk_with_openers()
+    desk = open_desk([100, 105])
     call = with_key(desk.marshal, "call").new_request("POST", "{desk.meet}/calls", "")
     expect call.send().status() == 201
     for status in [200, 503] {
@@ -1544,10 +1331,10 @@ test "a refusal, a repeat or a full disk leaves the health check as it was" with
       expect health() == status
 
       set_disk_fault(:full)
-      expect desk.declare(coach, "2/snatch/1", 110).status() == 507 and health() == status
+      expect desk.declare("2/snatch/1", 110).status() == 507 and health() == status
 
       set_disk_fault(:error)
-      expect desk.declare(coach, "2/snatch/1", 110).status() == 503
+      expect desk.declare("2/snatch/1", 110).status() == 503
       set_disk_fault(:ok)
       expect health() == 503
     }
@@ -1557,7 +1344,8 @@ test "a refusal, a repeat or a full disk leaves the health check as it was" with
 test "when the disk fails among several writes, those that were saved first don't hide it"
     with scenarios {
   with_server(() => {
-    (desk, _, _) = desk_with_call()
+    desk = open_desk([100, 130])
+    _ = desk.call_next()
     set_disk_fault(:error_after(1), optional: true)
     replies = simulate(only: [], () => desk.judge_together())
     expect health() == if replies.all(reply => reply.status() == 200) { 200 } else { 503 }
@@ -1565,14 +1353,14 @@ test "when the disk fails among several writes, those that were saved first don'
 }
 
 // Its other lifters have the names that take the most room in JSON, so showing them takes 40 KB.
-fn desk_with_long_names() -> (Desk, TestClient) {
-  (desk, coach) = desk_with_openers()
+fn desk_with_long_names() -> Desk {
+  desk = open_desk([100, 105])
   for lot in 3..=32 {
-    _ = desk.enter(lot, "\u{1}".repeat(200), "coach")
-    expect desk.declare(coach, "{lot}/snatch/1", 110).status() == 200
+    _ = desk.enter(lot, "\u{1}".repeat(200))
+    expect desk.declare("{lot}/snatch/1", 110).status() == 200
   }
 
-  (desk, coach)
+  desk
 }
 
 fn stored_bytes() -> Int {
@@ -1583,7 +1371,7 @@ test "appointing the same officials under new keys doesn't store the meet over a
     with scenarios {
   set_time_limit(120s)
   with_server(() => {
-    (desk, _) = desk_with_long_names()
+    desk = desk_with_long_names()
     before = stored_bytes()
     for key in 0..10 {
       organizer = with_key(desk.organizer, "again-{key}")
@@ -1598,8 +1386,8 @@ test "however large the meet, a write stores little, and its repeat isn't done a
     with scenarios {
   set_time_limit(120s)
   with_server(() => {
-    (desk, coach) = desk_with_long_names()
-    for write in desk.keyed_writes(coach) {
+    desk = desk_with_long_names()
+    for write in keyed_writes(desk) {
       before = stored_bytes()
       first = write.send()
       expect first.status() < 300 and stored_bytes() - before < 8_000
@@ -1619,10 +1407,10 @@ test "however large the meet, a write stores little, and its repeat isn't done a
 test "the longest reply about one lifter is still kept for a repeat" with scenarios {
   with_server(() => {
     (desk, longest, coach_name) = (open_desk(), "\u{1}".repeat(200), "\"".repeat(64))
-    coach = as_user("coach").with_login(join_as(coach_name))
-    _ = desk.enter(9_999, longest, coach_name, longest)
+    coach = as_user("quotes").with_login(join_as(coach_name))
+    _ = desk.enter(9_999, longest, longest, coach: coach_name)
     for lift in ["snatch", "clean_and_jerk"] {
-      _ = desk.declare(coach, "9999/{lift}/1", 1_000)
+      _ = desk.declare("9999/{lift}/1", 1_000, by: coach)
       for number in 1..=3 {
         _ = desk.lift_next("good_lift")
         _ = desk.judge(desk.referees[2], "9999/{lift}/{number}", "good_lift")
@@ -1640,28 +1428,27 @@ test "the longest reply about one lifter is still kept for a repeat" with scenar
 // The next two tests find each route by themselves. If they can't make one work, send it a request
 // here.
 fn set_up_customer(name: Str) -> Customer {
-  (desk, coach) = desk_with_openers(name)
+  desk = open_desk([100, 105], prefix: name)
   spare = log_in("{name}organizer")
-  _ = desk.enter(3, "{name}Cy", "{name}coach", "{name}A")
-  correction = json.object().put("name", "{name}Ana").put("coach", "{name}coach")
-  _ = desk.organizer.put("{desk.meet}/lifters/1", correction.put("category", "{name}B").finish())
+  _ = desk.enter(3, "{name}Cy", "{name}A", coach: "{name}coach")
+  _ = desk.correct(1, "{name}Ana", "{name}B", coach: "{name}coach")
   _ = desk.organizer.delete("{desk.meet}/lifters/3")
 
   // This passes through both lifts, and ends with a call open.
   _ = desk.lift_next("good_lift")
-  _ = desk.withdraw(coach, "2/snatch")
-  _ = desk.reinstate(desk.marshal, "2/snatch")
+  _ = desk.withdraw("2/snatch")
+  _ = desk.reinstate("2/snatch")
   for lot in 1..=2 {
-    _ = desk.withdraw(coach, "{lot}/snatch")
-    _ = desk.declare(coach, "{lot}/clean_and_jerk/1", 120)
+    _ = desk.withdraw("{lot}/snatch")
+    _ = desk.declare("{lot}/clean_and_jerk/1", 120)
   }
 
   _ = desk.call_next()
-  _ = desk.report_start(desk.marshal, "1/clean_and_jerk/1")
+  _ = desk.report_start("1/clean_and_jerk/1")
   for referee in desk.referees[..2] { _ = desk.judge(referee, "1/clean_and_jerk/1", "no_lift") }
   _ = desk.call_next()
   Customer {
-    people: [desk.organizer, desk.marshal, desk.referees[0], coach],
+    people: [desk.organizer, desk.marshal, desk.referees[0], desk.coach],
     leavers: [(spare, spare.new_request("POST", "/logout", ""))],
   }
 }
@@ -1718,11 +1505,11 @@ test "until an attempt is decided, the organizer can't tell what a referee said"
     (olga, left) = (sign_up("olga"), sign_up("left"))
     for name in ["center", "right"] { _ = sign_up(name) }
     meet = "/meets/{create_meet(olga, "Open").text_at("id")}"
-    desk = Desk { meet, organizer: olga, marshal: olga, referees: [left] }
+    desk = Desk { meet, organizer: olga, marshal: olga, coach: olga, referees: [left] }
     _ = appoint(olga, meet, "olga", ["left", "center", "right"])
-    for lot in 1..=2 { _ = desk.enter(lot, "Ana", "olga") }
+    for lot in 1..=2 { _ = desk.enter(lot, "Ana", coach: "olga") }
     _ = olga.delete("{meet}/lifters/2")
-    _ = desk.declare(olga, "1/snatch/1", 100)
+    _ = desk.declare("1/snatch/1", 100)
     _ = desk.call_next()
     _ = worlds.secretly_either(
       owner: left,
@@ -1734,15 +1521,15 @@ test "until an attempt is decided, the organizer can't tell what a referee said"
     // Only the referee can tell, by which verdict they may send again. They try both, so that the
     // clock moves equally in the two worlds.
     for verdict in ["good_lift", "no_lift"] { _ = desk.judge(left, "1/snatch/1", verdict) }
-    expect outcome(desk.declare(olga, "1/snatch/1", 101)) == "409 too_late"
-    expect desk.declare(olga, "1/snatch/1", 100).status() == 200
+    expect outcome(desk.declare("1/snatch/1", 101)) == "409 too_late"
+    expect desk.declare("1/snatch/1", 100).status() == 200
     expect outcome(desk.judge(olga, "1/snatch/1", "good_lift")) == "403 not_referee"
-    expect outcome(desk.withdraw(olga, "1/snatch")) == "409 being_judged"
-    expect outcome(desk.reinstate(olga, "1/snatch")) == "409 not_withdrawn"
-    _ = desk.withdraw(olga, "1/clean_and_jerk")
-    expect desk.reinstate(olga, "1/clean_and_jerk").status() == 200
+    expect outcome(desk.withdraw("1/snatch")) == "409 being_judged"
+    expect outcome(desk.reinstate("1/snatch")) == "409 not_withdrawn"
+    _ = desk.withdraw("1/clean_and_jerk")
+    expect desk.reinstate("1/clean_and_jerk").status() == 200
     expect outcome(desk.call_next()) == "409 call_open"
-    expect desk.report_start(olga, "1/snatch/1").status() == 200
+    expect desk.report_start("1/snatch/1").status() == 200
     expect outcome(olga.delete("{meet}/lifters/1")) == "409 entries_closed"
   }, except: lifting_writes)
 }

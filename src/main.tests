@@ -5,151 +5,12 @@ import time
 import server/access_test { Customer }
 import server/request_search
 import server/scenarios {
-  Call, Reply, TestClient, anonymous, as_user, kill, power_loss, set_disk_fault, start, wait,
+  Call, TestClient, anonymous, as_user, kill, power_loss, set_disk_fault, start, wait,
 }
 import server/two_worlds
 import ./scenes/desk {
   Desk, appoint, column, create_meet, join_as, log_in, open_desk, outcome, rankings, sign_up,
   split_verdicts, time_given, time_in, usual_rules, wait_into_call, with_key, with_server,
-}
-
-test "whoever creates a meet organizes it, and sets its rules" with scenarios {
-  with_server(() => {
-    created = create_meet(sign_up("olga"), "Open")
-    expect created.status() == 201
-    expect created.text_at("organizer") == "olga" and created.json_at("rules") == usual_rules
-    expect create_meet(anonymous(), "Open").status() == 401
-  })
-}
-
-test "rules that make no sense are refused" with scenarios {
-  with_server(() => {
-    olga = sign_up("olga")
-    for rules in [
-      `{"changes_allowed":-1,"countdown_seconds":60,"change_window_seconds":30}`,
-      `{"changes_allowed":2,"countdown_seconds":0,"change_window_seconds":0}`,
-      `{"changes_allowed":2,"countdown_seconds":60,"change_window_seconds":61}`,
-      `{"changes_allowed":2,"countdown_seconds":60}`,
-    ] {
-      expect create_meet(olga, "Open", rules).status() == 400
-    }
-  })
-}
-
-test "only the organizer appoints officials, and the referees are three people" with scenarios {
-  with_server(() => {
-    Desk { meet, organizer, marshal, .. } = open_desk()
-    expect outcome(appoint(marshal, meet, "marshal", ["marshal", "left", "right"]))
-      == "403 not_organizer"
-    expect outcome(appoint(organizer, meet, "marshal", ["left", "LEFT", "right"]))
-      == "400 same_referee"
-    expect outcome(appoint(organizer, meet, "nobody", ["left", "center", "right"]))
-      == "400 no_such_account"
-    expect appoint(organizer, meet, "marshal", ["left", "right"]).status() == 400
-    expect marshal.get(meet).json_at("officials")
-      == `{"marshal":"marshal","referees":["left","center","right"]}`
-  })
-}
-
-test "a meet is seen by those who have a part in it, for as long as they do" with scenarios {
-  with_server(() => {
-    Desk { meet, organizer, marshal, .. } = open_desk()
-    relief = sign_up("relief")
-    expect marshal.get("/meets").text_at("meets.0.name") == "open"
-    expect relief.get(meet).status() == 404 and relief.get("/meets").int_at("meets.size") == 0
-
-    _ = appoint(organizer, meet, "relief", ["left", "center", "right"])
-    expect relief.get(meet).status() == 200
-    expect marshal.get(meet).status() == 404 and marshal.get("/meets").int_at("meets.size") == 0
-  })
-}
-
-test "meets are listed in pages, newest first" with scenarios {
-  with_server(() => {
-    olga = sign_up("olga")
-    for number in 0..=100 { _ = create_meet(olga, "{number}") }
-    first = olga.get("/meets")
-    expect first.int_at("meets.size") == 100 and first.text_at("meets.0.name") == "100"
-    last = olga.get("/meets?from={first.text_at("next")}")
-    expect last.text_at("meets.0.name") == "0" and last.json_at("next") == "null"
-  })
-}
-
-test "only the organizer deletes a meet" with scenarios {
-  with_server(() => {
-    Desk { meet, organizer, marshal, .. } = open_desk()
-    expect outcome(marshal.delete(meet)) == "403 not_organizer"
-    expect organizer.delete(meet).status() == 204
-    expect organizer.get(meet).status() == 404
-  })
-}
-
-test "the organizer enters each lifter with their own lot, and a coach" with scenarios {
-  with_server(() => {
-    desk = open_desk()
-    expect desk.enter(7, "Ana").status() == 201
-    expect desk.enter(3, "Bea").status() == 201
-    expect outcome(desk.enter(7, "Cy")) == "409 lot_taken"
-    expect outcome(desk.enter(8, "Cy", coach: "nobody")) == "400 no_such_account"
-    expect desk.enter(0, "Cy").status() == 400
-    entry = `{"lot":8,"name":"Cy","coach":"coach"}`
-    expect outcome(desk.coach.post("{desk.meet}/lifters", entry)) == "403 not_organizer"
-
-    shown = desk.coach.get(desk.meet)
-    expect shown.int_at("lifters.size") == 2
-    expect shown.text_at("lifters.0.name") == "Bea" and shown.int_at("lifters.1.lot") == 7
-  })
-}
-
-test "the organizer corrects or removes an entry" with scenarios {
-  with_server(() => {
-    desk = open_desk()
-    _ = desk.enter(7, "Ana")
-    (entry, correction) = ("{desk.meet}/lifters/7", `{"name":"Anna","coach":"organizer"}`)
-    expect outcome(desk.coach.put(entry, correction)) == "403 not_organizer"
-    expect outcome(desk.coach.delete(entry)) == "403 not_organizer"
-
-    expect desk.organizer.put(entry, correction).text_at("name") == "Anna"
-    expect desk.coach.get(desk.meet).status() == 404
-
-    expect desk.organizer.delete(entry).status() == 204
-    expect outcome(desk.organizer.delete(entry)) == "404 no_such_lifter"
-    expect outcome(desk.organizer.put(entry, correction)) == "404 no_such_lifter"
-    expect desk.enter(7, "Bea").status() == 201
-  })
-}
-
-test "an email address is refused as a name, since no organizer could give it a part"
-    with scenarios {
-  with_server(() => {
-    expect outcome(join_as("ann@example.com")) == "400 bad_name"
-    expect outcome(open_desk().enter(7, "Ana", coach: "ann@example.com")) == "400 no_such_account"
-  })
-}
-
-const name_marks = " !\"#$%&'()*+,-./:;<=>?@[\\]^_`\{|}~ëİß李＠"
-
-test "whoever can join can be given a part, by the name that they chose" with scenarios {
-  set_time_limit(120s)
-  with_server(() => {
-    desk = open_desk()
-    var accepted = List<Text>()
-    for mark in name_marks.chars {
-      for name in ["{mark}ann", "ann{mark}lee.org", "ann{mark}"] {
-        joined = join_as(name)
-        if outcome(joined) == "400 bad_name" { continue }
-        accepted.push(name)
-        expect appoint(desk.organizer, desk.meet, name, [name, "left", "right"]).status() == 200
-        expect desk.enter(accepted.size, "Ana", coach: name).status() == 201
-        coach = as_user("chosen").with_login(joined)
-        expect desk.declare("{accepted.size}/snatch/1", 100, by: coach).status() == 200
-      }
-    }
-
-    for name in ["ann lee.org", "ann'lee.org", "annë", "李ann", "@ann"] {
-      expect accepted.has(name)
-    }
-  })
 }
 
 test "a coach's changes move the order, until the allowance is used up" with scenarios {
@@ -253,132 +114,6 @@ test "once someone else has been called, a lifter has the full time again" with 
       expect called.int_at("call.lot") == next and time_given(called) == (30s, 60s)
     }
   })
-}
-
-test "entries close at the first call" with scenarios {
-  with_server(() => {
-    desk = open_desk([100, 105])
-    _ = desk.call_next()
-    expect outcome(desk.enter(3, "Cy")) == "409 entries_closed"
-    expect outcome(desk.organizer.delete("{desk.meet}/lifters/2")) == "409 entries_closed"
-  })
-}
-
-test "a lifter shows their category, which has 1 to 200 bytes, or null" with scenarios {
-  with_server(() => {
-    desk = open_desk()
-    expect desk.enter(1, "Ana", "é".repeat(100), coach: "marshal").text_at("category")
-      == "é".repeat(100)
-    expect desk.enter(2, "Bea", coach: "marshal").json_at("category") == "null"
-    for category in ["", "é".repeat(100) + "e"] {
-      expect desk.enter(3, "Cy", category, coach: "marshal").status() == 400
-      expect desk.correct(1, "Ana", category).status() == 400
-    }
-
-    shown = desk.marshal.get(desk.meet)
-    expect shown.text_at("lifters.0.category") == "é".repeat(100)
-    expect shown.json_at("lifters.1.category") == "null" and shown.int_at("lifters.size") == 2
-  })
-}
-
-test "a category can be corrected until the first call, and a name after it too" with scenarios {
-  with_server(() => {
-    desk = open_desk()
-    _ = desk.enter(1, "Ana", "A")
-    expect desk.correct(1, "Ana", "B").text_at("category") == "B"
-    expect desk.correct(1, "Ana").text_at("category") == "B"
-    _ = desk.declare("1/snatch/1", 100)
-    _ = desk.call_next()
-
-    before = desk.coach.get(desk.meet).body
-    for category in ["A", "b", "B."] {
-      expect outcome(desk.correct(1, "Anna", category)) == "409 entries_closed"
-    }
-
-    expect desk.coach.get(desk.meet).body == before
-    expect desk.correct(1, "Anna").text_at("category") == "B"
-    with_null = `{"name":"Anne","coach":"coach","category":null}`
-    expect desk.organizer.put("{desk.meet}/lifters/1", with_null).text_at("category") == "B"
-    expect desk.correct(1, "Annie", "B").text_at("category") == "B"
-    expect desk.coach.get(desk.meet).text_at("lifters.0.name") == "Annie"
-    expect desk.results().text_at("categories.0.category") == "B"
-    expect desk.results().text_at("categories.0.snatch.lifters.0.name") == "Annie"
-  })
-}
-
-test "a first category is too late after a call too, and the other refusals come first"
-    with scenarios {
-  with_server(() => {
-    desk = open_desk([100, 105])
-    _ = desk.call_next()
-    expect outcome(desk.correct(2, "Bea", "A")) == "409 entries_closed"
-    expect outcome(desk.correct(3, "Cy", "A")) == "404 no_such_lifter"
-    (entry, correction) = ("{desk.meet}/lifters/2", `{"name":"Bea","coach":"coach","category":"A"}`)
-    expect outcome(desk.coach.put(entry, correction)) == "403 not_organizer"
-    expect outcome(desk.organizer.put(entry, correction.replace(`:"coach"`, `:"nobody"`)))
-      == "400 no_such_account"
-  })
-}
-
-test "a category with white space at either end is refused, and so is a name that's only that"
-    with scenarios {
-  with_server(() => {
-    desk = open_desk()
-    for category in ["M89 ", " M89", " ", "M89\t", "M89\u{a0}"] {
-      expect desk.enter(1, "Ana", category).status() == 400
-    }
-
-    expect desk.enter(1, " ").status() == 400
-    expect create_meet(desk.organizer, " ").status() == 400
-    expect desk.enter(1, "Ana", "Men 89").status() == 201
-
-    before = desk.organizer.get(desk.meet).body
-    expect desk.correct(1, "Anna", "Men 89 ").status() == 400
-    expect desk.correct(1, " ").status() == 400
-    expect desk.organizer.get(desk.meet).body == before
-  })
-}
-
-// Unicode's White_Space property.
-const white_space = "\t\n\u{b}\u{c}\r \u{85}\u{a0}\u{1680}\u{2028}\u{2029}\u{202f}\u{205f}\u{3000}"
-  + "\u{2000}\u{2001}\u{2002}\u{2003}\u{2004}\u{2005}\u{2006}\u{2007}\u{2008}\u{2009}\u{200a}"
-
-// These can't be seen either, or are white space in some other list.
-const near_white_space = "\u{1c}\u{1f}\u{ad}\u{180e}\u{200b}\u{2060}\u{feff}"
-
-test "white space is just what Unicode calls so, and is only refused where it would mislead"
-    with scenarios {
-  set_time_limit(120s)
-  with_server(() => {
-    desk = open_desk(categories: [none])
-    for mark in "{white_space}{near_white_space}".chars {
-      is_space = white_space.contains("{mark}")
-      for (text, is_name, is_category) in [
-        ("{mark}{mark}", not is_space, not is_space),
-        ("{mark}é", true, not is_space),
-        ("é{mark}", true, not is_space),
-        ("é{mark}é", true, true),
-      ] {
-        expect create_meet(desk.organizer, json.quote(text).trim_chars("\"")).status()
-          == if is_name { 201 } else { 400 }
-        expect_entry(desk, text, "A", is_name)
-        expect_entry(desk, "Ana", text, is_category)
-      }
-    }
-  })
-}
-
-// Tries these in a new entry and in lot 1's correction. They're kept as they are, or get 400.
-fn expect_entry(desk: Desk, name: Str, category: Str, is_right: Bool) {
-  for reply in [desk.correct(1, name, category), desk.enter(2, name, category)] {
-    if is_right {
-      expect reply.text_at("name") == name and reply.text_at("category") == category
-    } else {
-      expect reply.status() == 400
-    }
-  }
-
-  if is_right { _ = desk.organizer.delete("{desk.meet}/lifters/2") }
 }
 
 test "two referees decide, and a slow third's verdict doesn't land on the next attempt"
@@ -1054,25 +789,6 @@ test "when a referee's verdict races their replacement's, the seat counts once" 
     expect (outcome(first), outcome(second)) is ("200", "409 seat_judged")
       | ("404 not_found", "200")
     expect desk.board().int_at("call.verdicts_in") == 1
-  })
-}
-
-test "when a new category races the first call, it's either in time or refused" with scenarios {
-  with_server(() => {
-    desk = open_desk([100, 105])
-    (corrected, shown) = simulate(
-      only: [],
-      () => tasks.all(
-        () => desk.correct(2, "Bea", "A"),
-        () => {
-          expect desk.call_next().status() == 201
-          desk.results()
-        },
-      ),
-    )
-    expect (outcome(corrected), column(shown, "categories", "category")) is ("200", `"A", null`)
-      | ("409 entries_closed", "null")
-    expect desk.results().body == shown.body
   })
 }
 

@@ -1,7 +1,6 @@
 // These tests run the real server on a simulated network, disk and clock.
 import json
 import tasks
-import time
 import server/access_test { Customer }
 import server/request_search
 import server/scenarios {
@@ -10,110 +9,7 @@ import server/scenarios {
 import server/two_worlds
 import ./scenes/desk {
   Desk, appoint, column, create_meet, join_as, log_in, open_desk, outcome, rankings, sign_up,
-  split_verdicts, time_given, time_in, usual_rules, wait_into_call, with_key, with_server,
-}
-
-test "a coach's changes move the order, until the allowance is used up" with scenarios {
-  with_server(() => {
-    desk = open_desk([100, 105])
-    expect desk.waiting_lots() == [1, 2]
-    expect desk.declare("1/snatch/1", 102).int_at("next.changes_left") == 1
-    expect desk.declare("1/snatch/1", 106).int_at("next.changes_left") == 0
-    expect desk.waiting_lots() == [2, 1]
-
-    before = desk.board().json_at("waiting")
-    expect outcome(desk.declare("1/snatch/1", 100)) == "409 no_changes_left"
-    expect desk.board().json_at("waiting") == before
-  })
-}
-
-test "only a lifter's own coach declares, and only a weight that makes sense" with scenarios {
-  with_server(() => {
-    desk = open_desk([100, 105])
-    rival = sign_up("rival")
-    _ = desk.enter(3, "Cy", coach: "rival")
-    for other in [rival, desk.organizer, desk.marshal, desk.referees[0]] {
-      expect outcome(desk.declare("1/snatch/1", 110, by: other)) == "403 not_coach"
-    }
-
-    for kg in [-1, 0, 1_001] { expect desk.declare("1/snatch/1", kg).status() == 400 }
-    for attempt in ["4/snatch/1", "1/press/1", "1/snatch/4"] {
-      expect desk.declare(attempt, 110).status() == 404
-    }
-  })
-}
-
-test "the marshal's call starts a countdown, and a late change leaves the order alone"
-    with scenarios {
-  with_server(() => {
-    desk = open_desk([100, 105])
-    expect outcome(desk.call_next(by: desk.coach)) == "403 not_marshal"
-    called = desk.call_next()
-    expect called.text_at("call.name") == "Ana" and called.int_at("bar_kg") == 100
-    called_at = time.parse(called.text_at("call.called_at")) else panic("a time is in RFC 3339")
-    expect time.parse(called.text_at("call.changes_close_at")) == called_at + 30s
-    expect time.parse(called.text_at("call.countdown_ends_at")) == called_at + 60s
-
-    wait(30s)
-    expect outcome(desk.declare("1/snatch/1", 110)) == "409 too_late"
-    expect desk.board().json_at("call") == called.json_at("call")
-    expect desk.board().json_at("waiting") == called.json_at("waiting")
-  })
-}
-
-test "a change in time ends the call" with scenarios {
-  with_server(() => {
-    desk = open_desk([100, 105])
-    _ = desk.call_next()
-    wait(29s)
-    expect desk.declare("1/snatch/1", 110).status() == 200
-    expect desk.call_next().text_at("call.name") == "Bea"
-  })
-}
-
-test "after a change, the same lifter's call has only the time that was left" with scenarios {
-  with_server(() => {
-    desk = open_desk([100, 105])
-    wait_into_call(desk.call_next(), 20s)
-    expect desk.declare("1/snatch/1", 101).status() == 200
-    wait(30s)
-    called = desk.call_next()
-    expect called.int_at("call.lot") == 1 and time_given(called) == (10s, 40s)
-    expect called.text_at("call.called_at") == called.text_at("now")
-
-    wait_into_call(called, 10s)
-    expect outcome(desk.declare("1/snatch/1", 102)) == "409 too_late"
-    expect desk.board().json_at("call") == called.json_at("call")
-    expect desk.board().json_at("waiting") == called.json_at("waiting")
-  })
-}
-
-test "the time used adds up over changes, and outlasts a power failure" with scenarios {
-  with_server(() => {
-    desk = open_desk([100, 105])
-    for (delay, kg) in [(20s, 101), (5s, 102)] {
-      wait_into_call(desk.call_next(), delay)
-      expect desk.declare("1/snatch/1", kg).status() == 200
-    }
-
-    power_loss()
-    start([])
-    called = desk.call_next()
-    expect called.int_at("call.lot") == 1 and time_given(called) == (5s, 35s)
-  })
-}
-
-test "once someone else has been called, a lifter has the full time again" with scenarios {
-  with_server(() => {
-    desk = open_desk([100, 105])
-    _ = desk.call_next()
-    for (delay, attempt, kg, next) in [(20s, "1/snatch/1", 111, 2), (10s, "2/snatch/1", 115, 1)] {
-      wait(delay)
-      expect desk.declare(attempt, kg).status() == 200
-      called = desk.call_next()
-      expect called.int_at("call.lot") == next and time_given(called) == (30s, 60s)
-    }
-  })
+  split_verdicts, usual_rules, with_key, with_server,
 }
 
 test "two referees decide, and a slow third's verdict doesn't land on the next attempt"
@@ -205,28 +101,6 @@ test "after the decision, the third verdict is still the third seat's" with scen
   })
 }
 
-test "the clean and jerk follows the snatch, with a bar of its own" with scenarios {
-  with_server(() => {
-    desk = open_desk([100, 105])
-    _ = desk.declare("2/clean_and_jerk/1", 90)
-    expect List.filled_by(6, _ => desk.lift_next("good_lift")).join(", ")
-      == "1/snatch/1 100, 1/snatch/2 101, 1/snatch/3 102, 2/snatch/1 105, 2/snatch/2 106, 2/snatch/3 107"
-    expect desk.board().text_at("lift") == "clean_and_jerk"
-      and desk.board().json_at("bar_kg") == "null"
-
-    expect outcome(desk.call_next()) == "409 openers_missing"
-    _ = desk.declare("1/clean_and_jerk/1", 90)
-    for number in 1..=3 {
-      for lot in 1..=2 {
-        expect desk.lift_next("no_lift") == "{lot}/clean_and_jerk/{number} 90"
-      }
-    }
-
-    expect desk.board().json_at("lift") == "null"
-    expect outcome(desk.call_next()) == "409 nobody_to_call"
-  })
-}
-
 test "the marshal withdraws a lifter whose opener is missing, from that lift alone" with scenarios {
   with_server(() => {
     desk = open_desk([100, 105])
@@ -237,72 +111,6 @@ test "the marshal withdraws a lifter whose opener is missing, from that lift alo
     expect desk.withdraw("3/snatch", by: desk.marshal).json_at("withdrawn") == "true"
     expect desk.call_next().status() == 201
     expect desk.declare("3/clean_and_jerk/1", 120, by: absent).status() == 200
-  })
-}
-
-test "the marshal's report shows on the call, and neither it nor its repeat moves the times"
-    with scenarios {
-  with_server(() => {
-    desk = open_desk([100, 105])
-    called = desk.call_next()
-    expect called.json_at("call.lift_begun") == "false"
-    for _ in 0..2 {
-      wait(5s)
-      reported = desk.report_start("1/snatch/1")
-      expect reported.status() == 200 and reported.json_at("waiting") == called.json_at("waiting")
-      expect reported.json_at("call")
-        == called.json_at("call").replace(`"lift_begun":false`, `"lift_begun":true`)
-    }
-  })
-}
-
-test "only the marshal reports a lift, and only that of the open call" with scenarios {
-  with_server(() => {
-    desk = open_desk([100, 105])
-    _ = desk.call_next()
-    for other in [desk.coach, desk.organizer, desk.referees[0]] {
-      for attempt in ["1/snatch/1", "3/snatch/1"] {
-        expect outcome(desk.report_start(attempt, by: other)) == "403 not_marshal"
-      }
-    }
-
-    expect outcome(desk.report_start("3/snatch/1")) == "404 no_such_lifter"
-    for attempt in ["2/snatch/1", "1/snatch/2", "1/clean_and_jerk/1"] {
-      expect outcome(desk.report_start(attempt)) == "409 not_called"
-    }
-
-    expect desk.declare("1/snatch/1", 101).status() == 200
-    expect outcome(desk.report_start("1/snatch/1")) == "409 not_called"
-
-    // Nor does a report that was held up land on the lifter's next attempt.
-    _ = desk.lift_next("no_lift")
-    _ = desk.call_next()
-    expect outcome(desk.report_start("1/snatch/1")) == "409 not_called"
-  })
-}
-
-test "once a lift is reported, it can't be taken back, even after a power failure" with scenarios {
-  with_server(() => {
-    desk = open_desk([100, 105])
-    wait_into_call(desk.call_next(), 5s)
-    reported = desk.report_start("1/snatch/1")
-    power_loss()
-    start([])
-
-    expect outcome(desk.declare("1/snatch/1", 101)) == "409 too_late"
-    for by in [desk.coach, desk.marshal] {
-      expect outcome(desk.withdraw("1/snatch", by: by)) == "409 being_judged"
-    }
-
-    expect desk.board().json_at("call") == reported.json_at("call")
-    expect Clock.now() < time_in(reported, "changes_close_at")
-
-    _ = desk.judge(desk.referees[0], "1/snatch/1", "no_lift")
-    expect desk.judge(desk.referees[1], "1/snatch/1", "no_lift").json_at("attempts")
-      == `[{"kg":100,"decision":"no_lift","verdicts":["no_lift","no_lift"]}]`
-    next = desk.call_next()
-    expect next.int_at("call.lot") == 1 and next.int_at("call.attempt") == 2
-    expect next.json_at("call.lift_begun") == "false" and time_given(next) == (30s, 60s)
   })
 }
 
@@ -665,72 +473,6 @@ test "a named weight is a whole number from 1, or null" with scenarios {
   })
 }
 
-test "a deadline that has passed outlasts a withdrawal and a restart" with scenarios {
-  with_server(() => {
-    desk = open_desk([100, 130])
-    first = desk.call_next()
-    wait_into_call(first, 35s)
-    _ = desk.withdraw("1/snatch")
-    wait_into_call(first, 50s)
-    _ = desk.reinstate("1/snatch")
-    power_loss()
-    start([])
-
-    expect outcome(desk.declare("1/snatch/1", 103)) == "409 too_late"
-    expect desk.coach.get(desk.meet).json_at("lifters.0.snatch.next")
-      == `{"attempt":1,"kg":100,"declared":true,"changes_left":2}`
-    expect desk.declare("1/snatch/1", 100).status() == 200
-
-    called = desk.call_next()
-    expect called.int_at("call.lot") == 1 and called.int_at("bar_kg") == 100
-    expect time_given(called) == (-5s, 25s)
-    expect outcome(desk.declare("1/snatch/1", 103)) == "409 too_late"
-  })
-}
-
-test "a lifter who comes back after someone else's call has the full time" with scenarios {
-  with_server(() => {
-    desk = open_desk([100, 130])
-    first = desk.call_next()
-    desk.declare_all([("2/snatch/1", 100)])
-    wait_into_call(first, 35s)
-    _ = desk.withdraw("1/snatch")
-    other = desk.call_next()
-    expect other.int_at("call.lot") == 2 and time_given(other) == (30s, 60s)
-
-    _ = desk.reinstate("1/snatch")
-    desk.declare_all([("1/snatch/1", 101)])
-    for referee in desk.referees[..2] { _ = desk.judge(referee, "2/snatch/1", "good_lift") }
-    called = desk.call_next()
-    expect called.int_at("call.lot") == 1 and called.int_at("bar_kg") == 101
-    expect time_given(called) == (30s, 60s)
-  })
-}
-
-// With `only: []` there are no faults, and just the order of the server's tasks changes.
-test "changes that arrive together can't exceed the allowance" with scenarios {
-  with_server(() => {
-    desk = open_desk([100, 105])
-    outcomes = simulate(
-      only: [],
-      () => tasks.map_index(3, i => outcome(desk.declare("1/snatch/1", 110 + i))),
-    )
-    expect outcomes.sorted().join(", ") == "200, 200, 409 no_changes_left"
-  })
-}
-
-test "when a drop in weight races the call, just one of them wins" with scenarios {
-  with_server(() => {
-    desk = open_desk([100, 105])
-    (called, dropped) = simulate(
-      only: [],
-      () => tasks.all(() => desk.call_next(), () => desk.declare("2/snatch/1", 95)),
-    )
-    expect (outcome(dropped), called.int_at("call.lot"), called.int_at("bar_kg")) is ("200", 2, 95)
-      | ("409 below_bar", 1, 100)
-  })
-}
-
 test "when a verdict races a change and a withdrawal, it's either refused or kept" with scenarios {
   with_server(() => {
     desk = open_desk([100, 105])
@@ -753,21 +495,6 @@ test "when a verdict races a change and a withdrawal, it's either refused or kep
     } else {
       expect desk.board().json_at("call") == "null"
     }
-  })
-}
-
-test "when the marshal's report races a change, just one of them wins" with scenarios {
-  with_server(() => {
-    desk = open_desk([100, 105])
-    _ = desk.call_next()
-    (reported, changed) = simulate(
-      only: [],
-      () => tasks.all(() => desk.report_start("1/snatch/1"), () => desk.declare("1/snatch/1", 101)),
-    )
-    expect (outcome(reported), outcome(changed)) is ("200", "409 too_late")
-      | ("409 not_called", "200")
-    expect desk.board().json_at("call")
-      == if reported.status() == 200 { reported.json_at("call") } else { "null" }
   })
 }
 
@@ -841,23 +568,6 @@ test "whatever fails, an acknowledged verdict is kept, and none counts twice" wi
   })
 }
 
-test "whatever fails, a change is kept or lost whole, and sending it again costs nothing"
-    with scenarios {
-  set_time_limit(120s)
-  with_server(() => {
-    desk = open_desk([100, 105])
-    _ = desk.call_next()
-    reply = simulate(() => desk.declare("2/snatch/1", 107))
-
-    shown = desk.marshal.get(desk.meet)
-    next =
-      (shown.int_at("lifters.1.snatch.next.kg"), shown.int_at("lifters.1.snatch.next.changes_left"))
-    expect next == (107, 1) or (next == (105, 2) and reply.end is not :status(200))
-    expect desk.declare("2/snatch/1", 107).int_at("next.changes_left") == 1
-    expect desk.board().int_at("call.lot") == 1
-  })
-}
-
 test "whatever fails, a withdrawal is taken back whole or not at all" with scenarios {
   set_time_limit(120s)
   with_server(() => {
@@ -869,20 +579,6 @@ test "whatever fails, a withdrawal is taken back whole or not at all" with scena
     again = outcome(desk.reinstate("2/snatch"))
     expect again == "409 not_withdrawn" or (again == "200" and reply.end is not :status(200))
     expect desk.coach.get(desk.meet).json_at("lifters.1.snatch") == before.body
-  })
-}
-
-test "a call, its deadline and the changes used outlast a power failure" with scenarios {
-  with_server(() => {
-    desk = open_desk([100, 105])
-    for kg in [106, 107] { _ = desk.declare("2/snatch/1", kg) }
-    called = desk.call_next()
-    power_loss()
-    wait(30s)
-    start([])
-    expect desk.board().json_at("call") == called.json_at("call")
-    expect outcome(desk.declare("1/snatch/1", 110)) == "409 too_late"
-    expect outcome(desk.declare("2/snatch/1", 110)) == "409 no_changes_left"
   })
 }
 

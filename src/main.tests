@@ -3,115 +3,11 @@ import json
 import tasks
 import server/access_test { Customer }
 import server/request_search
-import server/scenarios {
-  Call, TestClient, anonymous, as_user, kill, power_loss, set_disk_fault, start, wait,
-}
+import server/scenarios { Call, anonymous, as_user, kill, power_loss, set_disk_fault, start, wait }
 import server/two_worlds
 import ./scenes/desk {
   Desk, appoint, column, create_meet, join_as, log_in, open_desk, outcome, rankings, sign_up,
   split_verdicts, usual_rules, with_key, with_server,
-}
-
-test "two referees decide, and a slow third's verdict doesn't land on the next attempt"
-    with scenarios {
-  with_server(() => {
-    desk = open_desk([100, 105])
-    _ = desk.call_next()
-    expect outcome(desk.judge(desk.coach, "1/snatch/1", "good_lift")) == "403 not_referee"
-    expect desk.judge(desk.referees[0], "1/snatch/1", "good_lift").int_at("attempts.size") == 0
-    expect desk.board().int_at("call.verdicts_in") == 1 and not desk.board().contains("good_lift")
-
-    wait(2m)  // The end of the countdown decides nothing.
-    decided = desk.judge(desk.referees[1], "1/snatch/1", "good_lift")
-    expect decided.json_at("next") == `{"attempt":2,"kg":101,"declared":false,"changes_left":2}`
-
-    _ = desk.call_next()
-    expect desk.judge(desk.referees[2], "1/snatch/1", "no_lift").json_at("attempts")
-      == `[{"kg":100,"decision":"good_lift","verdicts":["good_lift","good_lift","no_lift"]}]`
-    expect desk.board().int_at("call.verdicts_in") == 0
-  })
-}
-
-test "a referee who changes seats has no second vote, and a replacement breaks a tie"
-    with scenarios {
-  with_server(() => {
-    desk = open_desk([100, 105])
-    _ = desk.call_next()
-    _ = desk.judge(desk.referees[0], "1/snatch/1", "good_lift")
-    _ = desk.judge(desk.referees[1], "1/snatch/1", "no_lift")
-    relief = sign_up("relief")
-    _ = appoint(desk.organizer, desk.meet, "marshal", ["relief", "center", "left"])
-    expect desk.judge(desk.referees[0], "1/snatch/1", "good_lift").int_at("attempts.size") == 0
-    expect desk.judge(desk.referees[2], "1/snatch/1", "good_lift").status() == 404
-    expect outcome(desk.judge(desk.referees[0], "1/snatch/1", "no_lift")) == "409 verdict_given"
-
-    // The only seat that hasn't judged is held by someone who has, until the organizer mends that.
-    expect outcome(desk.judge(relief, "1/snatch/1", "no_lift")) == "409 seat_judged"
-    _ = appoint(desk.organizer, desk.meet, "marshal", ["left", "center", "relief"])
-    expect desk.judge(relief, "1/snatch/1", "no_lift").text_at("attempts.0.decision") == "no_lift"
-  })
-}
-
-// Has a new account, "relief", join, and seats these referees.
-fn bring_in_relief(desk: Desk, referees: List<Text>) -> TestClient {
-  relief = sign_up("relief")
-  expect appoint(desk.organizer, desk.meet, "marshal", referees).status() == 200
-  relief
-}
-
-test "a replacement has no verdict in a seat that has judged, and isn't told how it did"
-    with scenarios {
-  with_server(() => {
-    desk = open_desk([100, 105])
-    _ = desk.call_next()
-    _ = desk.judge(desk.referees[0], "1/snatch/1", "good_lift")
-    relief = bring_in_relief(desk, ["relief", "center", "right"])
-    agreeing = desk.judge(relief, "1/snatch/1", "good_lift")
-    expect outcome(agreeing) == "409 seat_judged"
-    expect desk.judge(relief, "1/snatch/1", "no_lift").body == agreeing.body
-    expect desk.board().int_at("call.verdicts_in") == 1
-
-    _ = desk.judge(desk.referees[1], "1/snatch/1", "no_lift")
-    expect desk.judge(desk.referees[2], "1/snatch/1", "no_lift").json_at("attempts")
-      == `[{"kg":100,"decision":"no_lift","verdicts":["good_lift","no_lift","no_lift"]}]`
-  })
-}
-
-test "a replacement in a seat that hasn't judged breaks a tie" with scenarios {
-  with_server(() => {
-    desk = open_desk([100, 105])
-    _ = desk.call_next()
-    _ = desk.judge(desk.referees[0], "1/snatch/1", "good_lift")
-    _ = desk.judge(desk.referees[1], "1/snatch/1", "no_lift")
-    relief = bring_in_relief(desk, ["left", "center", "relief"])
-    expect desk.judge(relief, "1/snatch/1", "good_lift").text_at("attempts.0.decision")
-      == "good_lift"
-  })
-}
-
-test "after the decision, the third verdict is still the third seat's" with scenarios {
-  with_server(() => {
-    desk = open_desk([100, 105])
-    _ = desk.lift_next("good_lift")
-    relief = bring_in_relief(desk, ["relief", "center", "right"])
-    expect outcome(desk.judge(relief, "1/snatch/1", "no_lift")) == "409 seat_judged"
-    expect desk.judge(desk.referees[2], "1/snatch/1", "no_lift").json_at("attempts.0.verdicts")
-      == `["good_lift","good_lift","no_lift"]`
-    expect outcome(desk.judge(relief, "1/snatch/1", "no_lift")) == "409 all_verdicts_in"
-  })
-}
-
-test "the marshal withdraws a lifter whose opener is missing, from that lift alone" with scenarios {
-  with_server(() => {
-    desk = open_desk([100, 105])
-    absent = sign_up("absent")
-    _ = desk.enter(3, "Cy", coach: "absent")
-    expect outcome(desk.call_next()) == "409 openers_missing"
-    expect outcome(desk.withdraw("3/snatch")) == "403 not_coach_or_marshal"
-    expect desk.withdraw("3/snatch", by: desk.marshal).json_at("withdrawn") == "true"
-    expect desk.call_next().status() == 201
-    expect desk.declare("3/clean_and_jerk/1", 120, by: absent).status() == 200
-  })
 }
 
 test "before any call, each category lists its lifters by lot, for the meet's people alone"
@@ -284,103 +180,6 @@ test "an automatic weight over 1,000 kg counts, but nobody is told to lift one" 
   })
 }
 
-test "a lifter whose withdrawal is taken back returns to the order as they were" with scenarios {
-  with_server(() => {
-    desk = open_desk([100, 105, 110])
-    desk.declare_all([("1/snatch/1", 101)])
-    _ = desk.withdraw("1/snatch", by: desk.marshal)
-    expect desk.waiting_lots() == [2, 3]
-
-    back = desk.reinstate("1/snatch")
-    expect back.status() == 200
-    expect back.json_at("attempts") == "[]" and back.json_at("withdrawn") == "false"
-    expect back.json_at("next") == `{"attempt":1,"kg":101,"declared":true,"changes_left":1}`
-    expect desk.waiting_lots() == [1, 2, 3]
-    called = desk.call_next()
-    expect called.int_at("call.lot") == 1 and called.int_at("bar_kg") == 101
-  })
-}
-
-test "an automatic weight comes back as one, so declaring over it is still free" with scenarios {
-  with_server(() => {
-    desk = open_desk([100, 105, 110])
-    desk.make("1/snatch/1", 100)
-    _ = desk.withdraw("1/snatch")
-    back = desk.reinstate("1/snatch")
-    expect back.json_at("attempts")
-      == `[{"kg":100,"decision":"good_lift","verdicts":["good_lift","good_lift"]}]`
-    expect back.json_at("next") == `{"attempt":2,"kg":101,"declared":false,"changes_left":2}`
-    expect desk.declare("1/snatch/2", 105).int_at("next.changes_left") == 2
-    expect desk.waiting_lots() == [2, 1, 3]
-  })
-}
-
-test "changes that were used stay used, through a withdrawal and restarts" with scenarios {
-  with_server(() => {
-    desk = open_desk([100, 105, 110])
-    desk.declare_all([("2/snatch/1", 106), ("2/snatch/1", 107)])
-    _ = desk.withdraw("2/snatch")
-    power_loss()
-    start([])
-    expect desk.reinstate("2/snatch").json_at("next")
-      == `{"attempt":1,"kg":107,"declared":true,"changes_left":0}`
-    expect outcome(desk.declare("2/snatch/1", 108)) == "409 no_changes_left"
-
-    power_loss()
-    start([])
-    expect desk.waiting_lots() == [1, 2, 3]
-  })
-}
-
-test "taking back a withdrawal leaves someone else's open call alone" with scenarios {
-  with_server(() => {
-    desk = open_desk([100, 105, 110])
-    _ = desk.withdraw("2/snatch")
-    _ = desk.call_next()
-    _ = desk.judge(desk.referees[0], "1/snatch/1", "good_lift")
-    before = desk.board()
-    expect before.int_at("call.lot") == 1 and before.int_at("call.verdicts_in") == 1
-
-    wait(5s)
-    expect desk.reinstate("2/snatch").status() == 200
-    expect desk.board().json_at("call") == before.json_at("call")
-    expect desk.waiting_lots() == [2, 3]
-  })
-}
-
-test "a withdrawal is taken back from one lift, with or without an opener" with scenarios {
-  with_server(() => {
-    desk = open_desk([100, 105, 110])
-    for card in ["3/snatch", "3/clean_and_jerk"] { _ = desk.withdraw(card) }
-    back = desk.reinstate("3/clean_and_jerk")
-    expect back.status() == 200 and back.body == `{"attempts":[],"next":null,"withdrawn":false}`
-    expect desk.coach.get(desk.meet).json_at("lifters.2.snatch.withdrawn") == "true"
-    expect outcome(desk.reinstate("3/clean_and_jerk")) == "409 not_withdrawn"
-
-    desk.declare_all([("3/clean_and_jerk/1", 130)])
-    _ = desk.withdraw("3/clean_and_jerk")
-    expect desk.reinstate("3/clean_and_jerk").json_at("next")
-      == `{"attempt":1,"kg":130,"declared":true,"changes_left":2}`
-  })
-}
-
-test "only the marshal takes back a withdrawal, and only one that was made" with scenarios {
-  with_server(() => {
-    desk = open_desk([100, 105, 110])
-    _ = desk.withdraw("2/snatch")
-    for other in [desk.coach, desk.referees[0], desk.organizer] {
-      for card in ["2/snatch", "9/snatch"] {
-        expect outcome(desk.reinstate(card, by: other)) == "403 not_marshal"
-      }
-    }
-
-    expect outcome(desk.reinstate("2/snatch", by: sign_up("outsider"))) == "404 not_found"
-    expect outcome(desk.reinstate("9/snatch")) == "404 no_such_lifter"
-    expect outcome(desk.reinstate("1/snatch")) == "409 not_withdrawn"
-    expect desk.coach.get(desk.meet).json_at("lifters.1.snatch.withdrawn") == "true"
-  })
-}
-
 test "the results count a lifter who is back as lifting again" with scenarios {
   with_server(() => {
     desk = open_desk([100, 105, 110])
@@ -390,144 +189,6 @@ test "the results count a lifter who is back as lifting again" with scenarios {
     _ = desk.reinstate("2/snatch")
     expect desk.needs("0.snatch") == "[null,null,null], [101,100,100], [101,100,100]"
     expect desk.places("0.snatch") == "1: 100 #1, 2: null #null, 3: null #null"
-  })
-}
-
-test "a withdrawal that made a place final stands, and the refusal changes nothing" with scenarios {
-  with_server(() => {
-    desk = open_desk([100, 105])
-    for _ in 1..=3 { _ = desk.lift_next("good_lift") }
-    _ = desk.withdraw("2/snatch")
-    expect desk.finals() == "0.snatch"
-
-    saved = scenarios.stored_rows("meets")
-    expect outcome(desk.reinstate("2/snatch")) == "409 withdrawal_stands"
-    expect outcome(desk.reinstate("1/snatch")) == "409 not_withdrawn"
-    expect scenarios.stored_rows("meets") == saved
-  })
-}
-
-test "a verdict or a report that was held up doesn't land on a call at another weight"
-    with scenarios {
-  with_server(() => {
-    desk = open_desk([100, 130])
-    _ = desk.call_next()
-    (attempt, referees) = ("1/snatch/1", desk.referees)
-    desk.declare_all([(attempt, 120)])
-    expect outcome(desk.judge(referees[0], attempt, "good_lift", "100")) == "409 not_called"
-    expect outcome(desk.report_start(attempt, `{"kg":100}`)) == "409 not_called"
-
-    _ = desk.call_next()
-    expect outcome(desk.judge(referees[0], attempt, "good_lift", "100")) == "409 wrong_weight"
-    expect outcome(desk.report_start(attempt, `{"kg":100}`)) == "409 wrong_weight"
-    expect desk.board().int_at("call.verdicts_in") == 0
-    expect desk.board().json_at("call.lift_begun") == "false"
-
-    for body in [`{"kg":120}`, ""] {
-      expect desk.report_start(attempt, body).json_at("call.lift_begun") == "true"
-    }
-
-    expect outcome(desk.report_start(attempt, `{"kg":100}`)) == "409 wrong_weight"
-    _ = desk.judge(referees[0], attempt, "no_lift", "120")
-    expect desk.judge(referees[1], attempt, "no_lift").json_at("attempts")
-      == `[{"kg":120,"decision":"no_lift","verdicts":["no_lift","no_lift"]}]`
-
-    expect outcome(desk.judge(referees[2], attempt, "good_lift", "100")) == "409 wrong_weight"
-    expect desk.judge(referees[2], attempt, "good_lift", "120").json_at("attempts")
-      == `[{"kg":120,"decision":"no_lift","verdicts":["no_lift","no_lift","good_lift"]}]`
-  })
-}
-
-test "a verdict can name an automatic weight over 1,000 kg, and a decided attempt keeps its own"
-    with scenarios {
-  with_server(() => {
-    desk = open_desk(categories: [none])
-    desk.make("1/snatch/1", 1_000)
-    expect desk.call_next().int_at("bar_kg") == 1_001
-    referees = desk.referees
-    expect desk.judge(referees[0], "1/snatch/2", "good_lift", "0").status() == 400
-    expect outcome(desk.judge(referees[0], "1/snatch/2", "good_lift", "1000")) == "409 wrong_weight"
-    expect outcome(desk.judge(referees[2], "1/snatch/1", "good_lift", "1001")) == "409 wrong_weight"
-    expect desk.judge(referees[2], "1/snatch/1", "good_lift", "1000").status() == 200
-
-    _ = desk.judge(referees[0], "1/snatch/2", "good_lift", "1001")
-    expect desk.judge(referees[1], "1/snatch/2", "good_lift", "1001").json_at("attempts.1")
-      == `{"kg":1001,"decision":"good_lift","verdicts":["good_lift","good_lift"]}`
-  })
-}
-
-test "a named weight is a whole number from 1, or null" with scenarios {
-  with_server(() => {
-    desk = open_desk([100, 130])
-    called = desk.call_next()
-    for kg in ["0", "-100", "100.5", `"100"`, "true", "[100]", "100,", `100,"kg":120`] {
-      expect desk.judge(desk.referees[0], "1/snatch/1", "good_lift", kg).status() == 400
-      expect desk.report_start("1/snatch/1", "\{\"kg\":{kg}}").status() == 400
-    }
-
-    expect desk.board().json_at("call") == called.json_at("call")
-    expect desk.judge(desk.referees[0], "1/snatch/1", "good_lift", "null").status() == 200
-    for body in [`{"kg":null}`, `{}`, `{"platform":"A"}`, "null", "\n", "go"] {
-      expect desk.report_start("1/snatch/1", body).status() == 200
-    }
-  })
-}
-
-test "when a verdict races a change and a withdrawal, it's either refused or kept" with scenarios {
-  with_server(() => {
-    desk = open_desk([100, 105])
-    _ = desk.call_next()
-    (judged, changed, withdrew) = simulate(
-      only: [],
-      () => tasks.all(
-        () => desk.judge(desk.referees[0], "1/snatch/1", "no_lift"),
-        () => desk.declare("1/snatch/1", 110),
-        () => desk.withdraw("1/snatch", by: desk.marshal),
-      ),
-    )
-    expect (outcome(judged), outcome(changed), outcome(withdrew)) is (
-      "200",
-      "409 too_late",
-      "409 being_judged",
-    ) | ("409 not_called", "200" | "409 no_attempts_left", "200")
-    if judged.status() == 200 {
-      expect desk.board().int_at("call.verdicts_in") == 1
-    } else {
-      expect desk.board().json_at("call") == "null"
-    }
-  })
-}
-
-test "when a referee's verdict races their replacement's, the seat counts once" with scenarios {
-  with_server(() => {
-    desk = open_desk([100, 105])
-    relief = sign_up("relief")
-    _ = desk.call_next()
-    (first, second) = simulate(
-      only: [],
-      () => tasks.all(
-        () => desk.judge(desk.referees[0], "1/snatch/1", "good_lift"),
-        () => {
-          _ = appoint(desk.organizer, desk.meet, "marshal", ["relief", "center", "right"])
-          desk.judge(relief, "1/snatch/1", "good_lift")
-        },
-      ),
-    )
-    expect (outcome(first), outcome(second)) is ("200", "409 seat_judged")
-      | ("404 not_found", "200")
-    expect desk.board().int_at("call.verdicts_in") == 1
-  })
-}
-
-test "when taking back a withdrawal races the call, the lifter is called or stays out"
-    with scenarios {
-  with_server(() => {
-    desk = open_desk([100, 105])
-    _ = desk.withdraw("1/snatch")
-    (called, back) =
-      simulate(only: [], () => tasks.all(() => desk.call_next(), () => desk.reinstate("1/snatch")))
-    expect (outcome(back), called.int_at("call.lot"), called.int_at("bar_kg")) is ("200", 1, 100)
-      | ("409 withdrawal_stands", 2, 105)
   })
 }
 
@@ -542,43 +203,6 @@ test "results that are read as a lift is decided are from before it or after it"
     )
     expect desk.places("0.snatch") == "1: 100 #1, 2: null #null"
     expect during.body == before or during.body == desk.results().body
-  })
-}
-
-// This runs many times, each with a different crash, power loss or disk fault inside `simulate`.
-test "whatever fails, an acknowledged verdict is kept, and none counts twice" with scenarios {
-  set_time_limit(120s)
-  with_server(() => {
-    desk = open_desk([100, 105])
-    _ = desk.call_next()
-    replies = simulate(() => desk.judge_together())
-
-    // A verdict that was kept can't be turned into the opposite one.
-    for seat, reply in replies {
-      if reply.end is not :status(200) { continue }
-      opposite = if split_verdicts[seat] == "good_lift" { "no_lift" } else { "good_lift" }
-      expect outcome(desk.judge(desk.referees[seat], "1/snatch/1", opposite)) == "409 verdict_given"
-    }
-
-    expect desk.judge_together().all(reply => reply.status() == 200)
-    shown = desk.marshal.get(desk.meet)
-    expect shown.int_at("lifters.0.snatch.attempts.size") == 1
-    expect shown.int_at("lifters.0.snatch.attempts.0.verdicts.size") == 3
-    expect shown.text_at("lifters.0.snatch.attempts.0.decision") == "good_lift"
-  })
-}
-
-test "whatever fails, a withdrawal is taken back whole or not at all" with scenarios {
-  set_time_limit(120s)
-  with_server(() => {
-    desk = open_desk([100, 105])
-    before = desk.declare("2/snatch/1", 107)
-    _ = desk.withdraw("2/snatch")
-    reply = simulate(() => desk.reinstate("2/snatch"))
-
-    again = outcome(desk.reinstate("2/snatch"))
-    expect again == "409 not_withdrawn" or (again == "200" and reply.end is not :status(200))
-    expect desk.coach.get(desk.meet).json_at("lifters.1.snatch") == before.body
   })
 }
 

@@ -1,6 +1,6 @@
 // Joining, logging in and logging out.
 import server/scenarios { as_user }
-import ./desk { appoint, join_as, open_desk, outcome, with_server }
+import ./desk { appoint, join_as, log_in, open_desk, outcome, with_server }
 
 with scenarios
 
@@ -33,5 +33,15 @@ test "whoever can join can be given a part, by the name that they chose" {
     for name in ["ann lee.org", "ann'lee.org", "annë", "李ann", "@ann"] {
       expect accepted.has(name)
     }
+  })
+}
+
+test "logging out ends a token, and a new login carries on" {
+  with_server(() => {
+    desk = open_desk([100, 105], ["A", "A"])
+    expect desk.coach.post("/logout", "").status() == 204
+    expect desk.declare("1/snatch/1", 101).status() == 401
+    changed = desk.declare("1/snatch/1", 101, by: log_in("coach"))
+    expect changed.status() == 200 and changed.int_at("next.changes_left") == 1
   })
 }

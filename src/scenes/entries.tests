@@ -2,7 +2,7 @@
 import json
 import tasks
 import server/scenarios
-import ./desk { Desk, column, create_meet, open_desk, outcome, with_server }
+import ./desk { Desk, column, create_meet, open_desk, outcome, sign_up, with_server }
 
 with scenarios
 
@@ -38,6 +38,39 @@ test "the organizer corrects or removes an entry" {
     expect outcome(desk.organizer.delete(entry)) == "404 no_such_lifter"
     expect outcome(desk.organizer.put(entry, correction)) == "404 no_such_lifter"
     expect desk.enter(7, "Bea").status() == 201
+  })
+}
+
+test "a lifter who is removed and entered again starts afresh" {
+  with_server(() => {
+    desk = open_desk([100, 105], ["A", "A"])
+    desk.declare_all([("1/snatch/1", 101), ("1/snatch/1", 102)])
+    expect desk.withdraw("1/clean_and_jerk").status() == 200
+    expect desk.organizer.delete("{desk.meet}/lifters/1").status() == 204
+
+    entered = desk.enter(1, "Ana")
+    expect entered.status() == 201 and entered.json_at("category") == "null"
+    for lift in ["snatch", "clean_and_jerk"] {
+      expect entered.json_at(lift) == `{"attempts":[],"next":null,"withdrawn":false}`
+    }
+
+    expect outcome(desk.call_next()) == "409 openers_missing"
+    expect desk.declare("1/snatch/1", 100).int_at("next.changes_left") == 2
+  })
+}
+
+test "a new coach takes over during a call, which runs on with the changes that were left" {
+  with_server(() => {
+    (desk, relief) = (open_desk([100, 105], ["A", "A"]), sign_up("relief"))
+    desk.declare_all([("1/snatch/1", 101)])
+    called = desk.call_next()
+    expect desk.correct(1, "Ana", coach: "relief").text_at("category") == "A"
+    expect desk.board().json_at("call") == called.json_at("call")
+
+    expect outcome(desk.declare("1/snatch/1", 102)) == "403 not_coach"
+    changed = desk.declare("1/snatch/1", 102, by: relief)
+    expect changed.status() == 200 and changed.int_at("next.changes_left") == 0
+    expect desk.board().json_at("call") == "null"
   })
 }
 

@@ -74,3 +74,17 @@ test "only the organizer deletes a meet" {
     expect organizer.get(meet).status() == 404
   })
 }
+
+test "an organizer with 1,000 meets can't create another until they've deleted one" {
+  set_time_limit(120s)
+  with_server(() => {
+    olga = sign_up("olga")
+    ids = List.filled_by(1_000, _ => create_meet(olga, "Open").text_at("id"))
+    refused = create_meet(olga, "Open")
+    expect refused.status() == 409
+    expect refused.body == `{"error":"conflict","message":"You have too many meets."}`
+
+    expect olga.delete("/meets/{ids[0]}").status() == 204
+    expect create_meet(olga, "Open").status() == 201
+  })
+}

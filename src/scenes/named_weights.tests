@@ -67,3 +67,15 @@ test "a named weight is a whole number from 1, or null" {
     }
   })
 }
+
+test "a report's weight isn't missed for being in a form, or beside other fields" {
+  with_server(() => {
+    desk = open_desk([100, 105], ["A", "A"])
+    _ = desk.call_next()
+    expect desk.report_start("1/snatch/1", "kg=100").status() == 400
+    expect outcome(desk.report_start("1/snatch/1", `{"kg":99,"platform":"A"}`))
+      == "409 wrong_weight"
+    expect desk.board().json_at("call.lift_begun") == "false"
+    expect desk.report_start("1/snatch/1", `{"kg":100,"platform":"A"}`).status() == 200
+  })
+}

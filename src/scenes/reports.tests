@@ -1,7 +1,9 @@
 // The marshal's report that a lift has begun.
 import tasks
 import server/scenarios { power_loss, start, wait }
-import ./desk { open_desk, outcome, time_given, time_in, wait_into_call, with_server }
+import ./desk {
+  appoint, open_desk, outcome, sign_up, time_given, time_in, wait_into_call, with_server,
+}
 
 with scenarios
 
@@ -42,6 +44,21 @@ test "only the marshal reports a lift, and only that of the open call" {
     _ = desk.lift_next("no_lift")
     _ = desk.call_next()
     expect outcome(desk.report_start("1/snatch/1")) == "409 not_called"
+  })
+}
+
+test "a new marshal takes over the open call, and the old one can't report it" {
+  with_server(() => {
+    (desk, relief) = (open_desk([100, 105], ["A", "A"]), sign_up("relief"))
+    called = desk.call_next()
+    expect appoint(desk.organizer, desk.meet, "relief", ["left", "center", "right"]).status() == 200
+    expect outcome(desk.report_start("1/snatch/1")) == "404 not_found"
+    expect outcome(desk.call_next(by: relief)) == "409 call_open"
+
+    reported = desk.report_start("1/snatch/1", by: relief)
+    expect reported.status() == 200
+    expect reported.json_at("call")
+      == called.json_at("call").replace(`"lift_begun":false`, `"lift_begun":true`)
   })
 }
 

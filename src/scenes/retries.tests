@@ -6,6 +6,22 @@ import ./every_write { keyed_writes }
 
 with scenarios
 
+test "a write that was refused is tried afresh under its key, and then only repeated" {
+  with_server(() => {
+    desk = open_desk([100, 105], ["A", "A"])
+    _ = desk.call_next()
+    marshal = with_key(desk.marshal, "k")
+    expect outcome(desk.call_next(by: marshal)) == "409 call_open"
+    for referee in desk.referees[..2] { _ = desk.judge(referee, "1/snatch/1", "good_lift") }
+
+    called = desk.call_next(by: marshal)
+    expect called.status() == 201 and called.int_at("bar_kg") == 101
+    expect called.int_at("call.lot") == 1 and called.int_at("call.attempt") == 2
+    again = desk.call_next(by: marshal)
+    expect again.status() == 201 and again.body == called.body
+  })
+}
+
 test "a replaced marshal who repeats a call is told that there's no such meet" {
   with_server(() => {
     desk = open_desk([100, 105])

@@ -65,15 +65,15 @@ pub spec fn Change.respects_weights(self, lift: Lift, lot: Lot) -> Bool {
   is_marshal = @was.officials?.marshal.id == @by
   if before.next is :withdrawn {
     return is_marshal
-      and @was.accepts_return(lot, lift)
-      and round.follows_return(was, lot)
+      and @was.accepts_reinstatement(lot, lift)
+      and round.follows_reinstatement(was, lot)
       and @meet.differs_only_in(@was, lift)
   }
 
   is_coach = @was.lifters.get(lot)?.coach.id == @by
   match card.next {
     :asking(ask) => is_coach
-      and was.allows(lot, before.taken.size + 1, ask.kg, @now)
+      and was.allows_new_weight(lot, before.taken.size + 1, ask.kg, @now)
       and round.follows_declaration(was, lot, ask.kg, @now)
     :withdrawn =>
       (is_coach or is_marshal) and was.accepts_withdrawal(lot) and card.given_up == before.next

@@ -216,7 +216,7 @@ pub spec fn Meet.has_same_setup(self, was: Meet) -> Bool {
 
 pub fn Meet.declare(edit self, by: Str, attempt: AttemptId, kg: Kg, now: Moment) {
   spec was = (old self).round(attempt.lift)
-  spec is_allowed = was.allows(attempt.lot, attempt.number, kg, now)
+  spec is_allowed = was.allows_new_weight(attempt.lot, attempt.number, kg, now)
 
   // The coach's valid change is accepted, and any other leaves the meet as it was.
   claim succeeds
@@ -386,21 +386,21 @@ fn Meet.has_final_places(self, category: Category?, lift: Lift) -> Bool {
 }
 
 // Whether this withdrawal can be taken back. The claims use this, and the code doesn't.
-pub spec fn Meet.accepts_return(self, lot: Lot, lift: Lift) -> Bool {
+pub spec fn Meet.accepts_reinstatement(self, lot: Lot, lift: Lift) -> Bool {
   lifter = @lifters.get(lot) else return false
-  @round(lift).accepts_return(lot)
+  @round(lift).accepts_reinstatement(lot)
     and (lift is :clean_and_jerk or @clean_and_jerk.bar <= 0)
     and not @is_settled(lifter.category, lift)
 }
 
 // Takes back a lifter's withdrawal from one lift, unless the meet has moved on without them.
 pub fn Meet.reinstate(edit self, by: Str, lot: Lot, lift: Lift) {
-  claim succeeds == (@officials?.marshal.id == by and (old self).accepts_return(lot, lift))
+  claim succeeds == (@officials?.marshal.id == by and (old self).accepts_reinstatement(lot, lift))
   claim @differs_only_in(old self, lift)
   claim if fails {
     identical(self, old self)
   } else {
-    @round(lift).follows_return((old self).round(lift), lot)
+    @round(lift).follows_reinstatement((old self).round(lift), lot)
   }
 
   if not @is_marshal(by) { fail Refusal.not_marshal }

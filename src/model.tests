@@ -16,7 +16,7 @@ type Event =
   | began(lot: Int, attempt: Int)
   | judged(lot: Int, attempt: Int, referee: Text, is_good: Bool, seat: Int)
   | withdrew(lot: Int, second: Int)
-  | came_back(lot: Int)
+  | reinstated(lot: Int)
 
 const lots = [3, 1, 2]
 
@@ -46,7 +46,7 @@ fn Model.attempt(self, lot: Int) -> Int {
 
 fn Model.is_withdrawn(self, lot: Int) -> Bool {
   at = @log.find_last_where(event => event is :withdrew(who, _) and who == lot) else return false
-  not @log[at..].has(:came_back(lot))
+  not @log[at..].has(:reinstated(lot))
 }
 
 fn Model.is_in(self, lot: Int) -> Bool { @attempt(lot) <= 3 and not @is_withdrawn(lot) }
@@ -111,7 +111,7 @@ fn Model.seconds_used(self) -> Int {
   used
 }
 
-// Each waiting lifter's weight, attempt, previous call's place in the log and lot, in order.
+// Each waiting lifter's weight, attempt, previous call's position in the log and lot, in order.
 fn Model.waiting(self) -> List<(Int, Int, Int, Int)> {
   lots
     .filter_map(lot => {
@@ -239,7 +239,7 @@ fn Model.reinstate(edit self, lot: Int, rivals: [Int], is_next_lift_called: Bool
   if @weight(lot, @attempt(lot)) is some(kg) and kg < (@heaviest_called() else 0) { return false }
   is_anyone_placed = @good_lifts().any(((who, _)) => rivals.has(who))
   if is_anyone_placed and not rivals.any(rival => @is_in(rival)) { return false }
-  @log.push(:came_back(lot))
+  @log.push(:reinstated(lot))
   true
 }
 
@@ -287,7 +287,7 @@ fn expect_same_board(meet: Meet, models: [Model], now: Moment) {
     expect call.verdicts_in == model.votes(lot, model.attempt(lot)).size
   }
 
-  expect board.waiting.map(place => (Int(place.kg), place.attempt, Int(place.lot)))
+  expect board.waiting.map(queued => (Int(queued.kg), queued.attempt, Int(queued.lot)))
     == model.waiting().map(((kg, attempt, _, lot)) => (kg, attempt, lot))
 }
 

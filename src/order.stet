@@ -4,9 +4,10 @@ import ./card { Card, Kg }
 // The number that a lifter drew before the meet. It also identifies them.
 pub type Lot = Int where 1 <= it <= 9_999
 
-// Places compare field by field, so the order of these fields is the order of the tie-breaks.
-pub data Place { kg: Kg, attempt: Int, previous_turn: Size, lot: Lot }
-pub Place is Ordered
+// A lifter's next attempt, as it waits to be called. These compare field by field, so the order of
+// the fields is the order of the tie-breaks.
+pub data QueuedAttempt { kg: Kg, attempt: Int, previous_turn: Size, lot: Lot }
+pub QueuedAttempt is Ordered
 
 // The rule in the specification's words. The claims use this, and the code doesn't.
 pub spec fn goes_before(lot: Int, card: Card, other_lot: Int, other: Card) -> Bool {
@@ -23,9 +24,9 @@ pub spec fn goes_before(lot: Int, card: Card, other_lot: Int, other: Card) -> Bo
   lot < other_lot
 }
 
-fn place_of(lot: Lot, card: Card) -> Place? {
+fn queued_attempt(lot: Lot, card: Card) -> QueuedAttempt? {
   ask = try card.ask()
-  Place {
+  QueuedAttempt {
     kg: ask.kg,
     attempt: card.next_number(),
     previous_turn: card.taken.last()?.turn else 0,
@@ -33,18 +34,18 @@ fn place_of(lot: Lot, card: Card) -> Place? {
   }
 }
 
-// Returns a place for each lifter who is asking for a weight, with the next to lift first.
-pub fn of_cards(cards: Map<Lot, Card>) -> List<Place> {
-  claim every place in result {
-    cards.get(place.lot) is some(card)
+// Returns the attempt of each lifter who is asking for a weight, with the next to lift first.
+pub fn of_cards(cards: Map<Lot, Card>) -> List<QueuedAttempt> {
+  claim every queued in result {
+    cards.get(queued.lot) is some(card)
       and card.next is :asking(ask)
-      and ask.kg == place.kg
-      and place.attempt == card.taken.size + 1
+      and ask.kg == queued.kg
+      and queued.attempt == card.taken.size + 1
   }
 
   claim every lot, card in cards {
     if card.next is :asking(_) {
-      any place in result { place.lot == lot }
+      any queued in result { queued.lot == lot }
     }
   }
 
@@ -55,5 +56,5 @@ pub fn of_cards(cards: Map<Lot, Card>) -> List<Place> {
     }
   }
 
-  cards.filter_map((lot, card) => place_of(lot, card)).sorted()
+  cards.filter_map((lot, card) => queued_attempt(lot, card)).sorted()
 }

@@ -10,7 +10,7 @@ fn asking(kg: Kg, turns: [Size] = []) -> Card {
 }
 
 fn lots(take cards: List<(Lot, Card)>) -> List<Int> {
-  of_cards(Map.of_pairs(cards)).map(place => Int(place.lot))
+  of_cards(Map.of_pairs(cards)).map(queued => Int(queued.lot))
 }
 
 test "the lightest weight goes first, whatever its attempt or lot" {
@@ -29,6 +29,6 @@ test "then the lower lot" {
   expect lots([(10, asking(100)), (9, asking(100)), (11, asking(100))]) == [9, 10, 11]
 }
 
-test "a lifter who has asked for nothing has no place" {
+test "a lifter who has asked for nothing isn't in the queue" {
   expect lots([(1, Card {})]).is_empty() and lots([]).is_empty()
 }

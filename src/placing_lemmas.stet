@@ -195,7 +195,7 @@ proof fn last_attempts_stand(change: Change, lift: Lift, lot: Lot) {
   require change.was.lifters.has(lot),
     change.meet.lifters.has(lot),
     not can_lift(change.was, lift, lot)
-  require not change.was.accepts_return(lot, lift)
+  require not change.was.accepts_reinstatement(lot, lift)
   claim not can_lift(change.meet, lift, lot)
     and has_same_attempts(change.meet, change.was, lift, lot)
 
@@ -218,8 +218,8 @@ proof fn last_score_stands(change: Change, contest: Contest, lot: Lot) {
   require change.was.lifters.has(lot),
     change.meet.lifters.has(lot),
     is_done_in(change.was, contest, lot)
-  require contest is :clean_and_jerk or not change.was.accepts_return(lot, :snatch)
-  require contest is :snatch or not change.was.accepts_return(lot, :clean_and_jerk)
+  require contest is :clean_and_jerk or not change.was.accepts_reinstatement(lot, :snatch)
+  require contest is :snatch or not change.was.accepts_reinstatement(lot, :clean_and_jerk)
   claim is_done_in(change.meet, contest, lot)
   claim score(change.meet, contest, lot) == score(change.was, contest, lot)
 

@@ -4,7 +4,7 @@ part rulebook
 import server/store
 import ./ballots { Ballot, Ballots, Verdict }
 import ./card { Ask, Attempt, AttemptNumber, Card, Kg }
-import ./order { Lot, Place }
+import ./order { Lot, QueuedAttempt }
 import ./refusal { Refusal }
 import ./rules { Rules }
 
@@ -138,9 +138,9 @@ pub fn Round.is_over(self) -> Bool {
 }
 
 // The lifters who are still to be called, with the next one first.
-pub fn Round.waiting(self) -> List<Place> {
+pub fn Round.waiting(self) -> List<QueuedAttempt> {
   called = @call?.lot
-  order.of_cards(@cards).filter(place => place.lot != called)
+  order.of_cards(@cards).filter(queued => queued.lot != called)
 }
 
 // Calls the next lifter, which loads the bar and starts their countdown. If the last call was
@@ -196,7 +196,7 @@ fn Round.is_past_deadline(self, lot: Lot, now: Moment) -> Bool {
 // weight after that is a change. The attempt is named, so that a request which was held up can't
 // land on the following one.
 pub fn Round.declare(edit self, lot: Lot, attempt: AttemptNumber, kg: Kg, now: Moment) {
-  claim if (old self).allows(lot, attempt, kg, now) {
+  claim if (old self).allows_new_weight(lot, attempt, kg, now) {
     succeeds
   } else {
     identical(self, old self) and succeeds == (old self).has_declared(lot, attempt, kg)
@@ -283,8 +283,8 @@ pub fn Round.withdraw(edit self, lot: Lot, now: Moment) {
 
 // Gives a withdrawn lifter back the attempt that they gave up, unless the bar has gone past it.
 pub fn Round.reinstate(edit self, lot: Lot) {
-  claim succeeds == (old self).accepts_return(lot)
-  claim if fails { identical(self, old self) } else { @follows_return(old self, lot) }
+  claim succeeds == (old self).accepts_reinstatement(lot)
+  claim if fails { identical(self, old self) } else { @follows_reinstatement(old self, lot) }
 
   next = @cards.get(lot)?.given_up else fail Refusal.withdrawal_stands
   if next is :asking(ask) and ask.kg < @bar { fail Refusal.withdrawal_stands }

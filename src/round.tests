@@ -53,7 +53,7 @@ test "the called lifter's change is late from the instant that the window closes
   }
 
   round.declare(1, 1, 110, start + 29_999ms)
-  expect round.call is none and round.waiting().map(place => Int(place.lot)) == [2, 1]
+  expect round.call is none and round.waiting().map(queued => Int(queued.lot)) == [2, 1]
 }
 
 test "with a window of 0, a call fixes the weight" {

@@ -92,7 +92,7 @@ pub spec fn Round.keeps_other_cards(self, was: Round, lot: Lot) -> Bool {
 }
 
 // Whether the specification lets this lifter's attempt go to a new weight.
-pub spec fn Round.allows(self, lot: Lot, attempt: Int, kg: Int, now: Moment) -> Bool {
+pub spec fn Round.allows_new_weight(self, lot: Lot, attempt: Int, kg: Int, now: Moment) -> Bool {
   card = @cards.get(lot) else return false
   is_in_time = not @is_late(lot, now)
     and if @call is some(call) and call.lot == lot {
@@ -251,7 +251,7 @@ pub spec fn Round.follows_withdrawal(self, was: Round, lot: Lot, now: Moment) ->
 }
 
 // Whether the attempt that this lifter gave up was kept, and the bar still allows it.
-pub spec fn Round.accepts_return(self, lot: Lot) -> Bool {
+pub spec fn Round.accepts_reinstatement(self, lot: Lot) -> Bool {
   card = @cards.get(lot) else return false
   card.next is :withdrawn and match card.given_up {
     some(:undeclared) => true
@@ -260,7 +260,7 @@ pub spec fn Round.accepts_return(self, lot: Lot) -> Bool {
   }
 }
 
-pub spec fn Round.follows_return(self, was: Round, lot: Lot) -> Bool {
+pub spec fn Round.follows_reinstatement(self, was: Round, lot: Lot) -> Bool {
   before = was.cards.get(lot) else return false
   card = @cards.get(lot) else return false
   before.given_up == card.next

@@ -173,7 +173,7 @@ pub fn open_verdicts_change_no_reply(
     :judge(attempt, verdict, kg) =>
       verdicts_agree(edit one, edit other, tx, id, attempt, verdict, kg)
     :withdraw(lot, lift) => withdrawals_agree(edit one, edit other, tx, id, lot, lift)
-    :reinstate(lot, lift) => returns_agree(edit one, edit other, tx, id, lot, lift)
+    :reinstate(lot, lift) => reinstatements_agree(edit one, edit other, tx, id, lot, lift)
     :call_next => calls_agree(edit one, edit other, tx, id)
     :report_start(attempt, kg) => reports_agree(edit one, edit other, tx, id, attempt, kg)
     else => {

@@ -91,7 +91,7 @@ fn withdrawals_agree(
   proof_only(identical(first, second))
 }
 
-fn returns_agree(
+fn reinstatements_agree(
   edit one: State,
   edit other: State,
   tx: Tx,

@@ -90,10 +90,10 @@ fn card_view(card: Card, rules: Rules) -> CardView {
 
 // What a scoreboard shows. `now` is the server's time, to count down against. `lift` is none once
 // the meet is over.
-pub data Board { now: Moment, lift: Lift?, bar_kg: Kg?, call: CallView?, waiting: List<PlaceView> }
+pub data Board { now: Moment, lift: Lift?, bar_kg: Kg?, call: CallView?, waiting: List<QueuedView> }
 pub Board is Json { writes_null = true }
 
-pub data PlaceView is Json { lot: Lot, name: Text, attempt: Int, kg: Kg }
+pub data QueuedView is Json { lot: Lot, name: Text, attempt: Int, kg: Kg }
 
 pub data CallView is Json {
   lot: Lot,
@@ -123,11 +123,11 @@ pub fn board(meet: Meet, now: Moment) -> Board {
     verdicts_in: call.ballots.given.size,
   })
 
-  waiting = round.waiting().map(place => PlaceView {
-    lot: place.lot,
-    name: meet.lifters[place.lot].name,
-    attempt: place.attempt,
-    kg: place.kg,
+  waiting = round.waiting().map(queued => QueuedView {
+    lot: queued.lot,
+    name: meet.lifters[queued.lot].name,
+    attempt: queued.attempt,
+    kg: queued.kg,
   })
 
   Board { now, lift, bar_kg: Kg.of(round.bar), call, waiting }

@@ -25,13 +25,18 @@ pub fn SaveRecord.are_working(self) -> Bool { @mended == @failed }
 
 pub locked port Saves = SaveRecord { failures, note_failure, note_save, are_working }
 
-// A broken disk's 503 has many causes and sources, so this leaves out the ones that aren't about
-// saving: a password that couldn't be hashed, and a request that was canceled. Only its words tell
-// a hash's lack of memory from a store that's down.
+// Whether joining or logging in got 503 because the password couldn't be hashed. A busy hasher has
+// tags of its own. But a hash that runs out of memory is just tagged "down", like a store that's
+// down, so only its words tell it apart. If the library rewords them, such a failure will turn the
+// health check red until the next write is saved.
+fn is_failure_to_hash(e: error.Error) -> Bool {
+  ["busy_line", "busy_hasher"].has("{e.log_tag()}") or "{e.reason}".contains("no memory to hash")
+}
+
+// A broken disk's 503 has no one cause, source or tag to match. So every 503 counts, apart from
+// those that are known to be about something else: a hash, or a request that was canceled.
 fn is_failure_to_save(e: error.Error) -> Bool {
-  is_about_hashing =
-    ["busy_line", "busy_hasher"].has("{e.log_tag()}") or "{e.reason}".contains("no memory to hash")
-  e.status == 503 and not is_about_hashing and e.cause is not :stopped
+  e.status == 503 and not is_failure_to_hash(e) and e.cause is not :stopped
 }
 
 // Every route's write goes through this.

@@ -39,10 +39,13 @@ fn call_next(caller: SignedIn<Text>, request: Request, id: Str) -> Response {
 
 data Report is Json { kg: Kg? }
 
-// A report needs no body, so one that can't be read is refused only if it tries to give a weight.
+// The body is read by hand, since a report may have any body, or none, and a typed input would
+// refuse those that aren't JSON. But one such as `kg=100` or `{"kg":100,}` is trying to name a
+// weight, and ignoring it would skip the check for a wrong one. It has no fields to look at, so
+// only its bytes can show that.
 fn reported_kg(body: http.Body) -> Kg? {
-  report = json.decode<Report>(body.bytes) catch e {
-    if e.path != "kg" and not body.bytes.contains("kg") { return none }
+  report = json.decode<Report>(body.bytes) catch _ {
+    if not body.bytes.contains("kg") { return none }
     fail error.with_field(error.bad_request("has to be a whole number from 1, in JSON"), "kg")
   }
 

@@ -127,7 +127,7 @@ rules share these limits:
   lifter may have the full time.
 
 ### Proved of a meet's logic
-These are proved of `Meet`, which the routes call (src/meet.stet and src/rulebook.stet).
+These are proved of `Meet`, which the routes call (src/meet.stet and the two rulebooks).
 - The marshal's call is accepted unless one is open, an opener is missing or nobody is left. It's of
   the current lift's next lifter by the tie rules, at the weight that they asked for.
 - Within a lift the bar never drops, and nobody is left asking for less than is on it.

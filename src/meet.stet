@@ -1,5 +1,7 @@
 // A meet, and who may do what in it. Nothing here does any input or output. A method's `by` is the
 // id of whoever is asking.
+part meet_rulebook
+
 import json { Json }
 import server/store
 import ./ballots { Ballot, Seat, Verdict }
@@ -82,14 +84,6 @@ pub fn Meet.current_lift(self) -> Lift? {
   if @clean_and_jerk.is_over() { none } else { :clean_and_jerk }
 }
 
-// The claims use this, and the code doesn't.
-pub spec fn Meet.gives_a_part_to(self, id: Str) -> Bool {
-  id == @organizer.id
-    or @officials?.marshal.id == id
-    or @has_referee(id)
-    or any _, lifter in @lifters { lifter.coach.id == id }
-}
-
 // The ids of everyone who has a part in the meet, and so may see it.
 pub fn Meet.people(self) -> Set<Text> {
   claim every id: Text { result.has(id) == @gives_a_part_to(id) }
@@ -109,22 +103,6 @@ pub fn Meet.check_organizer(self, by: Str) {
   claim succeeds == (by == @organizer.id)
 
   if by != @organizer.id { fail Refusal.not_organizer }
-}
-
-spec fn Meet.has_same_lifts(self, was: Meet) -> Bool {
-  identical(@snatch, was.snatch) and identical(@clean_and_jerk, was.clean_and_jerk)
-}
-
-pub spec fn Meet.has_had_no_call(self) -> Bool { @snatch.bar <= 0 and @clean_and_jerk.bar <= 0 }
-
-// Whether the officials, and every lifter but this one, are as they were in `was`.
-spec fn Meet.differs_only_for(self, was: Meet, lot: Lot) -> Bool {
-  @officials == was.officials
-    and (every other: Lot {
-      other == lot or @lifters.get(other) == was.lifters.get(other)
-    })
-    and @snatch.keeps_other_cards(was.snatch, lot)
-    and @clean_and_jerk.keeps_other_cards(was.clean_and_jerk, lot)
 }
 
 // Officials can be replaced at any time, so that one who is absent can't hold up the meet.
@@ -196,24 +174,6 @@ fn Meet.coach_id(self, lot: Lot) -> Str {
   lifter.coach.id
 }
 
-// Whether this is `was`, apart from one of its lifts.
-pub spec fn Meet.differs_only_in(self, was: Meet, lift: Lift) -> Bool {
-  is_other_lift_alike = match lift {
-    :snatch => identical(@clean_and_jerk, was.clean_and_jerk)
-    :clean_and_jerk => identical(@snatch, was.snatch)
-  }
-
-  is_other_lift_alike and @has_same_setup(was)
-}
-
-pub spec fn Meet.has_same_setup(self, was: Meet) -> Bool {
-  @name == was.name
-    and @organizer == was.organizer
-    and @rules == was.rules
-    and @officials == was.officials
-    and identical(@lifters, was.lifters)
-}
-
 pub fn Meet.declare(edit self, by: Str, attempt: AttemptId, kg: Kg, now: Moment) {
   spec was = (old self).round(attempt.lift)
   spec is_allowed = was.allows_new_weight(attempt.lot, attempt.number, kg, now)
@@ -272,30 +232,6 @@ pub fn Meet.seat_of(self, id: Str) -> Seat? {
 
   officials = try @officials
   officials.referees.find_where(referee => referee.id == id)
-}
-
-// The claims use this, and the code doesn't.
-pub spec fn Meet.has_referee(self, id: Str) -> Bool {
-  @officials is some(officials) and any referee in officials.referees { id == referee.id }
-}
-
-// Why a verdict is refused, if it is. The claims use this, and the code doesn't.
-pub spec fn Meet.refusal_of_verdict(
-  self,
-  by: Str,
-  attempt: AttemptId,
-  verdict: Verdict,
-  kg: Kg?,
-) -> Refusal? {
-  if not @has_referee(by) { return :not_referee }
-  round = @round(attempt.lift)
-  if not round.cards.has(attempt.lot) { return :no_such_lifter }
-  ballots = round.ballots_on(attempt.lot, attempt.number) else return :not_called
-  if not round.fits_weight(attempt.lot, attempt.number, kg) { return :wrong_weight }
-  if ballots.is_repeat(Ballot { referee: by, verdict }) { return none }
-  if any given in ballots.given { given.referee == by } { return :verdict_given }
-  if ballots.given.size == 3 { return :all_verdicts_in }
-  if ballots.has_seat(@seat_of(by)) { :seat_judged } else { none }
 }
 
 pub fn Meet.judge(edit self, by: Str, attempt: AttemptId, verdict: Verdict, kg: Kg? = none) {
@@ -361,19 +297,6 @@ pub fn Meet.withdraw(edit self, by: Str, lot: Lot, lift: Lift, now: Moment) {
   @round_to_edit(lift).withdraw(lot, now)
 }
 
-// Whether everyone in a category is done with this lift, and one of them has a result. The claims
-// use this, and the code doesn't.
-pub spec fn Meet.is_settled(self, category: Category?, lift: Lift) -> Bool {
-  cards = @round(lift).cards
-  is_done = every lot, lifter in @lifters {
-    lifter.category != category or cards[lot].taken.size == 3 or cards[lot].next is :withdrawn
-  }
-
-  is_done and any lot, lifter in @lifters {
-    lifter.category == category and cards[lot].best() is not none
-  }
-}
-
 // Whether a category's ranking at this lift is final, and gives anyone a place. Its total can't be
 // like that unless both of its lifts are.
 fn Meet.has_final_places(self, category: Category?, lift: Lift) -> Bool {
@@ -383,14 +306,6 @@ fn Meet.has_final_places(self, category: Category?, lift: Lift) -> Bool {
   lots = @lifters.keys().filter(lot => @lifters[lot].category == category)
   lots.all(lot => not cards[lot].has_attempts_left())
     and lots.any(lot => cards[lot].best() is not none)
-}
-
-// Whether this withdrawal can be taken back. The claims use this, and the code doesn't.
-pub spec fn Meet.accepts_reinstatement(self, lot: Lot, lift: Lift) -> Bool {
-  lifter = @lifters.get(lot) else return false
-  @round(lift).accepts_reinstatement(lot)
-    and (lift is :clean_and_jerk or @clean_and_jerk.bar <= 0)
-    and not @is_settled(lifter.category, lift)
 }
 
 // Takes back a lifter's withdrawal from one lift, unless the meet has moved on without them.

@@ -1,5 +1,5 @@
 // One lift of a meet, as it stands.
-part rulebook
+part round_rulebook
 
 import server/store
 import ./ballots { Ballot, Ballots, Verdict }

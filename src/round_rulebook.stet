@@ -1,6 +1,6 @@
-// When each request is accepted, and what it then does to a lift, as SPEC.md and NOTES.md have it.
-// The claims of Round and of Meet both use these, and the code doesn't. A `follows_` function says
-// whether a lift is what `was` should have become.
+// When each request is accepted, and what it then does to a lift, as SPEC.md, README.md and
+// NOTES.md have it. The claims of Round and of Meet both use these, and the code doesn't. A
+// `follows_` function says whether a lift is what `was` should have become.
 part of round
 
 pub spec fn Round.is_ready_for_call(self) -> Bool {

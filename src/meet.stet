@@ -213,7 +213,7 @@ pub fn Meet.call_next(edit self, by: Str, now: Moment) {
   @round_to_edit(lift).call_next(now)
 }
 
-pub fn Meet.report_start(edit self, by: Str, attempt: AttemptId, kg: Kg? = none) {
+pub fn Meet.report_start(edit self, by: Str, attempt: AttemptId, kg: Kg?) {
   spec was = (old self).round(attempt.lift)
   claim succeeds
     == (@officials?.marshal.id == by
@@ -234,7 +234,7 @@ pub fn Meet.seat_of(self, id: Str) -> Seat? {
   officials.referees.find_where(referee => referee.id == id)
 }
 
-pub fn Meet.judge(edit self, by: Str, attempt: AttemptId, verdict: Verdict, kg: Kg? = none) {
+pub fn Meet.judge(edit self, by: Str, attempt: AttemptId, verdict: Verdict, kg: Kg?) {
   spec was = (old self).round(attempt.lift)
   spec ballot = Ballot { referee: by, seat: (old self).seat_of(by), verdict }
   spec fits = was.fits_weight(attempt.lot, attempt.number, kg)

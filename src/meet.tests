@@ -71,7 +71,7 @@ test "the time used adds up over withdrawals, even past the countdown's end" {
   meet.reinstate("olga", 1, :snatch)
   expect meet.call_at(start + 130s) == (1, 1, -40s, -10s)
 
-  for referee in ["left", "center"] { meet.judge(referee, opener, :no_lift) }
+  for referee in ["left", "center"] { meet.judge(referee, opener, :no_lift, kg: none) }
   expect meet.snatch.cards[1].taken[0].ballots.decision() == :no_lift
   expect meet.call_at(start + 140s) == (1, 2, 30s, 60s)
 }

@@ -166,7 +166,7 @@ fn check_weight(named: Kg?, weight: Int) {
 
 // Takes the marshal's report that the called lifter has begun. The attempt is named, so that a
 // report which was held up can't land on the next one.
-pub fn Round.report_start(edit self, lot: Lot, attempt: AttemptNumber, kg: Kg? = none) {
+pub fn Round.report_start(edit self, lot: Lot, attempt: AttemptNumber, kg: Kg?) {
   claim succeeds
     == ((old self).is_open_call(lot, attempt) and (old self).fits_weight(lot, attempt, kg))
   claim if fails { identical(self, old self) } else { @follows_report(old self) }
@@ -230,7 +230,7 @@ pub fn Round.declare(edit self, lot: Lot, attempt: AttemptNumber, kg: Kg, now: M
 
 // Takes a referee's verdict. The one that makes a majority ends the call, and the third referee's
 // is still recorded after that. The attempt is named, so that it can't land on the next lifter.
-pub fn Round.judge(edit self, lot: Lot, attempt: AttemptNumber, ballot: Ballot, kg: Kg? = none) {
+pub fn Round.judge(edit self, lot: Lot, attempt: AttemptNumber, ballot: Ballot, kg: Kg?) {
   claim succeeds
     == ((old self).accepts_verdict(lot, attempt, ballot)
       and (old self).fits_weight(lot, attempt, kg))

@@ -82,7 +82,7 @@ fn Round.lift_next(edit self, verdict: Verdict) -> (Int, Int) {
   @call_next(start)
   lot = @call?.lot else panic("someone was just called")
   attempt = @cards[lot].next_number()
-  for referee in ["left", "right"] { @judge(lot, attempt, Ballot { referee, verdict }) }
+  for referee in ["left", "right"] { @judge(lot, attempt, Ballot { referee, verdict }, kg: none) }
   (lot, @bar)
 }
 
@@ -121,17 +121,17 @@ test "confirming an automatic weight doesn't restart the countdown" {
 test "a change can't wipe out a verdict" {
   var round = opening_at([100])
   round.call_next(start)
-  round.judge(1, 1, Ballot { referee: "left", verdict: :no_lift })
+  round.judge(1, 1, Ballot { referee: "left", verdict: :no_lift }, kg: none)
   expect round.declare(1, 1, 101, start) fails :too_late
 }
 
 test "only an attempt that was called can be judged" {
   var round = opening_at([100, 105])
   ballot = Ballot { referee: "left", verdict: :good_lift }
-  expect round.judge(1, 1, ballot) fails :not_called
+  expect round.judge(1, 1, ballot, kg: none) fails :not_called
   round.call_next(start)
-  expect round.judge(2, 1, ballot) fails :not_called
-  expect round.judge(1, 2, ballot) fails :not_called
+  expect round.judge(2, 1, ballot, kg: none) fails :not_called
+  expect round.judge(1, 2, ballot, kg: none) fails :not_called
 }
 
 test "a withdrawal ends the lifter's call, keeps their attempts, and leaves them no more" {
@@ -156,7 +156,7 @@ test "a withdrawal keeps the attempt that was given up, even if it's repeated" {
 test "a withdrawal can't wipe out a verdict" {
   var round = opening_at([100])
   round.call_next(start)
-  round.judge(1, 1, Ballot { referee: "left", verdict: :no_lift })
+  round.judge(1, 1, Ballot { referee: "left", verdict: :no_lift }, kg: none)
   expect round.withdraw(1, start) fails :being_judged
 }
 
@@ -164,7 +164,7 @@ test "a repeated weight, a first verdict and a rival's requests leave the countd
   var round = opening_at([100, 105, 110])
   round.call_next(start)
   round.declare(1, 1, 100, start + 40s)
-  round.judge(1, 1, Ballot { referee: "left", verdict: :no_lift })
+  round.judge(1, 1, Ballot { referee: "left", verdict: :no_lift }, kg: none)
   round.declare(1, 1, 100, start + 41s)
   round.declare(2, 1, 100, start + 42s)
   round.withdraw(3, start)
@@ -188,7 +188,10 @@ test "declaring over an automatic weight stops the clock, and the next attempt h
   round.call_next(start + 25s)
   expect round.declare(1, 2, 106, start + 35s) fails :too_late
 
-  for referee in ["left", "right"] { round.judge(1, 2, Ballot { referee, verdict: :no_lift }) }
+  for referee in ["left", "right"] {
+    round.judge(1, 2, Ballot { referee, verdict: :no_lift }, kg: none)
+  }
+
   round.call_next(start + 40s)
   expect round.call?.used == 0s
 }
@@ -216,7 +219,7 @@ test "a change after the server's clock is set back refunds no time" {
 test "a report fixes the lifter's weight just as a verdict does, and nobody else's" {
   var round = opening_at([100, 105, 110])
   round.call_next(start)
-  round.report_start(1, 1)
+  round.report_start(1, 1, kg: none)
   round.declare(1, 1, 100, start)
   round.declare(2, 1, 100, start)
   round.withdraw(3, start)
@@ -225,7 +228,7 @@ test "a report fixes the lifter's weight just as a verdict does, and nobody else
   round = opening_at([100])
   _ = round.lift_next(:good_lift)
   round.call_next(start)
-  round.report_start(1, 2)
+  round.report_start(1, 2, kg: none)
   for kg in [101, 102] { expect round.declare(1, 2, kg, start) fails :too_late }
 }
 

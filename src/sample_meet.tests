@@ -50,6 +50,6 @@ pub fn lift_next(edit meet: Meet, verdict: Verdict) -> AttemptId {
   meet.call_next(meet.organizer.id, start)
   lot = meet.round(lift).call?.lot else panic("someone was just called")
   attempt = AttemptId { lot, lift, number: meet.round(lift).cards[lot].next_number() }
-  for referee in ["left", "center"] { meet.judge(referee, attempt, verdict) }
+  for referee in ["left", "center"] { meet.judge(referee, attempt, verdict, kg: none) }
   attempt
 }

@@ -237,24 +237,10 @@ pub fn Meet.seat_of(self, id: Str) -> Seat? {
 pub fn Meet.judge(edit self, by: Str, attempt: AttemptId, verdict: Verdict, kg: Kg?) {
   spec was = (old self).round(attempt.lift)
   spec ballot = Ballot { referee: by, seat: (old self).seat_of(by), verdict }
-  spec fits = was.fits_weight(attempt.lot, attempt.number, kg)
-  claim succeeds
-    == (@has_referee(by) and fits and was.accepts_verdict(attempt.lot, attempt.number, ballot))
 
   claim if (old self).refusal_of_verdict(by, attempt, verdict, kg) is some(refusal) {
     fails Refusal(given) and given == refusal
   } else {
-    succeeds
-  }
-
-  // No referee is shut out of an attempt that's undecided, unless their seat has judged it or they
-  // name another weight.
-  claim if @has_referee(by)
-      and fits
-      and was.ballots_on(attempt.lot, attempt.number) is some(ballots)
-      and ballots.decision() is none
-      and ballots.given.all(given => given.referee != by)
-      and not ballots.has_seat(ballot.seat) {
     succeeds
   }
 

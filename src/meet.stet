@@ -135,11 +135,19 @@ pub fn Meet.enter(edit self, by: Str, lot: Lot, take lifter: Lifter) {
   @clean_and_jerk.add_lifter(lot)
 }
 
-// Replaces a lifter's name and coach, and their category if `lifter` has one. Their attempts stay
-// as they are.
-pub fn Meet.correct_entry(edit self, by: Str, lot: Lot, take lifter: Lifter) {
+// What the organizer changes in an entry. With no `new_category`, the lifter keeps the one that
+// they have.
+pub data Correction { name: Name, coach: Person, new_category: Category? = none }
+
+// The lifter's attempts stay as they are.
+pub fn Meet.correct_entry(edit self, by: Str, lot: Lot, correction: Correction) {
   spec earlier = (old @lifters).get(lot)?.category
-  spec corrected = Lifter { ..old lifter, category: (old lifter).category else earlier }
+  spec corrected = Lifter {
+    name: correction.name,
+    coach: correction.coach,
+    category: correction.new_category else earlier,
+  }
+
   spec is_in_time = corrected.category == earlier or (old self).has_had_no_call()
   claim succeeds == (by == @organizer.id and (old @lifters).has(lot) and is_in_time)
   claim if fails { identical(self, old self) } else { @lifters.get(lot) == corrected }
@@ -147,9 +155,9 @@ pub fn Meet.correct_entry(edit self, by: Str, lot: Lot, take lifter: Lifter) {
 
   @check_organizer(by)
   entered = @lifters.get(lot) else fail Refusal.no_such_lifter
-  category = lifter.category else entered.category
+  category = correction.new_category else entered.category
   if category != entered.category and @has_begun() { fail Refusal.entries_closed }
-  @lifters[lot] = Lifter { ..lifter, category }
+  @lifters[lot] = Lifter { name: correction.name, coach: correction.coach, category }
 }
 
 pub fn Meet.remove_entry(edit self, by: Str, lot: Lot) {

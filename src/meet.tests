@@ -78,9 +78,9 @@ test "the time used adds up over withdrawals, even past the countdown's end" {
 
 test "names and categories that an earlier version saved with white space still work" {
   var meet = new_meet(["M89", "M89 "], opener: 100)
-  meet.correct_entry("olga", 2, Lifter { name: " ", coach: person("olga") })
+  meet.correct_entry("olga", 2, Correction { name: " ", coach: person("olga") })
   for lot in 1..=2 { expect lift_next(edit meet, :good_lift).lot == lot }
-  meet.correct_entry("olga", 2, Lifter { name: "Bea", coach: person("cy") })
+  meet.correct_entry("olga", 2, Correction { name: "Bea", coach: person("cy") })
 
   shown = views.of_lifter(meet, 2)
   expect shown.category == "M89 " and shown.coach == "cy"

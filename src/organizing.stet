@@ -1,12 +1,11 @@
 // The routes that set a meet up.
 import json { Json }
-import unicode
 import server/http { Created, Reply, Request, Response, SignedIn }
 import server/verbs { Verbs }
 import ./health
-import ./meet { Category, Meet, Name, Person }
+import ./meet { Meet, Person }
 import ./order { Lot }
-import ./replies { OfficialNames }
+import ./replies { CorrectedEntry, NewEntry, NewName, OfficialNames }
 import ./rules { Rules }
 import ./state { database, write_meet }
 import ./views { MeetSummary, MeetView }
@@ -21,10 +20,6 @@ pub fn add_routes(edit router: http.Router<Text>) {
   router.write("PUT /meets/:id/lifters/:lot", correct_entry)
   router.write("DELETE /meets/:id/lifters/:lot", remove_entry)
 }
-
-// These are stricter than the stored types, which have to read what earlier versions accepted.
-type NewName = Name where not unicode.trim(it).is_empty(), "can't be only white space"
-type NewCategory = Category where unicode.trim(it) == it, "can't begin or end with white space"
 
 data NewMeet is Json { name: NewName, rules: Rules }
 
@@ -75,47 +70,22 @@ fn appoint_officials(
   )
 }
 
-data NewEntry is Json { lot: Lot, name: NewName, coach: Text, category: NewCategory? }
-
 fn enter_lifter(caller: SignedIn<Text>, request: Request, id: Str, entry: NewEntry) -> Response {
-  write_meet(
-    request,
-    caller,
-    id,
-    (state, tx) => replies.enter_lifter(
-      edit state,
-      tx,
-      id,
-      entry.lot,
-      entry.name,
-      entry.coach,
-      entry.category,
-    ),
-  )
+  write_meet(request, caller, id, (state, tx) => replies.enter_lifter(edit state, tx, id, entry))
 }
-
-data Correction is Json { name: NewName, coach: Text, category: NewCategory? }
 
 fn correct_entry(
   caller: SignedIn<Text>,
   request: Request,
   id: Str,
   lot: Lot,
-  entry: Correction,
+  entry: CorrectedEntry,
 ) -> Response {
   write_meet(
     request,
     caller,
     id,
-    (state, tx) => replies.correct_entry(
-      edit state,
-      tx,
-      id,
-      lot,
-      entry.name,
-      entry.coach,
-      entry.category,
-    ),
+    (state, tx) => replies.correct_entry(edit state, tx, id, lot, entry),
   )
 }
 

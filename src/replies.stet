@@ -3,11 +3,12 @@
 // Give each new one a case there.
 import error
 import json { Json }
+import unicode
 import server/http { Created, Reply, Response, SignedIn }
 import server/saved_state { Tx }
 import ./ballots { Verdict }
 import ./card { Kg }
-import ./meet { AttemptId, Category, Lift, Lifter, Name, Officials, Person }
+import ./meet { AttemptId, Category, Correction, Lift, Lifter, Name, Officials, Person }
 import ./order { Lot }
 import ./refusal { Refusal }
 import ./results { Results }
@@ -51,37 +52,38 @@ pub fn appoint_officials(edit state: State, tx: Tx, id: Str, names: OfficialName
   http.json_of(200, views.of_meet(id, meet))
 }
 
-pub fn enter_lifter(
-  edit state: State,
-  tx: Tx,
-  id: Str,
-  lot: Lot,
-  name: Name,
-  coach: Str,
-  category: Category?,
-) -> Response {
+// These are stricter than the stored types, which have to read what earlier versions accepted.
+pub type NewName = Name where not unicode.trim(it).is_empty(), "can't be only white space"
+pub type NewCategory = Category where unicode.trim(it) == it, "can't begin or end with white space"
+
+pub data NewEntry is Json { lot: Lot, name: NewName, coach: Text, category: NewCategory? }
+
+pub fn enter_lifter(edit state: State, tx: Tx, id: Str, entry: NewEntry) -> Response {
   has_room = state.has_room_for_lifter(tx.user_id)
   meet = state.change_meet(tx, id, meet => {
-    meet.enter(tx.user_id, lot, Lifter { name, coach: person_named(tx, coach), category })
+    coach = person_named(tx, entry.coach)
+    meet.enter(tx.user_id, entry.lot, Lifter { name: entry.name, coach, category: entry.category })
 
     // The meet's own refusals come first.
     if not has_room { fail Refusal.too_many_lifters }
   })
 
-  Created(views.of_lifter(meet, lot)).respond()
+  Created(views.of_lifter(meet, entry.lot)).respond()
 }
+
+pub data CorrectedEntry is Json { name: NewName, coach: Text, category: NewCategory? }
 
 pub fn correct_entry(
   edit state: State,
   tx: Tx,
   id: Str,
   lot: Lot,
-  name: Name,
-  coach: Str,
-  category: Category?,
+  entry: CorrectedEntry,
 ) -> Response {
   meet = state.change_meet(tx, id, meet => {
-    meet.correct_entry(tx.user_id, lot, Lifter { name, coach: person_named(tx, coach), category })
+    coach = person_named(tx, entry.coach)
+    correction = Correction { name: entry.name, coach, new_category: entry.category }
+    meet.correct_entry(tx.user_id, lot, correction)
   })
 
   http.json_of(200, views.of_lifter(meet, lot))

@@ -6,10 +6,10 @@ import server/http { Response, SignedIn }
 import server/saved_state { Tx }
 import ./ballots { Ballot, Verdict }
 import ./card { Card, Kg }
-import ./meet { AttemptId, Category, Lift, Meet, Name }
+import ./meet { AttemptId, Lift, Meet }
 import ./order { Lot }
 import ./refusal { Refusal }
-import ./replies { OfficialNames }
+import ./replies { CorrectedEntry, NewEntry, OfficialNames }
 import ./results
 import ./views
 import ./state { State }
@@ -21,8 +21,8 @@ pub type Request =
   | show_results
   | delete_meet
   | appoint_officials(OfficialNames)
-  | enter_lifter(Lot, Name, coach: Text, Category?)
-  | correct_entry(Lot, Name, coach: Text, Category?)
+  | enter_lifter(NewEntry)
+  | correct_entry(Lot, CorrectedEntry)
   | remove_entry(Lot)
   | call_next
   | report_start(AttemptId, Kg?)
@@ -44,10 +44,8 @@ fn reply_to(
     :show_results => http.json_of(200, replies.show_results(state, caller, id))
     :delete_meet => replies.delete_meet(edit state, tx, id)
     :appoint_officials(names) => replies.appoint_officials(edit state, tx, id, names)
-    :enter_lifter(lot, name, coach, category) =>
-      replies.enter_lifter(edit state, tx, id, lot, name, coach, category)
-    :correct_entry(lot, name, coach, category) =>
-      replies.correct_entry(edit state, tx, id, lot, name, coach, category)
+    :enter_lifter(entry) => replies.enter_lifter(edit state, tx, id, entry)
+    :correct_entry(lot, entry) => replies.correct_entry(edit state, tx, id, lot, entry)
     :remove_entry(lot) => replies.remove_entry(edit state, tx, id, lot)
     :call_next => replies.call_next(edit state, tx, id)
     :report_start(attempt, kg) => replies.report_start(edit state, tx, id, attempt, kg)
@@ -93,8 +91,7 @@ pub fn hidden_meet_is_not_found(
 
 // Whether this isn't an entry, or its sender has room for another lifter in both or in neither.
 spec fn have_same_room(one: State, other: State, by: Str, request: Request) -> Bool {
-  request is not :enter_lifter(_, _, _, _)
-    or one.has_room_for_lifter(by) == other.has_room_for_lifter(by)
+  request is not :enter_lifter(_) or one.has_room_for_lifter(by) == other.has_room_for_lifter(by)
 }
 
 // A reply about one meet doesn't depend on any other, except that an entry's depends on whether
@@ -188,8 +185,8 @@ pub fn open_verdicts_change_no_reply(
         }
       }
 
-      prove if request is :enter_lifter(_, _, _, _) { agree }
-      prove if request is :correct_entry(_, _, _, _) { agree }
+      prove if request is :enter_lifter(_) { agree }
+      prove if request is :correct_entry(_, _) { agree }
       proof_only(agree)
     }
   }

@@ -1,4 +1,7 @@
 // One lifter's attempts at one lift.
+part card_v1
+
+import server/store
 import ./ballots { Ballots }
 
 pub const attempts_per_lift = 3
@@ -18,14 +21,22 @@ pub data Attempt { kg: Kg, turn: Size, ballots: Ballots }
 pub data Ask { kg: Kg, is_declared: Bool = true, changes: Size = 0 }
 
 // Only a first attempt can be undeclared, since each later one has an automatic weight.
-pub type Next = undeclared | asking(Ask) | finished | withdrawn
+pub type Next = undeclared | asking(Ask) | finished | withdrawn(GivenUp)
 
-pub data Card {
-  taken: List<Attempt> = [],
-  next: Next = :undeclared,
+// What was next when the lifter withdrew. Earlier versions didn't keep it.
+pub type GivenUp = undeclared | asking(Ask) | not_kept
 
-  // While the lifter is withdrawn, what `next` was before that. Earlier versions didn't keep it.
-  given_up: Next? = none,
+// It's saved, and card_v1.stet reads its earlier shape.
+pub data Card { taken: List<Attempt> = [], next: Next = :undeclared }
+
+// What's next for this lifter, with any withdrawal set aside. The claims use this, and the code
+// doesn't.
+pub spec fn Card.next_if_reinstated(self) -> Next {
+  match @next {
+    :withdrawn(:undeclared) => :undeclared
+    :withdrawn(:asking(ask)) => :asking(ask)
+    else => @next
+  }
 }
 
 pub fn Card.ask(self) -> Ask? {

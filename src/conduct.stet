@@ -61,9 +61,9 @@ pub spec fn Change.respects_weights(self, lift: Lift, lot: Lot) -> Bool {
       and card.taken.last()?.kg == was.bar
   }
 
-  if card.next == before.next { return card.given_up == before.given_up }
+  if card.next == before.next { return true }
   is_marshal = @was.officials?.marshal.id == @by
-  if before.next is :withdrawn {
+  if before.next is :withdrawn(_) {
     return is_marshal
       and @was.accepts_reinstatement(lot, lift)
       and round.follows_reinstatement(was, lot)
@@ -75,19 +75,16 @@ pub spec fn Change.respects_weights(self, lift: Lift, lot: Lot) -> Bool {
     :asking(ask) => is_coach
       and was.allows_new_weight(lot, before.taken.size + 1, ask.kg, @now)
       and round.follows_declaration(was, lot, ask.kg, @now)
-    :withdrawn =>
-      (is_coach or is_marshal) and was.accepts_withdrawal(lot) and card.given_up == before.next
+    :withdrawn(_) => (is_coach or is_marshal)
+      and was.accepts_withdrawal(lot)
+      and card.next_if_reinstated() == before.next
     :undeclared | :finished => false
   }
 }
 
 // How many weights a coach has set for a lifter's next attempt, even if it has been given up.
 spec fn weights_set(card: Card) -> Int {
-  if (card.given_up else card.next) is :asking(ask) and ask.is_declared {
-    1 + ask.changes
-  } else {
-    0
-  }
+  if card.next_if_reinstated() is :asking(ask) and ask.is_declared { 1 + ask.changes } else { 0 }
 }
 
 // Nothing gives a lifter back an attempt, or a declaration or a change on the one that's next.
@@ -116,7 +113,7 @@ pub spec fn Change.respects_deadline(self, lift: Lift, lot: Lot) -> Bool {
   before = was.cards.get(lot) else return true
   card = round.cards.get(lot) else return true
   if not was.is_late(lot, @now) or card.taken.size > before.taken.size { return true }
-  (card.given_up else card.next) == (before.given_up else before.next)
+  card.next_if_reinstated() == before.next_if_reinstated()
     and (round.is_late(lot, @now) or (round.call is some(call) and call.lot != lot))
 }
 

@@ -314,7 +314,7 @@ pub fn Meet.reinstate(edit self, by: Str, lot: Lot, lift: Lift) {
 
   if not @is_marshal(by) { fail Refusal.not_marshal }
   lifter = @lifters.get(lot) else fail Refusal.no_such_lifter
-  if @round(lift).cards[lot].next is not :withdrawn { fail Refusal.not_withdrawn }
+  if @round(lift).cards[lot].next is not :withdrawn(_) { fail Refusal.not_withdrawn }
   if lift is :snatch and @clean_and_jerk.has_begun() { fail Refusal.withdrawal_stands }
   if @has_final_places(lifter.category, lift) { fail Refusal.withdrawal_stands }
   @round_to_edit(lift).reinstate(lot)

@@ -70,7 +70,7 @@ pub spec fn Meet.refusal_of_verdict(
 pub spec fn Meet.is_settled(self, category: Category?, lift: Lift) -> Bool {
   cards = @round(lift).cards
   is_done = every lot, lifter in @lifters {
-    lifter.category != category or cards[lot].taken.size == 3 or cards[lot].next is :withdrawn
+    lifter.category != category or cards[lot].taken.size == 3 or cards[lot].next is :withdrawn(_)
   }
 
   is_done and any lot, lifter in @lifters {

@@ -44,7 +44,7 @@ pub spec fn place_of(meet: Meet, category: Category?, contest: Contest, lot: Lot
 spec fn can_lift(meet: Meet, lift: Lift, lot: Lot) -> Bool {
   meet.round(lift).cards.get(lot) is some(card)
     and card.taken.size < 3
-    and card.next is not :withdrawn
+    and card.next is not :withdrawn(_)
 }
 
 spec fn is_done_in(meet: Meet, contest: Contest, lot: Lot) -> Bool {

@@ -3,7 +3,7 @@ part round_rulebook
 
 import server/store
 import ./ballots { Ballot, Ballots, Verdict }
-import ./card { Ask, Attempt, AttemptNumber, Card, Kg }
+import ./card { Ask, Attempt, AttemptNumber, Card, GivenUp, Kg, Next }
 import ./order { Lot, QueuedAttempt }
 import ./refusal { Refusal }
 import ./rules { Rules }
@@ -87,25 +87,16 @@ pub type Round {
   // Everyone gets three attempts, unless they withdraw.
   claim every _, card in @cards {
     match card.next {
-      :undeclared => card.taken.is_empty()
-      :asking(_) | :withdrawn => card.taken.size < 3
+      :undeclared | :withdrawn(:undeclared) => card.taken.is_empty()
+      :asking(_) | :withdrawn(_) => card.taken.size < 3
       :finished => card.taken.size == 3
     }
   }
 
   // No attempt has had more changes than the organizer allows.
   claim every _, card in @cards {
-    if card.next is :asking(ask) { ask.changes <= @rules.changes_allowed }
-  }
-
-  // Only a withdrawn lifter has given up an attempt, and it's one that they could have had.
-  claim every _, card in @cards {
-    if card.given_up is some(next) {
-      card.next is :withdrawn and match next {
-        :undeclared => card.taken.is_empty()
-        :asking(ask) => ask.changes <= @rules.changes_allowed
-        :finished | :withdrawn => false
-      }
+    if card.next is :asking(ask) | :withdrawn(:asking(ask)) {
+      ask.changes <= @rules.changes_allowed
     }
   }
 
@@ -132,7 +123,7 @@ pub fn Round.has_begun(self) -> Bool {
 }
 
 pub fn Round.is_over(self) -> Bool {
-  claim result == every _, card in @cards { card.taken.size == 3 or card.next is :withdrawn }
+  claim result == every _, card in @cards { card.taken.size == 3 or card.next is :withdrawn(_) }
 
   @cards.all((_, card) => not card.has_attempts_left())
 }
@@ -269,16 +260,20 @@ pub fn Round.withdraw(edit self, lot: Lot, now: Moment) {
   claim if fails { identical(self, old self) } else { @follows_withdrawal(old self, lot, now) }
 
   card = @cards.get(lot) else fail Refusal.no_such_lifter
-  if card.next is :finished { fail Refusal.no_attempts_left }
-  if card.next is :withdrawn { return }  // A repeat mustn't lose what the first one kept.
+  given_up: GivenUp = match card.next {
+    :undeclared => :undeclared
+    :asking(ask) => :asking(ask)
+    :finished => fail Refusal.no_attempts_left
+    :withdrawn(_) => return  // A repeat changes nothing.
+  }
+
   if @is_being_judged(lot) { fail Refusal.being_judged }
   if @call is some(call) and call.lot == lot {
     @stopped = StoppedClock { lot, used: call.used_by(now) }
     @call = none
   }
 
-  @cards[lot].given_up = card.next
-  @cards[lot].next = :withdrawn
+  @cards[lot].next = :withdrawn(given_up)
 }
 
 // Gives a withdrawn lifter back the attempt that they gave up, unless the bar has gone past it.
@@ -286,8 +281,11 @@ pub fn Round.reinstate(edit self, lot: Lot) {
   claim succeeds == (old self).accepts_reinstatement(lot)
   claim if fails { identical(self, old self) } else { @follows_reinstatement(old self, lot) }
 
-  next = @cards.get(lot)?.given_up else fail Refusal.withdrawal_stands
-  if next is :asking(ask) and ask.kg < @bar { fail Refusal.withdrawal_stands }
+  next: Next = match @cards.get(lot)?.next {
+    some(:withdrawn(:undeclared)) => :undeclared
+    some(:withdrawn(:asking(ask))) if ask.kg >= @bar => :asking(ask)
+    else => fail Refusal.withdrawal_stands
+  }
+
   @cards[lot].next = next
-  @cards[lot].given_up = none
 }

@@ -1,5 +1,4 @@
 import ./ballots { Verdict }
-import ./card { Next }
 import ./sample_meet { start, usual_rules }
 
 // A round whose lifters have the lots 1, 2 and so on, and have declared these first attempts.
@@ -149,8 +148,8 @@ test "a withdrawal keeps the attempt that was given up, even if it's repeated" {
   round.declare(1, 1, 101, start)
   round.add_lifter(2)
   for lot in [1, 2, 1, 2] { round.withdraw(lot, start) }
-  expect round.cards[1].given_up == Next.asking(Ask { kg: 101, changes: 1 })
-  expect round.cards[2].given_up == Next.undeclared
+  expect round.cards[1].next == :withdrawn(:asking(Ask { kg: 101, changes: 1 }))
+  expect round.cards[2].next == :withdrawn(:undeclared)
 }
 
 test "a withdrawal can't wipe out a verdict" {
@@ -243,7 +242,8 @@ test "a withdrawal can be taken back until the bar has gone past the lifter's we
 }
 
 test "a withdrawal that an earlier version saved stands, even once it has been repeated" {
-  var round = Round { rules: usual_rules, cards: Map.of_pairs([(1, Card { next: :withdrawn })]) }
+  cards: Map<Lot, Card> = Map.of_pairs([(1, Card { next: :withdrawn(:not_kept) })])
+  var round = Round { rules: usual_rules, cards }
   expect round.reinstate(1) fails :withdrawal_stands
   round.withdraw(1, start)
   expect round.reinstate(1) fails :withdrawal_stands

@@ -84,7 +84,7 @@ pub spec fn Round.keeps_call_of(self, was: Round) -> Bool {
 
   not before.lift_begun
     and before.ballots.given.size == 0
-    and (card.next is :withdrawn or (card.next is :asking(ask) and ask.kg != was.bar))
+    and (card.next is :withdrawn(_) or (card.next is :asking(ask) and ask.kg != was.bar))
 }
 
 pub spec fn Round.keeps_other_cards(self, was: Round, lot: Lot) -> Bool {
@@ -102,7 +102,7 @@ pub spec fn Round.allows_new_weight(self, lot: Lot, attempt: Int, kg: Int, now: 
   is_within_allowance = match card.next {
     :undeclared => true
     :asking(ask) => not ask.is_declared or ask.changes + 1 <= @rules.changes_allowed
-    :finished | :withdrawn => false
+    :finished | :withdrawn(_) => false
   }
 
   attempt == card.taken.size + 1 and kg >= @bar and is_in_time and is_within_allowance
@@ -202,7 +202,6 @@ pub spec fn Round.follows_verdict(
     // A verdict that comes after the decision doesn't touch whoever is called by then.
     @call == was.call
       and card.next == before.next
-      and card.given_up == before.given_up
       and card.taken.size == before.taken.size
       and card.taken[attempt - 1].kg == before.taken[attempt - 1].kg
       and card.taken[attempt - 1].turn == before.taken[attempt - 1].turn
@@ -242,8 +241,8 @@ pub spec fn Round.follows_withdrawal(self, was: Round, lot: Lot, now: Moment) ->
     @call == was.call and @stopped == was.stopped
   }
 
-  card.next is :withdrawn
-    and (if before.next is :withdrawn { card == before } else { card.given_up == before.next })
+  card.next is :withdrawn(_)
+    and card.next_if_reinstated() == before.next_if_reinstated()
     and is_call_right
     and @bar == was.bar
     and card.taken == before.taken
@@ -253,9 +252,9 @@ pub spec fn Round.follows_withdrawal(self, was: Round, lot: Lot, now: Moment) ->
 // Whether the attempt that this lifter gave up was kept, and the bar still allows it.
 pub spec fn Round.accepts_reinstatement(self, lot: Lot) -> Bool {
   card = @cards.get(lot) else return false
-  card.next is :withdrawn and match card.given_up {
-    some(:undeclared) => true
-    some(:asking(ask)) => ask.kg >= @bar
+  match card.next {
+    :withdrawn(:undeclared) => true
+    :withdrawn(:asking(ask)) => ask.kg >= @bar
     else => false
   }
 }
@@ -263,7 +262,8 @@ pub spec fn Round.accepts_reinstatement(self, lot: Lot) -> Bool {
 pub spec fn Round.follows_reinstatement(self, was: Round, lot: Lot) -> Bool {
   before = was.cards.get(lot) else return false
   card = @cards.get(lot) else return false
-  before.given_up == card.next
+  before.next is :withdrawn(:undeclared | :asking(_))
+    and card.next == before.next_if_reinstated()
     and card.taken == before.taken
     and identical(self, Round { ..was, cards: @cards })
     and @keeps_other_cards(was, lot)

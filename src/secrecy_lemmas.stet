@@ -181,7 +181,6 @@ spec fn has_late_verdict(card: Card, was: Card, number: Int, ballot: Ballot) -> 
   earlier = was.taken.get(number - 1) else return false
   taken = card.taken.get(number - 1) else return false
   card.next == was.next
-    and card.given_up == was.given_up
     and card.taken.size == was.taken.size
     and taken.kg == earlier.kg
     and taken.turn == earlier.turn

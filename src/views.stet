@@ -84,7 +84,7 @@ fn card_view(card: Card, rules: Rules) -> CardView {
       declared: ask.is_declared,
       changes_left: rules.changes_allowed - ask.changes,
     }),
-    withdrawn: card.next is :withdrawn,
+    withdrawn: card.next is :withdrawn(_),
   }
 }
 

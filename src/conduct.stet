@@ -38,10 +38,10 @@ pub spec fn Change.respects_spelling(self, lot: Lot) -> Bool {
 // the marshal reports that a lift has begun.
 pub spec fn Change.respects_order(self, lift: Lift) -> Bool {
   (was, round) = (@was.round(lift), @meet.round(lift))
-  if was.call is none and round.call is not none {
+  if was.open_call() is none and round.open_call() is not none {
     @was.officials?.marshal.id == @by and was.is_ready_for_call() and round.follows_call(was, @now)
   } else {
-    is_report = round.call?.lift_begun == true and was.call?.lift_begun == false
+    is_report = round.open_call()?.lift_begun == true and was.open_call()?.lift_begun == false
     round.bar == was.bar
       and round.keeps_call_of(was)
       and (not is_report or @was.officials?.marshal.id == @by)
@@ -56,7 +56,7 @@ pub spec fn Change.respects_weights(self, lift: Lift, lot: Lot) -> Bool {
   before = was.cards.get(lot) else return card.next is :undeclared  // They've just been entered.
   if card.taken.size != before.taken.size {
     return card.taken.size == before.taken.size + 1
-      and was.call?.lot == lot
+      and was.called_lot() == lot
       and round.has_automatic_weight(lot)
       and card.taken.last()?.kg == was.bar
   }
@@ -102,7 +102,7 @@ pub spec fn Change.respects_clock(self, lift: Lift, lot: Lot) -> Bool {
   before = was.cards.get(lot) else return true
   card = round.cards.get(lot) else return true
   card.taken.size > before.taken.size
-    or (round.call is some(call) and call.lot != lot)
+    or (round.called_lot() is some(called) and called != lot)
     or round.time_used(lot, @now) >= was.time_used(lot, @now)
 }
 
@@ -114,7 +114,7 @@ pub spec fn Change.respects_deadline(self, lift: Lift, lot: Lot) -> Bool {
   card = round.cards.get(lot) else return true
   if not was.is_late(lot, @now) or card.taken.size > before.taken.size { return true }
   card.next_if_reinstated() == before.next_if_reinstated()
-    and (round.is_late(lot, @now) or (round.call is some(call) and call.lot != lot))
+    and (round.is_late(lot, @now) or (round.called_lot() is some(called) and called != lot))
 }
 
 // An attempt's verdicts stay as they are, except that a referee may add one in their own name,

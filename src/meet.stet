@@ -77,7 +77,7 @@ fn Meet.has_begun(self) -> Bool { @snatch.has_begun() or @clean_and_jerk.has_beg
 pub fn Meet.current_lift(self) -> Lift? {
   claim (result is none) == (@lifters.size > 0 and @snatch.is_over() and @clean_and_jerk.is_over())
   claim every lift: Lift {
-    if @round(lift).call is not none { result == lift }
+    if @round(lift).open_call() is not none { result == lift }
   }
 
   if @lifters.is_empty() or not @snatch.is_over() { return :snatch }

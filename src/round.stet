@@ -1,44 +1,25 @@
 // One lift of a meet, as it stands.
-part round_rulebook
+part round_rulebook, round_v1
 
 import server/store
 import ./ballots { Ballot, Ballots, Verdict }
 import ./card { Ask, Attempt, AttemptNumber, Card, GivenUp, Kg, Next }
+import ./countdown { Call, Countdown, TimeUsed }
 import ./order { Lot, QueuedAttempt }
 import ./refusal { Refusal }
 import ./rules { Rules }
 
-pub type TimeUsed = Duration where it >= 0s
-
-// A lifter who has been called to the platform, and the verdicts so far.
-pub data Call {
-  lot: Lot,
-  at: Moment,
-
-  // How much of their countdown had already gone when this call was made.
-  used: TimeUsed = 0s,
-
-  // Whether the marshal has reported that they've begun to lift.
-  lift_begun: Bool = false,
-  ballots: Ballots = Ballots(),
-}
-
-// If the server's clock has been set back to before the call, that mustn't refund any time.
-fn Call.used_by(self, now: Moment) -> TimeUsed { @used + max(now - @at, 0s) }
-
-// The countdown of a lifter whose call was ended by a new weight or a withdrawal.
-pub data StoppedClock { lot: Lot, used: TimeUsed }
-
+// It's saved, and round_v1.stet reads its earlier shape.
 pub type Round {
   pub readonly rules: Rules,
   pub readonly cards: Map<Lot, Card> = Map(),
 
   // The weight that was last called, or 0 before the first call.
   pub readonly bar: Int = 0,
-  pub readonly call: Call? = none,
 
-  // This only lasts until the next call, so it's always about its lifter's next attempt.
-  pub readonly stopped: StoppedClock? = none,
+  // This lasts until its attempt is decided or someone else is called, so it's always about its
+  // lifter's next attempt.
+  pub readonly countdown: Countdown? = none,
 
   // How many attempts have been taken.
   turns: Size = 0,
@@ -50,21 +31,18 @@ pub type Round {
   }
 
   // The called lifter has the weight that they asked for.
-  claim if @call is some(call) {
-    @bar > 0 and @cards.get(call.lot)?.next is some(:asking(ask)) and ask.kg == @bar
+  claim if @countdown is some(last) and last.call is not none {
+    @bar > 0 and @cards.get(last.lot)?.next is some(:asking(ask)) and ask.kg == @bar
   }
 
   // An attempt is open until it has a majority, and is only recorded once it does.
-  claim if @call is some(call) { call.ballots.decision() is none }
+  claim if @countdown?.call is some(call) { call.ballots.decision() is none }
   claim every _, card in @cards {
     card.taken.all(attempt => attempt.ballots.decision() is not none)
   }
 
   // Nothing restarts a countdown, undoes the marshal's report, or drops a verdict that's in.
   claim every method { @keeps_call_of(old self) }
-
-  // A clock is only stopped between calls.
-  claim @call is none or @stopped is none
 
   // A result stands.
   claim every method {
@@ -100,8 +78,6 @@ pub type Round {
     }
   }
 
-pub Round is store.Row
-
 pub fn Round.new(rules: Rules) -> Round { Round { rules } }
 
 pub fn Round.add_lifter(edit self, lot: Lot) {
@@ -117,7 +93,7 @@ pub fn Round.remove_lifter(edit self, lot: Lot) {
 }
 
 pub fn Round.has_begun(self) -> Bool {
-  claim if @call is not none or @cards.any((_, card) => card.taken.size > 0) { result }
+  claim if @countdown?.call is not none or @cards.any((_, card) => card.taken.size > 0) { result }
 
   @bar > 0
 }
@@ -128,31 +104,43 @@ pub fn Round.is_over(self) -> Bool {
   @cards.all((_, card) => not card.has_attempts_left())
 }
 
+// The open call, if it's of this lifter.
+fn Round.call_of(self, lot: Lot) -> Call? {
+  if @countdown is some(last) and last.lot == lot { last.call } else { none }
+}
+
 // The lifters who are still to be called, with the next one first.
 pub fn Round.waiting(self) -> List<QueuedAttempt> {
-  called = @call?.lot
+  called = if @countdown?.call is none { none } else { @countdown?.lot }
   order.of_cards(@cards).filter(queued => queued.lot != called)
 }
 
-// Calls the next lifter, which loads the bar and starts their countdown. If the last call was
-// theirs and their clock was stopped, the countdown runs on from there.
+// Calls the next lifter, which loads the bar and starts their countdown.
 pub fn Round.call_next(edit self, now: Moment) {
   claim succeeds == (old self).is_ready_for_call()
   claim if fails { identical(self, old self) } else { @follows_call(old self, now) }
 
-  if @call is not none { fail Refusal.call_open }
+  if @countdown?.call is not none { fail Refusal.call_open }
   if @cards.any((_, card) => card.next is :undeclared) { fail Refusal.openers_missing }
   next = order.of_cards(@cards).first() else fail Refusal.nobody_to_call
-  used = if @stopped is some(clock) and clock.lot == next.lot { clock.used } else { 0s }
   @bar = next.kg
-  @call = Call { lot: next.lot, at: now, used }
-  @stopped = none
+  @countdown = countdown.start(next.lot, @countdown, now)
 }
 
 // An attempt can be called at one weight and then at another, so a verdict or a report may name the
 // one that its sender saw.
 fn check_weight(named: Kg?, weight: Int) {
   if named is some(kg) and kg != weight { fail Refusal.wrong_weight }
+}
+
+// Returns the countdown and its call, and fails unless that's open for this attempt and weight.
+fn Round.named_call(self, lot: Lot, attempt: AttemptNumber, kg: Kg?) -> (Countdown, Call) {
+  card = @cards.get(lot) else fail Refusal.no_such_lifter
+  last = @countdown else fail Refusal.not_called
+  call = last.call else fail Refusal.not_called
+  if last.lot != lot or attempt != card.next_number() { fail Refusal.not_called }
+  check_weight(kg, @bar)
+  (last, call)
 }
 
 // Takes the marshal's report that the called lifter has begun. The attempt is named, so that a
@@ -162,25 +150,18 @@ pub fn Round.report_start(edit self, lot: Lot, attempt: AttemptNumber, kg: Kg?) 
     == ((old self).is_open_call(lot, attempt) and (old self).fits_weight(lot, attempt, kg))
   claim if fails { identical(self, old self) } else { @follows_report(old self) }
 
-  card = @cards.get(lot) else fail Refusal.no_such_lifter
-  call = @call else fail Refusal.not_called
-  if call.lot != lot or attempt != card.next_number() { fail Refusal.not_called }
-  check_weight(kg, @bar)
-  @call = Call { ..call, lift_begun: true }
+  (running, call) = @named_call(lot, attempt, kg)
+  @countdown = Countdown { ..running, call: Call { ..call, lift_begun: true } }
 }
 
 // The marshal's report or a verdict shows that the lifter has begun, however early in the countdown
 // it comes. From then on the attempt is in the referees' hands.
 fn Round.is_being_judged(self, lot: Lot) -> Bool {
-  @call is some(call) and call.lot == lot and (call.lift_begun or not call.ballots.given.is_empty())
+  @call_of(lot) is some(call) and (call.lift_begun or not call.ballots.given.is_empty())
 }
 
 fn Round.is_past_deadline(self, lot: Lot, now: Moment) -> Bool {
-  if @call is some(call) {
-    return call.lot == lot and call.used_by(now) >= @rules.change_window()
-  }
-
-  @stopped is some(clock) and clock.lot == lot and clock.used >= @rules.change_window()
+  @countdown is some(last) and last.lot == lot and last.is_past_deadline(@rules, now)
 }
 
 // Sets the weight of a lifter's next attempt. The first time is its declaration, and each different
@@ -211,11 +192,7 @@ pub fn Round.declare(edit self, lot: Lot, attempt: AttemptNumber, kg: Kg, now: M
   if kg < @bar { fail Refusal.below_bar }
 
   // Someone else may be next now, so the marshal has to call again.
-  if @call is some(call) and call.lot == lot and kg != @bar {
-    @stopped = StoppedClock { lot, used: call.used_by(now) }
-    @call = none
-  }
-
+  if kg != @bar { countdown.stop(edit @countdown, lot, now) }
   @cards[lot].next = :asking(Ask { kg, changes })
 }
 
@@ -235,22 +212,20 @@ pub fn Round.judge(edit self, lot: Lot, attempt: AttemptNumber, ballot: Ballot, 
     @follows_verdict(old self, lot, attempt, ballot)
   }
 
-  card = @cards.get(lot) else fail Refusal.no_such_lifter
-  if attempt <= card.taken.size {
-    check_weight(kg, card.taken[attempt - 1].kg)
+  if @cards.get(lot)?.taken.get(attempt - 1) is some(decided) {
+    check_weight(kg, decided.kg)
     return @cards[lot].taken[attempt - 1].ballots.add(ballot)
   }
 
-  var call = @call else fail Refusal.not_called
-  if call.lot != lot or attempt != card.next_number() { fail Refusal.not_called }
-  check_weight(kg, @bar)
-  call.ballots.add(ballot)
-  if call.ballots.decision() is none {
-    @call = call
+  (running, call) = @named_call(lot, attempt, kg)
+  var ballots = call.ballots
+  ballots.add(ballot)
+  if ballots.decision() is none {
+    @countdown = Countdown { ..running, call: Call { ..call, ballots } }
   } else {
-    @call = none
+    @countdown = none
     @turns += 1
-    @cards[lot].record(Attempt { kg: @bar, turn: @turns, ballots: call.ballots })
+    @cards[lot].record(Attempt { kg: @bar, turn: @turns, ballots })
   }
 }
 
@@ -268,11 +243,7 @@ pub fn Round.withdraw(edit self, lot: Lot, now: Moment) {
   }
 
   if @is_being_judged(lot) { fail Refusal.being_judged }
-  if @call is some(call) and call.lot == lot {
-    @stopped = StoppedClock { lot, used: call.used_by(now) }
-    @call = none
-  }
-
+  countdown.stop(edit @countdown, lot, now)
   @cards[lot].next = :withdrawn(given_up)
 }
 

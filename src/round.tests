@@ -40,7 +40,7 @@ test "nobody is called until everyone has declared, or while a call is open" {
   expect round.call_next(start) fails :openers_missing
   round.declare(2, 1, 90, start)
   round.call_next(start)
-  expect round.call?.lot == 2 and round.bar == 90
+  expect round.countdown == Countdown { lot: 2, call: Call { at: start } } and round.bar == 90
   expect round.call_next(start) fails :call_open
 }
 
@@ -52,7 +52,7 @@ test "the called lifter's change is late from the instant that the window closes
   }
 
   round.declare(1, 1, 110, start + 29_999ms)
-  expect round.call is none and round.waiting().map(queued => Int(queued.lot)) == [2, 1]
+  expect round.countdown?.call is none and round.waiting().map(queued => Int(queued.lot)) == [2, 1]
 }
 
 test "with a window of 0, a call fixes the weight" {
@@ -65,7 +65,7 @@ test "a waiting lifter has no deadline, and can't take the call away" {
   var round = opening_at([105, 100])
   round.call_next(start)
   round.declare(1, 1, 100, start + 50s)
-  expect round.call == Call { lot: 2, at: start }
+  expect round.countdown == Countdown { lot: 2, call: Call { at: start } }
 }
 
 test "a weight that was called holds the bar up, even if nobody lifted it" {
@@ -79,7 +79,7 @@ test "a weight that was called holds the bar up, even if nobody lifted it" {
 // Calls the next lifter and has two referees agree. Returns who lifted, and the weight.
 fn Round.lift_next(edit self, verdict: Verdict) -> (Int, Int) {
   @call_next(start)
-  lot = @call?.lot else panic("someone was just called")
+  lot = @countdown?.lot else panic("someone was just called")
   attempt = @cards[lot].next_number()
   for referee in ["left", "right"] { @judge(lot, attempt, Ballot { referee, verdict }, kg: none) }
   (lot, @bar)
@@ -114,7 +114,7 @@ test "confirming an automatic weight doesn't restart the countdown" {
   _ = round.lift_next(:good_lift)
   round.call_next(start)
   round.declare(1, 2, 101, start + 10s)
-  expect round.call?.at == start
+  expect round.countdown?.call?.at == start
 }
 
 test "a change can't wipe out a verdict" {
@@ -138,7 +138,7 @@ test "a withdrawal ends the lifter's call, keeps their attempts, and leaves them
   _ = round.lift_next(:good_lift)
   round.call_next(start)
   for _ in 0..2 { round.withdraw(1, start) }
-  expect round.call is none and round.cards[1].taken.size == 1 and round.bar == 101
+  expect round.countdown?.call is none and round.cards[1].taken.size == 1 and round.bar == 101
   expect round.declare(1, 2, 110, start) fails :no_attempts_left
   expect round.lift_next(:good_lift) == (2, 105)
 }
@@ -167,7 +167,7 @@ test "a repeated weight, a first verdict and a rival's requests leave the countd
   round.declare(1, 1, 100, start + 41s)
   round.declare(2, 1, 100, start + 42s)
   round.withdraw(3, start)
-  expect round.call?.at == start and round.call?.ballots.given.size == 1
+  expect round.countdown?.call?.at == start and round.countdown?.call?.ballots.given.size == 1
 }
 
 test "a change between calls uses no time, however long the wait" {
@@ -176,7 +176,7 @@ test "a change between calls uses no time, however long the wait" {
   round.declare(1, 1, 101, start + 20s)
   round.declare(1, 1, 102, start + 1h)
   round.call_next(start + 2h)
-  expect round.call == Call { lot: 1, at: start + 2h, used: 20s }
+  expect round.countdown == Countdown { lot: 1, used: 20s, call: Call { at: start + 2h } }
 }
 
 test "declaring over an automatic weight stops the clock, and the next attempt has its own" {
@@ -192,7 +192,7 @@ test "declaring over an automatic weight stops the clock, and the next attempt h
   }
 
   round.call_next(start + 40s)
-  expect round.call?.used == 0s
+  expect round.countdown?.used == 0s
 }
 
 test "a rival's change or withdrawal between calls gives no time back" {
@@ -202,7 +202,7 @@ test "a rival's change or withdrawal between calls gives no time back" {
   round.declare(2, 1, 107, start + 21s)
   round.withdraw(3, start)
   round.call_next(start + 22s)
-  expect round.call == Call { lot: 1, at: start + 22s, used: 20s }
+  expect round.countdown == Countdown { lot: 1, used: 20s, call: Call { at: start + 22s } }
 }
 
 test "a change after the server's clock is set back refunds no time" {
@@ -212,7 +212,7 @@ test "a change after the server's clock is set back refunds no time" {
   round.call_next(start + 30s)
   round.declare(1, 1, 102, start - 1h)
   round.call_next(start - 1h)
-  expect round.call?.used == 20s
+  expect round.countdown?.used == 20s
 }
 
 test "a report fixes the lifter's weight just as a verdict does, and nobody else's" {
@@ -222,7 +222,7 @@ test "a report fixes the lifter's weight just as a verdict does, and nobody else
   round.declare(1, 1, 100, start)
   round.declare(2, 1, 100, start)
   round.withdraw(3, start)
-  expect round.call == Call { lot: 1, at: start, lift_begun: true }
+  expect round.countdown == Countdown { lot: 1, call: Call { at: start, lift_begun: true } }
 
   round = opening_at([100])
   _ = round.lift_next(:good_lift)
@@ -269,7 +269,7 @@ test "a stopped clock outlasts a withdrawal, and one that ends a call stops the 
     round.withdraw(1, start + 1m)
     round.reinstate(1)
     round.call_next(start + 1m)
-    expect round.call == Call { lot: 1, at: start + 1m, used: 20s }
+    expect round.countdown == Countdown { lot: 1, used: 20s, call: Call { at: start + 1m } }
   }
 }
 
@@ -292,5 +292,17 @@ test "setting the server's clock back doesn't reopen a window that an earlier ca
   round.call_next(start + 1m)
   expect round.declare(1, 1, 101, start - 1h) fails :too_late
   round.withdraw(1, start - 1h)
-  expect round.stopped == StoppedClock { lot: 1, used: 35s }
+  expect round.countdown == Countdown { lot: 1, used: 35s }
+}
+
+test "a call that an earlier version saved keeps its time used, its report and its verdicts" {
+  var round = opening_at([100])
+  _ = round.lift_next(:no_lift)
+  var ballots = Ballots()
+  ballots.add(Ballot { referee: "left", verdict: :no_lift })
+  call = CallV1 { lot: 1, at: start, used: 20s, lift_begun: true, ballots }
+  saved = RoundV1 { rules: usual_rules, cards: round.cards, bar: 100, call, turns: 1 }
+
+  running = Countdown { lot: 1, used: 20s, call: Call { at: start, lift_begun: true, ballots } }
+  expect Round.upgrade(saved) == Round { ..round, countdown: running }
 }

@@ -3,45 +3,51 @@
 // `follows_` function says whether a lift is what `was` should have become.
 part of round
 
+pub spec fn Round.open_call(self) -> Call? { @countdown?.call }
+
+// Whose call is open, if anyone's is.
+pub spec fn Round.called_lot(self) -> Lot? {
+  if @open_call() is none { none } else { @countdown?.lot }
+}
+
 pub spec fn Round.is_ready_for_call(self) -> Bool {
-  @call is none
+  @open_call() is none
     and not @cards.any((_, card) => card.next is :undeclared)
     and @cards.any((_, card) => card.next is :asking(_))
 }
 
 // How much of their countdown a lifter has used by `now`, whether it's running or stopped.
 pub spec fn Round.time_used(self, lot: Lot, now: Moment) -> Duration {
-  if @call is some(call) and call.lot == lot {
-    return if now < call.at { call.used } else { call.used + (now - call.at) }
-  }
-
-  if @stopped is some(clock) and clock.lot == lot { clock.used } else { 0s }
+  last = @countdown else return 0s
+  if last.lot != lot { return 0s }
+  if last.call is some(call) and now >= call.at { last.used + (now - call.at) } else { last.used }
 }
 
 // Whether a lifter's clock, running or stopped, has used up their window.
 pub spec fn Round.is_late(self, lot: Lot, now: Moment) -> Bool {
-  (@call?.lot == lot or @stopped?.lot == lot)
+  @countdown?.lot == lot
     and @time_used(lot, now) >= Duration.from_seconds(@rules.change_window_seconds)
 }
 
 pub spec fn Round.follows_call(self, was: Round, now: Moment) -> Bool {
-  call = @call else return false
-  called = was.cards.get(call.lot) else return false
+  running = @countdown else return false
+  call = running.call else return false
+  called = was.cards.get(running.lot) else return false
   is_in_turn = every lot, card in was.cards {
-    lot == call.lot or order.goes_before(call.lot, called, lot, card)
+    lot == running.lot or order.goes_before(running.lot, called, lot, card)
   }
 
   is_in_turn
     and (called.next is :asking(ask) and ask.kg == @bar)
     and call.at == now
-    and call.used == was.time_used(call.lot, now)
+    and running.used == was.time_used(running.lot, now)
     and not call.lift_begun
     and call.ballots.given.size == 0
     and identical(@cards, was.cards)
 }
 
 pub spec fn Round.is_open_call(self, lot: Lot, attempt: Int) -> Bool {
-  @call?.lot == lot and @cards.get(lot) is some(card) and attempt == card.taken.size + 1
+  @called_lot() == lot and @cards.get(lot) is some(card) and attempt == card.taken.size + 1
 }
 
 // The weight of one of a lifter's attempts, or none if it has been neither taken nor called.
@@ -58,26 +64,29 @@ pub spec fn Round.fits_weight(self, lot: Lot, attempt: Int, kg: Kg?) -> Bool {
 }
 
 pub spec fn Round.follows_report(self, was: Round) -> Bool {
-  call = was.call else return false
-  identical(self, Round { ..was, call: Call { ..call, lift_begun: true } })
+  running = was.countdown else return false
+  call = running.call else return false
+  reported = Countdown { ..running, call: Call { ..call, lift_begun: true } }
+  identical(self, Round { ..was, countdown: reported })
 }
 
 // Whether the call that was open in `was`, if any, has been left to run, with its countdown and its
 // verdicts. It may end only if the attempt is decided, or if the lifter withdraws or changes weight
 // before the marshal's report and before any verdict.
 pub spec fn Round.keeps_call_of(self, was: Round) -> Bool {
-  before = was.call else return true
-  if @call is some(call) {
-    return call.lot == before.lot
+  lot = was.called_lot() else return true
+  before = was.open_call() else return true
+  if @open_call() is some(call) {
+    return @called_lot() == lot
       and call.at == before.at
-      and call.used == before.used
+      and @countdown?.used == was.countdown?.used
       and (call.lift_begun or not before.lift_begun)
       and @bar == was.bar
       and before.ballots.given.is_prefix_of(call.ballots.given)
   }
 
-  card = @cards.get(before.lot) else return false
-  taken_before = was.cards.get(before.lot)?.taken.size else return false
+  card = @cards.get(lot) else return false
+  taken_before = was.cards.get(lot)?.taken.size else return false
   if card.taken.get(taken_before) is some(attempt) {
     return attempt.kg == was.bar and before.ballots.given.is_prefix_of(attempt.ballots.given)
   }
@@ -95,7 +104,7 @@ pub spec fn Round.keeps_other_cards(self, was: Round, lot: Lot) -> Bool {
 pub spec fn Round.allows_new_weight(self, lot: Lot, attempt: Int, kg: Int, now: Moment) -> Bool {
   card = @cards.get(lot) else return false
   is_in_time = not @is_late(lot, now)
-    and if @call is some(call) and call.lot == lot {
+    and if @called_lot() == lot and @open_call() is some(call) {
       not call.lift_begun and call.ballots.given.size == 0
     }
 
@@ -116,10 +125,10 @@ pub spec fn Round.has_declared(self, lot: Lot, attempt: Int, kg: Int) -> Bool {
 
 // Whether this lifter's call has ended, with their clock stopped at the time that they had used.
 spec fn Round.follows_stop(self, was: Round, lot: Lot, now: Moment) -> Bool {
-  @call is none
-    and @stopped is some(clock)
-    and clock.lot == lot
-    and clock.used == was.time_used(lot, now)
+  @countdown is some(stopped)
+    and stopped.call is none
+    and stopped.lot == lot
+    and stopped.used == was.time_used(lot, now)
 }
 
 pub spec fn Round.follows_declaration(self, was: Round, lot: Lot, kg: Int, now: Moment) -> Bool {
@@ -136,10 +145,10 @@ pub spec fn Round.follows_declaration(self, was: Round, lot: Lot, kg: Int, now: 
 
   // Only a new weight for the called lifter touches the call, and that ends it and stops their
   // clock.
-  is_call_right = if was.call is some(call) and call.lot == lot and kg != was.bar {
+  is_call_right = if was.called_lot() == lot and kg != was.bar {
     @follows_stop(was, lot, now)
   } else {
-    @call == was.call and @stopped == was.stopped
+    @countdown == was.countdown
   }
 
   ask.kg == kg
@@ -155,8 +164,8 @@ pub spec fn Round.follows_declaration(self, was: Round, lot: Lot, kg: Int, now: 
 pub spec fn Round.ballots_on(self, lot: Lot, attempt: Int) -> Ballots? {
   card = try @cards.get(lot)
   if 1 <= attempt <= card.taken.size { return card.taken[attempt - 1].ballots }
-  call = try @call
-  if call.lot == lot and attempt == card.taken.size + 1 { call.ballots } else { none }
+  call = try @open_call()
+  if @called_lot() == lot and attempt == card.taken.size + 1 { call.ballots } else { none }
 }
 
 pub spec fn Round.accepts_verdict(self, lot: Lot, attempt: Int, ballot: Ballot) -> Bool {
@@ -200,17 +209,20 @@ pub spec fn Round.follows_verdict(
 
   is_call_right = if attempt <= before.taken.size {
     // A verdict that comes after the decision doesn't touch whoever is called by then.
-    @call == was.call
+    @countdown == was.countdown
       and card.next == before.next
       and card.taken.size == before.taken.size
       and card.taken[attempt - 1].kg == before.taken[attempt - 1].kg
       and card.taken[attempt - 1].turn == before.taken[attempt - 1].turn
       and every at, other in before.taken { at == attempt - 1 or card.taken[at] == other }
   } else if ballots.decision() is none {
-    was.call is some(call) and @call == Call { ..call, ballots } and card == before
+    was.countdown is some(running)
+      and running.call is some(call)
+      and @countdown == Countdown { ..running, call: Call { ..call, ballots } }
+      and card == before
   } else {
     // An attempt is recorded at the weight that was called, and after every attempt before it.
-    @call is none
+    @countdown is none
       and card.taken.last() is some(taken)
       and card.taken == before.taken + [taken]
       and taken.kg == was.bar
@@ -218,27 +230,23 @@ pub spec fn Round.follows_verdict(
       and @has_automatic_weight(lot)
   }
 
-  is_kept
-    and is_call_right
-    and @stopped == was.stopped
-    and @bar == was.bar
-    and @keeps_other_cards(was, lot)
+  is_kept and is_call_right and @bar == was.bar and @keeps_other_cards(was, lot)
 }
 
 pub spec fn Round.accepts_withdrawal(self, lot: Lot) -> Bool {
   card = @cards.get(lot) else return false
   verdicts_in = @ballots_on(lot, card.taken.size + 1)?.given.size else 0
-  is_reported = @call is some(call) and call.lot == lot and call.lift_begun
+  is_reported = @called_lot() == lot and @open_call() is some(call) and call.lift_begun
   card.taken.size < 3 and verdicts_in == 0 and not is_reported
 }
 
 pub spec fn Round.follows_withdrawal(self, was: Round, lot: Lot, now: Moment) -> Bool {
   before = was.cards.get(lot) else return false
   card = @cards.get(lot) else return false
-  is_call_right = if was.call?.lot == lot {
+  is_call_right = if was.called_lot() == lot {
     @follows_stop(was, lot, now)
   } else {
-    @call == was.call and @stopped == was.stopped
+    @countdown == was.countdown
   }
 
   card.next is :withdrawn(_)
@@ -271,10 +279,10 @@ pub spec fn Round.follows_reinstatement(self, was: Round, lot: Lot) -> Bool {
 
 // Whether two lifts are the same, apart from who gave the open call's verdicts and what they were.
 pub spec fn Round.looks_like(self, other: Round) -> Bool {
-  identical(self, Round { ..other, call: @call })
-    and @call?.lot == other.call?.lot
-    and @call?.at == other.call?.at
-    and @call?.used == other.call?.used
-    and @call?.lift_begun == other.call?.lift_begun
-    and @call?.ballots.given.size == other.call?.ballots.given.size
+  identical(self, Round { ..other, countdown: @countdown })
+    and @countdown?.lot == other.countdown?.lot
+    and @countdown?.used == other.countdown?.used
+    and @open_call()?.at == other.open_call()?.at
+    and @open_call()?.lift_begun == other.open_call()?.lift_begun
+    and @open_call()?.ballots.given.size == other.open_call()?.ballots.given.size
 }

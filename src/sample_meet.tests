@@ -48,7 +48,7 @@ pub fn declare_next(edit meet: Meet, lift: Lift, lot: Lot, kg: Kg) {
 pub fn lift_next(edit meet: Meet, verdict: Verdict) -> AttemptId {
   lift = meet.current_lift() else panic("the meet isn't over")
   meet.call_next(meet.organizer.id, start)
-  lot = meet.round(lift).call?.lot else panic("someone was just called")
+  lot = meet.round(lift).countdown?.lot else panic("someone was just called")
   attempt = AttemptId { lot, lift, number: meet.round(lift).cards[lot].next_number() }
   for referee in ["left", "center"] { meet.judge(referee, attempt, verdict, kg: none) }
   attempt

@@ -5,6 +5,7 @@ import ./ballots { Ballots, Verdict }
 import ./card { Card, Kg }
 import ./meet { Lift, Meet }
 import ./order { Lot }
+import ./round { Round }
 import ./rules { Rules }
 
 pub data MeetSummary is Json { id: Text, name: Text }
@@ -108,21 +109,26 @@ pub data CallView is Json {
   verdicts_in: Int,
 }
 
+fn of_call(meet: Meet, round: Round) -> CallView? {
+  countdown = try round.countdown
+  call = try countdown.call
+  CallView {
+    lot: countdown.lot,
+    name: meet.lifters[countdown.lot].name,
+    attempt: round.cards[countdown.lot].next_number(),
+    called_at: call.at,
+    changes_close_at: try countdown.reaches(meet.rules.change_window()),
+    countdown_ends_at: try countdown.reaches(meet.rules.countdown()),
+    lift_begun: call.lift_begun,
+    verdicts_in: call.ballots.given.size,
+  }
+}
+
 pub fn board(meet: Meet, now: Moment) -> Board {
   lift = meet.current_lift()
     else return Board { now, lift: none, bar_kg: none, call: none, waiting: [] }
   round = meet.round(lift)
-  call = round.call.map(call => CallView {
-    lot: call.lot,
-    name: meet.lifters[call.lot].name,
-    attempt: round.cards[call.lot].next_number(),
-    called_at: call.at,
-    changes_close_at: call.at + (meet.rules.change_window() - call.used),
-    countdown_ends_at: call.at + (meet.rules.countdown() - call.used),
-    lift_begun: call.lift_begun,
-    verdicts_in: call.ballots.given.size,
-  })
-
+  call = of_call(meet, round)
   waiting = round.waiting().map(queued => QueuedView {
     lot: queued.lot,
     name: meet.lifters[queued.lot].name,

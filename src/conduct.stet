@@ -7,7 +7,48 @@ import ./card { Card }
 import ./meet { Lift, Meet }
 import ./order { Lot }
 
+// The rules come in groups, since they're too much for the prover all at once.
+pub type Subject = setup | calls | weights | verdicts | results
+
+// Whether a save that takes one stored meet from `before` to `after` keeps a subject's rules.
+// Either is none if there's no such meet then.
+pub spec fn is_proper(subject: Subject, before: Meet?, after: Meet?, by: Str, now: Moment) -> Bool {
+  match (before, after) {
+    (some(was), some(meet)) => Change { was, meet, by, now }.respects(subject)
+    (none, some(meet)) if subject is :setup => is_proper_creation(meet)
+    (some(was), none) if subject is :setup => is_proper_deletion(was, by)
+    else => true
+  }
+}
+
+// A new meet has no lifters, and so no results. Its name isn't just white space.
+spec fn is_proper_creation(meet: Meet) -> Bool {
+  meet.lifters.size == 0 and not unicode.trim(meet.name).is_empty()
+}
+
+// Only its organizer deletes a meet.
+spec fn is_proper_deletion(meet: Meet, by: Str) -> Bool { meet.organizer.id == by }
+
 pub spec data Change { was: Meet, meet: Meet, by: Str, now: Moment }
+
+// List each new rule here.
+pub spec fn Change.respects(self, subject: Subject) -> Bool {
+  match subject {
+    :setup => @respects_setup() and @respects_name() and every lot: Lot { @respects_spelling(lot) }
+    :calls => (every lift: Lift { @respects_order(lift) }) and every lift: Lift, lot: Lot {
+      @respects_clock(lift, lot) and @respects_deadline(lift, lot)
+    }
+    :weights => every lift: Lift, lot: Lot {
+      @respects_weights(lift, lot) and @respects_allowance(lift, lot)
+    }
+    :verdicts => every lift: Lift, lot: Lot, attempt: Int {
+      @respects_verdicts(lift, lot, attempt) and @respects_judged_weight(lift, lot, attempt)
+    }
+    :results => every lift: Lift, lot: Lot {
+      @respects_turns(lift, lot) and @respects_results(lift, lot)
+    }
+  }
+}
 
 // Only the organizer changes the officials or the entries, and nobody changes the rules. Once a
 // lifter has been called, nobody is entered, removed or moved to another category.
@@ -21,6 +62,11 @@ pub spec fn Change.respects_setup(self) -> Bool {
     and @meet.rules == @was.rules
     and (@by == @was.organizer.id or @meet.has_same_setup(@was))
     and (has_same_entries or @was.has_had_no_call())
+}
+
+// A meet's new name isn't just white space.
+pub spec fn Change.respects_name(self) -> Bool {
+  @meet.name == @was.name or not unicode.trim(@meet.name).is_empty()
 }
 
 // A lifter's new name isn't just white space, and their new category has none at either end, where

@@ -1,7 +1,7 @@
 // Plays whole meets at random, on the real code and on a plain model, and compares the board, the
 // results and the lifter's card after every step. The model keeps only a log of what was accepted,
-// and works everything out from that. It's written from SPEC.md and NOTES.md, and has to stay clear
-// of the code that it checks.
+// and works everything out from that. It's written from SPEC.md, README.md and NOTES.md, and has to
+// stay clear of the code that it checks.
 import random
 import ./card { Kg }
 import ./meet { AttemptId, Category, Lift, Lifter, Meet, Officials }

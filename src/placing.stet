@@ -1,4 +1,5 @@
-// What the results mean, as NOTES.md has it. The claims use these, and the code doesn't.
+// What the results mean, as README.md and NOTES.md have it. The claims use these, and the code
+// doesn't.
 part of results
 
 pub spec data Score { kg: Int, turn: Int }

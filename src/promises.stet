@@ -103,17 +103,14 @@ pub spec fn keeps_final_place(
   }
 }
 
-// Once a place is shown as final, it never changes. `State.rules` applies this to every saved
-// change.
+// Once a place is shown as final, it never changes. `State.rules` has what this requires proved of
+// every saved change.
 pub proof fn final_place_stands(change: Change, category: Category?, contest: Contest, lot: Lot) {
-  require change.respects_setup()
-  require every lift: Lift, other: Lot { change.respects_weights(lift, other) }
-  require every lift: Lift, other: Lot { change.respects_results(lift, other) }
-  require every lift: Lift, other: Lot, attempt: Int {
-    change.respects_verdicts(lift, other, attempt)
-  }
-
+  require every subject: Subject { change.respects(subject) }
   claim keeps_final_place(change, category, contest, lot)
+
+  prove change.respects(:setup) and change.respects(:weights)
+  prove change.respects(:verdicts) and change.respects(:results)
 
   (was, meet) = (change.was, change.meet)
   if not is_in(was, category, lot) or not is_final(was, category, contest) { return }

@@ -4,7 +4,7 @@ part placing, placing_lemmas, promises
 
 import json { Json }
 import ./card { Attempt, Card, Kg, max_declared_kg }
-import ./conduct { Change }
+import ./conduct { Change, Subject }
 import ./meet { Category, Lift, Meet }
 import ./order { Lot }
 

@@ -227,6 +227,7 @@ pub spec fn Round.follows_verdict(
       and card.taken == before.taken + [taken]
       and taken.kg == was.bar
       and taken.turn > was.turns
+      and (every _, other in was.cards { other.taken.all(it => it.turn < taken.turn) })
       and @has_automatic_weight(lot)
   }
 

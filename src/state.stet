@@ -1,16 +1,13 @@
 // The stored data, and the rules that every change to it has to pass. A meet is one row, so each
 // request sees and saves all of it at once.
 import error
-import unicode
 import server/http
 import server/saved_state { Tx }
 import server/store
-import ./conduct { Change }
+import ./conduct { Subject }
 import ./health
-import ./order { Lot }
-import ./meet { Category, Lift, Meet }
+import ./meet { Lift, Meet }
 import ./refusal { Refusal }
-import ./results { Contest }
 
 const max_meets_per_organizer = 1_000
 const max_lifters_per_organizer = 10_000
@@ -110,150 +107,86 @@ pub fn State.remove_meet(edit self, tx: Tx, id: Str) {
   @meets.remove(id)
 }
 
-// Whether `holds` is true of each meet that's stored both here and in `after`.
-spec fn State.every_change(self, after: State, tx: Tx, holds: fn(Change) -> Bool) -> Bool {
-  every id: Text {
-    if @meets.row(id) is some(was) and after.meets.row(id) is some(meet) {
-      holds(Change { was, meet, by: tx.user_id, now: tx.now })
-    }
-  }
-}
-
 pub State is saved_state.Stored {
   keeps_members = true
 
   fn rules(before: State, after: State, edit tx: Tx) {
-    State { meets } = after  // A new table won't compile until it's listed here.
+    State { meets: _ } = after  // A new table won't compile until it's listed here.
 
-    is_own_meet =
-      meets.all_new_values(before.meets, meet => meet.organizer.id, id => id == tx.user_id)
+    // These three run at every save, and are also proved.
+    is_own_meet = after.is_saved_by_creator(before, tx.user_id)
     kept_own_meet = tx.keeps_rule("a meet's organizer is whoever created it", is_own_meet)
     proved require kept_own_meet
 
-    has_a_part = meets.all_old_rows(before.meets, meet => meet.people().has(tx.user_id))
+    has_a_part = after.is_saved_by_participant(before, tx.user_id)
     kept_has_a_part = tx.keeps_rule("only someone with a part in a meet can change it", has_a_part)
     proved require kept_has_a_part
 
-    // A Round's claims cover its methods. This also covers code that replaces a whole row.
-    bar_stays_up = meets.all_changes(before.meets, (_, old_meet, new_meet) => {
-      was = old_meet else return true
-      now = new_meet else return true
-      Lift.all.all(lift => now.round(lift).bar >= was.round(lift).bar)
-    })
-
-    kept_bar_up = tx.keeps_rule("within a lift, the bar never drops", bar_stays_up)
+    is_bar_up = after.keeps_bars_up(before)
+    kept_bar_up = tx.keeps_rule("within a lift, the bar never drops", is_bar_up)
     proved require kept_bar_up
 
-    is_within_quota = meets.all_new_values(
-      before.meets,
-      meet => meet.organizer.id,
-      id => meets.count_by(it => it.organizer, id) <= max_meets_per_organizer,
-    )
+    // These two run at every save, and aren't proved.
     tx.guard_rule(
       "an organizer has at most 1,000 meets",
-      is_within_quota,
+      after.keeps_meet_quota(before),
       message: "You have too many meets.",
     )
+    tx.guard_rule(
+      "no entry takes an organizer past 10,000 lifters",
+      after.keeps_lifter_quota(before),
+    )
 
-    // An earlier version may have saved more, and then only adding to them breaks this.
-    has_room = meets.all_changes(before.meets, (_, old_meet, new_meet) => {
-      meet = new_meet else return true
-      meet.lifters.size <= (old_meet?.lifters.size else 0)
-        or meets.sum_by(it => it.organizer, meet.organizer.id) <= 10_000
-    })
-
-    tx.guard_rule("no entry takes an organizer past 10,000 lifters", has_room)
-
-    // The rest are only proved, so they cost nothing as the server runs.
+    // The rules of conduct are only proved, so they cost nothing as the server runs.
     if not tx.skips_proof {
-      proved require before.every_change(after, tx, change => change.respects_setup())
-      proved require before.every_change(after, tx, change => every lot: Lot {
-        change.respects_spelling(lot)
-      })
+      proved require after.keeps_conduct(before, tx, :setup)
+      proved require after.keeps_conduct(before, tx, :calls)
+      proved require after.keeps_conduct(before, tx, :weights)
+      proved require after.keeps_conduct(before, tx, :verdicts)
+      proved require after.keeps_conduct(before, tx, :results)
 
-      proved require before.every_change(after, tx, change => every lift: Lift {
-        change.respects_order(lift)
-      })
-
-      proved require before.every_change(after, tx, change => every lift: Lift, lot: Lot {
-        change.respects_weights(lift, lot)
-      })
-
-      proved require before.every_change(after, tx, change => every lift: Lift, lot: Lot {
-        change.respects_results(lift, lot)
-      })
-
-      proved require before.every_change(after, tx, change => every lift: Lift, lot: Lot {
-        change.respects_allowance(lift, lot)
-      })
-
-      proved require before.every_change(after, tx, change => every lift: Lift, lot: Lot {
-        change.respects_clock(lift, lot)
-      })
-
-      proved require before.every_change(after, tx, change => every lift: Lift, lot: Lot {
-        change.respects_deadline(lift, lot)
-      })
-
-      proved require before.every_change(after, tx, change => every lift: Lift, lot: Lot {
-        change.respects_turns(lift, lot)
-      })
-
-      proved require before.every_change(
-        after,
-        tx,
-        change => every lift: Lift, lot: Lot, attempt: Int {
-          change.respects_verdicts(lift, lot, attempt)
-        },
-      )
-
-      proved require before.every_change(
-        after,
-        tx,
-        change => every lift: Lift, lot: Lot, attempt: Int {
-          change.respects_judged_weight(lift, lot, attempt)
-        },
-      )
-
-      // Nothing uses this step. It shows that the rules above keep every final place as it is.
-      prove every id: Text, category: Category?, contest: Contest, lot: Lot {
-        if before.meets.row(id) is some(was) and meets.row(id) is some(meet) {
-          results.keeps_final_place(
-            Change { was, meet, by: tx.user_id, now: tx.now },
-            category,
-            contest,
-            lot,
-          )
-        }
-      } by {
-        if before.meets.row(id) is some(was) and meets.row(id) is some(meet) {
-          results.final_place_stands(
-            Change { was, meet, by: tx.user_id, now: tx.now },
-            category,
-            contest,
-            lot,
-          )
-        }
-      }
-
-      // A new meet has no lifters, and so no results.
-      proved require every id: Text {
-        if before.meets.row(id) is none and meets.row(id) is some(meet) { meet.lifters.size == 0 }
-      }
-
-      // A meet's new name isn't just white space.
-      proved require every id: Text {
-        if meets.row(id) is some(meet) and before.meets.row(id)?.name != meet.name {
-          not unicode.trim(meet.name).is_empty()
-        }
-      }
-
-      // Only its organizer deletes a meet.
-      proved require every id: Text {
-        if before.meets.row(id) is some(was) and meets.row(id) is none {
-          was.organizer.id == tx.user_id
-        }
-      }
+      // So no subject can be left out above.
+      proved require every subject: Subject { after.keeps_conduct(before, tx, subject) }
     }
+  }
+}
+
+fn State.is_saved_by_creator(self, before: State, user_id: Str) -> Bool {
+  @meets.all_new_values(before.meets, meet => meet.organizer.id, id => id == user_id)
+}
+
+fn State.is_saved_by_participant(self, before: State, user_id: Str) -> Bool {
+  @meets.all_old_rows(before.meets, meet => meet.people().has(user_id))
+}
+
+// A Round's claims cover its methods. This also covers code that replaces a whole row.
+fn State.keeps_bars_up(self, before: State) -> Bool {
+  @meets.all_changes(before.meets, (_, old_meet, new_meet) => {
+    was = old_meet else return true
+    now = new_meet else return true
+    Lift.all.all(lift => now.round(lift).bar >= was.round(lift).bar)
+  })
+}
+
+fn State.keeps_meet_quota(self, before: State) -> Bool {
+  @meets.all_new_values(
+    before.meets,
+    meet => meet.organizer.id,
+    id => @meets.count_by(it => it.organizer, id) <= max_meets_per_organizer,
+  )
+}
+
+// An earlier version may have saved more, and then only adding to them breaks this.
+fn State.keeps_lifter_quota(self, before: State) -> Bool {
+  @meets.all_changes(before.meets, (_, old_meet, new_meet) => {
+    meet = new_meet else return true
+    meet.lifters.size <= (old_meet?.lifters.size else 0)
+      or @meets.sum_by(it => it.organizer, meet.organizer.id) <= 10_000
+  })
+}
+
+spec fn State.keeps_conduct(self, before: State, tx: Tx, subject: Subject) -> Bool {
+  every id: Text {
+    conduct.is_proper(subject, before.stored(id), @stored(id), tx.user_id, tx.now)
   }
 }
